@@ -1,0 +1,62 @@
+import ./client { a, code_of, query_for, with_edns }
+
+fn reply_to(datagram: [u8]) -> List<u8> { respond(datagram) else panic("there was no reply") }
+
+fn with_byte(take datagram: List<u8>, at: Int, byte: u8) -> List<u8> {
+  datagram[at] = byte
+  datagram
+}
+
+test "a reply repeats the id and the question, with its letter case" {
+  asked = query_for("wWw.Other", a)
+  expect reply_to(asked) == concat([[0x12, 0x34, 0x81, 5, 0, 1, 0, 0, 0, 0, 0, 0], asked[12..]])
+}
+
+test "a response, or less than a header, gets no reply" {
+  asked = query_for("www.other", a)
+  expect respond(with_byte(asked, 2, 0x81)) is none
+  expect respond(asked[..each(0..12)]) is none
+}
+
+test "a query that is cut short is a format error" {
+  asked = with_edns(query_for("www.other", a), 1232)
+  expect reply_to(asked[..each(12..asked.size)]) == [0x12, 0x34, 0x81, 1, 0, 0, 0, 0, 0, 0, 0, 0]
+}
+
+test "other malformed queries are format errors" {
+  asked = query_for("www.other", a)
+  expect code_of(reply_to(with_byte(asked, 5, each(0, 2)))) == "FORMERR"  // not one question
+  expect code_of(reply_to(with_byte(asked, 12, 0xC0))) == "FORMERR"       // a pointer
+  expect code_of(reply_to(concat([asked, [0]]))) == "FORMERR"
+  expect code_of(reply_to(with_edns(with_edns(asked, 512), 512))) == "FORMERR"
+}
+
+test "a label has at most 63 bytes, and a name 253" {
+  label = "x".repeat(63)
+  expect code_of(reply_to(query_for("{label}x", a))) == "FORMERR"
+  expect code_of(reply_to(query_for("{label}.{label}.{label}.{label[..61]}", a))) == "REFUSED"
+  expect code_of(reply_to(query_for("{label}.{label}.{label}.{label[..62]}", a))) == "FORMERR"
+}
+
+test "updates and zone transfers aren't implemented" {
+  update = with_byte(query_for("www.other", a), 2, 5 << 3)
+  expect reply_to(update) == [0x12, 0x34, 0xA8, 4, 0, 0, 0, 0, 0, 0, 0, 0]
+  expect code_of(reply_to(query_for("other", each(251, 252)))) == "NOTIMP"
+}
+
+test "EDNS is answered in kind, and a later version gets BADVERS" {
+  asked = query_for("www.other", a)
+  expect reply_to(with_edns(asked, 1232)).ends_with([0, 0, 41, 16, 0, 0, 0, 0, 0, 0, 0])
+
+  refused = reply_to(with_edns(asked, 1232, version: 1))
+  expect (refused[3] & 0xF) == 0 and refused.ends_with([0, 0, 41, 16, 0, 1, 0, 0, 0, 0, 0])
+}
+
+test "a damaged query gets a reply with its id, or none" (damage: List<(u8, u8)>, tail: List<u8>) {
+  var datagram = with_edns(query_for("www.acme.test", a), 1232) + tail
+  for (at, byte) in damage { datagram[at % datagram.size] = byte }
+  match respond(datagram) {
+    some(sent) => expect datagram[2] < 0x80 and sent[..2] == datagram[..2] and sent[2] >= 0x80
+    none => expect datagram[2] >= 0x80
+  }
+}
