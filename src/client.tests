@@ -1,6 +1,10 @@
 // A DNS client for the tests, which shares no code with the server.
+import addr
 
 pub const a: u16 = 1
+pub const txt: u16 = 16
+pub const aaaa: u16 = 28
+pub const any_type: u16 = 255
 
 // A query with the id 0x1234 that asks for recursion, as a stub resolver's does.
 pub fn query_for(name: Str, type_number: u16) -> List<u8> {
@@ -26,4 +30,56 @@ pub fn with_edns(take query: List<u8>, payload_size: u16, version: u8 = 0) -> Li
 
 pub fn code_of(reply: [u8]) -> Str {
   ["NOERROR", "FORMERR", "SERVFAIL", "NXDOMAIN", "NOTIMP", "REFUSED"][reply[3] & 0xF]
+}
+
+pub fn is_truncated(reply: [u8]) -> Bool { (reply[2] & 2) != 0 }
+
+fn number_at(reply: [u8], at: Int) -> Int { Int(reply[at]) * 256 + Int(reply[at + 1]) }
+
+// Returns the name that starts at `start`, and where it ends.
+fn name_at(reply: [u8], start: Int) -> (Text, Int) {
+  size = Int(reply[start])
+  if size == 0 { return ("", start + 1) }
+  if size >= 0xC0 {
+    return (name_at(reply, number_at(reply, start) - 0xC000).0, start + 2)
+  }
+
+  label = reply[start + 1..start + 1 + size].utf8_lossy()
+  (rest, end) = name_at(reply, start + 1 + size)
+  (if rest.is_empty() { label } else { "{label}.{rest}" }, end)
+}
+
+fn joined_strings(contents: [u8]) -> Text {
+  var joined = List<u8>(), at = 0
+  loop {
+    end = at + 1 + Int(contents[at])
+    joined.extend(contents[at + 1..end])
+    if end == contents.size { return joined.utf8_lossy() }
+    at = end
+  }
+}
+
+// The answer section, with a line for each record, such as "www.acme.test A 10.0.0.1".
+pub fn records_of(reply: [u8]) -> List<Text> {
+  var records = List<Text>(), at = name_at(reply, 12).1 + 4
+  for _ in 0..number_at(reply, 6) {
+    (owner, fields) = name_at(reply, at)
+    at = fields + 10 + number_at(reply, fields + 8)
+    contents = reply[fields + 10..at]
+    records.push(match (number_at(reply, fields), addr.from_bytes(contents)) {
+      (1, some(address)) => "{owner} A {address}"
+      (16, _) => "{owner} TXT {joined_strings(contents)}"
+      (28, some(address)) => "{owner} AAAA {address}"
+      else => panic("the record isn't of a known type")
+    })
+  }
+
+  if reply.size != at + 11 * number_at(reply, 10) { panic("the reply has stray bytes") }
+  records
+}
+
+pub fn summary(reply: [u8]) -> Text {
+  var text: Text = code_of(reply)
+  for record in records_of(reply) { text.add(", {record}") }
+  text
 }

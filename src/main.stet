@@ -1,4 +1,4 @@
-// viewdns --listen HOST:PORT
+// viewdns --listen HOST:PORT --config FOLDER
 //
 // A DNS server over UDP that gives each developer their own view of the names.
 import cli
@@ -6,11 +6,14 @@ import error
 import net
 import serving
 import tasks
+import ./load { load }
 import ./reply { max_datagram_size }
 import ./respond { respond }
+import ./view { Common, View }
 
 data Options is cli.Cli {
   listen: net.Address,  // where queries arrive
+  config: cli.File,     // the folder that has the records
 }
 
 data Datagram { sender: net.Peer, bytes: List<u8> }
@@ -24,28 +27,29 @@ fn next_datagram(socket: net.Socket) -> tasks.Next<Datagram> {
   }
 }
 
-fn handle_datagram(socket: net.Socket, datagram: Datagram) {
-  response = respond(datagram.bytes) else return
+fn handle_datagram(socket: net.Socket, common: Common, datagram: Datagram) {
+  response = respond(View { common }, datagram.bytes) else return
   _ = Udp.reply(socket, datagram.sender, response)  // If it's lost, the client asks again.
 }
 
 // Returns true if it was canceled, and false if the socket failed.
-fn answer_queries(socket: net.Socket) -> Bool {
+fn answer_queries(socket: net.Socket, common: Common) -> Bool {
   tasks.workers<Datagram>(
     limits: tasks.request_limits,
     () => next_datagram(socket),
-    datagram => handle_datagram(socket, datagram),
+    datagram => handle_datagram(socket, common, datagram),
   )
   tasks.is_canceled()
 }
 
-// The exit code is 2 for a bad option, and 1 for any other failure.
+// The exit code is 2 for a bad option or configuration, and 1 for any other failure.
 fn main() {
   options = cli.read<Options>("viewdns")
+  common = load(options.config.path())
   _serving = serving.begin()
   socket = net.listen_udp(options.listen.host, options.listen.port)
   Console.line("listening on {options.listen}")
   was_told_to_stop =
-    tasks.cancel_when(() => answer_queries(socket), () => { _ = Signal.wait_for_term() })
+    tasks.cancel_when(() => answer_queries(socket, common), () => { _ = Signal.wait_for_term() })
   if not was_told_to_stop { fail error.other("the socket failed") }
 }

@@ -1,6 +1,7 @@
 // Domain names.
 
 pub const max_label_size = 63
+pub const max_name_size = 253
 
 // A name in its one spelling: lower case, with dots between its labels and none at the end. The
 // root is empty. A byte that a host name can't have is written as in `\046`, so a label that holds
@@ -14,6 +15,16 @@ pub Name is Shown {
 }
 
 fn is_name_byte(byte: u8) -> Bool { byte is 'a'..='z' | '0'..='9' | '-' | '_' }
+
+// Reads a name as a person writes it, in either case, with or without a final dot.
+pub fn parse(written: Str) -> Name? {
+  text = written.trim_suffix(".").lower_ascii()
+  is_valid = text.size <= max_name_size and text.split('.').all(label => {
+    1 <= label.size <= max_label_size and label.bytes.all(is_name_byte)
+  })
+
+  if is_valid { Name { text } } else { none }
+}
 
 // Makes a name from the labels of a query, which may hold any bytes.
 pub fn from_labels(labels: [[u8]]) -> Name {
@@ -29,6 +40,20 @@ pub fn from_labels(labels: [[u8]]) -> Name {
   Name { text }
 }
 
+// The names above this one, nearest first, without the root.
+pub fn Name.ancestors(self) -> List<Name> {
+  var found = List<Name>(), rest: Str = @text
+  while rest.cut('.').1 is some(parent) {
+    found.push(Name { text: parent })
+    rest = parent
+  }
+
+  found
+}
+
+expect parse("WWW.Acme.") == from_labels(["www".bytes, "acme".bytes])
+expect parse(each("", ".", "a..b", ".a", "a b", "*.a", "é.a", "x".repeat(64))) is none
+expect parse("a.b.c")?.ancestors().map(above => "{above}") == ["b.c", "c"]
 expect "{from_labels(["WWW".bytes, "Acme".bytes])}" == "www.acme"
 expect "{from_labels(["www.acme".bytes])}" == `www\046acme`
 expect "{from_labels([])}" == ""

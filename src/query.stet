@@ -5,6 +5,8 @@ import ./name { Name, max_label_size }
 pub const header_size = 12
 pub const response_flag: u16 = 0x8000
 pub const opcode_mask: u16 = 0x7800
+pub const internet_class: u16 = 1
+pub const any_class: u16 = 255
 
 const max_wire_name_size = 255
 

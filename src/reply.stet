@@ -1,21 +1,37 @@
 // Writes DNS replies.
-import ./query { Header, Query, Type, opcode_mask, response_flag }
+import ./layer { Record }
+import ./query { Header, Query, Type, header_size, opcode_mask, response_flag }
 
 pub const max_datagram_size = 4096
+
+const size_without_edns = 512
+const opt_size = 11
+const max_string_size = 255
+
+// It's short, so that an edited override takes effect soon.
+const ttl_seconds: u32 = 5
+
+const authoritative_flag: u16 = 0x0400
+const truncated_flag: u16 = 0x0200
 
 // Recursion desired and checking disabled, which a reply repeats.
 const repeated_flags: u16 = 0x0110
 
-pub table Code    | number: u16 {
-  format_error    | 1
-  not_implemented | 4
-  refused         | 5
-  bad_version     | 16
+pub table Code    | number: u16 | is_authoritative: Bool {
+  no_error        | 0           | true
+  format_error    | 1           | false
+  no_such_name    | 3           | true
+  not_implemented | 4           | false
+  refused         | 5           | false
+  bad_version     | 16          | false
 }
 
-// The low four bits of a code go in the header, and the rest in the OPT record.
-fn reply_flags(header: Header, code: Code) -> u16 {
-  response_flag | (header.flags & (opcode_mask | repeated_flags)) | (code.number & 0xF)
+pub data Answer { code: Code, records: List<Record> = [] }
+
+pub table record_type(record: Record) -> Type {
+  :address(:v4(_))    => :a
+  :address(:v6(_, _)) => :aaaa
+  :text(_)            => :txt
 }
 
 // The reply to a message whose question couldn't be read.
@@ -27,16 +43,75 @@ pub fn header_only(header: Header, code: Code) -> List<u8> {
   out
 }
 
-pub fn encode(query: Query, code: Code) -> List<u8> {
+// If the records don't all fit, the reply has those that do, and is marked as truncated.
+pub fn encode(query: Query, answer: Answer) -> List<u8> {
+  var section = Section { room: room_for_records(query) }
+  for record in answer.records { section.add(record_type(record), record_data(record)) }
+
   var out = List<u8>()
   out.put_be16(query.header.id)
-  out.put_be16(reply_flags(query.header, code))
+  out.put_be16(
+    reply_flags(query.header, answer.code) | (if section.is_truncated { truncated_flag } else { 0 })
+  )
   out.put_be16(1)
-  out.put_be16(0)
+  out.put_be16(section.count)
   out.put_be16(0)
   out.put_be16(if query.edns is none { 0 } else { 1 })
   out.extend(query.question)
-  if query.edns is not none { put_opt(edit out, code) }
+  out.extend(section.bytes)
+  if query.edns is not none { put_opt(edit out, answer.code) }
+  out
+}
+
+// The low four bits of a code go in the header, and the rest in the OPT record.
+fn reply_flags(header: Header, code: Code) -> u16 {
+  authority = if code.is_authoritative { authoritative_flag } else { 0 }
+  response_flag | authority | (header.flags & (opcode_mask | repeated_flags)) | (code.number & 0xF)
+}
+
+fn room_for_records(query: Query) -> Int {
+  room = match query.edns {
+    none => size_without_edns
+    some(edns) => Int(edns.payload_size).clamp(size_without_edns, max_datagram_size) - opt_size
+  }
+
+  room - header_size - query.question.size
+}
+
+// A record's name, as a pointer, and its type, class, TTL and size.
+const record_header_size = 12
+
+// The answer section of a reply. Once a record doesn't fit, it takes no more.
+type Section { room: Int, bytes: List<u8> = [], count: u16 = 0, is_truncated: Bool = false }
+
+fn Section.add(edit self, kind: Type, contents: [u8]) {
+  if @bytes.size + record_header_size + contents.size > @room { @is_truncated = true }
+  if @is_truncated { return }
+  @bytes.put_be16(0xC000 | u16(header_size))
+  @bytes.put_be16(kind.number)
+  @bytes.put_be16(query.internet_class)
+  @bytes.put_be32(ttl_seconds)
+  @bytes.put_be16(u16(contents.size))
+  @bytes.extend(contents)
+  @count += 1
+}
+
+fn record_data(record: Record) -> List<u8> {
+  match record {
+    :address(address) => address.bytes()
+    :text(text) => text_data(text)
+  }
+}
+
+// A text is sent as one or more strings, each after its size.
+fn text_data(text: [u8]) -> List<u8> {
+  if text.is_empty() { return [0] }
+  var out = List<u8>()
+  for string in text.chunks(max_string_size) {
+    out.push(u8(string.size))
+    out.extend(string)
+  }
+
   out
 }
 

@@ -1,19 +1,22 @@
 // Turns a datagram into its reply, without using the network.
-import ./query { Query, Type }
-import ./reply { Code }
+import ./query { Query, Type, any_class, internet_class }
+import ./reply { Answer, Code }
+import ./view { View }
 
 // Returns none if the datagram should get no reply.
-pub fn respond(datagram: [u8]) -> List<u8>? {
+pub fn respond(view: View, datagram: [u8]) -> List<u8>? {
   match query.parse(datagram) {
     :ignored => none
     :malformed(header) => reply.header_only(header, :format_error)
     :unknown_opcode(header) => reply.header_only(header, :not_implemented)
-    :query(asked) => reply.encode(asked, refusal(asked) else Code.refused)
+    :query(asked) => reply.encode(asked, answer(view, asked))
   }
 }
 
-const internet_class = 1
-const any_class = 255
+fn answer(view: View, asked: Query) -> Answer {
+  if refusal(asked) is some(code) { return Answer { code } }
+  view.answer(asked.name, asked.type_number)
+}
 
 // Why a query isn't served, whatever its name.
 fn refusal(asked: Query) -> Code? {

@@ -1,6 +1,16 @@
-import ./client { a, code_of, query_for, with_edns }
+import ./client { a, code_of, is_truncated, query_for, records_of, txt, with_edns }
+import ./config
 
-fn reply_to(datagram: [u8]) -> List<u8> { respond(datagram) else panic("there was no reply") }
+fn respond_with(shared: Str, datagram: [u8]) -> List<u8>? {
+  common = config.parse_shared(shared)
+  respond(View { common }, datagram)
+}
+
+const one_site = "www.acme.test A 10.0.0.1"
+
+fn reply_to(datagram: [u8], shared: Str = one_site) -> List<u8> {
+  respond_with(shared, datagram) else panic("there was no reply")
+}
 
 fn with_byte(take datagram: List<u8>, at: Int, byte: u8) -> List<u8> {
   datagram[at] = byte
@@ -14,8 +24,8 @@ test "a reply repeats the id and the question, with its letter case" {
 
 test "a response, or less than a header, gets no reply" {
   asked = query_for("www.other", a)
-  expect respond(with_byte(asked, 2, 0x81)) is none
-  expect respond(asked[..each(0..12)]) is none
+  expect respond_with(one_site, with_byte(asked, 2, 0x81)) is none
+  expect respond_with(one_site, asked[..each(0..12)]) is none
 }
 
 test "a query that is cut short is a format error" {
@@ -55,8 +65,47 @@ test "EDNS is answered in kind, and a later version gets BADVERS" {
 test "a damaged query gets a reply with its id, or none" (damage: List<(u8, u8)>, tail: List<u8>) {
   var datagram = with_edns(query_for("www.acme.test", a), 1232) + tail
   for (at, byte) in damage { datagram[at % datagram.size] = byte }
-  match respond(datagram) {
+  match respond_with(one_site, datagram) {
     some(sent) => expect datagram[2] < 0x80 and sent[..2] == datagram[..2] and sent[2] >= 0x80
     none => expect datagram[2] >= 0x80
+  }
+}
+
+test "an answer is authoritative, and points to the question's name" {
+  asked = query_for("www.acme.test", a)
+  header: List<u8> = [0x12, 0x34, 0x85, 0, 0, 1, 0, 1, 0, 0, 0, 0]
+  record: List<u8> = [0xC0, 12, 0, 1, 0, 1, 0, 0, 0, 5, 0, 4, 10, 0, 0, 1]
+  expect reply_to(asked) == concat([header, asked[12..], record])
+}
+
+test "only the Internet class is served" {
+  asked = query_for("www.acme.test", a)
+  expect code_of(reply_to(with_byte(asked, asked.size - 1, 3))) == "REFUSED"
+  expect code_of(reply_to(with_byte(asked, asked.size - 1, 255))) == "NOERROR"
+}
+
+test "a label that holds a dot isn't two labels" {
+  asked = with_byte(query_for("www-acme.test", a), 16, '.')
+  expect code_of(reply_to(asked)) == "REFUSED"
+}
+
+test "a text of any size arrives whole" {
+  text = "x".repeat(each(0, 1, 255, 256, 510, 3000))
+  sent = reply_to(with_edns(query_for("t", txt), 4096), shared: "t TXT {text}")
+  expect records_of(sent) == ["t TXT {text}"]
+}
+
+test "a reply has as many records as the client has room for" {
+  shared = List.filled_by(300, n => "www A 10.0.{n / 256}.{n % 256}").join("\n")
+  asked = query_for("www", a)
+  for (datagram, limit) in [
+    (asked, 512),
+    (with_edns(asked, 0), 512),
+    (with_edns(asked, 1232), 1232),
+    (with_edns(asked, 65535), 4096),
+  ] {
+    sent = reply_to(datagram, shared)
+    expect is_truncated(sent) and limit - 16 < sent.size <= limit
+    expect records_of(sent).size == (sent.size - datagram.size) / 16
   }
 }

@@ -1,0 +1,34 @@
+// One layer of records: the shared ones, a team's or a developer's.
+import addr { Addr }
+import ./name { Name }
+
+// Any record of this size fits in the largest reply, whatever its name.
+pub const max_text_size = 3000
+
+pub type TextValue = Text where it.size <= max_text_size
+pub type Record = address(Addr) | text(TextValue)
+
+// All that one layer says about one name.
+pub type Entry = records(List<Record>)
+
+// Adds what another line says about the same name.
+pub fn Entry.merge(edit self, other: Entry) {
+  :records(records) = edit self
+  :records(more) = other
+  for record in more { records.push_unique(record) }
+}
+
+pub type Layer {
+  pub readonly entries: Map<Name, Entry> = Map(),
+  ancestors: Set<Name> = Set(),  // of the names that have records
+}
+
+pub fn Layer.new() -> Layer { Layer {} }
+
+pub fn Layer.add(edit self, name: Name, take entry: Entry) {
+  @ancestors.extend(name.ancestors())
+  if edit @entries.get(name) is some(existing) { return existing.merge(entry) }
+  @entries[name] = entry
+}
+
+pub fn Layer.has_names_under(self, name: Name) -> Bool { @ancestors.has(name) }
