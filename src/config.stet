@@ -1,8 +1,9 @@
 // Reads the text of the configuration files. README.md gives their format.
-import addr
+import addr { Addr }
+import ./directory { Developer, Directory }
 import ./layer { Entry, Layer, TextValue, max_text_size }
 import ./name { Name }
-import ./view { Common }
+import ./view { Common, Overrides }
 import ./zones { Zones }
 
 // What's wrong with a line.
@@ -14,7 +15,16 @@ pub Mistake is Shown {
   fn text(self) -> Text { "{@file}:{@line_number}: {@reason}" }
 }
 
-pub fn parse_shared(text: Str) -> Common fails Mistake {
+pub data Files { shared: Text, teams: Text = "", people: Text = "" }
+
+pub fn parse(files: Files) -> Directory fails Mistake {
+  common = parse_shared(files.shared)
+  teams = parse_teams(files.teams)
+  People { personal, developers } = parse_people(files.people, teams)
+  Directory { common, teams, personal, developers }
+}
+
+fn parse_shared(text: Str) -> Common fails Mistake {
   var zones = Zones.new(), shared = Layer.new()
   for_each_line("shared.txt", text, line => {
     match first_word(line) {
@@ -24,6 +34,67 @@ pub fn parse_shared(text: Str) -> Common fails Mistake {
   })
 
   Common { zones, shared }
+}
+
+fn parse_teams(text: Str) -> Map<Text, Overrides> fails Mistake {
+  parse_sections("teams.txt", text, (section, line) => add_record(edit section.layer, line))
+}
+
+data People { personal: Map<Text, Overrides>, developers: Map<Addr, Developer> }
+
+fn parse_people(text: Str, teams: Map<Text, Overrides>) -> People fails Mistake {
+  var owners = Map<Addr, Text>(), team_of = Map<Text, Text>()
+  personal = parse_sections("people.txt", text, (section, line) => {
+    match first_word(line) {
+      ("$address", word) => {
+        address = addr.parse(word) else fail Problem { reason: "`{word}` isn't an IP address" }
+        owner = owners.get_or_insert(address.unmapped(), section.owner)
+        if owner != section.owner { fail Problem { reason: "{word} already belongs to {owner}" } }
+      }
+      ("$team", team) => {
+        if not teams.has(team) { fail Problem { reason: "teams.txt has no [{team}]" } }
+        if team_of.has(section.owner) { fail Problem { reason: "a developer has only one team" } }
+        team_of[section.owner] = team
+      }
+      else => add_record(edit section.layer, line)
+    }
+  })
+
+  var developers = Map<Addr, Developer>()
+  for address, owner in owners {
+    developers[address] = Developer { name: owner, team: team_of.get(owner) }
+  }
+
+  People { personal, developers }
+}
+
+// Reads a file in which each owner's lines follow a heading such as [ann].
+fn parse_sections(
+  file: Str,
+  text: Str,
+  read_line: fn(edit Overrides, Str) fails Problem,
+) -> Map<Text, Overrides> fails Mistake {
+  var sections = Map<Text, Overrides>(), current = ""
+  for_each_line(file, text, line => {
+    if line.starts_with("[") {
+      current = parse_heading(line)
+      if sections.has(current) { fail Problem { reason: "there's already a [{current}]" } }
+      sections[current] = Overrides { owner: current, layer: Layer.new() }
+    } else {
+      edit section = sections.get(current) else fail Problem { reason: "expected a [name] first" }
+      read_line(edit section, line)
+    }
+  })
+
+  sections
+}
+
+fn parse_heading(line: Str) -> Text fails Problem {
+  if line.strip_prefix("[")?.strip_suffix("]") is some(owner) and owner.words().list() == [owner] {
+    return owner
+  }
+
+  fail Problem { reason: "a heading is one word in brackets" }
 }
 
 // Skips blank lines and comments, and says where any problem is.
@@ -49,9 +120,11 @@ fn parse_name(word: Str) -> Name fails Problem {
   name.parse(word) else fail Problem { reason: "`{word}` isn't a domain name" }
 }
 
-fn add_record(edit layer: Layer, line: Str) fails Problem {
+fn add_record(edit into: Layer, line: Str) fails Problem {
   (owner, rest) = first_word(line)
-  layer.add(parse_name(owner), parse_entry(rest))
+  into.add(parse_name(owner), parse_entry(rest)) catch layer.Conflict(_) {
+    fail Problem { reason: "`{owner}` can't have HIDE beside another record" }
+  }
 }
 
 // Reads what follows the name on a line, such as "A 10.0.0.1".
@@ -63,7 +136,8 @@ fn parse_entry(text: Str) -> Entry fails Problem {
     ("AAAA", some(:v6(high, low))) => :records([:address(:v6(high, low))])
     ("AAAA", _) => fail Problem { reason: "`{value}` isn't an IPv6 address" }
     ("TXT", _) => :records([:text(parse_text(value))])
-    else => fail Problem { reason: "expected A, AAAA or TXT after the name" }
+    ("HIDE", _) if value.is_empty() => :hidden
+    else => fail Problem { reason: "expected A, AAAA, TXT or a bare HIDE after the name" }
   }
 }
 

@@ -1,6 +1,12 @@
-fn shared_mistake(text: Str) -> Text {
-  _ = parse_shared(text) catch mistake { return "{mistake}" }
+fn mistake_in(files: Files) -> Text {
+  _ = parse(files) catch mistake { return "{mistake}" }
   "no mistake"
+}
+
+fn shared_mistake(shared: Str) -> Text { mistake_in(Files { shared }) }
+
+fn people_mistake(people: Str) -> Text {
+  mistake_in(Files { shared: "", teams: "[web]\n[ops]", people })
 }
 
 test "a mistake in a record is reported with its file and line" {
@@ -21,4 +27,32 @@ test "a text has at most 3,000 bytes" {
 
 test "tabs, CR LF, a byte-order mark and lower-case types are accepted" {
   expect shared_mistake("\u{FEFF}$zone\tacme\r\n  www.acme.\ta\t10.0.0.1 \r\n") == "no mistake"
+}
+
+test "two developers can't have the same address, however it's written" {
+  second = each("10.0.0.1", "::ffff:10.0.0.1")
+  expect people_mistake("[ann]\n$address 10.0.0.1\n[bob]\n$address {second}")
+    == "people.txt:4: {second} already belongs to ann"
+}
+
+test "a line can't end up in the wrong developer's section" {
+  expect people_mistake("www A 10.0.0.1") == "people.txt:1: expected a [name] first"
+  expect people_mistake("[ann]\n[bob]\n[ann]") == "people.txt:3: there's already a [ann]"
+  expect people_mistake("[ann]\n{each("[bob", "[]", "[b b]", "[ bob]", "[bob] x")}")
+    == "people.txt:2: a heading is one word in brackets"
+  expect people_mistake("[ann]\nbob]") == "people.txt:2: `bob]` isn't a domain name"
+}
+
+test "a developer has real addresses and at most one team, and can't add a zone" {
+  expect people_mistake("[ann]\n$address laptop") == "people.txt:2: `laptop` isn't an IP address"
+  expect people_mistake("[ann]\n$team qa") == "people.txt:2: teams.txt has no [qa]"
+  expect people_mistake("[ann]\n$team web\n$team ops")
+    == "people.txt:3: a developer has only one team"
+  expect people_mistake("[ann]\n$zone acme") == "people.txt:2: `$zone` isn't a domain name"
+}
+
+test "one layer can't both hide a name and give it records" {
+  teams = each("[web]\nwww HIDE\nwww A 10.0.0.1", "[web]\nwww A 10.0.0.1\nwww HIDE")
+  expect mistake_in(Files { shared: "", teams }).starts_with("teams.txt:3: `www` can't have ")
+  expect people_mistake("[ann]\nwww HIDE A").starts_with("people.txt:2: expected A, ")
 }

@@ -9,12 +9,16 @@ pub type TextValue = Text where it.size <= max_text_size
 pub type Record = address(Addr) | text(TextValue)
 
 // All that one layer says about one name.
-pub type Entry = records(List<Record>)
+pub type Entry = records(List<Record>) | hidden
+
+// Two lines of one layer say things about a name that can't both be true.
+pub data Conflict {}
 
 // Adds what another line says about the same name.
-pub fn Entry.merge(edit self, other: Entry) {
-  :records(records) = edit self
-  :records(more) = other
+pub fn Entry.merge(edit self, other: Entry) fails Conflict {
+  if self == other { return }
+  :records(records) = edit self else fail Conflict {}
+  :records(more) = other else fail Conflict {}
   for record in more { records.push_unique(record) }
 }
 
@@ -25,8 +29,8 @@ pub type Layer {
 
 pub fn Layer.new() -> Layer { Layer {} }
 
-pub fn Layer.add(edit self, name: Name, take entry: Entry) {
-  @ancestors.extend(name.ancestors())
+pub fn Layer.add(edit self, name: Name, take entry: Entry) fails Conflict {
+  if entry is not :hidden { @ancestors.extend(name.ancestors()) }
   if edit @entries.get(name) is some(existing) { return existing.merge(entry) }
   @entries[name] = entry
 }

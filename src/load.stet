@@ -3,10 +3,16 @@ import io
 import settings
 import system
 import ./config
-import ./view { Common }
+import ./directory { Directory }
 
-pub fn load(folder: Path) -> Common fails settings.Invalid {
-  config.parse_shared(read("{folder}/shared.txt")) catch config.Mistake(mistake) {
+pub fn load(folder: Path) -> Directory fails settings.Invalid {
+  files = config.Files {
+    shared: read("{folder}/shared.txt"),
+    teams: read("{folder}/teams.txt"),
+    people: read("{folder}/people.txt"),
+  }
+
+  config.parse(files) catch config.Mistake(mistake) {
     fail settings.invalid("--config", "{system.unquoted_line("{mistake}")}")
   }
 }

@@ -6,11 +6,15 @@ with scenarios
 
 const arguments = "--listen 127.0.0.1:8090 --config config"
 
-fn with_server(scenario: fn()) {
+fn with_server(people: Str = "[ann]", scenario: fn()) {
   scenarios.run(
     main,
     settings: arguments.words().list(),
-    files: [("config/shared.txt", "$zone acme.test\nwww.acme.test A 10.0.0.1")],
+    files: [
+      ("config/shared.txt", "$zone acme.test\nwww.acme.test A 10.0.0.1"),
+      ("config/teams.txt", "[web]"),
+      ("config/people.txt", people),
+    ],
     scenario,
   )
 }
@@ -49,5 +53,19 @@ test "the server doesn't start with a mistake in its files, or without one of th
     scenarios.remove_file("config/shared.txt")
     missing = run_command(arguments)
     expect missing.exit_code == 2 and missing.stderr.contains("shared.txt")
+  })
+}
+
+test "the view is chosen by the address that the query came from" {
+  people = """
+    [ann]
+    $address 127.0.0.2
+    www.acme.test A 192.168.0.2
+    [bob]
+    $address 127.0.0.1
+    www.acme.test A 192.168.0.1
+    """
+  with_server(people, () => {
+    expect ask("www.acme.test") == "NOERROR, www.acme.test A 192.168.0.1"
   })
 }

@@ -1,15 +1,17 @@
 // Turns a datagram into its reply, without using the network.
+import addr { Addr }
+import ./directory { Directory }
 import ./query { Query, Type, any_class, internet_class }
 import ./reply { Answer, Code }
 import ./view { View }
 
 // Returns none if the datagram should get no reply.
-pub fn respond(view: View, datagram: [u8]) -> List<u8>? {
+pub fn respond(directory: Directory, caller: Addr, datagram: [u8]) -> List<u8>? {
   match query.parse(datagram) {
     :ignored => none
     :malformed(header) => reply.header_only(header, :format_error)
     :unknown_opcode(header) => reply.header_only(header, :not_implemented)
-    :query(asked) => reply.encode(asked, answer(view, asked))
+    :query(asked) => reply.encode(asked, answer(directory.view_for(caller), asked))
   }
 }
 

@@ -2,8 +2,7 @@ import ./client { a, code_of, is_truncated, query_for, records_of, txt, with_edn
 import ./config
 
 fn respond_with(shared: Str, datagram: [u8]) -> List<u8>? {
-  common = config.parse_shared(shared)
-  respond(View { common }, datagram)
+  respond(config.parse(config.Files { shared }), :v4(1), datagram)
 }
 
 const one_site = "www.acme.test A 10.0.0.1"
