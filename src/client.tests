@@ -2,6 +2,7 @@
 import addr
 
 pub const a: u16 = 1
+pub const cname: u16 = 5
 pub const txt: u16 = 16
 pub const aaaa: u16 = 28
 pub const any_type: u16 = 255
@@ -68,6 +69,7 @@ pub fn records_of(reply: [u8]) -> List<Text> {
     contents = reply[fields + 10..at]
     records.push(match (number_at(reply, fields), addr.from_bytes(contents)) {
       (1, some(address)) => "{owner} A {address}"
+      (5, _) => "{owner} CNAME {name_at(reply, fields + 10).0}"
       (16, _) => "{owner} TXT {joined_strings(contents)}"
       (28, some(address)) => "{owner} AAAA {address}"
       else => panic("the record isn't of a known type")

@@ -123,7 +123,7 @@ fn parse_name(word: Str) -> Name fails Problem {
 fn add_record(edit into: Layer, line: Str) fails Problem {
   (owner, rest) = first_word(line)
   into.add(parse_name(owner), parse_entry(rest)) catch layer.Conflict(_) {
-    fail Problem { reason: "`{owner}` can't have HIDE beside another record" }
+    fail Problem { reason: "`{owner}` can't have CNAME or HIDE beside another record" }
   }
 }
 
@@ -136,8 +136,9 @@ fn parse_entry(text: Str) -> Entry fails Problem {
     ("AAAA", some(:v6(high, low))) => :records([:address(:v6(high, low))])
     ("AAAA", _) => fail Problem { reason: "`{value}` isn't an IPv6 address" }
     ("TXT", _) => :records([:text(parse_text(value))])
+    ("CNAME", _) => :alias(parse_name(value))
     ("HIDE", _) if value.is_empty() => :hidden
-    else => fail Problem { reason: "expected A, AAAA, TXT or a bare HIDE after the name" }
+    else => fail Problem { reason: "expected A, AAAA, TXT, CNAME or a bare HIDE after the name" }
   }
 }
 

@@ -56,3 +56,9 @@ test "one layer can't both hide a name and give it records" {
   expect mistake_in(Files { shared: "", teams }).starts_with("teams.txt:3: `www` can't have ")
   expect people_mistake("[ann]\nwww HIDE A").starts_with("people.txt:2: expected A, ")
 }
+
+test "an alias is its name's only record in a layer" {
+  expect shared_mistake("www CNAME a\nwww {each("CNAME b", "A 10.0.0.1", "HIDE")}")
+    == "shared.txt:2: `www` can't have CNAME or HIDE beside another record"
+  expect shared_mistake("www CNAME a\nwww CNAME A.") == "no mistake"
+}

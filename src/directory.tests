@@ -1,4 +1,4 @@
-import ./client { a, aaaa, any_type, query_for, summary, txt }
+import ./client { a, aaaa, any_type, cname, query_for, summary, txt }
 import ./config
 import ./respond { respond }
 
@@ -12,6 +12,10 @@ const shared = """
   www.acme.test     TXT   "v=1  # staging"
   api.v2.acme.test  A     10.0.0.3
   www.client.com    A     10.0.0.4
+  shop.acme.test    CNAME  www.acme.test
+  old.acme.test     CNAME  shop.acme.test
+  gone.acme.test    CNAME  nothing.acme.test
+  cdn.acme.test     CNAME  cdn.example.net
   """
 
 const teams = """
@@ -37,6 +41,8 @@ const people = """
   [cy]
   $address 192.168.0.3
   www.acme.test  HIDE
+  cdn.acme.test  A  127.0.0.1
+  nothing.acme.test  CNAME  gone.acme.test
   """
 
 const ann = "192.168.0.1"
@@ -91,4 +97,32 @@ test "nobody else can tell that a developer has added a name" {
   expect ask("idea.acme.test", by: ann) == "NOERROR"
   expect ask(each("idea.acme.test", "new.idea.acme.test"), by: each(bob, cy, stranger))
     == "NXDOMAIN"
+}
+
+test "an alias is followed in the caller's own view" {
+  chain = "old.acme.test CNAME shop.acme.test, shop.acme.test CNAME www.acme.test"
+  expect ask("old.acme.test", aaaa) == "NOERROR, {chain}, www.acme.test AAAA fd00::1"
+  expect ask("old.acme.test", by: ann) == "NOERROR, {chain}, www.acme.test A 127.0.0.1"
+  expect ask("old.acme.test", aaaa, by: ann) == "NOERROR, {chain}"
+  expect ask("old.acme.test", by: cy) == "NXDOMAIN, {chain}"
+}
+
+test "an alias isn't followed if it's what was asked for" {
+  expect ask("old.acme.test", each(cname, any_type))
+    == "NOERROR, old.acme.test CNAME shop.acme.test"
+}
+
+test "an alias may lead nowhere, or out of the zones" {
+  expect ask("gone.acme.test") == "NXDOMAIN, gone.acme.test CNAME nothing.acme.test"
+  expect ask("cdn.acme.test") == "NOERROR, cdn.acme.test CNAME cdn.example.net"
+}
+
+test "an override hides a lower layer's alias" {
+  expect ask("cdn.acme.test", by: cy) == "NOERROR, cdn.acme.test A 127.0.0.1"
+  expect ask("cdn.acme.test", each(aaaa, cname), by: cy) == "NOERROR"
+}
+
+test "an override that closes a loop of aliases fails only for its owner" {
+  expect ask("gone.acme.test", by: cy) == "SERVFAIL"
+  expect ask("gone.acme.test", by: ann).starts_with("NXDOMAIN")
 }

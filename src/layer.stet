@@ -9,7 +9,7 @@ pub type TextValue = Text where it.size <= max_text_size
 pub type Record = address(Addr) | text(TextValue)
 
 // All that one layer says about one name.
-pub type Entry = records(List<Record>) | hidden
+pub type Entry = records(List<Record>) | alias(Name) | hidden
 
 // Two lines of one layer say things about a name that can't both be true.
 pub data Conflict {}

@@ -51,6 +51,19 @@ pub fn Name.ancestors(self) -> List<Name> {
   found
 }
 
+// Each label after its size, and then a zero. This is for a name from `parse`, which has no
+// escapes.
+pub fn Name.wire_form(self) -> List<u8> {
+  var out = List<u8>()
+  for label in @text.split('.') {
+    out.push(u8(label.size))
+    out.extend(label)
+  }
+
+  out.push(0)
+  out
+}
+
 expect parse("WWW.Acme.") == from_labels(["www".bytes, "acme".bytes])
 expect parse(each("", ".", "a..b", ".a", "a b", "*.a", "é.a", "x".repeat(64))) is none
 expect parse("a.b.c")?.ancestors().map(above => "{above}") == ["b.c", "c"]

@@ -1,5 +1,6 @@
 // Writes DNS replies.
 import ./layer { Record }
+import ./name { Name }
 import ./query { Header, Query, Type, header_size, opcode_mask, response_flag }
 
 pub const max_datagram_size = 4096
@@ -20,13 +21,16 @@ const repeated_flags: u16 = 0x0110
 pub table Code    | number: u16 | is_authoritative: Bool {
   no_error        | 0           | true
   format_error    | 1           | false
+  server_failure  | 2           | false
   no_such_name    | 3           | true
   not_implemented | 4           | false
   refused         | 5           | false
   bad_version     | 16          | false
 }
 
-pub data Answer { code: Code, records: List<Record> = [] }
+// Each of `aliases` is the target of the one before, starting from the name that was asked for. The
+// records belong to the last name in that chain.
+pub data Answer { code: Code, aliases: List<Name> = [], records: List<Record> = [] }
 
 pub table record_type(record: Record) -> Type {
   :address(:v4(_))    => :a
@@ -45,7 +49,8 @@ pub fn header_only(header: Header, code: Code) -> List<u8> {
 
 // If the records don't all fit, the reply has those that do, and is marked as truncated.
 pub fn encode(query: Query, answer: Answer) -> List<u8> {
-  var section = Section { room: room_for_records(query) }
+  var section = Section { room: room_for_records(query), start: header_size + query.question.size }
+  for target in answer.aliases { section.add_alias(target) }
   for record in answer.records { section.add(record_type(record), record_data(record)) }
 
   var out = List<u8>()
@@ -82,12 +87,25 @@ fn room_for_records(query: Query) -> Int {
 const record_header_size = 12
 
 // The answer section of a reply. Once a record doesn't fit, it takes no more.
-type Section { room: Int, bytes: List<u8> = [], count: u16 = 0, is_truncated: Bool = false }
+type Section {
+  room: Int,
+  start: Int,                   // where it will be in the reply
+  owner_at: Int = header_size,  // where the reply has the name that the next record belongs to
+  bytes: List<u8> = [],
+  count: u16 = 0,
+  is_truncated: Bool = false,
+}
+
+fn Section.add_alias(edit self, target: Name) {
+  target_at = @start + @bytes.size + record_header_size
+  @add(:cname, target.wire_form())
+  @owner_at = target_at
+}
 
 fn Section.add(edit self, kind: Type, contents: [u8]) {
   if @bytes.size + record_header_size + contents.size > @room { @is_truncated = true }
   if @is_truncated { return }
-  @bytes.put_be16(0xC000 | u16(header_size))
+  @bytes.put_be16(0xC000 | u16(@owner_at))
   @bytes.put_be16(kind.number)
   @bytes.put_be16(query.internet_class)
   @bytes.put_be32(ttl_seconds)

@@ -108,3 +108,17 @@ test "a reply has as many records as the client has room for" {
     expect records_of(sent).size == (sent.size - datagram.size) / 16
   }
 }
+
+test "a chain of 16 aliases is followed, and no longer one" {
+  shared = "n17 A 10.0.0.1\n{List.filled_by(17, n => "n{n} CNAME n{n + 1}").join("\n")}"
+  records = records_of(reply_to(query_for("n1", a), shared))
+  expect records.size == 17 and records[16] == "n17 A 10.0.0.1"
+  expect code_of(reply_to(query_for("n0", a), shared)) == "SERVFAIL"
+}
+
+test "a record isn't sent without the alias that leads to it" {
+  long = List.filled(4, "x".repeat(60)).join(".")
+  shared = "a.{long} CNAME b.{long}\nb.{long} A 10.0.0.1"
+  sent = reply_to(query_for("a.{long}", a), shared)
+  expect is_truncated(sent) and records_of(sent).is_empty()
+}

@@ -5,6 +5,9 @@ import ./query { Type }
 import ./reply { Answer, record_type }
 import ./zones { Zones }
 
+// An answer that needs more aliases than this is taken to be a loop.
+pub const max_aliases = 16
+
 // What's the same for every caller.
 pub data Common { zones: Zones, shared: Layer }
 
@@ -26,14 +29,32 @@ fn View.entry(self, name: Name) -> read Entry? {
     else @common.shared.entries.get(name)
 }
 
+// Aliases are followed within this view, so an override of a name also applies to its aliases.
 pub fn View.answer(self, name: Name, type_number: u16) -> Answer {
-  match @entry(name) {
-    some(:records(records)) => Answer {
-      code: :no_error,
-      records: records.filter(record => is_asked(record, type_number)),
+  wants_the_alias = type_number == Type.cname.number or type_number == Type.all_types.number
+  var aliases = List<Name>()
+  loop {
+    current = aliases.last() else name
+    match @entry(current) {
+      some(:records(records)) => {
+        asked = records.filter(record => is_asked(record, type_number))
+        return Answer { code: :no_error, aliases, records: asked }
+      }
+      some(:alias(target)) => {
+        if aliases.size >= max_aliases { return Answer { code: :server_failure } }
+        aliases.push(target)
+        if wants_the_alias { return Answer { code: :no_error, aliases } }
+      }
+      some(:hidden) => return Answer { code: :no_such_name, aliases }
+      none if @common.zones.covers(current) => {
+        return Answer {
+          code: if @is_implied(current) { :no_error } else { :no_such_name },
+          aliases,
+        }
+      }
+      // An alias that leads out of the zones is left for the client to follow.
+      none => return Answer { code: if aliases.is_empty() { :refused } else { :no_error }, aliases }
     }
-    some(:hidden) => Answer { code: :no_such_name }
-    none => Answer { code: @code_without_entry(name) }
   }
 }
 
@@ -41,12 +62,11 @@ fn is_asked(record: Record, type_number: u16) -> Bool {
   type_number == Type.all_types.number or type_number == record_type(record).number
 }
 
-// A name that has others under it exists, since NXDOMAIN would deny those too (RFC 8020).
-fn View.code_without_entry(self, name: Name) -> reply.Code {
-  if not @common.zones.covers(name) { return :refused }
-  exists = @common.zones.has_top_at_or_under(name)
+// A name without records exists if it has others under it, since NXDOMAIN would deny those too
+// (RFC 8020).
+fn View.is_implied(self, name: Name) -> Bool {
+  @common.zones.has_top_at_or_under(name)
     or @common.shared.has_names_under(name)
     or @team?.layer.has_names_under(name) == true
     or @personal?.layer.has_names_under(name) == true
-  if exists { :no_error } else { :no_such_name }
 }
