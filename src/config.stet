@@ -1,10 +1,17 @@
 // Reads the text of the configuration files. README.md gives their format.
 import addr { Addr }
 import ./directory { Developer, Directory }
-import ./layer { Entry, Layer, TextValue, max_text_size }
-import ./name { Name }
+import ./explain
+import ./layer { Entry, Layer }
+import ./name { Name, max_name_size }
 import ./view { Common, Overrides }
 import ./zones { Zones }
+
+// A text of this size fits in the largest reply, whatever its name.
+const max_text_size = 3000
+
+// This leaves room to ask for the name's explanation.
+const max_owner_size = max_name_size - explain.label.size - 1
 
 // What's wrong with a line.
 type Problem { reason: Text }
@@ -120,9 +127,23 @@ fn parse_name(word: Str) -> Name fails Problem {
   name.parse(word) else fail Problem { reason: "`{word}` isn't a domain name" }
 }
 
+// Reads a name that's to have records.
+fn parse_owner(word: Str) -> Name fails Problem {
+  owner = parse_name(word)
+  if owner.size() > max_owner_size {
+    fail Problem { reason: "a name has at most {max_owner_size} bytes" }
+  }
+
+  if owner.without_first_label(explain.label) is not none {
+    fail Problem { reason: "names that begin with {explain.label} are kept for explanations" }
+  }
+
+  owner
+}
+
 fn add_record(edit into: Layer, line: Str) fails Problem {
   (owner, rest) = first_word(line)
-  into.add(parse_name(owner), parse_entry(rest)) catch layer.Conflict(_) {
+  into.add(parse_owner(owner), parse_entry(rest)) catch layer.Conflict(_) {
     fail Problem { reason: "`{owner}` can't have CNAME or HIDE beside another record" }
   }
 }
@@ -142,7 +163,11 @@ fn parse_entry(text: Str) -> Entry fails Problem {
   }
 }
 
-fn parse_text(value: Str) -> TextValue fails Problem {
+fn parse_text(value: Str) -> Text fails Problem {
   unquoted = value.strip_prefix(`"`)?.strip_suffix(`"`) else value
-  TextValue.of(unquoted) else fail Problem { reason: "a text has at most {max_text_size} bytes" }
+  if unquoted.size > max_text_size {
+    fail Problem { reason: "a text has at most {max_text_size} bytes" }
+  }
+
+  unquoted
 }

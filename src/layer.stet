@@ -2,11 +2,7 @@
 import addr { Addr }
 import ./name { Name }
 
-// Any record of this size fits in the largest reply, whatever its name.
-pub const max_text_size = 3000
-
-pub type TextValue = Text where it.size <= max_text_size
-pub type Record = address(Addr) | text(TextValue)
+pub type Record = address(Addr) | text(Text)
 
 // All that one layer says about one name.
 pub type Entry = records(List<Record>) | alias(Name) | hidden

@@ -40,6 +40,14 @@ pub fn from_labels(labels: [[u8]]) -> Name {
   Name { text }
 }
 
+pub fn Name.size(self) -> Int { @text.size }
+
+// Returns none unless the name has this label first, and others after it.
+pub fn Name.without_first_label(self, label: Str) -> Name? {
+  (first, rest) = @text.cut('.')
+  if first == label { Name { text: try rest } } else { none }
+}
+
 // The names above this one, nearest first, without the root.
 pub fn Name.ancestors(self) -> List<Name> {
   var found = List<Name>(), rest: Str = @text

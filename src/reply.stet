@@ -74,7 +74,7 @@ fn reply_flags(header: Header, code: Code) -> u16 {
   response_flag | authority | (header.flags & (opcode_mask | repeated_flags)) | (code.number & 0xF)
 }
 
-fn room_for_records(query: Query) -> Int {
+pub fn room_for_records(query: Query) -> Int {
   room = match query.edns {
     none => size_without_edns
     some(edns) => Int(edns.payload_size).clamp(size_without_edns, max_datagram_size) - opt_size
@@ -85,6 +85,8 @@ fn room_for_records(query: Query) -> Int {
 
 // A record's name, as a pointer, and its type, class, TTL and size.
 const record_header_size = 12
+
+pub fn text_record_size(text: Str) -> Int { record_header_size + text_data(text).size }
 
 // The answer section of a reply. Once a record doesn't fit, it takes no more.
 type Section {

@@ -1,6 +1,7 @@
 // Turns a datagram into its reply, without using the network.
 import addr { Addr }
 import ./directory { Directory }
+import ./explain
 import ./query { Query, Type, any_class, internet_class }
 import ./reply { Answer, Code }
 import ./view { View }
@@ -17,7 +18,14 @@ pub fn respond(directory: Directory, caller: Addr, datagram: [u8]) -> List<u8>? 
 
 fn answer(view: View, asked: Query) -> Answer {
   if refusal(asked) is some(code) { return Answer { code } }
-  view.answer(asked.name, asked.type_number)
+  subject = asked.name.without_first_label(explain.label)
+    else return view.answer(asked.name, asked.type_number)
+  if asked.type_number != Type.txt.number and asked.type_number != Type.all_types.number {
+    return Answer { code: :no_error }
+  }
+
+  records = explain.fit(explain.lines(view, subject), reply.room_for_records(asked))
+  Answer { code: :no_error, records }
 }
 
 // Why a query isn't served, whatever its name.

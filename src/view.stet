@@ -20,13 +20,30 @@ pub data View {
   personal: read Overrides? = none,
 }
 
-// The highest layer that mentions a name supplies all of its records, whatever their type.
-fn View.entry(self, name: Name) -> read Entry? {
+pub type Source = personal(Str) | team(Str) | shared
+
+// What one layer says about a name.
+pub data Finding { source: Source, entry: read Entry }
+
+// The layers that mention a name, from the highest down. The first supplies all of its records,
+// whatever their type, and hides the rest.
+pub fn View.findings(self, name: Name) -> List<Finding> {
   from self
 
-  @personal?.layer.entries.get(name)
-    else @team?.layer.entries.get(name)
-    else @common.shared.entries.get(name)
+  var found = List<Finding>()
+  if @personal is some(personal) and personal.layer.entries.get(name) is some(entry) {
+    found.push(Finding { source: :personal(personal.owner), entry })
+  }
+
+  if @team is some(team) and team.layer.entries.get(name) is some(entry) {
+    found.push(Finding { source: :team(team.owner), entry })
+  }
+
+  if @common.shared.entries.get(name) is some(entry) {
+    found.push(Finding { source: :shared, entry })
+  }
+
+  found
 }
 
 // Aliases are followed within this view, so an override of a name also applies to its aliases.
@@ -35,7 +52,8 @@ pub fn View.answer(self, name: Name, type_number: u16) -> Answer {
   var aliases = List<Name>()
   loop {
     current = aliases.last() else name
-    match @entry(current) {
+    findings = @findings(current)
+    match findings.first()?.entry {
       some(:records(records)) => {
         asked = records.filter(record => is_asked(record, type_number))
         return Answer { code: :no_error, aliases, records: asked }
