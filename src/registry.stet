@@ -1,0 +1,64 @@
+// The saved record of which branch has which preview label. A label is given once and kept for
+// good, even after its branch is deleted, so that an old link never shows another branch.
+import server/rules
+import server/saved_state
+import server/store
+import ./label { Label }
+
+// The store's limit on a key is a little more.
+pub const max_branch_size = 8000
+
+// Each table is the other one, turned around.
+pub type Registry {
+  labels: store.Table<Text, Label> = store.Table(),   // by branch
+  branches: store.Table<Text, Text> = store.Table(),  // by label
+}
+
+pub Registry is store.Tables
+
+pub Registry is saved_state.Stored {
+  fn rules(before: Registry, after: Registry, edit tx: saved_state.Tx) {
+    is_kept = after.labels.all_old_rows(before.labels, _ => false)
+      and after.branches.all_old_rows(before.branches, _ => false)
+    tx.guard_rule("a preview label is never changed or given up", is_kept)
+
+    is_owned = after.labels.all_changes(before.labels, (branch, _, given) => {
+      given is some(label) and after.branches.get(label) == branch
+    })
+
+    tx.guard_rule("a preview label belongs to one branch", is_owned)
+  }
+}
+
+pub const database = saved_state.Database<Registry>.new()
+
+pub fn Registry.label_of(self, branch: Str) -> Label? { @labels.get(branch) }
+
+// Gives each of these branches that has no label the first free one for its stem.
+fn Registry.register(edit self, branches: [Text]) {
+  // With this, many branches that share a stem don't each start again from 1.
+  var next_numbers = Map<Text, u32>()
+  for branch in branches {
+    if @labels.has(branch) { continue }
+    stem = label.stem(branch)
+    edit number = next_numbers.get_or_insert(stem, 1)
+    while @branches.has(label.numbered(stem, number)) { number += 1 }
+    free = label.numbered(stem, number)
+    @labels.insert(branch, free)
+    @branches.insert(free, branch)
+  }
+}
+
+// A change of this many of the longest branches is within the store's limit on its size.
+const branches_per_change = 2000
+
+// Returns once each of the branches has a label that's on disk. It writes nothing if they all do.
+pub fn save_labels(branches: [Text]) -> Frozen<Registry> {
+  before = database.state()
+  unnamed = branches.filter(branch => before.label_of(branch) is none)
+  for batch in unnamed.chunks(branches_per_change) {
+    database.change(rules.no_caller(), (registry, _) => registry.register(batch))
+  }
+
+  database.state()
+}

@@ -1,0 +1,45 @@
+fn labels_after(lists: [List<Text>], branches: [Text]) -> List<Text> {
+  var registry = Registry {}
+  for list in lists { registry.register(list) }
+  branches.map(branch => registry.label_of(branch) else "none")
+}
+
+test "branches that look alike are numbered in the order they arrive" {
+  alike: List<Text> = ["fix/login", "Fix_Login", "fix/login", "fix-login"]
+  expect labels_after([alike], alike) == ["fix-login", "fix-login-2", "fix-login", "fix-login-3"]
+}
+
+test "a branch can't take a numbered label, or lose its own to a number" {
+  expect labels_after([["a", "A"], ["a-2"]], ["A", "a-2"]) == ["a-2", "a-2-2"]
+  expect labels_after([["a-2"], ["a", "A"]], ["A", "a-2"]) == ["a-3", "a-2"]
+}
+
+test "a deleted branch's label waits for it to come back" {
+  expect labels_after([["a/b"], ["a-b"], ["a-b", "a/b"]], ["a/b", "a-b"]) == ["a-b", "a-b-2"]
+}
+
+// So few pieces make many branches with the same stem, and many that look numbered.
+table Piece | text: Str {
+  lower     | "a"
+  upper     | "A"
+  slash     | "/"
+  two       | "-2"
+  long      | "aaaaaaaaaaaaaaaaaaaaaaaaaaaaaaaaaaaaaaaaaaaaaaaaaaa"
+}
+
+test "whatever is added, labels are distinct and stay as they were" (
+  lists: List<List<List<Piece>>>,
+) {
+  var registry = Registry {}, seen = Map<Text, Text>()
+  for list in lists {
+    branches = list.map(pieces => pieces.map(piece => piece.text).join(""))
+    registry.register(branches)
+    for branch in branches {
+      given = registry.label_of(branch) else panic("a branch has no label")
+      if not seen.has(branch) { seen[branch] = given }
+    }
+
+    expect seen.all((branch, given) => registry.label_of(branch) == given)
+    expect Set.of(seen.values()).size == seen.size
+  }
+}
