@@ -1,9 +1,12 @@
 // Reads the text of the configuration files. README.md gives their format.
 import addr { Addr }
+import codec
 import ./directory { Developer, Directory }
 import ./explain
 import ./layer { Entry, Layer }
-import ./name { Name, max_name_size }
+import ./name { Name, max_label_size, max_name_size }
+import ./previews { Previews }
+import ./registry { max_branch_size }
 import ./view { Common, Overrides }
 import ./zones { Zones }
 
@@ -12,6 +15,10 @@ const max_text_size = 3000
 
 // This leaves room to ask for the name's explanation.
 const max_owner_size = max_name_size - explain.label.size - 1
+
+const max_preview_zone_size = max_owner_size - max_label_size - 1
+
+const byte_order_mark = "\u{FEFF}"
 
 // What's wrong with a line.
 type Problem { reason: Text }
@@ -24,6 +31,7 @@ pub Mistake is Shown {
 
 pub data Files { shared: Text, teams: Text = "", people: Text = "" }
 
+// The result has no preview names yet.
 pub fn parse(files: Files) -> Directory fails Mistake {
   common = parse_shared(files.shared)
   teams = parse_teams(files.teams)
@@ -32,15 +40,83 @@ pub fn parse(files: Files) -> Directory fails Mistake {
 }
 
 fn parse_shared(text: Str) -> Common fails Mistake {
+  previews = parse_previews(text)
   var zones = Zones.new(), shared = Layer.new()
+  if previews?.zone is some(zone) { zones.add(zone) }
   for_each_line("shared.txt", text, line => {
     match first_word(line) {
       ("$zone", top) => zones.add(parse_name(top))
-      else => add_record(edit shared, line)
+      ("$preview", _) => {}
+      (owner, _) => {
+        // Such a record would hide some branch's preview from everyone.
+        if previews?.zone is some(zone) and parse_name(owner).ancestors().has(zone) {
+          fail Problem { reason: "the names under {zone} are kept for previews" }
+        }
+
+        add_record(edit shared, line)
+      }
     }
   })
 
-  Common { zones, shared }
+  Common { zones, shared, previews }
+}
+
+// Reads just the lines of shared.txt such as "$preview preview.acme.test A 10.0.0.9".
+fn parse_previews(text: Str) -> Previews? fails Mistake {
+  var found: Previews? = none
+  for_each_line("shared.txt", text, line => {
+    ("$preview", rest) = first_word(line) else return
+    (word, record) = first_word(rest)
+    zone = parse_name(word)
+    if zone.size() > max_preview_zone_size {
+      fail Problem { reason: "a preview zone has at most {max_preview_zone_size} bytes" }
+    }
+
+    entry = parse_entry(record)
+    if entry is :hidden {
+      fail Problem { reason: "previews need a record, and not HIDE" }
+    }
+
+    edit previews = found else {
+      found = Previews { zone, entry }
+      return
+    }
+
+    if zone != previews.zone {
+      fail Problem { reason: "the preview zone is already {previews.zone}" }
+    }
+
+    previews.entry.merge(entry) catch _ { fail conflict(word) }
+  })
+
+  found
+}
+
+// Each line is a branch. There are no comments, since a branch's name may begin with #. Nor need it
+// be UTF-8, and then it's escaped with backslashes, which git doesn't allow in any other name.
+pub fn parse_branches(contents: [u8], common: Common) -> List<Text> fails Mistake {
+  var branches = List<Text>()
+  for index, untrimmed in (contents.strip_prefix(byte_order_mark) else contents).split('\n')
+      .list() {
+    line = untrimmed.trim()
+    if line.is_empty() { continue }
+    branch: Text = line.utf8() else codec.escape_bytes(line)
+    if branch.size > max_branch_size {
+      fail branch_mistake(index, "a branch's name has at most {max_branch_size} bytes")
+    }
+
+    if common.previews is none {
+      fail branch_mistake(index, "shared.txt has no $preview line")
+    }
+
+    branches.push(branch)
+  }
+
+  branches
+}
+
+fn branch_mistake(index: Int, reason: Str) -> Mistake {
+  Mistake { file: "branches.txt", line_number: index + 1, reason }
 }
 
 fn parse_teams(text: Str) -> Map<Text, Overrides> fails Mistake {
@@ -106,7 +182,7 @@ fn parse_heading(line: Str) -> Text fails Problem {
 
 // Skips blank lines and comments, and says where any problem is.
 fn for_each_line(file: Str, text: Str, read_line: fn(Str) fails Problem) fails Mistake {
-  for index, untrimmed in text.trim_prefix("\u{FEFF}").lines() {
+  for index, untrimmed in text.trim_prefix(byte_order_mark).lines() {
     line = untrimmed.trim()
     if line.is_empty() or line.starts_with("#") { continue }
     read_line(line) catch problem {
@@ -143,9 +219,11 @@ fn parse_owner(word: Str) -> Name fails Problem {
 
 fn add_record(edit into: Layer, line: Str) fails Problem {
   (owner, rest) = first_word(line)
-  into.add(parse_owner(owner), parse_entry(rest)) catch layer.Conflict(_) {
-    fail Problem { reason: "`{owner}` can't have CNAME or HIDE beside another record" }
-  }
+  into.add(parse_owner(owner), parse_entry(rest)) catch layer.Conflict(_) { fail conflict(owner) }
+}
+
+fn conflict(owner: Str) -> Problem {
+  Problem { reason: "`{owner}` can't have CNAME or HIDE beside another record" }
 }
 
 // Reads what follows the name on a line, such as "A 10.0.0.1".

@@ -69,3 +69,33 @@ test "a name can't take an explanation's place, or be too long to have one" {
   expect shared_mistake("{List.filled(5, "x".repeat(49)).join(".")} A 10.0.0.1")
     == "shared.txt:1: a name has at most 248 bytes"
 }
+
+const preview_line = "$preview p.acme A 10.0.0.9"
+
+test "there's one preview zone, and no shared record is under it" {
+  expect shared_mistake("{preview_line}\n$preview p.acme AAAA ::1\np.acme TXT top") == "no mistake"
+  expect shared_mistake("main.p.acme A 10.0.0.1\n{preview_line}")
+    == "shared.txt:1: the names under p.acme are kept for previews"
+  expect shared_mistake("{preview_line}\n$preview q.acme A 10.0.0.9")
+    == "shared.txt:2: the preview zone is already p.acme"
+  expect shared_mistake("{preview_line}\n$preview p.acme CNAME www")
+    .contains("beside another record")
+  expect shared_mistake("$preview p HIDE") == "shared.txt:1: previews need a record, and not HIDE"
+  expect shared_mistake("$preview {List.filled(3, "x".repeat(61)).join(".")} A 10.0.0.9")
+    == "shared.txt:1: a preview zone has at most 184 bytes"
+}
+
+test "every line of the branch list is a branch, even if it isn't UTF-8" {
+  listed = concat(["\u{FEFF}main\r\n\n  #12-fix\ncafé\ncaf", [0xE9]])
+  expect parse_branches(listed, parse_shared(preview_line))
+    == ["main", "#12-fix", "café", `caf\xe9`]
+}
+
+test "branches need a preview zone, and names that can be saved" {
+  expect parse_branches("\n", parse_shared("")) == []
+  expect parse_branches("\nmain", parse_shared("")) fails Mistake { line_number: 2, .. }
+  expect parse_branches("x".repeat(8001), parse_shared(preview_line)) fails Mistake {
+    line_number: 1,
+    ..,
+  }
+}

@@ -78,6 +78,7 @@ fn describe_source(source: Source) -> Text {
     :personal(developer) => "personal {developer}"
     :team(team) => "team {team}"
     :shared => "shared"
+    :preview(branch) => "branch {branch}"
   }
 }
 

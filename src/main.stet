@@ -1,4 +1,4 @@
-// viewdns --listen HOST:PORT --config FOLDER
+// viewdns --listen HOST:PORT --config FOLDER --data FOLDER
 //
 // A DNS server over UDP that gives each developer their own view of the names.
 import cli
@@ -6,14 +6,17 @@ import error
 import net
 import serving
 import tasks
+import server/saved_state
 import ./directory { Directory }
-import ./load { load }
+import ./load { Folders, load }
+import ./registry { database }
 import ./reply { max_datagram_size }
 import ./respond { respond }
 
 data Options is cli.Cli {
   listen: net.Address,  // where queries arrive
   config: cli.File,     // the folder that has the records
+  data: cli.File,       // the folder where preview names are saved
 }
 
 data Datagram { sender: net.Peer, bytes: List<u8> }
@@ -43,14 +46,22 @@ fn answer_queries(socket: net.Socket, directory: Directory) -> Bool {
   tasks.is_canceled()
 }
 
-// The exit code is 2 for a bad option or configuration, and 1 for any other failure.
-fn main() {
-  options = cli.read<Options>("viewdns")
-  directory = load(options.config.path())
+fn serve(address: net.Address, folders: Folders) {
+  directory = load(folders)
   _serving = serving.begin()
-  socket = net.listen_udp(options.listen.host, options.listen.port)
-  Console.line("listening on {options.listen}")
+  socket = net.listen_udp(address.host, address.port)
+  Console.line("listening on {address}")
   was_told_to_stop =
     tasks.cancel_when(() => answer_queries(socket, directory), () => { _ = Signal.wait_for_term() })
   if not was_told_to_stop { fail error.other("the socket failed") }
+}
+
+// The exit code is 2 for a bad option or configuration, 3 if the data is in use, 4 if it's damaged,
+// and 1 for any other failure.
+fn main() {
+  options = cli.read<Options>("viewdns")
+  folders = Folders { config: options.config.path(), data: options.data.path() }
+  with saved_state.Store = database.open_in(folders.data) {
+    database.upkeep().run(() => serve(options.listen, folders))
+  }
 }

@@ -1,19 +1,28 @@
 // These tests run the real main on a simulated network and clock.
-import server/scenarios { checkpoint, run_command, send_sigterm, udp_connect_to, write_bytes }
-import ./client { a, query_for, summary }
+import server/scenarios {
+  checkpoint, read_file, run_command, send_sigterm, start, write_file, udp_connect_to, write_bytes,
+}
+import ./client { a, query_for, records_of, summary, txt }
 
 with scenarios
 
-const arguments = "--listen 127.0.0.1:8090 --config config"
+const arguments = "--listen 127.0.0.1:8090 --config config --data data"
+
+const shared = """
+  $zone acme.test
+  $preview preview.test A 10.0.0.9
+  www.acme.test A 10.0.0.1
+  """
 
 fn with_server(people: Str = "[ann]", scenario: fn()) {
   scenarios.run(
     main,
     settings: arguments.words().list(),
     files: [
-      ("config/shared.txt", "$zone acme.test\nwww.acme.test A 10.0.0.1"),
+      ("config/shared.txt", shared),
       ("config/teams.txt", "[web]"),
       ("config/people.txt", people),
+      ("config/branches.txt", "fix/login"),
     ],
     scenario,
   )
@@ -45,7 +54,7 @@ test "SIGTERM stops the server at once" {
 test "the server doesn't start with a mistake in its files, or without one of them" {
   with_server(() => {
     send_sigterm()
-    scenarios.write_file("config/shared.txt", "www A nowhere")
+    write_file("config/shared.txt", "www A nowhere")
     mistaken = run_command(arguments)
     expect mistaken.exit_code == 2
     expect mistaken.stderr.contains("shared.txt:1: `nowhere` isn't an IPv4 address")
@@ -67,5 +76,49 @@ test "the view is chosen by the address that the query came from" {
     """
   with_server(people, () => {
     expect ask("www.acme.test") == "NOERROR, www.acme.test A 192.168.0.1"
+  })
+}
+
+// The branch that a preview label stands for, according to its explanation.
+fn branch_at(label: Str) -> Text? {
+  lines = records_of(send(query_for("_why.{label}.preview.test", txt)))
+  from_branch = try lines[1].cut_text(" comes from branch ").1
+  from_branch.trim_suffix(", and hides nothing")
+}
+
+fn restart_with(branches: Str) {
+  write_file("config/branches.txt", branches)
+  start([])
+}
+
+test "a listed branch has a preview name, and no other name in that zone exists" {
+  with_server(() => {
+    expect ask("fix-login.preview.test") == "NOERROR, fix-login.preview.test A 10.0.0.9"
+    expect ask("main.preview.test") == "NXDOMAIN"
+    expect ask("preview.test") == "NOERROR"
+    expect branch_at("fix-login") == "fix/login"
+  })
+}
+
+test "a developer can override a preview name" {
+  with_server("[ann]\n$address 127.0.0.1\nfix-login.preview.test AAAA ::1", () => {
+    expect ask("fix-login.preview.test") == "NOERROR"
+    expect summary(send(query_for("_why.fix-login.preview.test", txt)))
+      .contains("comes from personal ann, and hides branch fix/login")
+  })
+}
+
+test "a branch keeps its name across restarts, however the list changes" {
+  with_server(() => {
+    restart_with("fix-login\nfix/login")
+    expect read_file("data/previews.txt")
+      == "fix-login-2.preview.test\tfix-login\nfix-login.preview.test\tfix/login\n"
+
+    restart_with("Fix/Login\nfix-login")
+    expect ask("fix-login.preview.test") == "NXDOMAIN"
+    expect branch_at("fix-login-2") == "fix-login" and branch_at("fix-login-3") == "Fix/Login"
+
+    restart_with("fix/login")
+    expect branch_at("fix-login") == "fix/login"
   })
 }

@@ -1,6 +1,7 @@
 // What one caller sees, and the answers that follow from it.
 import ./layer { Entry, Layer, Record }
 import ./name { Name }
+import ./previews { Previews }
 import ./query { Type }
 import ./reply { Answer, record_type }
 import ./zones { Zones }
@@ -9,7 +10,7 @@ import ./zones { Zones }
 pub const max_aliases = 16
 
 // What's the same for every caller.
-pub data Common { zones: Zones, shared: Layer }
+pub data Common { zones: Zones, shared: Layer, previews: Previews? }
 
 // A layer that belongs to a team or a developer.
 pub data Overrides { owner: Text, layer: Layer }
@@ -20,7 +21,7 @@ pub data View {
   personal: read Overrides? = none,
 }
 
-pub type Source = personal(Str) | team(Str) | shared
+pub type Source = personal(Str) | team(Str) | shared | preview(branch: Str)
 
 // What one layer says about a name.
 pub data Finding { source: Source, entry: read Entry }
@@ -41,6 +42,10 @@ pub fn View.findings(self, name: Name) -> List<Finding> {
 
   if @common.shared.entries.get(name) is some(entry) {
     found.push(Finding { source: :shared, entry })
+  }
+
+  if @common.previews is some(previews) and previews.branches.get(name) is some(branch) {
+    found.push(Finding { source: :preview(branch), entry: previews.entry })
   }
 
   found
