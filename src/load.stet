@@ -8,6 +8,10 @@ import ./registry
 
 pub data Folders { config: Path, data: Path }
 
+pub fn watched_files(folder: Path) -> List<Path> {
+  ["{folder}/shared.txt", "{folder}/teams.txt", "{folder}/people.txt", "{folder}/branches.txt"]
+}
+
 // No preview name is served or listed before it's saved, so a crash can't change one.
 pub fn load(folders: Folders) -> Directory {
   (directory, branches) = read_config(folders.config) catch e {

@@ -5,10 +5,11 @@ import cli
 import error
 import net
 import serving
+import settings
 import tasks
 import server/saved_state
 import ./directory { Directory }
-import ./load { Folders, load }
+import ./load { Folders, load, watched_files }
 import ./registry { database }
 import ./reply { max_datagram_size }
 import ./respond { respond }
@@ -18,6 +19,17 @@ data Options is cli.Cli {
   config: cli.File,     // the folder that has the records
   data: cli.File,       // the folder where preview names are saved
 }
+
+const file_check_interval = 1s
+
+// A reload replaces the whole directory, so each reply comes from one version of the files.
+shared port Live = Loaded { current, replace }
+
+type Loaded { directory: Frozen<Directory> }
+
+fn Loaded.current(self) -> Frozen<Directory> { @directory }
+
+fn Loaded.replace(edit self, take directory: Frozen<Directory>) { @directory = directory }
 
 data Datagram { sender: net.Peer, bytes: List<u8> }
 
@@ -30,30 +42,46 @@ fn next_datagram(socket: net.Socket) -> tasks.Next<Datagram> {
   }
 }
 
-fn handle_datagram(socket: net.Socket, directory: Directory, datagram: Datagram) {
+fn handle_datagram(socket: net.Socket, datagram: Datagram) {
   caller = datagram.sender.endpoint() else return
-  response = respond(directory, caller.address, datagram.bytes) else return
+  response = respond(Live.current(), caller.address, datagram.bytes) else return
   _ = Udp.reply(socket, datagram.sender, response)  // If it's lost, the client asks again.
 }
 
 // Returns true if it was canceled, and false if the socket failed.
-fn answer_queries(socket: net.Socket, directory: Directory) -> Bool {
+fn answer_queries(socket: net.Socket) -> Bool {
   tasks.workers<Datagram>(
     limits: tasks.request_limits,
     () => next_datagram(socket),
-    datagram => handle_datagram(socket, directory, datagram),
+    datagram => handle_datagram(socket, datagram),
   )
   tasks.is_canceled()
 }
 
+// If a load fails, that's logged and tried again, and the last good directory stays in use.
+fn reload_on_changes(folders: Folders) {
+  settings.on_reload(
+    watched_files(folders.config),
+    file_check_interval,
+    _ => load(folders),
+    directory => Live.replace(Frozen.of(directory)),
+  )
+}
+
 fn serve(address: net.Address, folders: Folders) {
-  directory = load(folders)
-  _serving = serving.begin()
-  socket = net.listen_udp(address.host, address.port)
-  Console.line("listening on {address}")
-  was_told_to_stop =
-    tasks.cancel_when(() => answer_queries(socket, directory), () => { _ = Signal.wait_for_term() })
-  if not was_told_to_stop { fail error.other("the socket failed") }
+  with Live = Loaded { directory: Frozen.of(load(folders)) } {
+    _serving = serving.begin()
+    socket = net.listen_udp(address.host, address.port)
+    Console.line("listening on {address}")
+    was_told_to_stop = tasks.cancel_when(
+      () => answer_queries(socket),
+      () => tasks.cancel_when(
+        () => { _ = Signal.wait_for_term() },
+        () => reload_on_changes(folders),
+      ),
+    )
+    if not was_told_to_stop { fail error.other("the socket failed") }
+  }
 }
 
 // The exit code is 2 for a bad option or configuration, 3 if the data is in use, 4 if it's damaged,

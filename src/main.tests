@@ -1,6 +1,7 @@
 // These tests run the real main on a simulated network and clock.
 import server/scenarios {
-  checkpoint, read_file, run_command, send_sigterm, start, write_file, udp_connect_to, write_bytes,
+  checkpoint, power_loss, read_file, reload_config, set_disk_fault, wait, run_command, send_sigterm,
+  start, write_file, udp_connect_to, write_bytes,
 }
 import ./client { a, query_for, records_of, summary, txt }
 
@@ -120,5 +121,98 @@ test "a branch keeps its name across restarts, however the list changes" {
 
     restart_with("fix/login")
     expect branch_at("fix-login") == "fix/login"
+  })
+}
+
+test "an edit to any of the files takes effect within a few seconds" {
+  with_server("[ann]\n$address 127.0.0.1\n$team web", () => {
+    wait(5s)
+    (file, text, name) = each(
+      ("shared", "{shared}\nnew.acme.test A 10.0.0.9", "new.acme.test"),
+      ("teams", "[web]\nnew.acme.test A 10.0.0.9", "new.acme.test"),
+      ("people", "[ann]\n$address 127.0.0.1\nnew.acme.test A 10.0.0.9", "new.acme.test"),
+      ("branches", "new", "new.preview.test"),
+    )
+    expect ask(name) == "NXDOMAIN"
+    write_file("config/{file}.txt", text)
+    wait(3s)
+    expect ask(name) == "NOERROR, {name} A 10.0.0.9"
+  })
+}
+
+test "a mistake in an edit is logged, and the answers stay as they were until it's mended" {
+  with_server(() => {
+    since = checkpoint()
+    reload_config([("config/people.txt", "[bob]\nwww A laptop"), ("config/branches.txt", "new")])
+    wait(3s)
+    expect since.was_logged("people.txt:2: `laptop` isn't an IPv4 address")
+    expect branch_at("fix-login") == "fix/login" and branch_at("new") is none
+
+    reload_config([("config/people.txt", "[bob]")])
+    wait(3s)
+    expect branch_at("new") == "new"
+  })
+}
+
+test "callers who ask during a reload each get a whole answer, old or new" {
+  with_server(() => {
+    edited = "$preview preview.test A 10.0.0.9\nwww.acme.test CNAME new.preview.test"
+    before = "NOERROR, www.acme.test A 10.0.0.1"
+    after = "NOERROR, www.acme.test CNAME new.preview.test, new.preview.test A 10.0.0.9"
+    replies = simulate(only: [], () => tasks.map_index(4, n => {
+      if n == 1 {
+        reload_config([("config/shared.txt", edited), ("config/branches.txt", "new")])
+      }
+
+      summary(send(query_for("www.acme.test", a), client: "client-{n}"))
+    }))
+
+    expect replies.all(answer => answer == before or answer == after)
+    wait(3s)
+    expect ask("www.acme.test") == after
+  })
+}
+
+test "on a full disk, old names are served and a new one waits until it can be saved" {
+  with_server(() => {
+    set_disk_fault(:full)
+    reload_config([("config/branches.txt", "fix/login\nnew")])
+    wait(3s)
+    expect branch_at("fix-login") == "fix/login" and branch_at("new") is none
+
+    set_disk_fault(:ok)
+    wait(2m)
+    expect branch_at("new") == "new"
+  })
+}
+
+test "whatever fails, a name that anyone has seen stays with its branch" {
+  with_server(() => {
+    was_seen = simulate(() => {
+      reload_config([("config/branches.txt", "fix/login\nFix/Login")])
+      wait(2s)
+      not records_or_none("fix-login-2.preview.test").is_empty()
+        or read_file("data/previews.txt")?.contains("fix-login-2") == true
+    })
+
+    // If the new name had been lost, the branch that's now first in the list would take it.
+    power_loss()
+    restart_with("FIX/LOGIN\nFix/Login\nfix/login")
+    expect branch_at("fix-login") == "fix/login"
+    if was_seen { expect branch_at("fix-login-2") == "Fix/Login" }
+    expect [branch_at("fix-login-2") else "", branch_at("fix-login-3") else ""].sorted()
+      == ["FIX/LOGIN", "Fix/Login"]
+  })
+}
+
+// A server that's down gives no reply.
+fn records_or_none(name: Str) -> List<Text> {
+  sent = send(query_for(name, a))
+  if sent.is_empty() { [] } else { records_of(sent) }
+}
+
+test "a second server can't use the same data" {
+  with_server(() => {
+    expect run_command(arguments.replace("8090", "8091")).exit_code == 3
   })
 }
