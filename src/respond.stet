@@ -4,7 +4,7 @@ import ./directory { Directory }
 import ./explain
 import ./query { Query, Type, any_class, internet_class }
 import ./reply { Answer, Code }
-import ./view { View }
+import ./view { Overrides, View }
 
 // Returns none if the datagram should get no reply.
 pub fn respond(directory: Directory, caller: Addr, datagram: [u8]) -> List<u8>? {
@@ -14,6 +14,43 @@ pub fn respond(directory: Directory, caller: Addr, datagram: [u8]) -> List<u8>? 
     :unknown_opcode(header) => reply.header_only(header, :not_implemented)
     :query(asked) => reply.encode(asked, answer(directory.view_for(caller), asked))
   }
+}
+
+// Whatever one developer does to their overrides, every other caller gets the very same bytes in
+// reply to any datagram.
+pub proof fn overrides_are_private(
+  directory: Directory,
+  developer: Text,
+  edited: Map<Text, Overrides>,
+  caller: Addr,
+  datagram: [u8],
+) {
+  require every other: Text {
+    other == developer or identical(edited.get(other), directory.personal.get(other))
+  }
+
+  require directory.developers.get(caller.unmapped())?.name != developer
+
+  claim respond(Directory { ..directory, personal: edited }, caller, datagram)
+    == respond(directory, caller, datagram)
+}
+
+// The same goes for a team's overrides, and every caller who isn't in that team.
+pub proof fn team_overrides_are_private(
+  directory: Directory,
+  team: Text,
+  edited: Map<Text, Overrides>,
+  caller: Addr,
+  datagram: [u8],
+) {
+  require every other: Text {
+    other == team or identical(edited.get(other), directory.teams.get(other))
+  }
+
+  require directory.developers.get(caller.unmapped())?.team != team
+
+  claim respond(Directory { ..directory, teams: edited }, caller, datagram)
+    == respond(directory, caller, datagram)
 }
 
 fn answer(view: View, asked: Query) -> Answer {

@@ -26,10 +26,23 @@ pub type Source = personal(Str) | team(Str) | shared | preview(branch: Str)
 // What one layer says about a name.
 pub data Finding { source: Source, entry: read Entry }
 
+// A personal entry hides a team's, which hides a shared one, which hides a preview.
+spec fn View.visible_entry(self, name: Name) -> Entry? {
+  if @personal?.layer.entries.get(name) is some(entry) { return entry }
+  if @team?.layer.entries.get(name) is some(entry) { return entry }
+  if @common.shared.entries.get(name) is some(entry) { return entry }
+  if @common.previews is some(previews) and previews.branches.has(name) {
+    previews.entry
+  } else {
+    none
+  }
+}
+
 // The layers that mention a name, from the highest down. The first supplies all of its records,
 // whatever their type, and hides the rest.
 pub fn View.findings(self, name: Name) -> List<Finding> {
   from self
+  claim result.first()?.entry == @visible_entry(name)
 
   var found = List<Finding>()
   if @personal is some(personal) and personal.layer.entries.get(name) is some(entry) {
@@ -53,6 +66,27 @@ pub fn View.findings(self, name: Name) -> List<Finding> {
 
 // Aliases are followed within this view, so an override of a name also applies to its aliases.
 pub fn View.answer(self, name: Name, type_number: u16) -> Answer {
+  // Each alias and each record comes from the highest layer that mentions its name.
+  claim @is_visible_chain(name, result.aliases)
+  claim every record in result.records {
+    @visible_entry(result.aliases.last() else name) is some(:records(visible))
+      and visible.has(record)
+  }
+
+  // None of that layer's records is left out, and a name that it hides doesn't exist. A query for
+  // CNAME or for all types stops at the first alias (RFC 1034).
+  spec is_stopped = not result.aliases.is_empty()
+    and (type_number == Type.cname.number or type_number == Type.all_types.number)
+  claim if not is_stopped
+      and @visible_entry(result.aliases.last() else name) is some(:records(visible)) {
+    result.code is :no_error
+      and result.records == visible.filter(record => {
+        type_number == Type.all_types.number or record_type(record).number == type_number
+      })
+  }
+
+  claim if @visible_entry(name) is some(:hidden) { result.code is :no_such_name }
+
   wants_the_alias = type_number == Type.cname.number or type_number == Type.all_types.number
   var aliases = List<Name>()
   loop {
@@ -78,6 +112,13 @@ pub fn View.answer(self, name: Name, type_number: u16) -> Answer {
       // An alias that leads out of the zones is left for the client to follow.
       none => return Answer { code: if aliases.is_empty() { :refused } else { :no_error }, aliases }
     }
+  }
+}
+
+spec fn View.is_visible_chain(self, name: Name, aliases: [Name]) -> Bool {
+  every index in 0..aliases.size {
+    @visible_entry(if index == 0 { name } else { aliases[index - 1] }) is some(:alias(target))
+      and target == aliases[index]
   }
 }
 
