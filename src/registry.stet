@@ -34,8 +34,31 @@ pub const database = saved_state.Database<Registry>.new()
 
 pub fn Registry.label_of(self, branch: Str) -> Label? { @labels.get(branch) }
 
+spec fn Registry.is_paired(self) -> Bool {
+  every branch: Text {
+    if @labels.get(branch) is some(given) { @branches.get(given) == branch }
+  }
+}
+
+// A registry starts out paired, and `register` keeps it so. Nothing else edits one.
+pub proof fn starts_paired() { claim Registry {}.is_paired() }
+
+// Then no two branches have the same label.
+pub proof fn labels_are_distinct(registry: Registry, first: Text, second: Text) {
+  require registry.is_paired()
+  require first != second and registry.label_of(first) is not none
+
+  claim registry.label_of(first) != registry.label_of(second)
+}
+
 // Gives each of these branches that has no label the first free one for its stem.
 fn Registry.register(edit self, branches: [Text]) {
+  claim if (old self).is_paired() { @is_paired() }
+  claim every branch in branches { @label_of(branch) is not none }
+  claim every branch: Text {
+    if (old self).label_of(branch) is some(given) { @label_of(branch) == given }
+  }
+
   // With this, many branches that share a stem don't each start again from 1.
   var next_numbers = Map<Text, u32>()
   for branch in branches {
