@@ -1,4 +1,6 @@
 // Turns a branch's name into the first label of a preview name.
+must only panic explicitly
+
 import text_search
 
 // One label of a host name (RFC 1123). It has no two hyphens in a row, since a browser would try to
@@ -17,6 +19,8 @@ const max_stem_size = 52
 // The label that a branch gets if no other has it. Case and accents are dropped, and each run of
 // other characters becomes a hyphen.
 pub fn stem(branch: Str) -> Label {
+  claim result.size <= max_stem_size
+
   var text = "", is_after_gap = false
   for byte in text_search.fold(branch).bytes {
     if byte is not 'a'..='z' | '0'..='9' {
@@ -35,5 +39,7 @@ pub fn stem(branch: Str) -> Label {
 
 // The labels to try for a stem are the stem itself, and then stem-2, stem-3 and so on.
 pub fn numbered(stem: Label, number: u32) -> Label {
+  proved require stem.size <= max_stem_size
+
   if number == 1 { stem } else { "{stem}-{number}" }
 }

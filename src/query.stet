@@ -34,7 +34,7 @@ pub data Query {
   type_number: u16,
   class: u16,
   edns: Edns?,
-}
+} where question.size <= max_wire_name_size + 4
 
 pub type Message = query(Query) | malformed(Header) | unknown_opcode(Header) | ignored
 
@@ -42,6 +42,8 @@ type Malformed {}
 
 // A response is ignored, since two servers that replied to each other's would never stop.
 pub fn parse(datagram: [u8]) -> Message {
+  claim never panics
+
   var input = cursor.new(datagram)
   header = (Header { id: input.be16(), flags: input.be16() }) catch _ { return :ignored }
   if datagram.size < header_size or (header.flags & response_flag) != 0 { return :ignored }

@@ -49,6 +49,9 @@ pub fn header_only(header: Header, code: Code) -> List<u8> {
 
 // If the records don't all fit, the reply has those that do, and is marked as truncated.
 pub fn encode(query: Query, answer: Answer) -> List<u8> {
+  claim result.size
+    <= max(if query.edns is some(edns) { min(edns.payload_size, 4096) } else { 0 }, 512)
+
   var section = Section { room: room_for_records(query), start: header_size + query.question.size }
   for target in answer.aliases { section.add_alias(target) }
   for record in answer.records { section.add(record_type(record), record_data(record)) }
@@ -97,6 +100,7 @@ type Section {
   count: u16 = 0,
   is_truncated: Bool = false,
 }
+  claim @bytes.size <= @room
 
 fn Section.add_alias(edit self, target: Name) {
   target_at = @start + @bytes.size + record_header_size
