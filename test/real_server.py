@@ -1,0 +1,103 @@
+#!/usr/bin/env python3
+"""Runs the built server on real sockets, where each developer can have an address of their own."""
+import os, re, socket, struct, subprocess, time
+from concurrent.futures import ThreadPoolExecutor
+
+PORT = int(os.environ["PORT"])
+A, TXT = 1, 16
+DEVELOPERS, SITES, BRANCHES = 200, 100_000, 100_000
+
+
+def ask(source, name, kind=A):
+    """Returns the reply's code and the data of its records."""
+    question = b"".join(bytes([len(label)]) + label.encode() for label in name.split("."))
+    query = struct.pack(">6H", 7, 0x100, 1, 0, 0, 0) + question + struct.pack(">BHH", 0, kind, 1)
+    with socket.socket(socket.AF_INET, socket.SOCK_DGRAM) as client:
+        client.bind((source, 0))
+        client.settimeout(60)
+        client.sendto(query, ("127.0.0.1", PORT))
+        reply = client.recv(65535)
+
+    records, at = [], len(query)
+    for _ in range(struct.unpack_from(">H", reply, 6)[0]):
+        (size,) = struct.unpack_from(">H", reply, at + 10)
+        data = reply[at + 12 : at + 12 + size]
+        records.append(socket.inet_ntoa(data) if kind == A else data[1:].decode())
+        at += 12 + size
+    assert at == len(reply)
+    return reply[3] & 15, records
+
+
+def write(file, lines):
+    with open("config/new", "w", encoding="utf-8") as out:
+        out.writelines(line + "\n" for line in lines)
+    os.rename("config/new", f"config/{file}.txt")
+
+
+def start():
+    options = f"--listen 127.0.0.1:{PORT} --config config --data data".split()
+    server = subprocess.Popen([os.environ["PROGRAM"], *options], stdout=subprocess.PIPE)
+    assert server.stdout.readline().startswith(b"listening on ")
+    return server
+
+
+def listing():
+    with open("data/previews.txt", encoding="utf-8") as lines:
+        return {branch: name for name, branch in (line[:-1].split("\t") for line in lines)}
+
+
+def laptop(n):
+    return f"127.0.1.{n + 1}"
+
+
+def check_developer(n):
+    """Developer n overrides site n. The even ones are in a team that hides site 1000."""
+    for site in range(n % 10, DEVELOPERS, 10):
+        expected = laptop(n) if site == n else "10.0.0.1"
+        assert ask(laptop(n), f"site{site}.acme.test") == (0, [expected])
+    assert ask(laptop(n), "site1000.acme.test") == ((0, ["10.0.0.1"]) if n % 2 else (3, []))
+    summary = ask(laptop(n), f"_why.site{n}.acme.test", TXT)[1][1]
+    assert summary == f"site{n}.acme.test comes from personal dev{n}, and hides shared"
+
+
+os.mkdir("config")
+sites = [f"site{n}.acme.test A 10.0.0.1" for n in range(SITES)]
+write("shared", ["$zone acme.test", "$preview preview.test A 10.0.0.9", *sites])
+write("teams", ["[even]", "site1000.acme.test HIDE"])
+write("people", [
+    f"[dev{n}]\n$address {laptop(n)}\n{'' if n % 2 else '$team even'}\nsite{n}.acme.test A {laptop(n)}"
+    for n in range(DEVELOPERS)
+])
+
+# Half of these are cut to the same stem, which is the worst case for numbering them.
+branches = [f"{'x' * 60}/{n}" if n % 2 else f"Fix/ÉTÉ_{n}" for n in range(BRANCHES)]
+branches.append("y" * 8000)
+write("branches", branches)
+
+server = start()
+try:
+    with ThreadPoolExecutor(16) as pool:
+        list(pool.map(check_developer, range(DEVELOPERS)))
+
+    before = listing()
+    assert len(set(before.values())) == len(branches)
+    legal = re.compile(r"(?=[^.]{1,63}\.)[a-z0-9]+(-[a-z0-9]+)*\.preview\.test")
+    assert all(legal.fullmatch(name) for name in before.values())
+
+    # The new branch comes first, and would like a name that's taken.
+    write("branches", ["fix-ete-0", *reversed(branches)])
+    deadline = time.monotonic() + 60
+    while ask("127.0.0.1", "fix-ete-0-2.preview.test") != (0, ["10.0.0.9"]):
+        assert time.monotonic() < deadline, "the new branch never got a name"
+        time.sleep(0.1)
+
+    server.kill()
+    server.wait()
+    server = start()
+    assert listing() == {**before, "fix-ete-0": "fix-ete-0-2.preview.test"}
+    assert ask("127.0.0.1", before[branches[-1]]) == (0, ["10.0.0.9"])
+
+    server.terminate()
+    assert server.wait(60) == 0
+finally:
+    server.kill()
