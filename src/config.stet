@@ -3,7 +3,7 @@ import addr { Addr }
 import codec
 import ./directory { Developer, Directory }
 import ./explain
-import ./layer { Entry, Layer }
+import ./layer { Conflict, Entry, Layer, max_records }
 import ./name { Name, max_label_size, max_name_size }
 import ./previews { Previews }
 import ./registry { max_branch_size }
@@ -86,7 +86,7 @@ fn parse_previews(text: Str) -> Previews? fails Mistake {
       fail Problem { reason: "the preview zone is already {previews.zone}" }
     }
 
-    previews.entry.merge(entry) catch _ { fail conflict(word) }
+    previews.entry.merge(entry) catch conflict { fail problem_with(word, conflict) }
   })
 
   found
@@ -219,11 +219,18 @@ fn parse_owner(word: Str) -> Name fails Problem {
 
 fn add_record(edit into: Layer, line: Str) fails Problem {
   (owner, rest) = first_word(line)
-  into.add(parse_owner(owner), parse_entry(rest)) catch layer.Conflict(_) { fail conflict(owner) }
+  into.add(parse_owner(owner), parse_entry(rest)) catch Conflict(conflict) {
+    fail problem_with(owner, conflict)
+  }
 }
 
-fn conflict(owner: Str) -> Problem {
-  Problem { reason: "`{owner}` can't have CNAME or HIDE beside another record" }
+fn problem_with(owner: Str, conflict: Conflict) -> Problem {
+  reason = match conflict {
+    :must_be_alone => "`{owner}` can't have CNAME or HIDE beside another record"
+    :too_many_records => "`{owner}` can't have more than {max_records} records"
+  }
+
+  Problem { reason }
 }
 
 // Reads what follows the name on a line, such as "A 10.0.0.1".

@@ -99,3 +99,10 @@ test "branches need a preview zone, and names that can be saved" {
     ..,
   }
 }
+
+test "a name has at most 500 records in a layer" {
+  lines = List.filled_by(501, n => "www TXT {n}")
+  expect shared_mistake(lines[..500].join("\n")) == "no mistake"
+  expect shared_mistake(lines.join("\n"))
+    == "shared.txt:501: `www` can't have more than 500 records"
+}

@@ -7,15 +7,20 @@ pub type Record = address(Addr) | text(Text)
 // All that one layer says about one name.
 pub type Entry = records(List<Record>) | alias(Name) | hidden
 
-// Two lines of one layer say things about a name that can't both be true.
-pub data Conflict {}
+// This is more than any reply can carry. With no limit, one developer's records could make every
+// reload take seconds, during which nobody is answered.
+pub const max_records = 500
+
+// Why a line can't be added to what its layer already says about the name.
+pub type Conflict = must_be_alone | too_many_records
 
 // Adds what another line says about the same name.
 pub fn Entry.merge(edit self, other: Entry) fails Conflict {
   if self == other { return }
-  :records(records) = edit self else fail Conflict {}
-  :records(more) = other else fail Conflict {}
+  :records(records) = edit self else fail :must_be_alone
+  :records(more) = other else fail :must_be_alone
   for record in more { records.push_unique(record) }
+  if records.size > max_records { fail :too_many_records }
 }
 
 pub type Layer {
