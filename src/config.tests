@@ -106,3 +106,39 @@ test "a name has at most 500 records in a layer" {
   expect shared_mistake(lines.join("\n"))
     == "shared.txt:501: `www` can't have more than 500 records"
 }
+
+const fragments: List<Text> = [
+  "\n",
+  " ",
+  "[",
+  "]",
+  "ann",
+  "web",
+  "$team",
+  "$address",
+  "$zone",
+  "$preview",
+  "A",
+  "TXT",
+  "CNAME",
+  "HIDE",
+  "::1",
+  "10.0.0.1",
+  ".",
+  `"`,
+  "é",
+]
+
+// A panic during a reload would end the server.
+test "any text is either accepted or reported as a mistake" (choices: List<u8>, other: Text) {
+  text = choices.map(choice => fragments[choice % fragments.size]).join("") + other
+  for files in [
+    Files { shared: text },
+    Files { shared: "$preview {text}" },
+    Files { shared: "", teams: "[web]\n{text}" },
+    Files { shared: "", teams: "[web]", people: "[ann]\n{text}" },
+  ] {
+    message = mistake_in(files)
+    expect message == "no mistake" or message.contains(".txt:")
+  }
+}

@@ -1,0 +1,145 @@
+// Compares the whole path, from the files' text to a reply's bytes, with a plain model of the
+// layers.
+import ./client { a, query_for, records_of, summary, txt, with_edns }
+import ./config
+import ./directory { Directory }
+import ./respond { respond }
+
+// With so few of each, generated lines often override each other.
+type Site = red | green | blue
+type Owner = everyone | web | ops | ann | bob | cy
+type Value = address(u8) | text(Bool) | alias(Site) | hidden
+
+data Line { owner: Owner, site: Site, value: Value }
+
+// Ann and Bob are in the team web, and Cy is in none. The last caller is a stranger.
+const layers_by_caller: List<List<Owner>> = [
+  [:ann, :web, :everyone],
+  [:bob, :web, :everyone],
+  [:cy, :everyone],
+  [:everyone],
+]
+
+fn Line.text(self) -> Text {
+  record: Text = match @value {
+    :address(last) => "A 10.0.0.{last}"
+    :text(flag) => "TXT {flag}"
+    :alias(target) => "CNAME {target.name}.z"
+    :hidden => "HIDE"
+  }
+
+  "{@site.name}.z {record}"
+}
+
+// Drops repeats, and the lines that would make the configuration invalid.
+fn consistent(lines: [Line]) -> List<Line> {
+  var kept = List<Line>()
+  for line in lines {
+    beside = kept.filter(other => other.owner == line.owner and other.site == line.site)
+    can_share = (beside + [line]).all(other => other.value is :address(_) | :text(_))
+    if beside.is_empty() or can_share { kept.push_unique(line) }
+  }
+
+  kept
+}
+
+fn directory_of(lines: [Line]) -> Directory {
+  config.parse(config.Files {
+    shared: "$zone z\n{section(lines, :everyone)}",
+    teams: "[web]\n{section(lines, :web)}\n[ops]\n{section(lines, :ops)}",
+    people: """
+      [ann]\n$address 0.0.0.0\n$team web\n{section(lines, :ann)}
+      [bob]\n{section(lines, :bob)}\n$team web\n$address 0.0.0.1
+      [cy]\n$address 0.0.0.2\n{section(lines, :cy)}
+      """,
+  })
+}
+
+fn section(lines: [Line], owner: Owner) -> Text {
+  lines.filter(line => line.owner == owner).map(line => line.text()).join("\n")
+}
+
+// The lines about a site that a caller can see, from the highest layer down.
+fn stacked(lines: [Line], caller: Int, site: Site) -> List<Line> {
+  layers_by_caller[caller].flat_map(
+    owner => lines.filter(line => line.owner == owner and line.site == site)
+  )
+}
+
+fn expected_summary(lines: [Line], caller: Int, start: Site) -> Text {
+  var site = start, records = ""
+
+  // With three sites, a third alias has to close a loop.
+  for _ in 0..3 {
+    stack = stacked(lines, caller, site)
+    top = stack.first() else return "NXDOMAIN{records}"
+    match top.value {
+      :hidden => return "NXDOMAIN{records}"
+      :alias(target) => {
+        records.add(", {top.text()}")
+        site = target
+      }
+      :address(_) | :text(_) => {
+        for line in stack {
+          if line.owner == top.owner and line.value is :address(_) {
+            records.add(", {line.text()}")
+          }
+        }
+
+        return "NOERROR{records}"
+      }
+    }
+  }
+
+  "SERVFAIL"
+}
+
+fn reply_from(directory: Directory, caller: Int, name: Str, type_number: u16) -> List<u8> {
+  respond(directory, :v4(u32(caller)), with_edns(query_for(name, type_number), 4096))
+    else panic("there was no reply")
+}
+
+test "every caller's answers are the model's" (generated: List<Line>) {
+  lines = consistent(generated)
+  directory = directory_of(lines)
+  for caller in 0..layers_by_caller.size {
+    for site in Site.all {
+      expect summary(reply_from(directory, caller, "{site.name}.z", a))
+        == expected_summary(lines, caller, site)
+    }
+  }
+}
+
+fn layer_name(owner: Owner) -> Text {
+  match owner {
+    :everyone => "shared"
+    :web | :ops => "team {owner.name}"
+    :ann | :bob | :cy => "personal {owner.name}"
+  }
+}
+
+test "an explanation lists exactly the records that were used and hidden" (generated: List<Line>) {
+  lines = consistent(generated.first_items(40))  // so that every line fits in the reply
+  directory = directory_of(lines)
+  for caller in 0..layers_by_caller.size {
+    stack = stacked(lines, caller, :red)
+    expected = stack.map(line => {
+      verb = if line.owner == stack[0].owner { "used" } else { "hid" }
+      "_why.red.z TXT {verb} {layer_name(line.owner)}: {line.text()}"
+    })
+
+    explained = records_of(reply_from(directory, caller, "_why.red.z", txt))
+    expect explained.filter(record => record.contains(": red.z ")) == expected
+  }
+}
+
+test "removing Ann's lines changes no byte of anyone else's replies" (generated: List<Line>) {
+  lines = consistent(generated)
+  with_ann = directory_of(lines)
+  without_ann = directory_of(lines.filter(line => line.owner != :ann))
+  for caller in 1..layers_by_caller.size {
+    for name in ["red.z", "green.z", "z", "_why.red.z"] {
+      expect reply_from(with_ann, caller, name, txt) == reply_from(without_ann, caller, name, txt)
+    }
+  }
+}
