@@ -13,3 +13,19 @@
 5. Every listed branch gets a preview name that is legal in a host name, however awkward the branch's name is.
 6. The explanation names the layer that my answer really came from, and what it hid.
 7. No datagram and no mistake in an edited file stops a running server from answering.
+
+## Other rules that a user would notice
+- A caller whose address isn't listed sees the shared records and the previews. Two developers can't list the same address, and an EDNS client subnet is ignored.
+- An override or a HIDE covers exactly its name, and not the names under it. There are no wildcards.
+- Aliases are followed within the caller's view. A loop, or a chain of more than 16, gets SERVFAIL. An alias that leads out of the zones is returned for the client to follow.
+- In one layer, a name with CNAME or HIDE has no other record.
+- A TXT value is the rest of its line, without one pair of surrounding quotes. There are no escapes.
+- Every TTL is 5 seconds. There are no SOA or NS records, so forward to this server, and don't delegate to it.
+- There's no TCP. A reply has at most 512 bytes, or up to 4,096 with EDNS. An answer that's too large is marked as truncated, but an explanation instead ends by counting the lines that didn't fit.
+- A preview label is the branch's name in lower case without accents, with a hyphen for each run of other characters, cut to 52 bytes. It's `branch` if nothing is left. If that's taken, it gets -2, -3 and so on, and new branches are named in the order of the list.
+- A branch that leaves the list stops resolving, and gets the same label if it returns. Changing the preview zone moves every preview name, and keeps the labels.
+- Overrides may name things under the preview zone, but shared records may not. No layer may have a name whose first label is `_why`.
+- A branch's name that isn't UTF-8 is shown with escapes such as `\xe9`.
+- A name that has records has at most 248 bytes, and at most 500 records in a layer. A text has at most 3,000 bytes, the preview zone 184, and a branch's name 8,000.
+- The four files are loaded together, and all have to exist. A mistake in any of them holds back every edit until it's mended, and at startup it ends the server with exit code 2. A new branch that can't be saved also holds back the edits.
+- If previews.txt can't be written, that's logged, and it stays out of date until the next load.

@@ -1,0 +1,4 @@
+main
+feature/login
+Feature_Login
+fix/Café-#12
