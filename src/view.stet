@@ -85,7 +85,9 @@ pub fn View.answer(self, name: Name, type_number: u16) -> Answer {
       })
   }
 
-  claim if @visible_entry(name) is some(:hidden) { result.code is :no_such_name }
+  claim if not is_stopped and @visible_entry(result.aliases.last() else name) is some(:hidden) {
+    result.code is :no_such_name
+  }
 
   wants_the_alias = type_number == Type.cname.number or type_number == Type.all_types.number
   var aliases = List<Name>()
