@@ -43,3 +43,23 @@ test "whatever is added, labels are distinct and stay as they were" (
     expect Set.of(seen.values()).size == seen.size
   }
 }
+
+fn is_refused(change: fn(edit Registry)) -> Bool {
+  var before = Registry {}, tx = saved_state.fake_tx("", Moment.epoch())
+  before.register(["main"])
+  var after = copy before
+  change(edit after)
+  saved_state.run_rules(before, after, edit tx)
+  tx.broken_rule is not none
+}
+
+test "the store refuses a change that renames a branch, or shares or frees a label" {
+  expect not is_refused(registry => registry.register(["Main"]))
+  expect is_refused(registry => {
+    registry.labels.put("main", "trunk")
+    registry.branches.put("trunk", "main")
+  })
+
+  expect is_refused(registry => registry.labels.put("Main", "main"))
+  expect is_refused(registry => registry.branches.remove("main"))
+}
