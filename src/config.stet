@@ -4,7 +4,7 @@ import codec
 import ./directory { Developer, Directory }
 import ./explain
 import ./layer { Conflict, Entry, Layer, max_records }
-import ./name { Name, max_label_size, max_name_size }
+import ./name { Name, Target, max_label_size, max_name_size }
 import ./previews { Previews }
 import ./registry { max_branch_size }
 import ./view { Common, Overrides }
@@ -33,6 +33,9 @@ pub data Files { shared: Text, teams: Text = "", people: Text = "" }
 
 // The result has no preview names yet.
 pub fn parse(files: Files) -> Directory fails Mistake {
+  claim never panics
+  claim terminates
+
   common = parse_shared(files.shared)
   teams = parse_teams(files.teams)
   People { personal, developers } = parse_people(files.people, teams)
@@ -95,6 +98,9 @@ fn parse_previews(text: Str) -> Previews? fails Mistake {
 // Each line is a branch. There are no comments, since a branch's name may begin with #. Nor need it
 // be UTF-8, and then it's escaped with backslashes, which git doesn't allow in any other name.
 pub fn parse_branches(contents: [u8], common: Common) -> List<Text> fails Mistake {
+  claim never panics
+  claim terminates
+
   var branches = List<Text>()
   for index, untrimmed in (contents.strip_prefix(byte_order_mark) else contents).split('\n')
       .list() {
@@ -199,7 +205,7 @@ fn first_word(line: Str) -> (Str, Str) {
   (line[..end], line[end..].trim())
 }
 
-fn parse_name(word: Str) -> Name fails Problem {
+fn parse_name(word: Str) -> Target fails Problem {
   name.parse(word) else fail Problem { reason: "`{word}` isn't a domain name" }
 }
 

@@ -43,8 +43,8 @@ pub fn lines(view: View, name: Name) -> List<Text> {
 
 // The server has no TCP for a client to fall back on, so an explanation is never marked as
 // truncated. It has the lines that fit in `room` bytes, and says how many others there are.
-pub fn fit(lines: [Text], room: Int) -> List<Record> {
-  if lines.sum(line => reply.text_record_size(line)) <= room {
+pub fn fit(lines: [Text], room: Size) -> List<Record> {
+  if lines.sum(line => i128(reply.text_record_size(line))) <= room {
     return lines.map(line => :text(line))
   }
 

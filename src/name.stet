@@ -14,10 +14,13 @@ pub Name is Shown {
   fn text(self) -> Text { @text }
 }
 
+// A name that a reply can spell out. One from a query may be longer, because of its escapes.
+pub type Target = Name where it.size() <= max_name_size
+
 fn is_name_byte(byte: u8) -> Bool { byte is 'a'..='z' | '0'..='9' | '-' | '_' }
 
 // Reads a name as a person writes it, in either case, with or without a final dot.
-pub fn parse(written: Str) -> Name? {
+pub fn parse(written: Str) -> Target? {
   text = written.trim_suffix(".").lower_ascii()
   is_valid = text.size <= max_name_size and text.split('.').all(label => {
     1 <= label.size <= max_label_size and label.bytes.all(is_name_byte)
@@ -62,6 +65,8 @@ pub fn Name.ancestors(self) -> List<Name> {
 // Each label after its size, and then a zero. This is for a name from `parse`, which has no
 // escapes.
 pub fn Name.wire_form(self) -> List<u8> {
+  proved require @size() <= max_name_size
+
   var out = List<u8>()
   for label in @text.split('.') {
     out.push(u8(label.size))

@@ -1,6 +1,6 @@
 // Writes DNS replies.
 import ./layer { Record }
-import ./name { Name }
+import ./name { Target }
 import ./query { Header, Query, Type, header_size, opcode_mask, response_flag }
 
 pub const max_datagram_size = 4096
@@ -30,7 +30,7 @@ pub table Code    | number: u16 | is_authoritative: Bool {
 
 // Each of `aliases` is the target of the one before, starting from the name that was asked for. The
 // records belong to the last name in that chain.
-pub data Answer { code: Code, aliases: List<Name> = [], records: List<Record> = [] }
+pub data Answer { code: Code, aliases: List<Target> = [], records: List<Record> = [] }
 
 pub table record_type(record: Record) -> Type {
   :address(:v4(_))    => :a
@@ -102,7 +102,7 @@ type Section {
 }
   claim @bytes.size <= @room
 
-fn Section.add_alias(edit self, target: Name) {
+fn Section.add_alias(edit self, target: Target) {
   target_at = @start + @bytes.size + record_header_size
   @add(:cname, target.wire_form())
   @owner_at = target_at

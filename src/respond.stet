@@ -8,6 +8,9 @@ import ./view { Overrides, View }
 
 // Returns none if the datagram should get no reply.
 pub fn respond(directory: Directory, caller: Addr, datagram: [u8]) -> List<u8>? {
+  claim never panics
+  claim terminates
+
   match query.parse(datagram) {
     :ignored => none
     :malformed(header) => reply.header_only(header, :format_error)

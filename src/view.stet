@@ -1,6 +1,6 @@
 // What one caller sees, and the answers that follow from it.
 import ./layer { Entry, Layer, Record }
-import ./name { Name }
+import ./name { Name, Target }
 import ./previews { Previews }
 import ./query { Type }
 import ./reply { Answer, record_type }
@@ -90,7 +90,7 @@ pub fn View.answer(self, name: Name, type_number: u16) -> Answer {
   }
 
   wants_the_alias = type_number == Type.cname.number or type_number == Type.all_types.number
-  var aliases = List<Name>()
+  var aliases = List<Target>()
   loop {
     current = aliases.last() else name
     findings = @findings(current)
@@ -117,7 +117,7 @@ pub fn View.answer(self, name: Name, type_number: u16) -> Answer {
   }
 }
 
-spec fn View.is_visible_chain(self, name: Name, aliases: [Name]) -> Bool {
+spec fn View.is_visible_chain(self, name: Name, aliases: [Target]) -> Bool {
   every index in 0..aliases.size {
     @visible_entry(if index == 0 { name } else { aliases[index - 1] }) is some(:alias(target))
       and target == aliases[index]
