@@ -89,9 +89,33 @@ pub fn View.answer(self, name: Name, type_number: u16) -> Answer {
     result.code is :no_such_name
   }
 
+  // The chain goes on to its end. It's only given up if it has more than 16 aliases.
+  spec is_followed = type_number != 5 and type_number != 255
+  spec last = result.aliases.last() else name
+  claim (result.code is :server_failure) == (is_followed and @after_aliases(name, 17) is not none)
+  claim if result.code is :server_failure {
+    result.aliases.is_empty() and result.records.is_empty()
+  } else if is_stopped {
+    result.code is :no_error and result.aliases.size == 1 and result.records.is_empty()
+  } else {
+    @visible_entry(last) is not some(:alias(_))
+  }
+
+  // What's said of a name that no layer has depends on whether it's in a zone.
+  claim if not is_stopped and @visible_entry(last) is none {
+    if @common.zones.covers(last) {
+      if @is_implied(last) { result.code is :no_error } else { result.code is :no_such_name }
+    } else {
+      if result.aliases.is_empty() { result.code is :refused } else { result.code is :no_error }
+    }
+  }
+
   wants_the_alias = type_number == Type.cname.number or type_number == Type.all_types.number
   var aliases = List<Target>()
   loop {
+    invariant @after_aliases(name, aliases.size) == (aliases.last() else name)
+
+    proof chain_stays_ended(self, name, aliases.size + 1, 17)
     current = aliases.last() else name
     findings = @findings(current)
     match findings.first()?.entry {
@@ -121,6 +145,19 @@ spec fn View.is_visible_chain(self, name: Name, aliases: [Target]) -> Bool {
   every index in 0..aliases.size {
     @visible_entry(if index == 0 { name } else { aliases[index - 1] }) is some(:alias(target))
       and target == aliases[index]
+  }
+}
+
+// Where this many aliases lead from a name, or none if its chain is shorter.
+spec fn View.after_aliases(self, name: Name, count: Int) -> Name? {
+  if count <= 0 { return name }
+  previous = try @after_aliases(name, count - 1)
+  if @visible_entry(previous) is some(:alias(target)) { target } else { none }
+}
+
+proof fn chain_stays_ended(view: View, name: Name, count: Int, later: Int) {
+  claim if count <= later and view.after_aliases(name, count) is none {
+    view.after_aliases(name, later) is none
   }
 }
 
