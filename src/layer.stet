@@ -23,17 +23,23 @@ pub fn Entry.merge(edit self, other: Entry) fails Conflict {
   if records.size > max_records { fail :too_many_records }
 }
 
-pub type Layer {
-  pub readonly entries: Map<Name, Entry> = Map(),
-  ancestors: Set<Name> = Set(),  // of the names that have records
+pub type Layer { pub readonly entries: Map<Name, Entry> = Map(), ancestors: Set<Name> = Set() }
+  claim every above: Name { @ancestors.has(above) == has_records_under(@entries, above) }
+
+pub spec fn has_records_under(entries: Map<Name, Entry>, above: Name) -> Bool {
+  any name, entry in entries { entry is not :hidden and name.is_under(above) }
 }
 
 pub fn Layer.new() -> Layer { Layer {} }
 
 pub fn Layer.add(edit self, name: Name, take entry: Entry) fails Conflict {
-  if entry is not :hidden { @ancestors.extend(name.ancestors()) }
   if edit @entries.get(name) is some(existing) { return existing.merge(entry) }
+  if entry is not :hidden { @ancestors.extend(name.ancestors()) }
   @entries[name] = entry
 }
 
-pub fn Layer.has_names_under(self, name: Name) -> Bool { @ancestors.has(name) }
+pub fn Layer.has_names_under(self, name: Name) -> Bool {
+  claim result == has_records_under(@entries, name)
+
+  @ancestors.has(name)
+}

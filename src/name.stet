@@ -51,10 +51,22 @@ pub fn Name.without_first_label(self, label: Str) -> Name? {
   if first == label { Name { text: try rest } } else { none }
 }
 
+pub spec fn Name.is_under(self, above: Name) -> Bool {
+  dot = @text.size - above.text.size - 1
+  dot >= 0 and @text[dot] == '.' and @text.bytes[dot + 1..] == above.text.bytes
+}
+
 // The names above this one, nearest first, without the root.
 pub fn Name.ancestors(self) -> List<Name> {
+  claim every above: Name { result.has(above) == @is_under(above) }
+
   var found = List<Name>(), rest: Str = @text
   while rest.cut('.').1 is some(parent) {
+    invariant rest.size <= @text.size and rest.bytes == @text.bytes[@text.size - rest.size..]
+    invariant every above: Name {
+      found.has(above) == (@is_under(above) and above.text.size >= rest.size)
+    }
+
     found.push(Name { text: parent })
     rest = parent
   }

@@ -1,5 +1,5 @@
 // What one caller sees, and the answers that follow from it.
-import ./layer { Entry, Layer, Record }
+import ./layer { Entry, Layer, Record, has_records_under }
 import ./name { Name, Target }
 import ./previews { Previews }
 import ./query { Type }
@@ -168,6 +168,13 @@ fn is_asked(record: Record, type_number: u16) -> Bool {
 // A name without records exists if it has others under it, since NXDOMAIN would deny those too
 // (RFC 8020).
 fn View.is_implied(self, name: Name) -> Bool {
+  spec has_zone = any top in @common.zones.tops { top == name or top.is_under(name) }
+  claim result
+    == (has_zone
+      or has_records_under(@common.shared.entries, name)
+      or (@team is some(team) and has_records_under(team.layer.entries, name))
+      or (@personal is some(personal) and has_records_under(personal.layer.entries, name)))
+
   @common.zones.has_top_at_or_under(name)
     or @common.shared.has_names_under(name)
     or @team?.layer.has_names_under(name) == true

@@ -2,7 +2,10 @@
 // them, and is otherwise some other server's business.
 import ./name { Name }
 
-pub type Zones { tops: Set<Name> = Set(), ancestors: Set<Name> = Set() }
+pub type Zones { pub readonly tops: Set<Name> = Set(), ancestors: Set<Name> = Set() }
+  claim every above: Name {
+    @ancestors.has(above) == any top in @tops { top.is_under(above) }
+  }
 
 pub fn Zones.new() -> Zones { Zones {} }
 
@@ -12,9 +15,13 @@ pub fn Zones.add(edit self, top: Name) {
 }
 
 pub fn Zones.covers(self, name: Name) -> Bool {
+  claim result == any top in @tops { name == top or name.is_under(top) }
+
   @tops.has(name) or name.ancestors().any(above => @tops.has(above))
 }
 
 pub fn Zones.has_top_at_or_under(self, name: Name) -> Bool {
+  claim result == any top in @tops { top == name or top.is_under(name) }
+
   @tops.has(name) or @ancestors.has(name)
 }
