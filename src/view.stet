@@ -38,11 +38,43 @@ spec fn View.visible_entry(self, name: Name) -> Entry? {
   }
 }
 
+// What the layer that a source names has for a name. It's none if that isn't one of this view's.
+pub spec fn View.entry_from(self, source: Source, name: Name) -> Entry? {
+  match source {
+    :personal(owner) if @personal?.owner == owner => @personal?.layer.entries.get(name)
+    :team(owner) if @team?.owner == owner => @team?.layer.entries.get(name)
+    :shared => @common.shared.entries.get(name)
+    :preview(branch) if @common.previews?.branches.get(name) == branch => @common.previews?.entry
+    else => none
+  }
+}
+
+spec fn height(source: Source) -> Int {
+  match source {
+    :personal(_) => 3
+    :team(_) => 2
+    :shared => 1
+    :preview(_) => 0
+  }
+}
+
 // The layers that mention a name, from the highest down. The first supplies all of its records,
 // whatever their type, and hides the rest.
 pub fn View.findings(self, name: Name) -> List<Finding> {
   from self
   claim result.first()?.entry == @visible_entry(name)
+
+  // Each finding names the layer that its entry came from.
+  claim every finding in result { @entry_from(finding.source, name) == finding.entry }
+
+  // No layer is left out, repeated or out of order.
+  claim every source: Source {
+    if @entry_from(source, name) is not none {
+      any finding in result { finding.source == source }
+    }
+  }
+
+  claim every at in 1..result.size { height(result[at - 1].source) > height(result[at].source) }
 
   var found = List<Finding>()
   if @personal is some(personal) and personal.layer.entries.get(name) is some(entry) {
