@@ -25,6 +25,7 @@
 - A preview label is the branch's name in lower case without accents, with a hyphen for each run of other characters, cut to 52 bytes. It's `branch` if nothing is left. If that's taken, it gets -2, -3 and so on, and new branches are named in the order of the list.
 - A branch that leaves the list stops resolving, and gets the same label if it returns. Changing the preview zone moves every preview name, and keeps the labels.
 - Overrides may name things under the preview zone, but shared records may not. No layer may have a name whose first label is `_why`.
+- An explanation shows at most 128 bytes of a developer's, a team's or a branch's name, and then `...`.
 - A branch's name that isn't UTF-8 is shown with escapes such as `\xe9`.
 - A name that has records has at most 248 bytes, and at most 500 records in a layer. A text has at most 3,000 bytes, the preview zone 184, and a branch's name 8,000.
 - The four files are loaded together, and all have to exist. A mistake in any of them holds back every edit until it's mended, and at startup it ends the server with exit code 2. A new branch that can't be saved also holds back the edits.

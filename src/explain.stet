@@ -6,6 +6,9 @@ import ./view { Source, View, max_aliases }
 
 pub const label = "_why"
 
+// With this, the line that names a preview's branch usually fits in a reply without EDNS.
+const max_shown_size = 128
+
 // The lines that say which layers are involved come before any record, in case not all of them fit.
 pub fn lines(view: View, name: Name) -> List<Text> {
   var summaries: List<Text> = [describe_view(view)]
@@ -67,19 +70,24 @@ fn left_out(count: Int) -> Text {
 
 fn describe_view(view: View) -> Text {
   match (view.personal, view.team) {
-    (some(personal), some(team)) => "you are {personal.owner}, in team {team.owner}"
-    (some(personal), none) => "you are {personal.owner}, in no team"
+    (some(personal), some(team)) => "you are {short(personal.owner)}, in team {short(team.owner)}"
+    (some(personal), none) => "you are {short(personal.owner)}, in no team"
     (none, _) => "your address isn't a developer's, so you see no overrides"
   }
 }
 
 fn describe_source(source: Source) -> Text {
   match source {
-    :personal(developer) => "personal {developer}"
-    :team(team) => "team {team}"
+    :personal(developer) => "personal {short(developer)}"
+    :team(team) => "team {short(team)}"
     :shared => "shared"
-    :preview(branch) => "branch {branch}"
+    :preview(branch) => "branch {short(branch)}"
   }
+}
+
+// A developer's, a team's or a branch's name can be longer than a whole reply.
+fn short(owner: Str) -> Text {
+  if owner.size <= max_shown_size { owner } else { "{owner.first_bytes(max_shown_size)}..." }
 }
 
 // As it's written in the configuration, without the name.

@@ -97,3 +97,17 @@ test "the longest name that can have records can be explained" {
   sent = reply_to(ann, with_edns(query_for("_why.{name}", txt), 1232), "{name} A 10.0.0.1")
   expect texts_of(sent).has("used shared: {name} A 10.0.0.1")
 }
+
+test "long headings don't crowd out the line that names the layers" {
+  long = "x{"é".repeat(3000)}"
+  directory = config.parse(config.Files {
+    shared,
+    teams: "[{long}]\nwww.acme HIDE",
+    people: "[{long}]\n$address 0.0.0.1\n$team {long}\nwww.acme HIDE",
+  })
+
+  sent = respond(directory, :v4(1), with_edns(query_for("_why.www.acme", txt), 1232))
+  cut = "x{"é".repeat(63)}..."
+  expect texts_of(sent else [])[1]
+    == "www.acme comes from personal {cut}, and hides team {cut} and shared"
+}

@@ -109,6 +109,14 @@ test "a developer can override a preview name" {
   })
 }
 
+test "the explanation names a preview's layer, however long its branch's name is" {
+  with_server(() => {
+    restart_with("{"x".repeat(128)}\n{"y".repeat(each(129, 200, 8000))}")
+    expect branch_at("x".repeat(52)) == "x".repeat(128)
+    expect branch_at("y".repeat(52)) == "{"y".repeat(128)}..."
+  })
+}
+
 test "a branch keeps its name across restarts, however the list changes" {
   with_server(() => {
     restart_with("fix-login\nfix/login")
