@@ -2,7 +2,7 @@
 import ./layer { Entry, Record }
 import ./name { Name }
 import ./reply
-import ./view { Source, View, max_aliases }
+import ./view { Finding, Source, View, chain_stays_ended, max_aliases }
 
 pub const label = "_why"
 
@@ -11,37 +11,109 @@ const max_shown_size = 128
 
 // The lines that say which layers are involved come before any record, in case not all of them fit.
 pub fn lines(view: View, name: Name) -> List<Text> {
+  claim result.size >= 2
+    and result[0] == describe_view(view)
+    and result[1] == summarize(name, view.findings(name))
+
+  // Every name that the aliases lead to is explained too.
+  claim every reached in follow_aliases(view, name).names {
+    result.has(summarize(reached, view.findings(reached)))
+      and every line in list_records(reached, view.findings(reached)) { result.has(line) }
+  }
+
+  chain = follow_aliases(view, name)
   var summaries: List<Text> = [describe_view(view)]
   var details = List<Text>()
-  var names: List<Name> = [name]
-  loop {
-    current = names.last() else panic("the chain starts with the name that was asked about")
-    findings = view.findings(current)
-    [used, ..] = findings[..] else {
-      summaries.push("{current} isn't in any layer")
-      break
+  for done, reached in chain.names {
+    invariant every earlier in chain.names[..done] {
+      summaries.has(summarize(earlier, view.findings(earlier)))
+        and every line in list_records(earlier, view.findings(earlier)) { details.has(line) }
     }
 
-    hidden = findings[1..].map(finding => describe_source(finding.source))
-    hides = if hidden.is_empty() { "nothing" } else { hidden.join(" and ") }
-    summaries.push("{current} comes from {describe_source(used.source)}, and hides {hides}")
-    for index, finding in findings {
-      verb = if index == 0 { "used" } else { "hid" }
-      for record in describe_entry(finding.entry) {
-        details.push("{verb} {describe_source(finding.source)}: {current} {record}")
-      }
-    }
+    findings = view.findings(reached)
+    summaries.push(summarize(reached, findings))
+    details.append(list_records(reached, findings))
+  }
 
-    :alias(target) = used.entry else break
-    if names.has(target) or names.size > max_aliases {
-      summaries.push("the aliases form a loop, or there are more than {max_aliases}")
-      break
-    }
-
-    names.push(target)
+  if chain.is_too_long {
+    summaries.push("the aliases form a loop, or there are more than {max_aliases}")
   }
 
   summaries + details
+}
+
+// A name, and each other one that its aliases lead to.
+data Chain { names: List<Name>, is_too_long: Bool }
+
+fn follow_aliases(view: View, name: Name) -> Chain {
+  claim result.names.first() == name
+  claim every count, reached in result.names { view.after_aliases(name, count) == reached }
+  claim every count in 0..=16 {
+    if view.after_aliases(name, count) is some(reached) { result.names.has(reached) }
+  }
+
+  // That's just when a query that follows them gets SERVFAIL.
+  claim result.is_too_long == (view.after_aliases(name, 17) is not none)
+
+  var names: List<Name> = [name]
+  loop {
+    invariant every at in 1..names.size {
+      view.visible_entry(names[at - 1]) is some(:alias(next)) and next == names[at]
+    }
+
+    proof chain_stays_ended(view, name, names.size, 17)
+    current = names.last() else panic("the chain starts with the name that was asked about")
+    findings = view.findings(current)
+    some(:alias(target)) = findings.first()?.entry else return Chain { names, is_too_long: false }
+    proof if names.has(target) { loop_never_ends(view, name, names, 17) }
+    if names.has(target) or names.size > max_aliases { return Chain { names, is_too_long: true } }
+    names.push(target)
+  }
+}
+
+proof fn loop_never_ends(view: View, name: Name, names: [Name], most: Int) {
+  require names.has(name)
+  require every member in names {
+    view.visible_entry(member) is some(:alias(target)) and names.has(target)
+  }
+
+  claim every count in 0..=most {
+    view.after_aliases(name, count) is some(reached) and names.has(reached)
+  }
+
+  if most > 0 { loop_never_ends(view, name, names, most - 1) }
+}
+
+fn summarize(name: Name, findings: [Finding]) -> Text {
+  [used, ..] = findings else return "{name} isn't in any layer"
+  hidden = findings[1..].map(finding => describe_source(finding.source))
+  hides = if hidden.is_empty() { "nothing" } else { hidden.join(" and ") }
+  "{name} comes from {describe_source(used.source)}, and hides {hides}"
+}
+
+fn list_records(name: Name, findings: [Finding]) -> List<Text> {
+  // Each layer's records are listed under that layer, and only the first is said to be used.
+  claim every line: Text {
+    result.has(line) == any index, finding in findings {
+      any record in describe_entry(finding.entry) {
+        line == record_line(index == 0, finding.source, name, record)
+      }
+    }
+  }
+
+  var listed = List<Text>()
+  for index, finding in findings {
+    for record in describe_entry(finding.entry) {
+      listed.push(record_line(index == 0, finding.source, name, record))
+    }
+  }
+
+  listed
+}
+
+fn record_line(is_used: Bool, source: Source, name: Name, record: Str) -> Text {
+  verb = if is_used { "used" } else { "hid" }
+  "{verb} {describe_source(source)}: {name} {record}"
 }
 
 // The server has no TCP for a client to fall back on, so an explanation is never marked as

@@ -27,7 +27,7 @@ pub type Source = personal(Str) | team(Str) | shared | preview(branch: Str)
 pub data Finding { source: Source, entry: read Entry }
 
 // A personal entry hides a team's, which hides a shared one, which hides a preview.
-spec fn View.visible_entry(self, name: Name) -> Entry? {
+pub spec fn View.visible_entry(self, name: Name) -> Entry? {
   if @personal?.layer.entries.get(name) is some(entry) { return entry }
   if @team?.layer.entries.get(name) is some(entry) { return entry }
   if @common.shared.entries.get(name) is some(entry) { return entry }
@@ -181,13 +181,13 @@ spec fn View.is_visible_chain(self, name: Name, aliases: [Target]) -> Bool {
 }
 
 // Where this many aliases lead from a name, or none if its chain is shorter.
-spec fn View.after_aliases(self, name: Name, count: Int) -> Name? {
+pub spec fn View.after_aliases(self, name: Name, count: Int) -> Name? {
   if count <= 0 { return name }
   previous = try @after_aliases(name, count - 1)
   if @visible_entry(previous) is some(:alias(target)) { target } else { none }
 }
 
-proof fn chain_stays_ended(view: View, name: Name, count: Int, later: Int) {
+pub proof fn chain_stays_ended(view: View, name: Name, count: Int, later: Int) {
   claim if count <= later and view.after_aliases(name, count) is none {
     view.after_aliases(name, later) is none
   }
