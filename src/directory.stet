@@ -13,6 +13,18 @@ pub data Directory {
 
 // A caller whose address isn't a developer's sees no overrides.
 pub fn Directory.view_for(self, caller: Addr) -> View {
+  claim identical(result.common, @common)
+  claim if @developers.get(caller.unmapped()) is some(listed) {
+    identical(result.personal, @personal.get(listed.name))
+      and if listed.team is some(team) {
+        identical(result.team, @teams.get(team))
+      } else {
+        result.team is none
+      }
+  } else {
+    result.personal is none and result.team is none
+  }
+
   developer = @developers.get(caller.unmapped()) else return View { common: @common }
   View {
     common: @common,

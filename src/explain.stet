@@ -14,6 +14,7 @@ pub fn lines(view: View, name: Name) -> List<Text> {
   claim result.size >= 2
     and result[0] == describe_view(view)
     and result[1] == summarize(name, view.findings(name))
+  claim result.size >= 2 and result[0].size + result[1].size <= name.size() + 1000
 
   // Every name that the aliases lead to is explained too.
   claim every reached in follow_aliases(view, name).names {
@@ -84,11 +85,20 @@ proof fn loop_never_ends(view: View, name: Name, names: [Name], most: Int) {
   if most > 0 { loop_never_ends(view, name, names, most - 1) }
 }
 
-fn summarize(name: Name, findings: [Finding]) -> Text {
+pub fn summarize(name: Name, findings: [Finding]) -> Text {
+  claim if findings.size <= 4 { result.size <= name.size() + 640 }
+
   [used, ..] = findings else return "{name} isn't in any layer"
   hidden = findings[1..].map(finding => describe_source(finding.source))
+  proof joined_size(hidden, " and ", 140)
   hides = if hidden.is_empty() { "nothing" } else { hidden.join(" and ") }
   "{name} comes from {describe_source(used.source)}, and hides {hides}"
+}
+
+proof fn joined_size(parts: [Text], separator: Str, most: Size) {
+  require every part in parts { part.size <= most }
+
+  claim parts.join(separator).size <= parts.size * (most + separator.size)
 }
 
 fn list_records(name: Name, findings: [Finding]) -> List<Text> {
@@ -119,12 +129,37 @@ fn record_line(is_used: Bool, source: Source, name: Name, record: Str) -> Text {
 // The server has no TCP for a client to fall back on, so an explanation is never marked as
 // truncated. It has the lines that fit in `room` bytes, and says how many others there are.
 pub fn fit(lines: [Text], room: Size) -> List<Record> {
+  // No line is made up, or left out without being counted.
+  claim if lines.sum(line => reply.text_record_size(line)) <= room {
+    result.size == lines.size and every at, line in lines { result[at] == :text(line) }
+  } else {
+    result.last() == :text(left_out(lines.size - (result.size - 1)))
+      and every record in result[..result.size - 1] { record is :text(line) and lines.has(line) }
+  }
+
+  // Later lines never take the place of the first two.
+  spec is_start_kept = lines.size >= 2
+    and reply.text_record_size(lines[0]) + reply.text_record_size(lines[1]) + 100 <= room
+  claim if is_start_kept {
+    result.size >= 2 and result[0] == :text(lines[0]) and result[1] == :text(lines[1])
+  }
+
   if lines.sum(line => i128(reply.text_record_size(line))) <= room {
     return lines.map(line => :text(line))
   }
 
   var records = List<Record>(), left = room - reply.text_record_size(left_out(lines.size))
-  for line in lines {
+  prove left >= room - 100
+  for at, line in lines {
+    invariant if at <= 2 and is_start_kept {
+      records.size == at
+        and left >= room - 100 - lines[..at].sum(kept => reply.text_record_size(kept))
+    }
+
+    invariant if is_start_kept {
+      every kept in 0..min(at, 2) { records.get(kept) == :text(lines[kept]) }
+    }
+
     size = reply.text_record_size(line)
     if size <= left {
       records.push(:text(line))
@@ -149,6 +184,8 @@ fn describe_view(view: View) -> Text {
 }
 
 fn describe_source(source: Source) -> Text {
+  claim result.size <= 140
+
   match source {
     :personal(developer) => "personal {short(developer)}"
     :team(team) => "team {short(team)}"

@@ -89,7 +89,11 @@ pub fn room_for_records(query: Query) -> Int {
 // A record's name, as a pointer, and its type, class, TTL and size.
 const record_header_size = 12
 
-pub fn text_record_size(text: Str) -> Int { record_header_size + text_data(text).size }
+pub fn text_record_size(text: Str) -> Int {
+  claim result == record_header_size + strings_of(text).size
+
+  record_header_size + text.size + max(text.size.ceil_div(max_string_size), 1)
+}
 
 // The answer section of a reply. Once a record doesn't fit, it takes no more.
 type Section {
@@ -128,15 +132,27 @@ fn record_data(record: Record) -> List<u8> {
 }
 
 // A text is sent as one or more strings, each after its size.
+spec fn strings_of(text: [u8]) -> [u8] {
+  decreases text.size
+  claim result.size == text.size + max(text.size.ceil_div(255), 1)
+
+  if text.size <= 255 { return [u8(text.size)] + text }
+  [255] + text[..255] + strings_of(text[255..])
+}
+
 fn text_data(text: [u8]) -> List<u8> {
-  if text.is_empty() { return [0] }
-  var out = List<u8>()
-  for string in text.chunks(max_string_size) {
+  claim result == strings_of(text)
+
+  var out = List<u8>(), rest = text
+  loop {
+    invariant out + strings_of(rest) == strings_of(text)
+
+    string = rest.first_items(max_string_size)
     out.push(u8(string.size))
     out.extend(string)
+    rest = rest[string.size..]
+    if rest.is_empty() { return out }
   }
-
-  out
 }
 
 fn put_opt(edit out: List<u8>, code: Code) {

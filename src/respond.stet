@@ -11,6 +11,14 @@ pub fn respond(directory: Directory, caller: Addr, datagram: [u8]) -> List<u8>? 
   claim never panics
   claim terminates
 
+  // Every datagram gets a reply, unless it's less than a header or is itself a response.
+  claim (result is none) == (datagram.size < 12 or datagram[2] >= 0x80)
+
+  // A query gets the answer of its caller's own view.
+  claim if query.parse(datagram) is :query(asked) {
+    result == reply.encode(asked, answer(directory.view_for(caller), asked))
+  }
+
   match query.parse(datagram) {
     :ignored => none
     :malformed(header) => reply.header_only(header, :format_error)
@@ -57,6 +65,26 @@ pub proof fn team_overrides_are_private(
 }
 
 fn answer(view: View, asked: Query) -> Answer {
+  spec is_served = (asked.edns?.version else 0) == 0
+    and asked.class is 1 | 255
+    and asked.type_number is not 251 | 252
+  spec explained = asked.name.without_first_label("_why")
+  claim if is_served and explained is none { result == view.answer(asked.name, asked.type_number) }
+  claim if is_served and explained is some(subject) and asked.type_number is 16 | 255 {
+    result.code is :no_error
+      and result.aliases.is_empty()
+      and result.records == explain.fit(explain.lines(view, subject), reply.room_for_records(asked))
+  }
+
+  // A client that can receive 2,048 bytes is always told the layers, whatever is in them.
+  claim if is_served
+      and explained is some(subject)
+      and asked.type_number == 16
+      and subject.size() <= 253
+      and (asked.edns?.payload_size else 0) >= 2048 {
+    result.records.get(1) == :text(explain.summarize(subject, view.findings(subject)))
+  }
+
   if refusal(asked) is some(code) { return Answer { code } }
   subject = asked.name.without_first_label(explain.label)
     else return view.answer(asked.name, asked.type_number)

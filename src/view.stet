@@ -68,6 +68,7 @@ pub fn View.findings(self, name: Name) -> List<Finding> {
   claim every finding in result { @entry_from(finding.source, name) == finding.entry }
 
   // No layer is left out, repeated or out of order.
+  claim result.size <= 4
   claim every source: Source {
     if @entry_from(source, name) is not none {
       any finding in result { finding.source == source }
