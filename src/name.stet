@@ -74,10 +74,15 @@ pub fn Name.ancestors(self) -> List<Name> {
   found
 }
 
-// Each label after its size, and then a zero. This is for a name from `parse`, which has no
-// escapes.
+// Each label after its size, and then a zero.
+pub spec fn Name.on_the_wire(self) -> [u8] {
+  @text.parts('.').flat_map(label => [u8.wrap(label.size)] + label) + [0]
+}
+
+// This is for a name from `parse`, which has no escapes.
 pub fn Name.wire_form(self) -> List<u8> {
   proved require @size() <= max_name_size
+  claim result == @on_the_wire()
 
   var out = List<u8>()
   for label in @text.split('.') {

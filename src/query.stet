@@ -43,6 +43,13 @@ type Malformed {}
 // A response is ignored, since two servers that replied to each other's would never stop.
 pub fn parse(datagram: [u8]) -> Message {
   claim never panics
+  claim if result is :query(asked) {
+    end = 12 + asked.question.size
+    datagram.be16(0) == asked.header.id
+      and appears_at(datagram, asked.question, 12)
+      and datagram.be16(end - 4) == asked.type_number
+      and datagram.be16(end - 2) == asked.class
+  }
 
   var input = cursor.new(datagram)
   header = (Header { id: input.be16(), flags: input.be16() }) catch _ { return :ignored }

@@ -2,6 +2,9 @@
 import ./layer { Record }
 import ./name { Target }
 import ./query { Header, Query, Type, header_size, opcode_mask, response_flag }
+import ./wire {
+  alias_records, answer_section, data_records, last_name_at, resource_record, strings_of,
+}
 
 pub const max_datagram_size = 4096
 
@@ -52,9 +55,24 @@ pub fn encode(query: Query, answer: Answer) -> List<u8> {
   claim result.size
     <= max(if query.edns is some(edns) { min(edns.payload_size, 4096) } else { 0 }, 512)
 
-  var section = Section { room: room_for_records(query), start: header_size + query.question.size }
-  for target in answer.aliases { section.add_alias(target) }
-  for record in answer.records { section.add(record_type(record), record_data(record)) }
+  // The reply has the query's id and question, and the answer's code.
+  spec start = 12 + query.question.size
+  claim result.be16(0) == query.header.id and appears_at(result, query.question, 12)
+  claim result.be16(2) is some(flags) and flags >= 0x8000 and flags % 16 == answer.code.number % 16
+
+  // It has all of the answer and no other record, unless that doesn't fit, and then it says so.
+  spec whole = answer_section(start, answer)
+  spec whole_size = start + whole.size + (if query.edns is none { 0 } else { 11 })
+  spec fits = whole_size <= max(min(query.edns?.payload_size else 0, 4096), 512)
+  claim result.be16(2) is some(flags) and ((flags & 0x0200) == 0) == fits
+  claim if fits {
+    result.size == whole_size
+      and result.be16(6) is some(count)
+      and count == answer.aliases.size + answer.records.size
+      and appears_at(result, whole, start)
+  }
+
+  section = Section.of(answer, header_size + query.question.size, room_for_records(query))
 
   var out = List<u8>()
   out.put_be16(query.header.id)
@@ -73,6 +91,8 @@ pub fn encode(query: Query, answer: Answer) -> List<u8> {
 
 // The low four bits of a code go in the header, and the rest in the OPT record.
 fn reply_flags(header: Header, code: Code) -> u16 {
+  claim (result & truncated_flag) == 0
+
   authority = if code.is_authoritative { authoritative_flag } else { 0 }
   response_flag | authority | (header.flags & (opcode_mask | repeated_flags)) | (code.number & 0xF)
 }
@@ -106,6 +126,42 @@ type Section {
 }
   claim @bytes.size <= @room
 
+// It was given these records, and has them all if they fit.
+spec fn Section.holds(self, given: [u8], count: Int) -> Bool {
+  if given.size <= @room {
+    not @is_truncated and @bytes == given and @count == count
+  } else {
+    @is_truncated
+  }
+}
+
+fn Section.of(answer: Answer, start: Size, room: Size) -> Section {
+  proved require start + room <= max_datagram_size
+  claim result.room == room
+  claim result.holds(answer_section(start, answer), answer.aliases.size + answer.records.size)
+
+  var section = Section { room, start }
+  for done, target in answer.aliases {
+    invariant section.holds(alias_records(start, answer.aliases[..done]), done)
+    invariant section.is_truncated
+      or section.owner_at == last_name_at(start, answer.aliases[..done])
+
+    section.add_alias(target)
+  }
+
+  for done, record in answer.records {
+    invariant section.holds(
+      alias_records(start, answer.aliases)
+        + data_records(last_name_at(start, answer.aliases), answer.records[..done]),
+      answer.aliases.size + done,
+    )
+
+    section.add(record_type(record), record_data(record))
+  }
+
+  section
+}
+
 fn Section.add_alias(edit self, target: Target) {
   target_at = @start + @bytes.size + record_header_size
   @add(:cname, target.wire_form())
@@ -113,6 +169,13 @@ fn Section.add_alias(edit self, target: Target) {
 }
 
 fn Section.add(edit self, kind: Type, contents: [u8]) {
+  claim @room == old @room and @start == old @start and @owner_at == old @owner_at
+  claim @is_truncated == (old @is_truncated or old @bytes.size + 12 + contents.size > @room)
+  claim if not @is_truncated and 0 <= @owner_at < 0x4000 {
+    @bytes == old @bytes + resource_record(@owner_at, kind.number, contents)
+      and @count == old @count + 1
+  }
+
   if @bytes.size + record_header_size + contents.size > @room { @is_truncated = true }
   if @is_truncated { return }
   @bytes.put_be16(0xC000 | u16(@owner_at))
@@ -129,15 +192,6 @@ fn record_data(record: Record) -> List<u8> {
     :address(address) => address.bytes()
     :text(text) => text_data(text)
   }
-}
-
-// A text is sent as one or more strings, each after its size.
-spec fn strings_of(text: [u8]) -> [u8] {
-  decreases text.size
-  claim result.size == text.size + max(text.size.ceil_div(255), 1)
-
-  if text.size <= 255 { return [u8(text.size)] + text }
-  [255] + text[..255] + strings_of(text[255..])
 }
 
 fn text_data(text: [u8]) -> List<u8> {
