@@ -42,7 +42,19 @@ fn next_datagram(socket: net.Socket) -> tasks.Next<Datagram> {
   }
 }
 
+claim never uses Udp.reply except [handle_datagram]
+claim never uses Udp.send
+
 fn handle_datagram(socket: net.Socket, datagram: Datagram) {
+  // A reply goes only to its datagram's sender, and is the one for that sender's address.
+  claim before Udp.reply(_, peer, sent) {
+    identical(peer, datagram.sender) and any respond(_, address, asked) returned answer {
+      peer.endpoint()?.address == address and asked == datagram.bytes and answer == sent
+    }
+  }
+
+  claim after respond returned some(_) { Udp.reply called }
+
   caller = datagram.sender.endpoint() else return
   response = respond(Live.current(), caller.address, datagram.bytes) else return
   _ = Udp.reply(socket, datagram.sender, response)  // If it's lost, the client asks again.
