@@ -24,6 +24,7 @@
 - There's no TCP. A reply has at most 512 bytes, or up to 4,096 with EDNS. An answer that's too large is marked as truncated, but an explanation instead ends by counting the lines that didn't fit.
 - A preview label is the branch's name in lower case without accents, with a hyphen for each run of other characters, cut to 52 bytes. It's `branch` if nothing is left. If that's taken, it gets -2, -3 and so on, and new branches are named in the order of the list.
 - A branch that leaves the list stops resolving, and gets the same label if it returns. Changing the preview zone moves every preview name, and keeps the labels.
+- The preview zone has to be a host name, so it has no `_`, and no label that begins or ends with `-`.
 - Overrides may name things under the preview zone, but shared records may not. No layer may have a name whose first label is `_why`.
 - An explanation shows at most 128 bytes of a developer's, a team's or a branch's name, and then `...`.
 - A branch's name that isn't UTF-8 is shown with escapes such as `\xe9`.

@@ -75,6 +75,10 @@ fn parse_previews(text: Str) -> Previews? fails Mistake {
       fail Problem { reason: "a preview zone has at most {max_preview_zone_size} bytes" }
     }
 
+    if not zone.is_host_name() {
+      fail Problem { reason: "`{word}` isn't a host name, so no preview name would be" }
+    }
+
     entry = parse_entry(record)
     if entry is :hidden {
       fail Problem { reason: "previews need a record, and not HIDE" }

@@ -85,6 +85,13 @@ test "there's one preview zone, and no shared record is under it" {
     == "shared.txt:1: a preview zone has at most 184 bytes"
 }
 
+test "the preview zone has to be legal in a host name" {
+  zone = each("my_previews.acme", "p._acme", "-p.acme", "p-.acme")
+  expect shared_mistake("$preview {zone} A 10.0.0.9")
+    == "shared.txt:1: `{zone}` isn't a host name, so no preview name would be"
+  expect shared_mistake("$preview My-2.xn--80ak6aa92e. A 10.0.0.9") == "no mistake"
+}
+
 test "every line of the branch list is a branch, even if it isn't UTF-8" {
   listed = concat(["\u{FEFF}main\r\n\n  #12-fix\ncafé\ncaf", [0xE9]])
   expect parse_branches(listed, parse_shared(preview_line))

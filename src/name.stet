@@ -45,6 +45,17 @@ pub fn from_labels(labels: [[u8]]) -> Name {
 
 pub fn Name.size(self) -> Int { @text.size }
 
+// Whether a URL or a certificate can have this name (RFC 1123).
+pub fn Name.is_host_name(self) -> Bool {
+  @text.size <= max_name_size and @text.split('.').all(label => is_host_label(label))
+}
+
+fn is_host_label(label: [u8]) -> Bool {
+  1 <= label.size <= max_label_size
+    and label.all(byte => byte is 'a'..='z' | '0'..='9' | '-')
+    and not (label.starts_with("-") or label.ends_with("-"))
+}
+
 // Returns none unless the name has this label first, and others after it.
 pub fn Name.without_first_label(self, label: Str) -> Name? {
   (first, rest) = @text.cut('.')
