@@ -85,7 +85,7 @@ fn parse_previews(text: Str) -> Previews? fails Mistake {
     }
 
     edit previews = found else {
-      found = Previews { zone, entry }
+      found = Previews(zone, entry)
       return
     }
 

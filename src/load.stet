@@ -1,4 +1,5 @@
 // Loads the configuration folder, and names the branches that it lists.
+import error
 import io
 import settings
 import system
@@ -14,6 +15,13 @@ pub fn watched_files(folder: Path) -> List<Path> {
 
 // No preview name is served or listed before it's saved, so a crash can't change one.
 pub fn load(folders: Folders) -> Directory {
+  claim before publish_listing(_, _) { registry.save_labels returned _ }
+  claim if succeeds and result.common.previews is some(served) {
+    any config.parse_branches(_, _) returned listed {
+      any registry.save_labels(_) returned labels { served.serves(listed, labels) }
+    }
+  }
+
   (directory, branches) = read_config(folders.config) catch e {
     fail settings.invalid("--config", "{system.unquoted_line("{e}")}")
   }
@@ -21,8 +29,8 @@ pub fn load(folders: Folders) -> Directory {
   saved = registry.save_labels(branches)
   var named = directory
   if edit named.common.previews is some(previews) {
-    for branch in branches {
-      previews.add(branch, saved.label_of(branch) else panic("every branch has been given a label"))
+    previews.serve(branches, saved) catch unnamed {
+      fail error.other("the branch {unnamed.branch} has no saved label of its own")
     }
   }
 

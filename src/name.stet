@@ -1,4 +1,5 @@
 // Domain names.
+import ./label { Label }
 
 pub const max_label_size = 63
 pub const max_name_size = 253
@@ -54,6 +55,18 @@ fn is_host_label(label: [u8]) -> Bool {
   1 <= label.size <= max_label_size
     and label.all(byte => byte is 'a'..='z' | '0'..='9' | '-')
     and not (label.starts_with("-") or label.ends_with("-"))
+}
+
+pub fn Name.child(self, first: Label) -> Name {
+  claim result.is_child(first, self)
+  claim if @is_host_name() and @size() <= 189 { result.is_host_name() }
+
+  proof parts_join(first, '.', @text)
+  Name { text: "{first}.{@text}" }
+}
+
+pub spec fn Name.is_child(self, first: Label, parent: Name) -> Bool {
+  @text.bytes == first.bytes + ['.'] + parent.text.bytes
 }
 
 // Returns none unless the name has this label first, and others after it.

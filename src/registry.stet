@@ -34,9 +34,15 @@ pub const database = saved_state.Database<Registry>.new()
 
 pub fn Registry.label_of(self, branch: Str) -> Label? { @labels.get(branch) }
 
-spec fn Registry.is_paired(self) -> Bool {
+pub spec fn Registry.is_paired(self) -> Bool {
   every branch: Text {
     if @labels.get(branch) is some(given) { @branches.get(given) == branch }
+  }
+}
+
+pub spec fn Registry.keeps_labels_of(self, earlier: Registry) -> Bool {
+  every branch: Text {
+    if earlier.label_of(branch) is some(given) { @label_of(branch) == given }
   }
 }
 
@@ -55,9 +61,7 @@ pub proof fn labels_are_distinct(registry: Registry, first: Text, second: Text) 
 fn Registry.register(edit self, branches: [Text]) {
   claim if (old self).is_paired() { @is_paired() }
   claim every branch in branches { @label_of(branch) is not none }
-  claim every branch: Text {
-    if (old self).label_of(branch) is some(given) { @label_of(branch) == given }
-  }
+  claim @keeps_labels_of(old self)
 
   // With this, many branches that share a stem don't each start again from 1.
   var next_numbers = Map<Text, u32>()

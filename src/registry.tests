@@ -1,3 +1,6 @@
+import ./config
+import ./previews { Previews, Unnamed }
+
 fn labels_after(lists: [List<Text>], branches: [Text]) -> List<Text> {
   var registry = Registry {}
   for list in lists { registry.register(list) }
@@ -62,4 +65,28 @@ test "the store refuses a change that renames a branch, or shares or frees a lab
 
   expect is_refused(registry => registry.labels.put("Main", "main"))
   expect is_refused(registry => registry.branches.remove("main"))
+}
+
+fn previews_under(zone: Str) -> Previews {
+  directory = config.parse(config.Files { shared: "$preview {zone} A 10.0.0.9" })
+  directory.common.previews else panic("there's a preview zone")
+}
+
+test "a branch whose saved label is missing or another's is refused, and takes no name over" {
+  var registry = Registry {}, served = previews_under("p")
+  registry.register(["main"])
+  registry.labels.put("Main", "main")
+  served.serve(["main", "main"], registry)
+
+  branch: Text = each("Main", "unsaved")
+  expect served.serve(["main", branch], registry) fails Unnamed { branch }
+  expect served.listing() == "main.p\tmain\n"
+}
+
+test "the longest label under the longest zone leaves room to ask for its explanation" {
+  var registry = Registry {}
+  var served = previews_under("{List.filled(3, "z".repeat(60)).join(".")}.p")
+  registry.labels.put("long", "x".repeat(63))
+  served.serve(["long"], registry)
+  expect served.branches.map((preview, _) => "_why.{preview}".size) == [253]
 }
