@@ -20,13 +20,19 @@ pub Registry is saved_state.Stored {
   fn rules(before: Registry, after: Registry, edit tx: saved_state.Tx) {
     is_kept = after.labels.all_old_rows(before.labels, _ => false)
       and after.branches.all_old_rows(before.branches, _ => false)
-    tx.guard_rule("a preview label is never changed or given up", is_kept)
+    keeps_labels = tx.keeps_rule("a preview label is never changed or given up", is_kept)
+    proved require keeps_labels
 
     is_owned = after.labels.all_changes(before.labels, (branch, _, given) => {
       given is some(label) and after.branches.get(label) == branch
     })
 
-    tx.guard_rule("a preview label belongs to one branch", is_owned)
+    keeps_owners = tx.keeps_rule("a preview label belongs to one branch", is_owned)
+    proved require keeps_owners
+
+    if not tx.skips_proof {
+      proved require if before.is_paired() { after.is_paired() }
+    }
   }
 }
 
@@ -46,7 +52,7 @@ pub spec fn Registry.keeps_labels_of(self, earlier: Registry) -> Bool {
   }
 }
 
-// A registry starts out paired, and `register` keeps it so. Nothing else edits one.
+// A registry starts out paired, and `rules` has every change keep it so.
 pub proof fn starts_paired() { claim Registry {}.is_paired() }
 
 // Then no two branches have the same label.
