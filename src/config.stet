@@ -1,6 +1,9 @@
 // Reads the text of the configuration files. README.md gives their format.
 import addr { Addr }
 import codec
+import ./config_file {
+  BadLine, Mistake, Problem, byte_order_mark, for_each_line, lines_of, split_sections,
+}
 import ./directory { Developer, Directory }
 import ./explain
 import ./layer { Conflict, Entry, Layer, max_records }
@@ -18,17 +21,6 @@ const max_owner_size = max_name_size - explain.label.size - 1
 
 const max_preview_zone_size = max_owner_size - max_label_size - 1
 
-const byte_order_mark = "\u{FEFF}"
-
-// What's wrong with a line.
-type Problem { reason: Text }
-
-pub data Mistake { file: Text, line_number: Int, reason: Text }
-
-pub Mistake is Shown {
-  fn text(self) -> Text { "{@file}:{@line_number}: {@reason}" }
-}
-
 pub data Files { shared: Text, teams: Text = "", people: Text = "" }
 
 // The result has no preview names yet.
@@ -36,17 +28,17 @@ pub fn parse(files: Files) -> Directory fails Mistake {
   claim never panics
   claim terminates
 
-  common = parse_shared(files.shared)
+  common = parse_shared(files.shared) catch bad { fail bad.in_file("shared.txt") }
   teams = parse_teams(files.teams)
   People { personal, developers } = parse_people(files.people, teams)
   Directory { common, teams, personal, developers }
 }
 
-fn parse_shared(text: Str) -> Common fails Mistake {
+fn parse_shared(text: Str) -> Common fails BadLine {
   previews = parse_previews(text)
   var zones = Zones.new(), shared = Layer.new()
   if previews?.zone is some(zone) { zones.add(zone) }
-  for_each_line("shared.txt", text, line => {
+  for_each_line(lines_of(text), (_, line) => {
     match first_word(line) {
       ("$zone", top) => zones.add(parse_name(top))
       ("$preview", _) => {}
@@ -65,9 +57,9 @@ fn parse_shared(text: Str) -> Common fails Mistake {
 }
 
 // Reads just the lines of shared.txt such as "$preview preview.acme.test A 10.0.0.9".
-fn parse_previews(text: Str) -> Previews? fails Mistake {
+fn parse_previews(text: Str) -> Previews? fails BadLine {
   var found: Previews? = none
-  for_each_line("shared.txt", text, line => {
+  for_each_line(lines_of(text), (_, line) => {
     ("$preview", rest) = first_word(line) else return
     (word, record) = first_word(rest)
     zone = parse_name(word)
@@ -130,75 +122,79 @@ fn branch_mistake(index: Int, reason: Str) -> Mistake {
 }
 
 fn parse_teams(text: Str) -> Map<Text, Overrides> fails Mistake {
-  parse_sections("teams.txt", text, (section, line) => add_record(edit section.layer, line))
+  lines = lines_of(text)
+  var teams = Map<Text, Overrides>()
+  sections = split_sections(lines) catch bad { fail bad.in_file("teams.txt") }
+  for owner, section in sections {
+    layer = parse_team(section.lines) catch bad { fail bad.in_file("teams.txt", section.start) }
+    teams[owner] = Overrides { owner, layer }
+  }
+
+  teams
+}
+
+fn parse_team(lines: [Str]) -> Layer fails BadLine {
+  var layer = Layer.new()
+  for_each_line(lines, (_, line) => add_record(edit layer, line))
+  layer
 }
 
 data People { personal: Map<Text, Overrides>, developers: Map<Addr, Developer> }
 
 fn parse_people(text: Str, teams: Map<Text, Overrides>) -> People fails Mistake {
-  var owners = Map<Addr, Text>(), team_of = Map<Text, Text>()
-  personal = parse_sections("people.txt", text, (section, line) => {
-    match first_word(line) {
-      ("$address", word) => {
-        address = addr.parse(word) else fail Problem { reason: "`{word}` isn't an IP address" }
-        owner = owners.get_or_insert(address.unmapped(), section.owner)
-        if owner != section.owner { fail Problem { reason: "{word} already belongs to {owner}" } }
-      }
-      ("$team", team) => {
-        if not teams.has(team) { fail Problem { reason: "teams.txt has no [{team}]" } }
-        if team_of.has(section.owner) { fail Problem { reason: "a developer has only one team" } }
-        team_of[section.owner] = team
-      }
-      else => add_record(edit section.layer, line)
+  lines = lines_of(text)
+  var personal = Map<Text, Overrides>(), developers = Map<Addr, Developer>()
+  sections = split_sections(lines) catch bad { fail bad.in_file("people.txt") }
+  for owner, section in sections {
+    Person { layer, team, addresses } = parse_person(section.lines) catch bad {
+      fail bad.in_file("people.txt", section.start)
     }
-  })
 
-  var developers = Map<Addr, Developer>()
-  for address, owner in owners {
-    developers[address] = Developer { name: owner, team: team_of.get(owner) }
+    if team is some(setting) and not teams.has(setting.word) {
+      fail setting.mistake(section.start, "teams.txt has no [{setting.word}]")
+    }
+
+    for address, setting in addresses {
+      if developers.get(address) is some(other) {
+        fail setting.mistake(section.start, "{setting.word} already belongs to {other.name}")
+      }
+
+      developers[address] = Developer { name: owner, team: team?.word }
+    }
+
+    personal[owner] = Overrides { owner, layer }
   }
 
   People { personal, developers }
 }
 
-// Reads a file in which each owner's lines follow a heading such as [ann].
-fn parse_sections(
-  file: Str,
-  text: Str,
-  read_line: fn(edit Overrides, Str) fails Problem,
-) -> Map<Text, Overrides> fails Mistake {
-  var sections = Map<Text, Overrides>(), current = ""
-  for_each_line(file, text, line => {
-    if line.starts_with("[") {
-      current = parse_heading(line)
-      if sections.has(current) { fail Problem { reason: "there's already a [{current}]" } }
-      sections[current] = Overrides { owner: current, layer: Layer.new() }
-    } else {
-      edit section = sections.get(current) else fail Problem { reason: "expected a [name] first" }
-      read_line(edit section, line)
+// A line such as "$team web", which has still to be checked against the other sections.
+data Setting { index: Size, word: Text }
+
+fn Setting.mistake(self, start: Size, reason: Str) -> Mistake {
+  BadLine { index: @index, reason }.in_file("people.txt", start)
+}
+
+data Person { layer: Layer, team: Setting? = none, addresses: Map<Addr, Setting> = Map() }
+
+// This is given nothing but one developer's lines, so nobody else's can change what it returns.
+fn parse_person(lines: [Str]) -> Person fails BadLine {
+  var person = Person { layer: Layer.new() }
+  for_each_line(lines, (index, line) => {
+    match first_word(line) {
+      ("$address", word) => {
+        address = addr.parse(word) else fail Problem { reason: "`{word}` isn't an IP address" }
+        _ = person.addresses.get_or_insert(address.unmapped(), Setting { index, word })
+      }
+      ("$team", word) => {
+        if person.team is not none { fail Problem { reason: "a developer has only one team" } }
+        person.team = Setting { index, word }
+      }
+      else => add_record(edit person.layer, line)
     }
   })
 
-  sections
-}
-
-fn parse_heading(line: Str) -> Text fails Problem {
-  if line.strip_prefix("[")?.strip_suffix("]") is some(owner) and owner.words().list() == [owner] {
-    return owner
-  }
-
-  fail Problem { reason: "a heading is one word in brackets" }
-}
-
-// Skips blank lines and comments, and says where any problem is.
-fn for_each_line(file: Str, text: Str, read_line: fn(Str) fails Problem) fails Mistake {
-  for index, untrimmed in text.trim_prefix(byte_order_mark).lines() {
-    line = untrimmed.trim()
-    if line.is_empty() or line.starts_with("#") { continue }
-    read_line(line) catch problem {
-      fail Mistake { file, line_number: index + 1, reason: problem.reason }
-    }
-  }
+  person
 }
 
 const blanks = ascii_set(" \t")

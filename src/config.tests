@@ -51,6 +51,15 @@ test "a developer has real addresses and at most one team, and can't add a zone"
   expect people_mistake("[ann]\n$zone acme") == "people.txt:2: `$zone` isn't a domain name"
 }
 
+test "a mistake under a later heading has its line in the whole file" {
+  first = "# people\n\n[ann]\n$address 10.0.0.1\n$address 10.0.0.1\n\n  [bob] \n# his\n"
+  expect people_mistake(first) == "no mistake"
+  expect people_mistake(first + each("www A", "$team qa", "$address 10.0.0.1", "[ann]", "["))
+    .starts_with("people.txt:9: ")
+  expect mistake_in(Files { shared: "", teams: "\n[web]\n[ops]\n\nwww A" })
+    .starts_with("teams.txt:5: ")
+}
+
 test "one layer can't both hide a name and give it records" {
   teams = each("[web]\nwww HIDE\nwww A 10.0.0.1", "[web]\nwww A 10.0.0.1\nwww HIDE")
   expect mistake_in(Files { shared: "", teams }).starts_with("teams.txt:3: `www` can't have ")

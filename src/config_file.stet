@@ -1,0 +1,62 @@
+// The lines and headings that the configuration files are made of.
+
+pub const byte_order_mark = "\u{FEFF}"
+
+// What's wrong with a line.
+pub data Problem { reason: Text }
+
+pub data Mistake { file: Text, line_number: Int, reason: Text }
+
+pub Mistake is Shown {
+  fn text(self) -> Text { "{@file}:{@line_number}: {@reason}" }
+}
+
+pub fn lines_of(text: Str) -> List<Str> { text.trim_prefix(byte_order_mark).lines() }
+
+// A problem, and which of the lines that were being read has it.
+pub data BadLine { index: Size, reason: Text }
+
+// `start` is how many of the file's lines come before those that were being read.
+pub fn BadLine.in_file(self, file: Str, start: Size = 0) -> Mistake {
+  Mistake { file, line_number: start + @index + 1, reason: @reason }
+}
+
+// Skips blank lines and comments, and passes each other line with its index.
+pub fn for_each_line(lines: [Str], read_line: fn(Size, Str) fails Problem) fails BadLine {
+  for index, untrimmed in lines {
+    line = untrimmed.trim()
+    if line.is_empty() or line.starts_with("#") { continue }
+    read_line(index, line) catch problem { fail BadLine { index, reason: problem.reason } }
+  }
+}
+
+// The lines between a heading such as [ann] and the next one, and where they start in their file.
+pub data Section { start: Size, lines: [Str] }
+
+// Returns each owner's section.
+pub fn split_sections(lines: [Str]) -> Map<Text, Section> fails BadLine {
+  var sections = Map<Text, Section>(), at = next_heading(lines, 0)
+  for_each_line(lines[..at], (_, _) => fail Problem { reason: "expected a [name] first" })
+  while at < lines.size {
+    owner = parse_heading(lines[at].trim())
+      else fail BadLine { index: at, reason: "a heading is one word in brackets" }
+    if sections.has(owner) {
+      fail BadLine { index: at, reason: "there's already a [{owner}]" }
+    }
+
+    end = next_heading(lines, at + 1)
+    sections[owner] = Section { start: at + 1, lines: lines[at + 1..end] }
+    at = end
+  }
+
+  sections
+}
+
+fn next_heading(lines: [Str], start: Size) -> Size {
+  start + (lines[start..].find_where(line => line.trim().starts_with("[")) else lines.size - start)
+}
+
+fn parse_heading(line: Str) -> Str? {
+  owner = try line.strip_prefix("[")?.strip_suffix("]")
+  if owner.words().list() == [owner] { owner } else { none }
+}
