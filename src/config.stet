@@ -1,8 +1,10 @@
 // Reads the text of the configuration files. README.md gives their format.
+part config_rules
+
 import addr { Addr }
 import codec
 import ./config_file {
-  BadLine, Mistake, Problem, byte_order_mark, for_each_line, lines_of, split_sections,
+  BadLine, Mistake, Problem, byte_order_mark, for_each_line, lines_of, lines_under, split_sections,
 }
 import ./directory { Developer, Directory }
 import ./explain
@@ -27,6 +29,11 @@ pub data Files { shared: Text, teams: Text = "", people: Text = "" }
 pub fn parse(files: Files) -> Directory fails Mistake {
   claim never panics
   claim terminates
+  claim if succeeds {
+    parse_shared(files.shared) returns parsed
+      and identical(result.common, parsed)
+      and has_overrides_of(result, lines_of(files.teams), lines_of(files.people))
+  }
 
   common = parse_shared(files.shared) catch bad { fail bad.in_file("shared.txt") }
   teams = parse_teams(files.teams)
@@ -122,10 +129,16 @@ fn branch_mistake(index: Int, reason: Str) -> Mistake {
 }
 
 fn parse_teams(text: Str) -> Map<Text, Overrides> fails Mistake {
+  claim if succeeds {
+    every team: Text { is_team_read(result, lines_of(text), team) }
+  }
+
   lines = lines_of(text)
   var teams = Map<Text, Overrides>()
   sections = split_sections(lines) catch bad { fail bad.in_file("teams.txt") }
   for owner, section in sections {
+    invariant every team: Text { _rest.has(team) or is_team_read(teams, lines, team) }
+
     layer = parse_team(section.lines) catch bad { fail bad.in_file("teams.txt", section.start) }
     teams[owner] = Overrides { owner, layer }
   }
@@ -142,38 +155,66 @@ fn parse_team(lines: [Str]) -> Layer fails BadLine {
 data People { personal: Map<Text, Overrides>, developers: Map<Addr, Developer> }
 
 fn parse_people(text: Str, teams: Map<Text, Overrides>) -> People fails Mistake {
+  claim if succeeds {
+    are_people_read(result.personal, result.developers, lines_of(text))
+  }
+
   lines = lines_of(text)
   var personal = Map<Text, Overrides>(), developers = Map<Addr, Developer>()
   sections = split_sections(lines) catch bad { fail bad.in_file("people.txt") }
   for owner, section in sections {
-    Person { layer, team, addresses } = parse_person(section.lines) catch bad {
-      fail bad.in_file("people.txt", section.start)
+    invariant every other: Text {
+      _rest.has(other) or is_person_read(personal, developers, lines, other)
     }
 
-    if team is some(setting) and not teams.has(setting.word) {
-      fail setting.mistake(section.start, "teams.txt has no [{setting.word}]")
-    }
+    invariant every address, developer in developers { is_listed(lines, address, developer) }
 
-    for address, setting in addresses {
-      if developers.get(address) is some(other) {
-        fail setting.mistake(section.start, "{setting.word} already belongs to {other.name}")
+    {
+      Person { layer, team, addresses } = parse_person(section.lines)
+      if team is some(setting) and not teams.has(setting.word) {
+        fail BadLine { index: setting.index, reason: "teams.txt has no [{setting.word}]" }
       }
 
-      developers[address] = Developer { name: owner, team: team?.word }
+      assign_addresses(edit developers, addresses, Developer { name: owner, team: team?.word })
+      personal[owner] = Overrides { owner, layer }
+    } catch bad {
+      fail bad.in_file("people.txt", section.start)
     }
-
-    personal[owner] = Overrides { owner, layer }
   }
 
   People { personal, developers }
 }
 
+// Fails if one of them is already another developer's.
+fn assign_addresses(
+  edit developers: Map<Addr, Developer>,
+  addresses: Map<Addr, Setting>,
+  developer: Developer,
+) fails BadLine {
+  claim if succeeds {
+    every address: Addr {
+      if addresses.has(address) {
+        developers.get(address) == developer and not (old developers).has(address)
+      } else {
+        developers.get(address) == (old developers).get(address)
+      }
+    }
+  }
+
+  for address, setting in addresses {
+    if developers.get(address) is some(other) {
+      fail BadLine {
+        index: setting.index,
+        reason: "{setting.word} already belongs to {other.name}",
+      }
+    }
+
+    developers[address] = developer
+  }
+}
+
 // A line such as "$team web", which has still to be checked against the other sections.
 data Setting { index: Size, word: Text }
-
-fn Setting.mistake(self, start: Size, reason: Str) -> Mistake {
-  BadLine { index: @index, reason }.in_file("people.txt", start)
-}
 
 data Person { layer: Layer, team: Setting? = none, addresses: Map<Addr, Setting> = Map() }
 

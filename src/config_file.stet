@@ -33,11 +33,36 @@ pub fn for_each_line(lines: [Str], read_line: fn(Size, Str) fails Problem) fails
 // The lines between a heading such as [ann] and the next one, and where they start in their file.
 pub data Section { start: Size, lines: [Str] }
 
+// The lines between an owner's heading and the next, or none if there's no such heading.
+pub spec fn lines_under(lines: [Str], owner: Str) -> [Str]? {
+  claim if result is some(own) {
+    own.size <= lines.size and every line in own { lines.has(line) }
+  }
+
+  at = try lines.find_where(line => is_heading_of(line, owner))
+  rest = lines[at + 1..]
+  rest[..rest.find_where(line => line.trim().starts_with("[")) else rest.size]
+}
+
+spec fn is_heading_of(line: Str, owner: Str) -> Bool { line.trim() == ['['] + owner.bytes + [']'] }
+
 // Returns each owner's section.
 pub fn split_sections(lines: [Str]) -> Map<Text, Section> fails BadLine {
+  claim if succeeds {
+    every owner: Text { result.get(owner)?.lines == lines_under(lines, owner) }
+  }
+
   var sections = Map<Text, Section>(), at = next_heading(lines, 0)
   for_each_line(lines[..at], (_, _) => fail Problem { reason: "expected a [name] first" })
   while at < lines.size {
+    invariant every other: Text {
+      if sections.get(other) is some(section) {
+        lines_under(lines, other) == section.lines
+      } else {
+        every done in 0..at { not is_heading_of(lines[done], other) }
+      }
+    }
+
     owner = parse_heading(lines[at].trim())
       else fail BadLine { index: at, reason: "a heading is one word in brackets" }
     if sections.has(owner) {

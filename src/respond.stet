@@ -1,10 +1,12 @@
 // Turns a datagram into its reply, without using the network.
 import addr { Addr }
+import ./config { Files }
+import ./config_file { lines_of, lines_under }
 import ./directory { Directory }
 import ./explain
 import ./query { Query, Type, any_class, internet_class }
 import ./reply { Answer, Code }
-import ./view { Overrides, View }
+import ./view { Common, Overrides, View }
 
 // Returns none if the datagram should get no reply.
 pub fn respond(directory: Directory, caller: Addr, datagram: [u8]) -> List<u8>? {
@@ -62,6 +64,54 @@ pub proof fn team_overrides_are_private(
 
   claim respond(Directory { ..directory, teams: edited }, caller, datagram)
     == respond(directory, caller, datagram)
+}
+
+// If an accepted edit of people.txt and teams.txt leaves alone a developer's lines and their
+// team's, that developer gets the very same bytes. `common` stands for any shared records and
+// previews.
+pub proof fn edits_are_private(
+  before: Files,
+  after: Files,
+  common: Common,
+  caller: Addr,
+  datagram: [u8],
+) {
+  require config.parse(before) succeeds and config.parse(after) succeeds
+  require config.parse(before).developers.get(caller.unmapped()) is some(developer)
+    and has_same_lines(before.people, after.people, developer.name)
+    and (if developer.team is some(team) { has_same_lines(before.teams, after.teams, team) })
+
+  spec was = Directory { ..config.parse(before), common }
+  spec now = Directory { ..config.parse(after), common }
+  claim respond(now, caller, datagram) == respond(was, caller, datagram)
+
+  if was.developers.get(caller.unmapped()) is some(listed) {
+    config.same_lines_give_same_person(
+      was,
+      before.people,
+      now,
+      after.people,
+      caller.unmapped(),
+      listed,
+    )
+    if listed.team is some(their_team) {
+      config.same_lines_give_same_team(was, before.teams, now, after.teams, their_team)
+    }
+  }
+
+  prove identical(now.view_for(caller), was.view_for(caller))
+}
+
+// Nor can any such edit reach a caller whose address is in neither version.
+pub proof fn strangers_see_no_edits(was: Directory, now: Directory, caller: Addr, datagram: [u8]) {
+  require identical(now.common, was.common)
+  require not was.developers.has(caller.unmapped()) and not now.developers.has(caller.unmapped())
+
+  claim respond(now, caller, datagram) == respond(was, caller, datagram)
+}
+
+spec fn has_same_lines(before: Str, after: Str, owner: Str) -> Bool {
+  lines_under(lines_of(before), owner) == lines_under(lines_of(after), owner)
 }
 
 fn answer(view: View, asked: Query) -> Answer {

@@ -1,0 +1,87 @@
+// What it means for the files to have been read rightly. Only claims use this.
+part of config
+
+pub spec fn has_overrides_of(directory: Directory, teams: [Str], people: [Str]) -> Bool {
+  are_people_read(directory.personal, directory.developers, people)
+    and every team: Text { is_team_read(directory.teams, teams, team) }
+}
+
+// The team has the layer that its own lines give.
+spec fn is_team_read(teams: Map<Text, Overrides>, lines: [Str], team: Text) -> Bool {
+  own = lines_under(lines, team) else return not teams.has(team)
+  parse_team(own) returns layer and has_layer(teams, team, layer)
+}
+
+spec fn has_layer(by_owner: Map<Text, Overrides>, owner: Text, layer: Layer) -> Bool {
+  by_owner.get(owner) is some(found) and found.owner == owner and identical(found.layer, layer)
+}
+
+// Each developer has the layer, the team and the addresses that their own lines give.
+spec fn are_people_read(
+  personal: Map<Text, Overrides>,
+  developers: Map<Addr, Developer>,
+  lines: [Str],
+) -> Bool {
+  (every owner: Text { is_person_read(personal, developers, lines, owner) })
+    and every address, developer in developers { is_listed(lines, address, developer) }
+}
+
+spec fn is_person_read(
+  personal: Map<Text, Overrides>,
+  developers: Map<Addr, Developer>,
+  lines: [Str],
+  owner: Text,
+) -> Bool {
+  own = lines_under(lines, owner) else return true
+  parse_person(own) returns person
+    and has_layer(personal, owner, person.layer)
+    and every address: Addr {
+      if person.addresses.has(address) { developers.get(address)?.name == owner }
+    }
+}
+
+spec fn is_listed(lines: [Str], address: Addr, developer: Developer) -> Bool {
+  lines_under(lines, developer.name) is some(own)
+    and parse_person(own) returns person
+    and person.addresses.has(address)
+    and developer.team == person.team?.word
+}
+
+pub proof fn same_lines_give_same_person(
+  was: Directory,
+  before: Str,
+  now: Directory,
+  after: Str,
+  address: Addr,
+  developer: Developer,
+) {
+  require are_people_read(was.personal, was.developers, lines_of(before))
+  require are_people_read(now.personal, now.developers, lines_of(after))
+  require was.developers.get(address) == developer
+  require lines_under(lines_of(before), developer.name)
+    == lines_under(lines_of(after), developer.name)
+
+  claim now.developers.get(address) == developer
+  claim identical(now.personal.get(developer.name), was.personal.get(developer.name))
+
+  prove is_listed(lines_of(before), address, developer)
+  prove is_person_read(was.personal, was.developers, lines_of(before), developer.name)
+  prove is_person_read(now.personal, now.developers, lines_of(after), developer.name)
+  prove now.developers.get(address) is some(found)
+    and found.name == developer.name
+    and is_listed(lines_of(after), address, found)
+}
+
+pub proof fn same_lines_give_same_team(
+  was: Directory,
+  before: Str,
+  now: Directory,
+  after: Str,
+  team: Text,
+) {
+  require is_team_read(was.teams, lines_of(before), team)
+    and is_team_read(now.teams, lines_of(after), team)
+  require lines_under(lines_of(before), team) == lines_under(lines_of(after), team)
+
+  claim identical(now.teams.get(team), was.teams.get(team))
+}
