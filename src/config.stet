@@ -42,10 +42,17 @@ pub fn parse(files: Files) -> Directory fails Mistake {
 }
 
 fn parse_shared(text: Str) -> Common fails BadLine {
+  claim if succeeds {
+    has_records_of(result.shared, lines_of(text), ["$zone", "$preview"])
+  }
+
   previews = parse_previews(text)
   var zones = Zones.new(), shared = Layer.new()
   if previews?.zone is some(zone) { zones.add(zone) }
-  for_each_line(lines_of(text), (_, line) => {
+  lines = lines_of(text)
+  for_each_line(lines, (index, line) => {
+    invariant has_records_of(shared, lines[..index], ["$zone", "$preview"])
+
     match first_word(line) {
       ("$zone", top) => zones.add(parse_name(top))
       ("$preview", _) => {}
@@ -147,8 +154,15 @@ fn parse_teams(text: Str) -> Map<Text, Overrides> fails Mistake {
 }
 
 fn parse_team(lines: [Str]) -> Layer fails BadLine {
+  claim if succeeds { has_records_of(result, lines, []) }
+
   var layer = Layer.new()
-  for_each_line(lines, (_, line) => add_record(edit layer, line))
+  for_each_line(lines, (index, line) => {
+    invariant has_records_of(layer, lines[..index], [])
+
+    add_record(edit layer, line)
+  })
+
   layer
 }
 
@@ -220,8 +234,20 @@ data Person { layer: Layer, team: Setting? = none, addresses: Map<Addr, Setting>
 
 // This is given nothing but one developer's lines, so nobody else's can change what it returns.
 fn parse_person(lines: [Str]) -> Person fails BadLine {
+  claim if succeeds { has_records_of(result.layer, lines, ["$address", "$team"]) }
+  claim if succeeds {
+    every team: Text {
+      (result.team?.word == team) == any line in lines { value_of(line, "$team") == team }
+    }
+  }
+
+  claim if succeeds { has_addresses_of(result.addresses, lines) }
+
   var person = Person { layer: Layer.new() }
   for_each_line(lines, (index, line) => {
+    invariant has_records_of(person.layer, lines[..index], ["$address", "$team"])
+    invariant has_addresses_of(person.addresses, lines[..index])
+
     match first_word(line) {
       ("$address", word) => {
         address = addr.parse(word) else fail Problem { reason: "`{word}` isn't an IP address" }
@@ -265,6 +291,10 @@ fn parse_owner(word: Str) -> Name fails Problem {
 }
 
 fn add_record(edit into: Layer, line: Str) fails Problem {
+  claim if succeeds {
+    record_on(line) is some(record) and into.has_added(old into, record.0, record.1)
+  }
+
   (owner, rest) = first_word(line)
   into.add(parse_owner(owner), parse_entry(rest)) catch Conflict(conflict) {
     fail problem_with(owner, conflict)

@@ -22,7 +22,7 @@ pub fn BadLine.in_file(self, file: Str, start: Size = 0) -> Mistake {
 }
 
 // Skips blank lines and comments, and passes each other line with its index.
-pub fn for_each_line(lines: [Str], read_line: fn(Size, Str) fails Problem) fails BadLine {
+pub fn for_each_line(lines: [Str], read_line: fn(Int, Str) fails Problem) fails BadLine {
   for index, untrimmed in lines {
     line = untrimmed.trim()
     if line.is_empty() or line.starts_with("#") { continue }

@@ -47,6 +47,48 @@ spec fn is_listed(lines: [Str], address: Addr, developer: Developer) -> Bool {
     and developer.team == person.team?.word
 }
 
+// The layer has each record that these lines give, and no other name. A line that starts with one
+// of the keywords isn't a record.
+spec fn has_records_of(layer: Layer, lines: [Str], keywords: [Str]) -> Bool {
+  (every line in lines {
+    if is_record(line, keywords) {
+      record_on(line.trim()) is some((owner, entry)) and layer.says(owner, entry)
+    }
+  })
+    and every owner: Name {
+      if layer.entries.has(owner) {
+        any line in lines {
+          is_record(line, keywords) and record_on(line.trim())?.0 == owner
+        }
+      }
+    }
+}
+
+spec fn is_record(line: Str, keywords: [Str]) -> Bool {
+  trimmed = line.trim()
+  not (trimmed.is_empty() or trimmed.starts_with("#") or keywords.has(first_word(trimmed).0))
+}
+
+fn record_on(line: Str) -> (Name, Entry)? {
+  (owner, rest) = first_word(line)
+  (parse_owner(owner), parse_entry(rest)) catch _ { return none }
+}
+
+spec fn has_addresses_of(addresses: Map<Addr, Setting>, lines: [Str]) -> Bool {
+  every address: Addr {
+    addresses.has(address) == any line in lines { address_on(line) == address }
+  }
+}
+
+fn address_on(line: Str) -> Addr? { addr.parse(try value_of(line, "$address"))?.unmapped() }
+
+fn value_of(line: Str, keyword: Str) -> Str? {
+  from line
+
+  (first, rest) = first_word(line.trim())
+  if first == keyword { rest } else { none }
+}
+
 pub proof fn same_lines_give_same_person(
   was: Directory,
   before: Str,
