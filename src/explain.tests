@@ -91,6 +91,19 @@ test "a long explanation names the layers, and counts the lines that it leaves o
   expect lines[lines.size - 1] == "{207 - (lines.size - 1)} lines didn't fit in this reply"
 }
 
+test "an explanation is never truncated, whatever room the client has" {
+  directory = config.parse(config.Files {
+    shared: List.filled_by(30, n => "www.acme TXT {"x".repeat(n)}").join("\n"),
+  })
+
+  for size in 512..700 {
+    sent = respond(directory, :v4(1), with_edns(query_for("_why.www.acme", txt), u16(size))) else []
+    lines = texts_of(sent)
+    expect not is_truncated(sent)
+    expect lines.last() == "{32 - (lines.size - 1)} lines didn't fit in this reply"
+  }
+}
+
 test "the longest name that can have records can be explained" {
   name = "{List.filled(4, "x".repeat(60)).join(".")}.acme"
   expect name.size == 248

@@ -44,6 +44,13 @@ test "the server goes on answering after junk" {
   })
 }
 
+test "the server goes on answering after a datagram that's too large" {
+  with_server(() => {
+    expect send(List.filled(each(4097, 65000), u8(1))).is_empty()
+    expect ask("www.acme.test") == "NOERROR, www.acme.test A 10.0.0.1"
+  })
+}
+
 test "SIGTERM stops the server at once" {
   with_server(() => {
     since = checkpoint()
@@ -157,6 +164,26 @@ test "a mistake in an edit is logged, and the answers stay as they were until it
     expect branch_at("fix-login") == "fix/login" and branch_at("new") is none
 
     reload_config([("config/people.txt", "[bob]")])
+    wait(3s)
+    expect branch_at("new") == "new"
+  })
+}
+
+test "a file that's removed or emptied leaves the answers as they were, until it's back" {
+  people = "[ann]\n$address 127.0.0.1\n$team web\nmine.acme.test CNAME www.acme.test"
+  with_server(people, () => {
+    wait(5s)
+    (file, text) =
+      each(("shared", shared), ("teams", "[web]"), ("people", people), ("branches", "new"))
+    path = "config/{file}.txt"
+    if each(true, false) { scenarios.remove_file(path) } else { write_file(path, "") }
+    wait(10s)
+    expect ask("mine.acme.test")
+      == "NOERROR, mine.acme.test CNAME www.acme.test, www.acme.test A 10.0.0.1"
+    expect branch_at("fix-login") == "fix/login"
+
+    write_file(path, text)
+    write_file("config/branches.txt", "new")
     wait(3s)
     expect branch_at("new") == "new"
   })

@@ -133,6 +133,23 @@ test "an explanation lists exactly the records that were used and hidden" (gener
   }
 }
 
+test "an explanation's summary names the model's layers, in order" (generated: List<Line>) {
+  lines = consistent(generated)
+  directory = directory_of(lines)
+  for caller, layers in layers_by_caller {
+    having = layers.filter(owner => lines.any(line => line.owner == owner and line.site == :red))
+    expected: Text = match having.map(layer_name)[..] {
+      [] => "isn't in any layer"
+      [top] => "comes from {top}, and hides nothing"
+      [top, second] => "comes from {top}, and hides {second}"
+      [top, second, third, ..] => "comes from {top}, and hides {second} and {third}"
+    }
+
+    expect records_of(reply_from(directory, caller, "_why.red.z", txt))[1]
+      == "_why.red.z TXT red.z {expected}"
+  }
+}
+
 test "removing Ann's lines changes no byte of anyone else's replies" (generated: List<Line>) {
   lines = consistent(generated)
   with_ann = directory_of(lines)

@@ -88,6 +88,38 @@ test "a label that holds a dot isn't two labels" {
   expect code_of(reply_to(asked)) == "REFUSED"
 }
 
+test "only a name's own bytes, in either case, reach its records" {
+  for written in "amz09-_".bytes {
+    directory = config.parse(config.Files { shared: "x{Char(written)}y.test A 10.0.0.1" })
+    for number in 0..256 {
+      byte = u8(number)
+      sent = respond(directory, :v4(1), with_byte(query_for("xxy.test", a), 14, byte))
+      is_same = byte == written or ('A' <= byte <= 'Z' and byte + 32 == written)
+      expect code_of(sent else []) == if is_same { "NOERROR" } else { "REFUSED" }
+    }
+  }
+}
+
+test "a client subnet doesn't choose another developer's view" {
+  people = "[ann]\n$address 192.168.0.1\nwww.acme.test A 127.0.0.1"
+  directory = config.parse(config.Files { shared: one_site, people })
+  asked = with_edns(query_for("www.acme.test", a), 1232)
+  subnet: List<u8> = [0, 8, 0, 8, 0, 1, 32, 0, 192, 168, 0, 1]
+  sent = respond(directory, :v4(1), with_byte(asked, asked.size - 1, 12) + subnet)
+  expect records_of(sent else []) == [one_site]
+}
+
+test "other records in a query are skipped, however their names are written" {
+  asked = with_byte(query_for("www.acme.test", a), 11, 1)
+  fields: List<u8> = [0, 1, 0, 1, 0, 0, 0, 0, 0, 4, 6, 6, 6, 6]
+  names: List<List<u8>> = [[0], [0xC0, 12], [1, 'x', 0], [1, 'x', 0xC0, 12]]
+  for owner in names {
+    expect records_of(reply_to(with_edns(asked + owner + fields, 1232))) == [one_site]
+  }
+
+  expect code_of(reply_to(concat([asked, [0x40, 0], fields]))) == "FORMERR"
+}
+
 test "a text of any size arrives whole" {
   text = "x".repeat(each(0, 1, 255, 256, 510, 3000))
   sent = reply_to(with_edns(query_for("t", txt), 4096), shared: "t TXT {text}")
