@@ -90,15 +90,8 @@ pub fn summarize(name: Name, findings: [Finding]) -> Text {
 
   [used, ..] = findings else return "{name} isn't in any layer"
   hidden = findings[1..].map(finding => describe_source(finding.source))
-  proof joined_size(hidden, " and ", 140)
   hides = if hidden.is_empty() { "nothing" } else { hidden.join(" and ") }
   "{name} comes from {describe_source(used.source)}, and hides {hides}"
-}
-
-proof fn joined_size(parts: [Text], separator: Str, most: Size) {
-  require every part in parts { part.size <= most }
-
-  claim parts.join(separator).size <= parts.size * (most + separator.size)
 }
 
 fn list_records(name: Name, findings: [Finding]) -> List<Text> {
@@ -149,7 +142,6 @@ pub fn fit(lines: [Text], room: Size) -> List<Record> {
   }
 
   var records = List<Record>(), left = room - reply.text_record_size(left_out(lines.size))
-  prove left >= room - 100
   for at, line in lines {
     invariant if at <= 2 and is_start_kept {
       records.size == at

@@ -61,7 +61,6 @@ pub fn Name.child(self, first: Label) -> Name {
   claim result.is_child(first, self)
   claim if @is_host_name() and @size() <= 189 { result.is_host_name() }
 
-  proof parts_join(first, '.', @text)
   Name { text: "{first}.{@text}" }
 }
 

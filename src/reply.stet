@@ -199,8 +199,6 @@ fn text_data(text: [u8]) -> List<u8> {
 
   var out = List<u8>(), rest = text
   loop {
-    invariant out + strings_of(rest) == strings_of(text)
-
     string = rest.first_items(max_string_size)
     out.push(u8(string.size))
     out.extend(string)

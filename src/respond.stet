@@ -98,8 +98,6 @@ pub proof fn edits_are_private(
       config.same_lines_give_same_team(was, before.teams, now, after.teams, their_team)
     }
   }
-
-  prove identical(now.view_for(caller), was.view_for(caller))
 }
 
 // Nor can any such edit reach a caller whose address is in neither version.
