@@ -3,6 +3,7 @@ import ./layer { Entry, Record }
 import ./name { Name }
 import ./reply
 import ./view { Finding, Source, View, chain_stays_ended, max_aliases }
+import ./wire
 
 pub const label = "_why"
 
@@ -14,6 +15,8 @@ pub fn lines(view: View, name: Name) -> List<Text> {
   claim result.size >= 2
     and result[0] == describe_view(view)
     and result[1] == summarize(name, view.findings(name))
+
+  // Those two stay short, whatever is in the files.
   claim result.size >= 2 and result[0].size + result[1].size <= name.size() + 1000
 
   // Every name that the aliases lead to is explained too.
@@ -130,6 +133,8 @@ pub fn fit(lines: [Text], room: Size) -> List<Record> {
       and every record in result[..result.size - 1] { record is :text(line) and lines.has(line) }
   }
 
+  claim if room >= 100 { result.sum(record => wire.record_size(record)) <= room }
+
   // Later lines never take the place of the first two.
   spec is_start_kept = lines.size >= 2
     and reply.text_record_size(lines[0]) + reply.text_record_size(lines[1]) + 100 <= room
@@ -143,6 +148,17 @@ pub fn fit(lines: [Text], room: Size) -> List<Record> {
 
   var records = List<Record>(), left = room - reply.text_record_size(left_out(lines.size))
   for at, line in lines {
+    invariant if room >= 100 { left >= 0 }
+    invariant if records.size == at {
+      records.sum(record => wire.record_size(record))
+        == lines[..at].sum(kept => reply.text_record_size(kept))
+    }
+
+    invariant records.size <= at
+      and records.sum(record => wire.record_size(record))
+          + left
+          + reply.text_record_size(left_out(lines.size))
+        == room
     invariant if at <= 2 and is_start_kept {
       records.size == at
         and left >= room - 100 - lines[..at].sum(kept => reply.text_record_size(kept))
@@ -159,12 +175,43 @@ pub fn fit(lines: [Text], room: Size) -> List<Record> {
     }
   }
 
+  proof smaller_count_is_shorter(lines.size - records.size, lines.size)
+  prove if room >= 100 { records.size < lines.size }
+  prove if room >= 100 {
+    left_out(lines.size - records.size).size <= left_out(lines.size).size
+  }
+
   records.push(:text(left_out(lines.size - records.size)))
   records
 }
 
 fn left_out(count: Int) -> Text {
   "{count.with_noun("line", "lines")} didn't fit in this reply"
+}
+
+proof fn smaller_count_is_shorter(smaller: Size, larger: Size) {
+  require smaller <= larger
+
+  claim decimal(smaller).size <= decimal(larger).size
+  claim decimal_with_commas(smaller).size <= decimal_with_commas(larger).size
+
+  if smaller >= 10 { smaller_count_is_shorter(smaller / 10, larger / 10) }
+  if smaller >= 1000 {
+    smaller_count_is_shorter(smaller / 1000, larger / 1000)
+    last_group(smaller)
+    last_group(larger)
+  }
+}
+
+proof fn last_group(count: Size) {
+  require count >= 1000
+
+  claim decimal_with_commas(count).size == decimal_with_commas(count / 1000).size + 4
+
+  prove decimal(count).size == decimal(count / 1000).size + 3
+      and decimal(count)[..decimal(count).size - 3] == decimal(count / 1000) by {
+    unfold decimal(count) 3
+  }
 }
 
 fn describe_view(view: View) -> Text {

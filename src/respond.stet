@@ -7,6 +7,7 @@ import ./explain
 import ./query { Query, Type, any_class, internet_class }
 import ./reply { Answer, Code }
 import ./view { Common, Overrides, View }
+import ./wire
 
 // Returns none if the datagram should get no reply.
 pub fn respond(directory: Directory, caller: Addr, datagram: [u8]) -> List<u8>? {
@@ -122,6 +123,11 @@ fn answer(view: View, asked: Query) -> Answer {
     result.code is :no_error
       and result.aliases.is_empty()
       and result.records == explain.fit(explain.lines(view, subject), reply.room_for_records(asked))
+  }
+
+  // An explanation fits in its reply, so it's never truncated.
+  claim if explained is not none {
+    wire.answer_section(12 + asked.question.size, result).size <= reply.room_for_records(asked)
   }
 
   // A client that can receive 2,048 bytes is always told the layers, whatever is in them.

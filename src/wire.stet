@@ -27,11 +27,15 @@ spec fn name_before(end: Int, aliases: [Target]) -> Int {
 }
 
 pub spec fn data_records(owner_at: Int, records: [Record]) -> [u8] {
+  claim result.size == records.sum(record => record_size(record))
+
   last = records.last() else return []
   data_records(owner_at, records[..records.size - 1]) + data_record(owner_at, last)
 }
 
-pub spec fn data_record(owner_at: Int, record: Record) -> [u8] {
+pub spec fn record_size(record: Record) -> Int { data_record(12, record).size }
+
+spec fn data_record(owner_at: Int, record: Record) -> [u8] {
   match record {
     :address(:v4(bits)) => resource_record(owner_at, 1, big_endian_bytes(bits, 4))
     :address(:v6(high, low)) => {
