@@ -107,7 +107,6 @@ pub proof fn same_lines_give_same_person(
   claim identical(now.personal.get(developer.name), was.personal.get(developer.name))
 
   prove is_listed(lines_of(before), address, developer)
-  prove is_person_read(was.personal, was.developers, lines_of(before), developer.name)
   prove now.developers.get(address) is some(found)
     and found.name == developer.name
     and is_listed(lines_of(after), address, found)

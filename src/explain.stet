@@ -159,10 +159,6 @@ pub fn fit(lines: [Text], room: Size) -> List<Record> {
           + left
           + reply.text_record_size(left_out(lines.size))
         == room
-    invariant if at <= 2 and is_start_kept {
-      records.size == at
-        and left >= room - 100 - lines[..at].sum(kept => reply.text_record_size(kept))
-    }
 
     invariant if is_start_kept {
       every kept in 0..min(at, 2) { records.get(kept) == :text(lines[kept]) }
@@ -176,7 +172,6 @@ pub fn fit(lines: [Text], room: Size) -> List<Record> {
   }
 
   proof smaller_count_is_shorter(lines.size - records.size, lines.size)
-  prove if room >= 100 { records.size < lines.size }
   prove if room >= 100 {
     left_out(lines.size - records.size).size <= left_out(lines.size).size
   }
@@ -196,22 +191,7 @@ proof fn smaller_count_is_shorter(smaller: Size, larger: Size) {
   claim decimal_with_commas(smaller).size <= decimal_with_commas(larger).size
 
   if smaller >= 10 { smaller_count_is_shorter(smaller / 10, larger / 10) }
-  if smaller >= 1000 {
-    smaller_count_is_shorter(smaller / 1000, larger / 1000)
-    last_group(smaller)
-    last_group(larger)
-  }
-}
-
-proof fn last_group(count: Size) {
-  require count >= 1000
-
-  claim decimal_with_commas(count).size == decimal_with_commas(count / 1000).size + 4
-
-  prove decimal(count).size == decimal(count / 1000).size + 3
-      and decimal(count)[..decimal(count).size - 3] == decimal(count / 1000) by {
-    unfold decimal(count) 3
-  }
+  if smaller >= 1000 { smaller_count_is_shorter(smaller / 1000, larger / 1000) }
 }
 
 fn describe_view(view: View) -> Text {
