@@ -4,6 +4,7 @@
 - **What does "an override that hides a name" mean?** It could be any override, or one that removes the name. Both are built: any override of a name hides the lower layers' records of every type, and `HIDE` does so without giving any of its own.
 - **Should a deleted branch's preview name ever be used again?** For now it never is, so an old link can't show someone else's work. The saved names therefore only grow.
 - **Should names outside the configured zones be forwarded?** The spec names no upstream server, so they're refused.
+- **Should the preview zone be allowed an underscore?** No preview name under `my_previews.test` would be a legal host name, so such a zone is a mistake. A server that has one won't start until it's changed.
 
 ## Rules that must always hold
 1. My override never changes what another developer sees.
@@ -21,7 +22,7 @@
 - In one layer, a name with CNAME or HIDE has no other record.
 - A TXT value is the rest of its line, without one pair of surrounding quotes. There are no escapes.
 - Every TTL is 5 seconds. There are no SOA or NS records, so forward to this server, and don't delegate to it.
-- There's no TCP. A reply has at most 512 bytes, or up to 4,096 with EDNS. An answer that's too large is marked as truncated, but an explanation instead ends by counting the lines that didn't fit.
+- There's no TCP. A reply has at most 512 bytes, or up to 4,096 with EDNS. An answer that's too large is marked as truncated, but an explanation instead ends by counting the lines that didn't fit. With very long names that can include the line that names the layers, so ask again with an EDNS size of 2,048.
 - A preview label is the branch's name in lower case without accents, with a hyphen for each run of other characters, cut to 52 bytes. It's `branch` if nothing is left. If that's taken, it gets -2, -3 and so on, and new branches are named in the order of the list.
 - A branch that leaves the list stops resolving, and gets the same label if it returns. Changing the preview zone moves every preview name, and keeps the labels.
 - The preview zone has to be a host name, so it has no `_`, and no label that begins or ends with `-`.
@@ -29,5 +30,5 @@
 - An explanation shows at most 128 bytes of a developer's, a team's or a branch's name, and then `...`.
 - A branch's name that isn't UTF-8 is shown with escapes such as `\xe9`.
 - A name that has records has at most 248 bytes, and at most 500 records in a layer. A text has at most 3,000 bytes, the preview zone 184, and a branch's name 8,000.
-- The four files are loaded together, and all have to exist. A mistake in any of them holds back every edit until it's mended, and at startup it ends the server with exit code 2. A new branch that can't be saved also holds back the edits.
+- The four files are loaded together, and all have to exist. A mistake in any of them holds back every edit until it's mended, and at startup it ends the server with exit code 2. A new branch that can't be saved also holds back the edits, and so does damaged data that gives two listed branches one label.
 - If previews.txt can't be written, that's logged, and it stays out of date until the next load.

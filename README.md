@@ -50,15 +50,40 @@ The layers are personal, team, shared and preview. The first that mentions a nam
 
 Edits take effect within a few seconds, or on SIGHUP. Replace a file by renaming a new one over it, and to empty one, leave a blank line in it. A mistake is logged with its file and line, and the last good configuration stays in use.
 
-## What's proved
-- Given the loaded layers, a change to one developer's overrides changes no byte of the reply to any other caller. The same goes for a team's overrides and callers outside it.
-- Every alias and record in an answer comes from the highest layer of the caller's view that mentions its name. If that layer gives the name records, the answer has all those of the type that was asked for, and if it says HIDE, the name doesn't exist.
-- Naming a list of branches gives each of them a label, changes no earlier label, and never gives two branches the same one. The store also checks the last two before it saves any change.
-- A label is legal in a host name.
-- Reading a datagram never panics, and a reply is never larger than 512 bytes, or the EDNS size that was read from its query.
+## What's proved, and where each proof stops
+The numbers are those of the rules in [NOTES.md](NOTES.md). `stet prove --list-claims` prints the claims.
 
-## What's only tested
-- Reading the files into layers, and choosing the right developer and team for an address.
-- Following aliases to their end, the wording and content of explanations, and the bytes of queries and replies, including each type's number.
-- That saved labels survive crashes, power cuts and a full disk, and that the right preview names are served and listed from them.
-- Reloading, and running on real sockets with 200 developers, 100,000 records and 100,000 branches.
+**Overrides are private (1).**
+- If an accepted edit of people.txt and teams.txt leaves alone the lines under a developer's heading and under their team's, no byte of any reply to that developer changes. Nor does it for an address that's listed neither before nor after.
+- Each record under a heading is in that owner's layer, which has no other name. A caller's view has the layers of the developer whose `$address` line lists them and of that developer's `$team`, and any other caller's has no overrides.
+- A reply is sent only to the address that it was worked out for.
+
+Reading one line's words, name, address or record is only tested, and so is getting the files from the disk into the running server. So are that valid files are accepted, and that a name has no records beyond those of its lines.
+
+**An override hides the lower layers (2).**
+- Every alias and record in an answer comes from the highest layer of the caller's view that mentions its name.
+- Aliases are followed to their end, and SERVFAIL is given exactly when there are more than 16, as in a loop. A query for CNAME or for all types stops at the first.
+- If the last name has records, the answer has all those of the type that was asked for, and if it's hidden, it doesn't exist. A name in a zone that no layer has doesn't exist either, unless it's a zone's top or has a zone or a name with records under it. Outside the zones it's refused, unless an alias led to it.
+- The reply is that answer, with the query's id and question. Its answer section has exactly the bytes that RFC 1035 gives those records, or else they don't fit and it's marked as truncated. It's never larger than 512 bytes, or the EDNS size that was read from its query.
+
+That a well-formed query is accepted, and the reading of its name and its EDNS record, are only tested. So are the records in a truncated reply, the OPT record, the other flags, and the codes for malformed or unsupported queries.
+
+**Preview names are distinct, stable and legal (3 to 5).**
+- Naming a list of branches gives each a label. No change to the store alters or frees a label, or gives two branches the same one. The store also checks that before it saves a change.
+- After a load that succeeds, each branch that was read has a whole preview name to itself, made of its saved label and the preview zone. It's a legal host name, and there are no other preview names.
+- While the saved labels and the zone are kept, no change to the list renames a branch or gives its name to another.
+
+That saved labels survive crashes, power cuts and a full disk is only tested, and the proofs take the store's word that rows read back unchanged. Each load checks, as it runs, that no listed branch's label is missing or shared with another listed one. Reading branches.txt, refusing it if there's no `$preview` line, and the text of previews.txt are only tested.
+
+**An explanation tells the truth (6).**
+- It's made from a list that has every layer of the caller's view that mentions the name, once each, from the highest down, under its right owner or branch. The first is the one that answers come from.
+- It has a summary for the name and for each one that up to 16 aliases lead to, and a line for each of those layers' records, where only the first layer's are marked as used.
+- It's never truncated, and it counts any lines that it leaves out. A client that can receive 2,048 bytes always gets the summary of the name that it asked about, if that's a legal name.
+
+Putting a layer, a record or a summary into words is only tested, including which layer the summary calls the source.
+
+**Bad input doesn't stop the server (7).**
+- Working out the reply to a datagram always ends and never panics, whatever is loaded. There is a reply unless the datagram is shorter than a header, or is itself a response.
+- Parsing the four files always ends and never panics, whatever is in them.
+
+The socket's loop, which drops a datagram of over 4,096 bytes, is only tested. So is the rest of a reload: that choosing and saving labels doesn't panic, and that the last good files stay in use. No proof limits time or memory, but a test runs the server on real sockets with 200 developers, 100,000 records and 100,000 branches.
