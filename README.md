@@ -80,7 +80,7 @@ That saved labels survive crashes, power cuts and a full disk is only tested, an
 - It has a summary for the name and for each one that up to 16 aliases lead to, and a line for each of those layers' records, where only the first layer's are marked as used.
 - It's never truncated, and it counts any lines that it leaves out. A client that can receive 2,048 bytes always gets the summary of the name that it asked about, if that's a legal name.
 
-Putting a layer, a record or a summary into words is only tested, including which layer the summary calls the source.
+Putting a layer, a record or a summary into words is only tested, including which layer the summary calls the source. So is telling `_why.NAME` from other names.
 
 **Bad input doesn't stop the server (7).**
 - Working out the reply to a datagram always ends and never panics, whatever is loaded. There is a reply unless the datagram is shorter than a header, or is itself a response.
