@@ -222,8 +222,16 @@ test "on a full disk, old names are served and a new one waits until it can be s
 }
 
 test "whatever fails, a name that anyone has seen stays with its branch" {
+  check_seen_name_is_kept(replay: "")
+}
+
+test "a name stays with its branch when a read fails and a datagram is late" {
+  check_seen_name_is_kept(replay: "error(Disk.open, 1, failed(other)), late(datagram, 1)")
+}
+
+fn check_seen_name_is_kept(replay: Str) {
   with_server(() => {
-    was_seen = simulate(() => {
+    was_seen = simulate(replay: replay, () => {
       reload_config([("config/branches.txt", "fix/login\nFix/Login")])
       wait(2s)
       not records_or_none("fix-login-2.preview.test").is_empty()
@@ -240,9 +248,10 @@ test "whatever fails, a name that anyone has seen stays with its branch" {
   })
 }
 
-// A server that's down gives no reply.
+// A server that's down gives no reply. This has a port of its own, so that a late reply isn't taken
+// for a later query's.
 fn records_or_none(name: Str) -> List<Text> {
-  sent = send(query_for(name, a))
+  sent = send(query_for(name, a), client: "impatient")
   if sent.is_empty() { [] } else { records_of(sent) }
 }
 
