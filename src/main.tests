@@ -139,6 +139,34 @@ test "a branch keeps its name across restarts, however the list changes" {
   })
 }
 
+test "a branch keeps its name when another is put before the file's byte-order mark" {
+  with_server(() => {
+    restart_with("\u{FEFF}fix/login")
+    restart_with("new\n\u{FEFF}fix/login")
+    expect read_file("data/previews.txt")
+      == "new.preview.test\tnew\nfix-login.preview.test\tfix/login\n"
+  })
+}
+
+fn check_list_is_refused(listed: [u8], mistake: Str) {
+  with_server(() => {
+    since = checkpoint()
+    reload_config([("config/branches.txt", listed)])
+    wait(3s)
+    expect branch_at("fix-login") == "fix/login"
+    expect since.was_logged(mistake)
+  })
+}
+
+test "a list in UTF-16, or with only CR between its lines, is a mistake" {
+  utf16 = concat([[0xFF, 0xFE], "fix/login\r\nnew\r\n".bytes.flat_map(byte => [byte, 0])])
+  check_list_is_refused(each(utf16, copy "fix/login\rnew\r".bytes), "branches.txt:1: ")
+}
+
+test "two branches that would be saved as one are a mistake" {
+  check_list_is_refused(concat(["fix/login\ncaf", [0xE9], "\n", `caf\xe9`]), "branches.txt:3: ")
+}
+
 test "an edit to any of the files takes effect within a few seconds" {
   with_server("[ann]\n$address 127.0.0.1\n$team web", () => {
     wait(5s)
