@@ -28,7 +28,7 @@
 - The preview zone has to be a host name, so it has no `_`, and no label that begins or ends with `-`.
 - Overrides may name things under the preview zone, but shared records may not. No layer may have a name whose first label is `_why`.
 - An explanation shows at most 128 bytes of a developer's, a team's or a branch's name, and then `...`.
-- A branch's name that isn't UTF-8 is shown with escapes such as `\xe9`.
+- A branch's name that isn't UTF-8 is shown with escapes such as `\xe9`, and a byte-order mark before a name isn't part of it. Listing two branches that differ only in those ways is a mistake. So is a NUL or a CR inside a name, as in a file that was saved as UTF-16.
 - A name that has records has at most 248 bytes, and at most 500 records in a layer. A text has at most 3,000 bytes, the preview zone 184, and a branch's name 8,000.
 - The four files are loaded together, and all have to exist. A mistake in any of them holds back every edit until it's mended, and at startup it ends the server with exit code 2. A new branch that can't be saved also holds back the edits, and so does damaged data that gives two listed branches one label.
 - If previews.txt can't be written, that's logged, and it stays out of date until the next load.
