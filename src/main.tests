@@ -197,6 +197,16 @@ test "a mistake in an edit is logged, and the answers stay as they were until it
   })
 }
 
+test "a byte that isn't UTF-8 is logged with its line, like any other mistake" {
+  with_server(() => {
+    since = checkpoint()
+    file = each("shared.txt", "teams.txt", "people.txt")
+    reload_config([("config/{file}", concat(["# café\r\n\n# caf", [0xE9], each("", "\n# more")]))])
+    wait(3s)
+    expect since.was_logged("{file}:3: this line isn't UTF-8")
+  })
+}
+
 test "a file that's removed or emptied leaves the answers as they were, until it's back" {
   people = "[ann]\n$address 127.0.0.1\n$team web\nmine.acme.test CNAME www.acme.test"
   with_server(people, () => {
