@@ -11,6 +11,19 @@ pub Mistake is Shown {
   fn text(self) -> Text { "{@file}:{@line_number}: {@reason}" }
 }
 
+pub fn decode(contents: [u8]) -> Text fails BadLine {
+  claim never panics
+
+  if contents.find_invalid_utf8() is some(at) {
+    fail BadLine {
+      index: contents[..at].count(byte => byte == '\n'),
+      reason: "this line isn't UTF-8",
+    }
+  }
+
+  contents.utf8() else panic("no invalid byte was found")
+}
+
 pub fn lines_of(text: Str) -> List<Str> { text.trim_prefix(byte_order_mark).lines() }
 
 // A problem, and which of the lines that were being read has it.
