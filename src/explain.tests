@@ -124,3 +124,10 @@ test "long headings don't crowd out the line that names the layers" {
   expect texts_of(sent else [])[1]
     == "www.acme comes from personal {cut}, and hides team {cut} and shared"
 }
+
+test "a client without EDNS is told the layers of a long name" {
+  name = "{List.filled(4, "x".repeat(50)).join(".")}.acme"
+  sent = reply_to(ann, query_for("_why.{name}", txt), "{name} A 10.0.0.1")
+  expect texts_of(sent)
+    == ["it comes from shared, and hides nothing", "2 lines didn't fit in this reply"]
+}
