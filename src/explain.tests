@@ -131,3 +131,29 @@ test "a client without EDNS is told the layers of a long name" {
   expect texts_of(sent)
     == ["it comes from shared, and hides nothing", "2 lines didn't fit in this reply"]
 }
+
+type OwnerSize = Int where 1 <= it <= 200
+
+test "whatever the sizes of the names and the reply, every layer is named" (
+  owner_size: OwnerSize,
+  label_count: u8,
+  payload_size: u16?,
+) {
+  (developer, team) = ("d".repeat(owner_size), "t".repeat(owner_size))
+  name = "{"x.".repeat(label_count % 123)}acme"  // This has up to 248 bytes.
+  directory = config.parse(config.Files {
+    shared: "{name} A 10.0.0.1",
+    teams: "[{team}]\n{name} HIDE",
+    people: "[{developer}]\n$address 0.0.0.1\n$team {team}\n{name} HIDE",
+  })
+
+  asked = query_for("_why.{name}", txt)
+  datagram = if payload_size is some(size) { with_edns(asked, size % 1500) } else { asked }
+  sent = respond(directory, :v4(1), datagram) else panic("there was no reply")
+  expect not is_truncated(sent)
+  expect texts_of(sent).any(line => {
+    line.contains(" comes from personal {developer.first_bytes(20)}")
+      and line.contains(", and hides team {team.first_bytes(20)}")
+      and line.ends_with(" and shared")
+  })
+}
