@@ -22,12 +22,12 @@
 - In one layer, a name with CNAME or HIDE has no other record.
 - A TXT value is the rest of its line, without one pair of surrounding quotes. There are no escapes.
 - Every TTL is 5 seconds. There are no SOA or NS records, so forward to this server, and don't delegate to it.
-- There's no TCP. A reply has at most 512 bytes, or up to 4,096 with EDNS. An answer that's too large is marked as truncated, but an explanation instead ends by counting the lines that didn't fit. With very long names that can include the line that names the layers, so ask again with an EDNS size of 2,048.
+- There's no TCP. A reply has at most 512 bytes, or up to 4,096 with EDNS. An answer that's too large is marked as truncated, but an explanation instead ends by counting the lines that didn't fit. If the line that names the layers would be among them, the reply is just a brief form of it, as in `it comes from shared, and hides nothing`, and the count.
 - A preview label is the branch's name in lower case without accents, with a hyphen for each run of other characters, cut to 52 bytes. It's `branch` if nothing is left. If that's taken, it gets -2, -3 and so on, and new branches are named in the order of the list.
 - A branch that leaves the list stops resolving, and gets the same label if it returns. Changing the preview zone moves every preview name, and keeps the labels.
 - The preview zone has to be a host name, so it has no `_`, and no label that begins or ends with `-`.
 - Overrides may name things under the preview zone, but shared records may not. No layer may have a name whose first label is `_why`.
-- An explanation shows at most 128 bytes of a developer's, a team's or a branch's name, and then `...`.
+- An explanation shows at most 128 bytes of a developer's, a team's or a branch's name, and then `...`. The brief form shows 24.
 - A branch's name that isn't UTF-8 is shown with escapes such as `\xe9`, and a byte-order mark before a name isn't part of it. Listing two branches that differ only in those ways is a mistake. So is a NUL or a CR inside a name, as in a file that was saved as UTF-16.
 - A name that has records has at most 248 bytes, and at most 500 records in a layer. A text has at most 3,000 bytes, the preview zone 184, and a branch's name 8,000.
 - The four files are loaded together, and all have to exist. A mistake in any of them holds back every edit until it's mended, and at startup it ends the server with exit code 2. A new branch that can't be saved also holds back the edits, and so does damaged data that gives two listed branches one label.

@@ -78,7 +78,7 @@ That saved labels survive crashes, power cuts and a full disk is only tested, an
 **An explanation tells the truth (6).**
 - It's made from a list that has every layer of the caller's view that mentions the name, once each, from the highest down, under its right owner or branch. The first is the one that answers come from.
 - It has a summary for the name and for each one that up to 16 aliases lead to, and a line for each of those layers' records, where only the first layer's are marked as used.
-- It's never truncated, and it counts any lines that it leaves out. A client that can receive 2,048 bytes always gets the summary of the name that it asked about, if that's a legal name.
+- It's never truncated, and it counts any lines that it leaves out. Every client gets a summary of the name that it asked about, in full or in brief. One that can receive 2,048 bytes gets it in full, if that's a legal name.
 
 Putting a layer, a record or a summary into words is only tested, including which layer the summary calls the source. So is telling `_why.NAME` from other names.
 

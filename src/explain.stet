@@ -10,6 +10,31 @@ pub const label = "_why"
 // With this, the line that names a preview's branch usually fits in a reply without EDNS.
 const max_shown_size = 128
 
+// With this, a summary fits in any reply, even one of 512 bytes that has the longest question.
+const max_brief_size = 24
+
+// If the name's summary would be left out, the reply has a brief one in place of all else.
+pub fn records(view: View, name: Name, room: Size) -> List<Record> {
+  proved require room >= 230
+
+  spec summary = summarize(name, view.findings(name))
+  spec brief = summarize_briefly(view, name)
+  claim result.has(:text(summary)) or result.has(:text(brief))
+  claim if fit(lines(view, name), room).has(:text(summary)) {
+    result == fit(lines(view, name), room)
+  } else {
+    result == [:text(brief), :text(left_out(lines(view, name).size - 1))]
+  }
+
+  claim result.sum(record => wire.record_size(record)) <= room
+
+  all = lines(view, name)
+  fitted = fit(all, room)
+  if fitted.has(:text(all[1])) { return fitted }
+  proof smaller_count_is_shorter(all.size - 1, 1 << 56)
+  [:text(summarize_briefly(view, name)), :text(left_out(all.size - 1))]
+}
+
 // The lines that say which layers are involved come before any record, in case not all of them fit.
 pub fn lines(view: View, name: Name) -> List<Text> {
   claim result.size >= 2
@@ -91,10 +116,25 @@ proof fn loop_never_ends(view: View, name: Name, names: [Name], most: Int) {
 pub fn summarize(name: Name, findings: [Finding]) -> Text {
   claim if findings.size <= 4 { result.size <= name.size() + 640 }
 
-  [used, ..] = findings else return "{name} isn't in any layer"
-  hidden = findings[1..].map(finding => describe_source(finding.source))
+  "{name} {describe_findings(findings, max_shown_size)}"
+}
+
+pub fn summarize_briefly(view: View, name: Name) -> Text {
+  claim result.size <= 150
+
+  "it {describe_findings(view.findings(name), max_brief_size)}"
+}
+
+fn describe_findings(findings: [Finding], owner_size: Size) -> Text {
+  claim if findings.size <= 4 { result.size <= 33 + 4 * (12 + owner_size) }
+  claim if findings.size < 4 or (findings.size == 4 and findings[2].source is :shared) {
+    result.size <= 39 + 3 * (12 + owner_size)
+  }
+
+  [used, ..] = findings else return "isn't in any layer"
+  hidden = findings[1..].map(finding => describe_source(finding.source, owner_size))
   hides = if hidden.is_empty() { "nothing" } else { hidden.join(" and ") }
-  "{name} comes from {describe_source(used.source)}, and hides {hides}"
+  "comes from {describe_source(used.source, owner_size)}, and hides {hides}"
 }
 
 fn list_records(name: Name, findings: [Finding]) -> List<Text> {
@@ -202,20 +242,20 @@ fn describe_view(view: View) -> Text {
   }
 }
 
-fn describe_source(source: Source) -> Text {
-  claim result.size <= 140
+fn describe_source(source: Source, owner_size: Size = max_shown_size) -> Text {
+  claim result.size <= 12 + owner_size
 
   match source {
-    :personal(developer) => "personal {short(developer)}"
-    :team(team) => "team {short(team)}"
+    :personal(developer) => "personal {short(developer, owner_size)}"
+    :team(team) => "team {short(team, owner_size)}"
     :shared => "shared"
-    :preview(branch) => "branch {short(branch)}"
+    :preview(branch) => "branch {short(branch, owner_size)}"
   }
 }
 
 // A developer's, a team's or a branch's name can be longer than a whole reply.
-fn short(owner: Str) -> Text {
-  if owner.size <= max_shown_size { owner } else { "{owner.first_bytes(max_shown_size)}..." }
+fn short(owner: Str, max_size: Size = max_shown_size) -> Text {
+  if owner.size <= max_size { owner } else { "{owner.first_bytes(max_size)}..." }
 }
 
 // As it's written in the configuration, without the name.

@@ -122,7 +122,7 @@ fn answer(view: View, asked: Query) -> Answer {
   claim if is_served and explained is some(subject) and asked.type_number is 16 | 255 {
     result.code is :no_error
       and result.aliases.is_empty()
-      and result.records == explain.fit(explain.lines(view, subject), reply.room_for_records(asked))
+      and result.records == explain.records(view, subject, reply.room_for_records(asked))
   }
 
   // An explanation fits in its reply, so it's never truncated.
@@ -130,7 +130,13 @@ fn answer(view: View, asked: Query) -> Answer {
     wire.answer_section(12 + asked.question.size, result).size <= reply.room_for_records(asked)
   }
 
-  // A client that can receive 2,048 bytes is always told the layers, whatever is in them.
+  // Every client is told the layers, whatever is in them.
+  claim if is_served and explained is some(subject) and asked.type_number is 16 | 255 {
+    result.records.has(:text(explain.summarize(subject, view.findings(subject))))
+      or result.records.has(:text(explain.summarize_briefly(view, subject)))
+  }
+
+  // One that can receive 2,048 bytes is told them in full.
   claim if is_served
       and explained is some(subject)
       and asked.type_number == 16
@@ -146,8 +152,7 @@ fn answer(view: View, asked: Query) -> Answer {
     return Answer { code: :no_error }
   }
 
-  records = explain.fit(explain.lines(view, subject), reply.room_for_records(asked))
-  Answer { code: :no_error, records }
+  Answer { code: :no_error, records: explain.records(view, subject, reply.room_for_records(asked)) }
 }
 
 // Why a query isn't served, whatever its name.
