@@ -11,14 +11,12 @@ pub Mistake is Shown {
   fn text(self) -> Text { "{@file}:{@line_number}: {@reason}" }
 }
 
-pub fn decode(contents: [u8]) -> Text fails BadLine {
+pub fn decode(file: Str, contents: [u8]) -> Text fails Mistake {
   claim never panics
 
   if contents.find_invalid_utf8() is some(at) {
-    fail BadLine {
-      index: contents[..at].count(byte => byte == '\n'),
-      reason: "this line isn't UTF-8",
-    }
+    line_number = contents[..at].count(byte => byte == '\n') + 1
+    fail Mistake { file, line_number, reason: "this line isn't UTF-8" }
   }
 
   contents.utf8() else panic("no invalid byte was found")

@@ -4,7 +4,7 @@ import io
 import settings
 import system
 import ./config
-import ./config_file
+import ./config_file { decode }
 import ./directory { Directory }
 import ./registry
 
@@ -41,18 +41,13 @@ pub fn load(folders: Folders) -> Directory {
 
 fn read_config(folder: Path) -> (Directory, List<Text>) {
   directory = config.parse(config.Files {
-    shared: read_text(folder, "shared.txt"),
-    teams: read_text(folder, "teams.txt"),
-    people: read_text(folder, "people.txt"),
+    shared: decode("shared.txt", io.read("{folder}/shared.txt")),
+    teams: decode("teams.txt", io.read("{folder}/teams.txt")),
+    people: decode("people.txt", io.read("{folder}/people.txt")),
   })
 
   branches = config.parse_branches(io.read("{folder}/branches.txt"), directory.common)
   (directory, branches)
-}
-
-fn read_text(folder: Path, file: Literal) -> Text {
-  contents = io.read("{folder}/{file}")
-  config_file.decode(contents) catch bad { fail bad.in_file(file) }
 }
 
 // The server never reads this file, so it can answer queries without it, as on a full disk.
