@@ -246,6 +246,19 @@ test "callers who ask during a reload each get a whole answer, old or new" {
   })
 }
 
+test "previews.txt keeps the names in use if a reload is given up partway" {
+  with_server(() => {
+    wait(5s)
+    set_disk_fault(:slow(1s))
+    reload_config([("config/branches.txt", "new")])
+    wait(1500ms)
+    write_file("config/people.txt", "a mistake")
+    wait(20s)
+    expect branch_at("fix-login") == "fix/login" and branch_at("new") is none
+    expect read_file("data/previews.txt") == "fix-login.preview.test\tfix/login\n"
+  })
+}
+
 test "on a full disk, old names are served and a new one waits until it can be saved" {
   with_server(() => {
     set_disk_fault(:full)
