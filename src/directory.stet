@@ -32,3 +32,5 @@ pub fn Directory.view_for(self, caller: Addr) -> View {
     personal: @personal.get(developer.name),
   }
 }
+
+pub fn Directory.preview_listing(self) -> Text { @common.previews?.listing() else "" }

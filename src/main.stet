@@ -3,6 +3,7 @@
 // A DNS server over UDP that gives each developer their own view of the names.
 import cli
 import error
+import io
 import net
 import serving
 import settings
@@ -72,6 +73,11 @@ fn answer_queries(socket: net.Socket) -> Bool {
 
 // If a load fails, that's logged and tried again, and the last good directory stays in use.
 fn reload_on_changes(folders: Folders) {
+  // Even a load that succeeds may be thrown away, so only the names in use are ever listed.
+  claim before io.save(_, listing, _) {
+    last Live.current returned live and listing == live.preview_listing().bytes
+  }
+
   settings.on_reload(
     watched_files(folders.config),
     file_check_interval,
