@@ -72,8 +72,9 @@ That a well-formed query is accepted, and the reading of its name and its EDNS r
 - Naming a list of branches gives each a label. No change to the store alters or frees a label, or gives two branches the same one. The store also checks that before it saves a change.
 - After a load that succeeds, each branch that was read has a whole preview name to itself, made of its saved label and the preview zone. It's a legal host name, and there are no other preview names.
 - While the saved labels and the zone are kept, no change to the list renames a branch or gives its name to another.
+- A reload writes previews.txt only from the names that are being served.
 
-That saved labels survive crashes, power cuts and a full disk is only tested, and the proofs take the store's word that rows read back unchanged. Each load checks, as it runs, that no listed branch's label is missing or shared with another listed one. Reading branches.txt, refusing it if there's no `$preview` line, and the text of previews.txt are only tested.
+That saved labels survive crashes, power cuts and a full disk is only tested, and the proofs take the store's word that rows read back unchanged. Each load checks, as it runs, that no listed branch's label is missing or shared with another listed one. Reading branches.txt, refusing it if there's no `$preview` line, the text of previews.txt and that it gets written are only tested.
 
 **An explanation tells the truth (6).**
 - It's made from a list that has every layer of the caller's view that mentions the name, once each, from the highest down, under its right owner or branch. The first is the one that answers come from.

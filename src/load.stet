@@ -8,22 +8,19 @@ import ./config_file { decode }
 import ./directory { Directory }
 import ./registry
 
-pub data Folders { config: Path, data: Path }
-
 pub fn watched_files(folder: Path) -> List<Path> {
   ["{folder}/shared.txt", "{folder}/teams.txt", "{folder}/people.txt", "{folder}/branches.txt"]
 }
 
-// No preview name is served or listed before it's saved, so a crash can't change one.
-pub fn load(folders: Folders) -> Directory {
-  claim before publish_listing(_, _) { registry.save_labels returned _ }
+// No preview name is returned before it's saved, so a crash can't change one.
+pub fn load(folder: Path) -> Directory {
   claim if succeeds and result.common.previews is some(served) {
     any config.parse_branches(_, _) returned listed {
       any registry.save_labels(_) returned labels { served.serves(listed, labels) }
     }
   }
 
-  (directory, branches) = read_config(folders.config) catch e {
+  (directory, branches) = read_config(folder) catch e {
     fail settings.invalid("--config", "{system.unquoted_line("{e}")}")
   }
 
@@ -35,7 +32,6 @@ pub fn load(folders: Folders) -> Directory {
     }
   }
 
-  publish_listing(folders.data, named.common.previews?.listing() else "")
   named
 }
 
@@ -48,11 +44,4 @@ fn read_config(folder: Path) -> (Directory, List<Text>) {
 
   branches = config.parse_branches(io.read("{folder}/branches.txt"), directory.common)
   (directory, branches)
-}
-
-// The server never reads this file, so it can answer queries without it, as on a full disk.
-fn publish_listing(data: Path, listing: Str) {
-  io.save("{data}/previews.txt", listing) catch e {
-    Log.line("the list of preview names wasn't updated: {e}")
-  }
 }

@@ -10,7 +10,7 @@ import settings
 import tasks
 import server/saved_state
 import ./directory { Directory }
-import ./load { Folders, load, watched_files }
+import ./load { load, watched_files }
 import ./registry { database }
 import ./reply { max_datagram_size }
 import ./respond { respond }
@@ -20,6 +20,8 @@ data Options is cli.Cli {
   config: cli.File,     // the folder that has the records
   data: cli.File,       // the folder where preview names are saved
 }
+
+data Folders { config: Path, data: Path }
 
 const file_check_interval = 1s
 
@@ -71,6 +73,13 @@ fn answer_queries(socket: net.Socket) -> Bool {
   tasks.is_canceled()
 }
 
+// The server never reads this file, so it can answer queries without it, as on a full disk.
+fn publish_listing(data: Path) {
+  io.save("{data}/previews.txt", Live.current().preview_listing()) catch e {
+    Log.line("the list of preview names wasn't updated: {e}")
+  }
+}
+
 // If a load fails, that's logged and tried again, and the last good directory stays in use.
 fn reload_on_changes(folders: Folders) {
   // Even a load that succeeds may be thrown away, so only the names in use are ever listed.
@@ -81,13 +90,17 @@ fn reload_on_changes(folders: Folders) {
   settings.on_reload(
     watched_files(folders.config),
     file_check_interval,
-    _ => load(folders),
-    directory => Live.replace(Frozen.of(directory)),
+    _ => load(folders.config),
+    directory => {
+      Live.replace(Frozen.of(directory))
+      publish_listing(folders.data)
+    },
   )
 }
 
 fn serve(address: net.Address, folders: Folders) {
-  with Live = Loaded { directory: Frozen.of(load(folders)) } {
+  with Live = Loaded { directory: Frozen.of(load(folders.config)) } {
+    publish_listing(folders.data)
     _serving = serving.begin()
     socket = net.listen_udp(address.host, address.port)
     Console.line("listening on {address}")

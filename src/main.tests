@@ -246,16 +246,19 @@ test "callers who ask during a reload each get a whole answer, old or new" {
   })
 }
 
-test "previews.txt keeps the names in use if a reload is given up partway" {
+test "previews.txt has the names in use, whenever a mistake interrupts a reload" {
   with_server(() => {
     wait(5s)
     set_disk_fault(:slow(1s))
     reload_config([("config/branches.txt", "new")])
-    wait(1500ms)
+
+    // The load takes one sync, and is thrown away if a file changes before it ends.
+    (delay, label, branch) = each((500ms, "fix-login", "fix/login"), (1500ms, "new", "new"))
+    wait(delay)
     write_file("config/people.txt", "a mistake")
     wait(20s)
-    expect branch_at("fix-login") == "fix/login" and branch_at("new") is none
-    expect read_file("data/previews.txt") == "fix-login.preview.test\tfix/login\n"
+    expect ["fix-login", "new"].filter_map(served => branch_at(served)) == [branch]
+    expect read_file("data/previews.txt") == "{label}.preview.test\t{branch}\n"
   })
 }
 
