@@ -1,6 +1,6 @@
 #!/usr/bin/env python3
 """Runs the built server on real sockets, where each developer can have an address of their own."""
-import os, re, socket, struct, subprocess, time
+import os, re, signal, socket, struct, subprocess, time
 from concurrent.futures import ThreadPoolExecutor
 
 PORT = int(os.environ["PORT"])
@@ -34,11 +34,19 @@ def write(file, lines):
     os.rename("config/new", f"config/{file}.txt")
 
 
-def start():
+def start(while_starting=lambda server: None):
     options = f"--listen 127.0.0.1:{PORT} --config config --data data".split()
     server = subprocess.Popen([os.environ["PROGRAM"], *options], stdout=subprocess.PIPE)
-    assert server.stdout.readline().startswith(b"listening on ")
+    while_starting(server)
+    assert server.stdout.readline().startswith(b"listening on "), f"it ended with {server.wait()}"
     return server
+
+
+def send_early_sighup(server):
+    """The data folder is made just before the first load."""
+    while not os.path.exists("data") and server.poll() is None:
+        time.sleep(0.001)
+    server.send_signal(signal.SIGHUP)
 
 
 def listing():
@@ -74,7 +82,7 @@ branches = [f"{'x' * 60}/{n}" if n % 2 else f"Fix/ÉTÉ_{n}" for n in range(BRAN
 branches.append("y" * 8000)
 write("branches", branches)
 
-server = start()
+server = start(send_early_sighup)
 try:
     with ThreadPoolExecutor(16) as pool:
         list(pool.map(check_developer, range(DEVELOPERS)))
