@@ -118,6 +118,7 @@ fn serve(address: net.Address, folders: Folders) {
 // The exit code is 2 for a bad option or configuration, 3 if the data is in use, 4 if it's damaged,
 // and 1 for any other failure.
 fn main() {
+  _ = Reload.wait(-1)  // This returns at once. Without it, SIGHUP would end the first load.
   options = cli.read<Options>("viewdns")
   folders = Folders { config: options.config.path(), data: options.data.path() }
   with saved_state.Store = database.open_in(folders.data) {
