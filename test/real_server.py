@@ -1,7 +1,8 @@
 #!/usr/bin/env python3
 """Runs the built server on real sockets, where each developer can have an address of their own."""
-import os, re, signal, socket, struct, subprocess, time
+import os, re, shutil, signal, socket, struct, subprocess, time
 from concurrent.futures import ThreadPoolExecutor
+from contextlib import contextmanager
 
 PORT = int(os.environ["PORT"])
 A, TXT = 1, 16
@@ -34,12 +35,21 @@ def write(file, lines):
     os.rename("config/new", f"config/{file}.txt")
 
 
-def start(while_starting=lambda server: None):
+def start(while_starting=lambda server: None, **settings):
     options = f"--listen 127.0.0.1:{PORT} --config config --data data".split()
-    server = subprocess.Popen([os.environ["PROGRAM"], *options], stdout=subprocess.PIPE)
+    server = subprocess.Popen([os.environ["PROGRAM"], *options], stdout=subprocess.PIPE, **settings)
     while_starting(server)
     assert server.stdout.readline().startswith(b"listening on "), f"it ended with {server.wait()}"
     return server
+
+
+@contextmanager
+def running(**settings):
+    with start(**settings) as server:
+        try:
+            yield server
+        finally:
+            server.kill()
 
 
 def send_early_sighup(server):
@@ -66,6 +76,40 @@ def check_developer(n):
     assert ask(laptop(n), "site1000.acme.test") == ((0, ["10.0.0.1"]) if n % 2 else (3, []))
     summary = ask(laptop(n), f"_why.site{n}.acme.test", TXT)[1][1]
     assert summary == f"site{n}.acme.test comes from personal dev{n}, and hides shared"
+
+
+def longest_wait_until(is_done):
+    """Asks as a bystander all the while, and returns how long the slowest answer took."""
+    longest, deadline = 0, time.monotonic() + 60
+    while True:
+        began = time.monotonic()
+        assert began < deadline, "the reload never ended"
+        was_done = is_done()
+        assert ask("127.0.0.1", "site0.acme.test") == (0, ["10.0.0.1"])
+        longest = max(longest, time.monotonic() - began)
+        if was_done:
+            return longest
+
+
+def write_overrides(lines):
+    write("people", ["[ann]", f"$address {laptop(0)}", *lines])
+
+
+def has_override(name):
+    return ask(laptop(0), name)[0] == 0
+
+
+def check_slow_reload():
+    """Each of these lines is compared with hundreds of others, so they take seconds to read."""
+    with running():
+        write_overrides(f"slow A 1.1.{n % 500 // 250}.{n % 250}" for n in range(2_000_000))
+        longest = longest_wait_until(lambda: has_override("slow"))
+
+    # A start reads the same files, and shows how long that takes on this machine.
+    began = time.monotonic()
+    with running():
+        load_time = time.monotonic() - began
+    assert longest < load_time / 2, f"a caller waited {longest:.2f} s of a {load_time:.2f} s load"
 
 
 os.mkdir("config")
@@ -109,3 +153,8 @@ try:
     assert server.wait(60) == 0
 finally:
     server.kill()
+
+shutil.rmtree("data")
+write("shared", sites[:1])
+write("branches", [""])
+check_slow_reload()
