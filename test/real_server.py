@@ -112,6 +112,24 @@ def check_slow_reload():
     assert longest < load_time / 2, f"a caller waited {longest:.2f} s of a {load_time:.2f} s load"
 
 
+def check_oversized_reload():
+    """Each of these names has over a hundred others above it, so 5 MB of them need about 400."""
+    write_overrides(["kept A 1.1.1.1"])
+    limited = {**os.environ, "STET_MEMORY": "128M"}
+    with open("log", "w") as log, running(env=limited, stderr=log):
+        write_overrides(f"{'a.' * 118}t{n} A 1.1.1.1" for n in range(20_000))
+        longest_wait_until(lambda: was_logged("ran out of memory") or not has_override("kept"))
+        assert has_override("kept"), "the load ignored the memory limit"
+
+        write_overrides(["mended A 1.1.1.1"])
+        longest_wait_until(lambda: has_override("mended"))
+
+
+def was_logged(text):
+    with open("log", encoding="utf-8") as log:
+        return text in log.read()
+
+
 os.mkdir("config")
 sites = [f"site{n}.acme.test A 10.0.0.1" for n in range(SITES)]
 write("shared", ["$zone acme.test", "$preview preview.test A 10.0.0.9", *sites])
@@ -157,4 +175,5 @@ finally:
 shutil.rmtree("data")
 write("shared", sites[:1])
 write("branches", [""])
+check_oversized_reload()
 check_slow_reload()
