@@ -91,19 +91,28 @@ def longest_wait_until(is_done):
             return longest
 
 
-def write_overrides(lines):
-    write("people", ["[ann]", f"$address {laptop(0)}", *lines])
+FIRST_LINES = {
+    "shared": "site0.acme.test A 10.0.0.1",
+    "teams": "[web]",
+    "people": f"[ann]\n$address {laptop(0)}\n$team web",
+}
 
 
-def has_override(name):
+def write_records(file, lines):
+    """Puts these in one of Ann's layers, and clears the others."""
+    for other, first in FIRST_LINES.items():
+        write(other, [first, *lines] if other == file else [first])
+
+
+def ann_sees(name):
     return ask(laptop(0), name)[0] == 0
 
 
-def check_slow_reload():
-    """Each of these lines is compared with hundreds of others, so they take seconds to read."""
+def check_slow_reload(file):
+    """Each of these lines is compared with hundreds of others, so they're slow to read."""
     with running():
-        write_overrides(f"slow A 1.1.{n % 500 // 250}.{n % 250}" for n in range(2_000_000))
-        longest = longest_wait_until(lambda: has_override("slow"))
+        write_records(file, (f"slow A 1.1.{n % 500 // 250}.{n % 250}" for n in range(600_000)))
+        longest = longest_wait_until(lambda: ann_sees("slow"))
 
     # A start reads the same files, and shows how long that takes on this machine.
     began = time.monotonic()
@@ -112,17 +121,17 @@ def check_slow_reload():
     assert longest < load_time / 2, f"a caller waited {longest:.2f} s of a {load_time:.2f} s load"
 
 
-def check_oversized_reload():
+def check_oversized_reload(file):
     """Each of these names has over a hundred others above it, so 5 MB of them need about 400."""
-    write_overrides(["kept A 1.1.1.1"])
+    write_records(file, ["kept A 1.1.1.1"])
     limited = {**os.environ, "STET_MEMORY": "128M"}
     with open("log", "w") as log, running(env=limited, stderr=log):
-        write_overrides(f"{'a.' * 118}t{n} A 1.1.1.1" for n in range(20_000))
-        longest_wait_until(lambda: was_logged("ran out of memory") or not has_override("kept"))
-        assert has_override("kept"), "the load ignored the memory limit"
+        write_records(file, (f"{'a.' * 118}t{n} A 1.1.1.1" for n in range(20_000)))
+        longest_wait_until(lambda: was_logged("ran out of memory") or not ann_sees("kept"))
+        assert ann_sees("kept"), "the load ignored the memory limit"
 
-        write_overrides(["mended A 1.1.1.1"])
-        longest_wait_until(lambda: has_override("mended"))
+        write_records(file, ["mended A 1.1.1.1"])
+        longest_wait_until(lambda: ann_sees("mended"))
 
 
 def was_logged(text):
@@ -175,5 +184,6 @@ finally:
 shutil.rmtree("data")
 write("shared", sites[:1])
 write("branches", [""])
-check_oversized_reload()
-check_slow_reload()
+for layer in FIRST_LINES:
+    check_oversized_reload(layer)
+    check_slow_reload(layer)
