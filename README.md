@@ -48,7 +48,7 @@ A record is `NAME TYPE VALUE`, where TYPE is A, AAAA, CNAME or TXT, or else `NAM
 
 The layers are personal, team, shared and preview. The first that mentions a name supplies all of its records, so overriding just the A record also hides staging's AAAA.
 
-Edits take effect within a few seconds, or on SIGHUP. Replace a file by renaming a new one over it, and to empty one, leave a blank line in it. A mistake is logged with its file and line, and the last good configuration stays in use.
+Edits take effect within a few seconds, or on SIGHUP. Replace a file by renaming a new one over it, and to empty one, leave a blank line in it. A mistake is logged with its file and line, and the last good configuration stays in use. It also stays if reading the files would go over the memory limit, which is `STET_MEMORY` (such as `2G`), or else the container's or the machine's.
 
 ## What's proved, and where each proof stops
 The numbers are those of the rules in [NOTES.md](NOTES.md). `stet prove --list-claims` prints the claims.
@@ -87,4 +87,4 @@ Putting a layer, a record or a summary into words is only tested, including whic
 - Working out the reply to a datagram always ends and never panics, whatever is loaded. There is a reply unless the datagram is shorter than a header, or is itself a response.
 - Parsing the four files always ends and never panics, whatever is in them.
 
-The socket's loop, which drops a datagram of over 4,096 bytes, is only tested. So is the rest of a reload: that choosing and saving labels doesn't panic, and that the last good files stay in use. No proof limits time or memory, but a test runs the server on real sockets with 200 developers, 100,000 records and 100,000 branches.
+The socket's loop, which drops a datagram of over 4,096 bytes, is only tested. So is the rest of a reload: that choosing and saving labels doesn't panic, that callers are answered while the files are parsed, that parsing keeps to the memory limit, and that the last good files stay in use. No proof limits time or memory, but a test runs the server on real sockets with 200 developers, 100,000 records and 100,000 branches.

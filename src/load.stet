@@ -1,8 +1,10 @@
 // Loads the configuration folder, and names the branches that it lists.
+import cores
 import error
 import io
 import settings
 import system
+import tasks
 import ./config
 import ./config_file { decode }
 import ./directory { Directory }
@@ -13,35 +15,48 @@ pub fn watched_files(folder: Path) -> List<Path> {
 }
 
 // No preview name is returned before it's saved, so a crash can't change one.
-pub fn load(folder: Path) -> Directory {
+pub fn load(folder: Path) -> Frozen<Directory> {
   claim if succeeds and result.common.previews is some(served) {
     any config.parse_branches(_, _) returned listed {
       any registry.save_labels(_) returned labels { served.serves(listed, labels) }
     }
   }
 
-  (directory, branches) = read_config(folder) catch e {
+  // Only isolated work is stopped at the process's memory limit.
+  Parsed { directory, branches } = tasks.isolated(() => read_config(folder)) catch e {
     fail settings.invalid("--config", "{system.unquoted_line("{e}")}")
   }
 
   saved = registry.save_labels(branches)
   var named = directory
-  if edit named.common.previews is some(previews) {
+  named.edit_value(it => {
+    edit previews = it.common.previews else return
     previews.serve(branches, saved) catch unnamed {
       fail error.other("the branch {unnamed.branch} has no saved label of its own")
     }
-  }
+  })
 
   named
 }
 
-fn read_config(folder: Path) -> (Directory, List<Text>) {
-  directory = config.parse(config.Files {
+// The directory is frozen so that the core that answers queries never has to copy it.
+data Parsed { directory: Frozen<Directory>, branches: List<Text> }
+
+fn read_config(folder: Path) -> Parsed {
+  files = config.Files {
     shared: decode("shared.txt", io.read("{folder}/shared.txt")),
     teams: decode("teams.txt", io.read("{folder}/teams.txt")),
     people: decode("people.txt", io.read("{folder}/people.txt")),
-  })
+  }
 
-  branches = config.parse_branches(io.read("{folder}/branches.txt"), directory.common)
-  (directory, branches)
+  listed = io.read("{folder}/branches.txt")
+
+  // This runs on another thread, so that one developer's many records don't keep everyone waiting.
+  cores.compute(() => parse(files, listed)) else fail error.other("the load was canceled")
+}
+
+fn parse(files: config.Files, listed: [u8]) -> Parsed {
+  directory = config.parse(files)
+  branches = config.parse_branches(listed, directory.common)
+  Parsed { directory: Frozen.of(directory), branches }
 }

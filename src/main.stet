@@ -92,14 +92,14 @@ fn reload_on_changes(folders: Folders) {
     file_check_interval,
     _ => load(folders.config),
     directory => {
-      Live.replace(Frozen.of(directory))
+      Live.replace(directory)
       publish_listing(folders.data)
     },
   )
 }
 
 fn serve(address: net.Address, folders: Folders) {
-  with Live = Loaded { directory: Frozen.of(load(folders.config)) } {
+  with Live = Loaded { directory: load(folders.config) } {
     publish_listing(folders.data)
     _serving = serving.begin()
     socket = net.listen_udp(address.host, address.port)
