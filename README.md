@@ -66,7 +66,7 @@ Reading one line's words, name, address or record is only tested, and so is gett
 - If the last name has records, the answer has all those of the type that was asked for, and if it's hidden, it doesn't exist. A name in a zone that no layer has doesn't exist either, unless it's a zone's top or has a zone or a name with records under it. Outside the zones it's refused, unless an alias led to it.
 - The reply is that answer, with the query's id and question. Its answer section has exactly the bytes that RFC 1035 gives those records, or else they don't fit and it's marked as truncated. It's never larger than 512 bytes, or the EDNS size that was read from its query.
 
-That a well-formed query is accepted, and the reading of its name and its EDNS record, are only tested. So are the records in a truncated reply, the OPT record, the other flags, and the codes for malformed or unsupported queries.
+That the zones and the previews' records are those of the `$zone` and `$preview` lines is only tested. That a well-formed query is accepted, and the reading of its name and its EDNS record, are only tested. So are the records in a truncated reply, the OPT record, the other flags, and the codes for malformed or unsupported queries.
 
 **Preview names are distinct, stable and legal (3 to 5).**
 - Naming a list of branches gives each a label. No change to the store alters or frees a label, or gives two branches the same one. The store also checks that before it saves a change.

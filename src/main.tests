@@ -108,6 +108,18 @@ test "a listed branch has a preview name, and no other name in that zone exists"
   })
 }
 
+test "a preview name has the record of each $preview line, which may be an alias" {
+  with_server(() => {
+    write_file("config/shared.txt", "$preview p A 10.0.0.8\n$preview p A 10.0.0.9")
+    restart_with("main")
+    expect ask("main.p") == "NOERROR, main.p A 10.0.0.8, main.p A 10.0.0.9"
+
+    write_file("config/shared.txt", "$preview p CNAME proxy\nproxy A 10.0.0.7")
+    restart_with("main")
+    expect ask("main.p") == "NOERROR, main.p CNAME proxy, proxy A 10.0.0.7"
+  })
+}
+
 test "a developer can override a preview name" {
   with_server("[ann]\n$address 127.0.0.1\nfix-login.preview.test AAAA ::1", () => {
     expect ask("fix-login.preview.test") == "NOERROR"
