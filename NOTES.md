@@ -1,6 +1,10 @@
 # Notes
 
 ## Open questions
+- **Should one developer's typo affect the others?** Now it holds back everyone's edits and new branches, and if the server is restarted before it's mended, nobody gets answers. Instead the server could load the other sections, and give that developer SERVFAIL, no overrides, or their last good ones (which would have to be saved). A bad heading or a shared address would still have to stop the load, since it's unclear whose lines those are.
+- **Should each developer have a file of their own?** If `[bob]` is deleted or commented out and his lines are left, they join the section above, and the two share their overrides. That's only noticed if the lines conflict, as two `$team` lines do.
+- **Should there be TCP too?** The spec says UDP, so a client can't get an answer that's larger than its datagram, such as a text of 600 bytes without EDNS. Nor can it get all the lines of a long explanation, which may include the summary of an alias's target.
+- **May branches.txt become empty?** A file that's newly empty is taken to be half written, and holds back every edit. So a script that lists no branches has to write a blank line. If it were accepted, a script that failed would take every preview away.
 - **What does "an override that hides a name" mean?** It could be any override, or one that removes the name. Both are built: any override of a name hides the lower layers' records of every type, and `HIDE` does so without giving any of its own.
 - **Should a deleted branch's preview name ever be used again?** For now it never is, so an old link can't show someone else's work. The saved names therefore only grow.
 - **Should names outside the configured zones be forwarded?** The spec names no upstream server, so they're refused.

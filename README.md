@@ -58,7 +58,7 @@ The numbers are those of the rules in [NOTES.md](NOTES.md). `stet prove --list-c
 - Each record under a heading is in that owner's layer, which has no other name. A caller's view has the layers of the developer whose `$address` line lists them and of that developer's `$team`, and any other caller's has no overrides.
 - A reply is sent only to the address that it was worked out for.
 
-Reading one line's words, name, address or record is only tested, and so is getting the files from the disk into the running server. So are that valid files are accepted, and that a name has no records beyond those of its lines.
+An edit that's refused isn't private: it holds back everyone's edits, and keeps the server from starting. Reading one line's words, name, address or record is only tested, and so is getting the files from the disk into the running server. So are that valid files are accepted, and that a name has no records beyond those of its lines.
 
 **An override hides the lower layers (2).**
 - Every alias and record in an answer comes from the highest layer of the caller's view that mentions its name.
