@@ -13,6 +13,7 @@ pub Mistake is Shown {
 
 pub fn decode(file: Str, contents: [u8]) -> Text fails Mistake {
   claim never panics
+  claim terminates
 
   if contents.find_invalid_utf8() is some(at) {
     line_number = contents[..at].count(byte => byte == '\n') + 1
