@@ -3,12 +3,6 @@
 ## Open questions
 - **Should one developer's typo affect the others?** Now it holds back everyone's edits and new branches, and if the server is restarted before it's mended, nobody gets answers. Instead the server could load the other sections, and give that developer SERVFAIL, no overrides, or their last good ones (which would have to be saved). A bad heading or a shared address would still have to stop the load, since it's unclear whose lines those are.
 - **Should each developer have a file of their own?** If `[bob]` is deleted or commented out and his lines are left, they join the section above, and the two share their overrides. That's only noticed if the lines conflict, as two `$team` lines do.
-- **Should there be TCP too?** The spec says UDP, so a client can't get an answer that's larger than its datagram, such as a text of 600 bytes without EDNS. Nor can it get all the lines of a long explanation, which may include the summary of an alias's target.
-- **May branches.txt become empty?** A file that's newly empty is taken to be half written, and holds back every edit. So a script that lists no branches has to write a blank line. If it were accepted, a script that failed would take every preview away.
-- **What does "an override that hides a name" mean?** It could be any override, or one that removes the name. Both are built: any override of a name hides the lower layers' records of every type, and `HIDE` does so without giving any of its own.
-- **Should a deleted branch's preview name ever be used again?** For now it never is, so an old link can't show someone else's work. The saved names therefore only grow.
-- **Should names outside the configured zones be forwarded?** The spec names no upstream server, so they're refused.
-- **Should the preview zone be allowed an underscore?** No preview name under `my_previews.test` would be a legal host name, so such a zone is a mistake. A server that has one won't start until it's changed.
 
 ## Rules that must always hold
 1. My override never changes what another developer sees.
@@ -21,18 +15,20 @@
 
 ## Other rules that a user would notice
 - A caller whose address isn't listed sees the shared records and the previews. Two developers can't list the same address, and an EDNS client subnet is ignored.
-- An override or a HIDE covers exactly its name, and not the names under it. There are no wildcards.
+- Any override of a name hides the lower layers' records of every type, and `HIDE` does so without giving any of its own. Either covers exactly its name, and not the names under it. There are no wildcards.
+- Nothing is forwarded. A name outside the zones that no layer has is refused.
 - Aliases are followed within the caller's view. A loop, or a chain of more than 16, gets SERVFAIL. An alias that leads out of the zones is returned for the client to follow.
 - In one layer, a name with CNAME or HIDE has no other record.
 - A TXT value is the rest of its line, without one pair of surrounding quotes. There are no escapes.
 - Every TTL is 5 seconds. There are no SOA or NS records, so forward to this server, and don't delegate to it.
 - There's no TCP. A reply has at most 512 bytes, or up to 4,096 with EDNS. An answer that's too large is marked as truncated, but an explanation instead ends by counting the lines that didn't fit. If the line that names the layers would be among them, the reply is just a brief form of it, as in `it comes from shared, and hides nothing`, and the count.
 - A preview label is the branch's name in lower case without accents, with a hyphen for each run of other characters, cut to 52 bytes. It's `branch` if nothing is left. If that's taken, it gets -2, -3 and so on, and new branches are named in the order of the list.
-- A branch that leaves the list stops resolving, and gets the same label if it returns. Changing the preview zone moves every preview name, and keeps the labels.
+- A branch that leaves the list stops resolving, and gets the same label if it returns. No other branch ever gets that label, so the saved names only grow. Changing the preview zone moves every preview name, and keeps the labels.
 - The preview zone has to be a host name, so it has no `_`, and no label that begins or ends with `-`.
 - Overrides may name things under the preview zone, but shared records may not. No layer may have a name whose first label is `_why`.
 - An explanation shows at most 128 bytes of a developer's, a team's or a branch's name, and then `...`. The brief form shows 24.
 - A branch's name that isn't UTF-8 is shown with escapes such as `\xe9`, and a byte-order mark before a name isn't part of it. Listing two branches that differ only in those ways is a mistake. So is a NUL or a CR inside a name, as in a file that was saved as UTF-16.
 - A name that has records has at most 248 bytes, and at most 500 records in a layer. A text has at most 3,000 bytes, the preview zone 184, and a branch's name 8,000.
 - The four files are loaded together, and all have to exist. A mistake in any of them holds back every edit until it's mended, and at startup it ends the server with exit code 2. A new branch that can't be saved also holds back the edits, and so does damaged data that gives two listed branches one label.
+- A file that's newly empty is taken to be half written, and holds back every edit. So a script that lists no branches has to write a blank line.
 - If previews.txt can't be written, that's logged, and it stays out of date until the next load.

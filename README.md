@@ -48,7 +48,7 @@ A record is `NAME TYPE VALUE`, where TYPE is A, AAAA, CNAME or TXT, or else `NAM
 
 The layers are personal, team, shared and preview. The first that mentions a name supplies all of its records, so overriding just the A record also hides staging's AAAA.
 
-Edits take effect within a few seconds, or on SIGHUP. Replace a file by renaming a new one over it, and to empty one, leave a blank line in it. A mistake is logged with its file and line, and the last good configuration stays in use. It also stays if reading the files would go over the memory limit, which is `STET_MEMORY` (such as `2G`), or else the container's or the machine's.
+Edits take effect within a few seconds, or on SIGHUP. Replace a file by renaming a new one over it, and to empty one, leave a blank line in it. A symbolic link that leads out of the folder is refused. A mistake is logged with its file and line, and the last good configuration stays in use. It also stays if reading the files would go over the memory limit, which is `STET_MEMORY` (such as `2G`), or else the container's or the machine's.
 
 ## What's proved, and where each proof stops
 The numbers are those of the rules in [NOTES.md](NOTES.md). `stet prove --list-claims` prints the claims.
