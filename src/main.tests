@@ -209,6 +209,26 @@ test "a mistake in an edit is logged, and the answers stay as they were until it
   })
 }
 
+test "a lost heading is refused, so Bob doesn't get Ann's overrides" {
+  people = """
+    [ann]
+    $address 127.0.0.2
+    www.acme.test A 192.168.0.2
+    [bob]
+    $address 127.0.0.1
+    """
+  with_server(people, () => {
+    since = checkpoint()
+    reload_config([("config/people.txt", people.replace("[bob]", each("#[bob]", "bob]", "")))])
+    wait(3s)
+    expect ask("www.acme.test") == "NOERROR, www.acme.test A 10.0.0.1"
+    expect since.was_logged("people.txt:5: ") and since.was_logged("a heading may be missing")
+
+    send_sigterm()
+    expect run_command(arguments).exit_code == 2
+  })
+}
+
 test "a byte that isn't UTF-8 is logged with its line, like any other mistake" {
   with_server(() => {
     since = checkpoint()
