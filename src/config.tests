@@ -43,6 +43,51 @@ test "a line can't end up in the wrong developer's section" {
   expect people_mistake("[ann]\nbob]") == "people.txt:2: `bob]` isn't a domain name"
 }
 
+table SampleLine | text: Str             | is_address: Bool | is_skipped: Bool {
+  address        | "$address fd00::N"    | true             | false
+  other_address  | " $address\tfd01::N"  | true             | false
+  bad_address    | "$address"            | true             | false
+  blank          | " "                   | false            | true
+  comment        | " # $address fd02::N" | false            | true
+  record         | "www A 10.0.0.N"      | false            | false
+  team           | "$team web"           | false            | false
+  typo           | "$addresses fd03::N"  | false            | false
+}
+
+fn section_text(lines: [SampleLine], number: Int) -> Text {
+  lines.map(line => "{line.text}\n").join("").replace("N", "{number}")
+}
+
+// The index of the first address line that another kind of line parts from an earlier one.
+fn parted_address(lines: [SampleLine]) -> Int? {
+  first = try lines.find_where(line => line.is_address)
+  gap = first + try lines[first..].find_where(line => not (line.is_address or line.is_skipped))
+  gap + try lines[gap..].find_where(line => line.is_address)
+}
+
+const lost_heading = "a heading may be missing"
+
+test "a section is taken for two exactly when its addresses are apart" (lines: List<SampleLine>) {
+  message = people_mistake("[ann]\n{section_text(lines, 1)}")
+  expect message.contains(lost_heading) == (parted_address(lines) is not none)
+  if parted_address(lines) is some(index) { expect message.starts_with("people.txt:{index + 2}: ") }
+}
+
+test "a lost heading is noticed unless a side has no address, or their addresses meet" (
+  anns: List<SampleLine>,
+  bobs: List<SampleLine>,
+) {
+  do_addresses_meet = anns.last_where(line => not line.is_skipped)?.is_address == true
+    and bobs.first_where(line => not line.is_skipped)?.is_address == true
+  if anns.any(line => line.is_address) and bobs.any(line => line.is_address) {
+    for heading in ["", "#[bob]\n", "bob]\n"] {
+      if do_addresses_meet and heading != "bob]\n" { continue }
+      expect people_mistake("[ann]\n{section_text(anns, 1)}{heading}{section_text(bobs, 2)}")
+        .contains(lost_heading)
+    }
+  }
+}
+
 test "a developer has real addresses and at most one team, and can't add a zone" {
   expect people_mistake("[ann]\n$address laptop") == "people.txt:2: `laptop` isn't an IP address"
   expect people_mistake("[ann]\n$team qa") == "people.txt:2: teams.txt has no [qa]"
