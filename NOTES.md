@@ -2,7 +2,6 @@
 
 ## Open questions
 - **Should one developer's typo affect the others?** Now it holds back everyone's edits and new branches, and if the server is restarted before it's mended, nobody gets answers. Instead the server could load the other sections, and give that developer SERVFAIL, no overrides, or their last good ones (which would have to be saved). A bad heading or a shared address would still have to stop the load, since it's unclear whose lines those are.
-- **Should each developer have a file of their own?** If `[bob]` is deleted or commented out and his lines are left, they join the section above, and the two share their overrides. That's only noticed if the lines conflict, as two `$team` lines do.
 
 ## Rules that must always hold
 1. My override never changes what another developer sees.
@@ -14,6 +13,7 @@
 7. No datagram and no mistake in an edited file stops a running server from answering.
 
 ## Other rules that a user would notice
+- All developers share one people.txt. An `$address` line that can't be read still has to stand with its section's others.
 - A caller whose address isn't listed sees the shared records and the previews. Two developers can't list the same address, and an EDNS client subnet is ignored.
 - Any override of a name hides the lower layers' records of every type, and `HIDE` does so without giving any of its own. Either covers exactly its name, and not the names under it. There are no wildcards.
 - Nothing is forwarded. A name outside the zones that no layer has is refused.

@@ -50,6 +50,16 @@ The layers are personal, team, shared and preview. The first that mentions a nam
 
 Edits take effect within a few seconds, or on SIGHUP. Replace a file by renaming a new one over it, and to empty one, leave a blank line in it. A symbolic link that leads out of the folder is refused. A mistake is logged with its file and line, and the last good configuration stays in use. It also stays if reading the files would go over the memory limit, which is `STET_MEMORY` (such as `2G`), or else the container's or the machine's.
 
+### Lost headings
+If a heading is deleted or commented out, its lines join the section above. To notice that, a section's `$address` lines have to stand together, with only blank lines and comments between them. Otherwise the whole load is refused, and the log gives the later line.
+
+That can't notice a lost heading:
+- if either of the two sections has no `$address` line
+- if the upper one ends with its `$address` lines, and the lower one begins with its own, as when the upper one has nothing else
+- in teams.txt
+
+So begin each section with its `$team` or a record, and put its addresses after that.
+
 ## What's proved, and where each proof stops
 The numbers are those of the rules in [NOTES.md](NOTES.md). `stet prove --list-claims` prints the claims.
 

@@ -4,7 +4,8 @@ part config_rules
 import addr { Addr }
 import codec
 import ./config_file {
-  BadLine, Mistake, Problem, byte_order_mark, for_each_line, lines_of, lines_under, split_sections,
+  BadLine, Mistake, Problem, byte_order_mark, for_each_line, is_blank_or_comment, lines_of,
+  lines_under, split_sections,
 }
 import ./directory { Developer, Directory }
 import ./explain
@@ -203,6 +204,7 @@ fn parse_people(text: Str, teams: Map<Text, Overrides>) -> People fails Mistake 
     invariant every address, developer in developers { is_listed(lines, address, developer) }
 
     {
+      check_addresses_are_together(section.lines)
       Person { layer, team, addresses } = parse_person(section.lines)
       if team is some(setting) and not teams.has(setting.word) {
         fail BadLine { index: setting.index, reason: "teams.txt has no [{setting.word}]" }
@@ -216,6 +218,25 @@ fn parse_people(text: Str, teams: Map<Text, Overrides>) -> People fails Mistake 
   }
 
   People { personal, developers }
+}
+
+// Addresses that are apart may be those of two developers, who mustn't share their overrides.
+fn check_addresses_are_together(lines: [Str]) fails BadLine {
+  var has_begun = false, has_ended = false
+  for index, line in lines {
+    if first_word(line.trim()).0 == "$address" {
+      if has_ended {
+        fail BadLine {
+          index,
+          reason: "this $address is apart from the one above, so a heading may be missing",
+        }
+      }
+
+      has_begun = true
+    } else if has_begun and not is_blank_or_comment(line) {
+      has_ended = true
+    }
+  }
 }
 
 // Fails if one of them is already another developer's.

@@ -33,12 +33,16 @@ pub fn BadLine.in_file(self, file: Str, start: Size = 0) -> Mistake {
   Mistake { file, line_number: start + @index + 1, reason: @reason }
 }
 
+pub fn is_blank_or_comment(line: [u8]) -> Bool {
+  trimmed = line.trim()
+  trimmed.is_empty() or trimmed.starts_with("#")
+}
+
 // Skips blank lines and comments, and passes each other line with its index.
 pub fn for_each_line(lines: [Str], read_line: fn(Int, Str) fails Problem) fails BadLine {
-  for index, untrimmed in lines {
-    line = untrimmed.trim()
-    if line.is_empty() or line.starts_with("#") { continue }
-    read_line(index, line) catch problem { fail BadLine { index, reason: problem.reason } }
+  for index, line in lines {
+    if is_blank_or_comment(line) { continue }
+    read_line(index, line.trim()) catch problem { fail BadLine { index, reason: problem.reason } }
   }
 }
 
