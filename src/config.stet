@@ -5,7 +5,7 @@ import addr { Addr }
 import codec
 import ./config_file {
   BadLine, Mistake, Problem, byte_order_mark, for_each_line, is_blank_or_comment, lines_of,
-  lines_under, split_sections,
+  lines_under, split_sections, without_mark,
 }
 import ./directory { Developer, Directory }
 import ./explain
@@ -24,7 +24,7 @@ const max_owner_size = max_name_size - explain.label.size - 1
 
 const max_preview_zone_size = max_owner_size - max_label_size - 1
 
-pub data Files { shared: Text, teams: Text = "", people: Text = "" }
+pub data Files { shared: [u8], teams: [u8] = "", people: [u8] = "" }
 
 // The result has no preview names yet.
 pub fn parse(files: Files) -> Directory fails Mistake {
@@ -42,15 +42,15 @@ pub fn parse(files: Files) -> Directory fails Mistake {
   Directory { common, teams, personal, developers }
 }
 
-fn parse_shared(text: Str) -> Common fails BadLine {
+fn parse_shared(contents: [u8]) -> Common fails BadLine {
   claim if succeeds {
-    has_records_of(result.shared, lines_of(text), ["$zone", "$preview"])
+    has_records_of(result.shared, lines_of(contents), ["$zone", "$preview"])
   }
 
-  previews = parse_previews(text)
+  previews = parse_previews(contents)
   var zones = Zones.new(), shared = Layer.new()
   if previews?.zone is some(zone) { zones.add(zone) }
-  lines = lines_of(text)
+  lines = lines_of(contents)
   for_each_line(lines, (index, line) => {
     invariant has_records_of(shared, lines[..index], ["$zone", "$preview"])
 
@@ -72,9 +72,9 @@ fn parse_shared(text: Str) -> Common fails BadLine {
 }
 
 // Reads just the lines of shared.txt such as "$preview preview.acme.test A 10.0.0.9".
-fn parse_previews(text: Str) -> Previews? fails BadLine {
+fn parse_previews(contents: [u8]) -> Previews? fails BadLine {
   var found: Previews? = none
-  for_each_line(lines_of(text), (_, line) => {
+  for_each_line(lines_of(contents), (_, line) => {
     ("$preview", rest) = first_word(line) else return
     (word, record) = first_word(rest)
     zone = parse_name(word)
@@ -112,7 +112,7 @@ pub fn parse_branches(contents: [u8], common: Common) -> List<Text> fails Mistak
   claim terminates
 
   var branches = List<Text>(), first_indexes = Map<Text, Size>()
-  lines = (contents.strip_prefix(byte_order_mark) else contents).split('\n').list()
+  lines = without_mark(contents).split('\n').list()
   for index, line in lines {
     invariant every _, earlier in first_indexes { earlier < index }
 
@@ -155,12 +155,12 @@ fn branch_mistake(index: Int, reason: Str) -> Mistake {
   Mistake { file: "branches.txt", line_number: index + 1, reason }
 }
 
-fn parse_teams(text: Str) -> Map<Text, Overrides> fails Mistake {
+fn parse_teams(contents: [u8]) -> Map<Text, Overrides> fails Mistake {
   claim if succeeds {
-    every team: Text { is_team_read(result, lines_of(text), team) }
+    every team: Text { is_team_read(result, lines_of(contents), team) }
   }
 
-  lines = lines_of(text)
+  lines = lines_of(contents)
   var teams = Map<Text, Overrides>()
   sections = split_sections(lines) catch bad { fail bad.in_file("teams.txt") }
   for owner, section in sections {
@@ -173,7 +173,7 @@ fn parse_teams(text: Str) -> Map<Text, Overrides> fails Mistake {
   teams
 }
 
-fn parse_team(lines: [Str]) -> Layer fails BadLine {
+fn parse_team(lines: [[u8]]) -> Layer fails BadLine {
   claim if succeeds { has_records_of(result, lines, []) }
 
   var layer = Layer.new()
@@ -188,12 +188,12 @@ fn parse_team(lines: [Str]) -> Layer fails BadLine {
 
 data People { personal: Map<Text, Overrides>, developers: Map<Addr, Developer> }
 
-fn parse_people(text: Str, teams: Map<Text, Overrides>) -> People fails Mistake {
+fn parse_people(contents: [u8], teams: Map<Text, Overrides>) -> People fails Mistake {
   claim if succeeds {
-    are_people_read(result.personal, result.developers, lines_of(text))
+    are_people_read(result.personal, result.developers, lines_of(contents))
   }
 
-  lines = lines_of(text)
+  lines = lines_of(contents)
   var personal = Map<Text, Overrides>(), developers = Map<Addr, Developer>()
   sections = split_sections(lines) catch bad { fail bad.in_file("people.txt") }
   for owner, section in sections {
@@ -221,10 +221,10 @@ fn parse_people(text: Str, teams: Map<Text, Overrides>) -> People fails Mistake 
 }
 
 // Addresses that are apart may be those of two developers, who mustn't share their overrides.
-fn check_addresses_are_together(lines: [Str]) fails BadLine {
+fn check_addresses_are_together(lines: [[u8]]) fails BadLine {
   var has_begun = false, has_ended = false
   for index, line in lines {
-    if first_word(line.trim()).0 == "$address" {
+    if is_address_line(line) {
       if has_ended {
         fail BadLine {
           index,
@@ -238,6 +238,9 @@ fn check_addresses_are_together(lines: [Str]) fails BadLine {
     }
   }
 }
+
+// This is so even if the rest of the line can't be read.
+fn is_address_line(line: [u8]) -> Bool { line.trim().cut_in(blanks).0 == "$address".bytes }
 
 // Fails if one of them is already another developer's.
 fn assign_addresses(
@@ -273,7 +276,7 @@ data Setting { index: Size, word: Text }
 data Person { layer: Layer, team: Setting? = none, addresses: Map<Addr, Setting> = Map() }
 
 // This is given nothing but one developer's lines, so nobody else's can change what it returns.
-fn parse_person(lines: [Str]) -> Person fails BadLine {
+fn parse_person(lines: [[u8]]) -> Person fails BadLine {
   claim if succeeds { has_records_of(result.layer, lines, ["$address", "$team"]) }
   claim if succeeds {
     every team: Text {

@@ -27,6 +27,13 @@ test "a text has at most 3,000 bytes" {
 
 test "tabs, CR LF, a byte-order mark and lower-case types are accepted" {
   expect shared_mistake("\u{FEFF}$zone\tacme\r\n  www.acme.\ta\t10.0.0.1 \r\n") == "no mistake"
+  expect people_mistake("\u{FEFF}\u{FEFF}[ann]\r\n") == "no mistake"
+}
+
+test "a heading, a record or a comment that isn't UTF-8 is a mistake" {
+  (before, after) = each(("[caf", "]"), ("www TXT caf", ""), ("# caf", ""))
+  teams = concat(["[web]\n", before, [0xE9], after])
+  expect mistake_in(Files { shared: "", teams }) == "teams.txt:2: this line isn't UTF-8"
 }
 
 test "two developers can't have the same address, however it's written" {

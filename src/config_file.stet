@@ -11,19 +11,13 @@ pub Mistake is Shown {
   fn text(self) -> Text { "{@file}:{@line_number}: {@reason}" }
 }
 
-pub fn decode(file: Str, contents: [u8]) -> Text fails Mistake {
-  claim never panics
-  claim terminates
+// A line stays as bytes until it's read, so that one that isn't UTF-8 spoils no other. A tool may
+// have added a byte-order mark to a file that already had one.
+pub fn lines_of(contents: [u8]) -> List<[u8]> { without_mark(without_mark(contents)).lines() }
 
-  if contents.find_invalid_utf8() is some(at) {
-    line_number = contents[..at].count(byte => byte == '\n') + 1
-    fail Mistake { file, line_number, reason: "this line isn't UTF-8" }
-  }
+pub fn without_mark(contents: [u8]) -> [u8] { contents.strip_prefix(byte_order_mark) else contents }
 
-  contents.utf8() else panic("no invalid byte was found")
-}
-
-pub fn lines_of(text: Str) -> List<Str> { text.trim_prefix(byte_order_mark).lines() }
+const not_utf8 = "this line isn't UTF-8"
 
 // A problem, and which of the lines that were being read has it.
 pub data BadLine { index: Size, reason: Text }
@@ -39,18 +33,19 @@ pub fn is_blank_or_comment(line: [u8]) -> Bool {
 }
 
 // Skips blank lines and comments, and passes each other line with its index.
-pub fn for_each_line(lines: [Str], read_line: fn(Int, Str) fails Problem) fails BadLine {
+pub fn for_each_line(lines: [[u8]], read_line: fn(Int, Str) fails Problem) fails BadLine {
   for index, line in lines {
-    if is_blank_or_comment(line) { continue }
-    read_line(index, line.trim()) catch problem { fail BadLine { index, reason: problem.reason } }
+    text = line.utf8() else fail BadLine { index, reason: not_utf8 }
+    if is_blank_or_comment(text) { continue }
+    read_line(index, text.trim()) catch problem { fail BadLine { index, reason: problem.reason } }
   }
 }
 
 // The lines between a heading such as [ann] and the next one, and where they start in their file.
-pub data Section { start: Size, lines: [Str] }
+pub data Section { start: Size, lines: [[u8]] }
 
 // The lines between an owner's heading and the next, or none if there's no such heading.
-pub spec fn lines_under(lines: [Str], owner: Str) -> [Str]? {
+pub spec fn lines_under(lines: [[u8]], owner: Str) -> [[u8]]? {
   claim if result is some(own) {
     own.size <= lines.size and every line in own { lines.has(line) }
   }
@@ -60,10 +55,10 @@ pub spec fn lines_under(lines: [Str], owner: Str) -> [Str]? {
   rest[..rest.find_where(line => line.trim().starts_with("[")) else rest.size]
 }
 
-spec fn is_heading_of(line: Str, owner: Str) -> Bool { line.trim() == ['['] + owner.bytes + [']'] }
+spec fn is_heading_of(line: [u8], owner: Str) -> Bool { line.trim() == ['['] + owner.bytes + [']'] }
 
 // Returns each owner's section.
-pub fn split_sections(lines: [Str]) -> Map<Text, Section> fails BadLine {
+pub fn split_sections(lines: [[u8]]) -> Map<Text, Section> fails BadLine {
   claim if succeeds {
     every owner: Text { result.get(owner)?.lines == lines_under(lines, owner) }
   }
@@ -79,7 +74,8 @@ pub fn split_sections(lines: [Str]) -> Map<Text, Section> fails BadLine {
       }
     }
 
-    owner = parse_heading(lines[at].trim())
+    heading = lines[at].utf8() else fail BadLine { index: at, reason: not_utf8 }
+    owner = parse_heading(heading.trim())
       else fail BadLine { index: at, reason: "a heading is one word in brackets" }
     if sections.has(owner) {
       fail BadLine { index: at, reason: "there's already a [{owner}]" }
@@ -93,7 +89,7 @@ pub fn split_sections(lines: [Str]) -> Map<Text, Section> fails BadLine {
   sections
 }
 
-fn next_heading(lines: [Str], start: Size) -> Size {
+fn next_heading(lines: [[u8]], start: Size) -> Size {
   start + (lines[start..].find_where(line => line.trim().starts_with("[")) else lines.size - start)
 }
 

@@ -1,13 +1,13 @@
 // What it means for the files to have been read rightly. Only claims use this.
 part of config
 
-pub spec fn has_overrides_of(directory: Directory, teams: [Str], people: [Str]) -> Bool {
+pub spec fn has_overrides_of(directory: Directory, teams: [[u8]], people: [[u8]]) -> Bool {
   are_people_read(directory.personal, directory.developers, people)
     and every team: Text { is_team_read(directory.teams, teams, team) }
 }
 
 // The team has the layer that its own lines give.
-spec fn is_team_read(teams: Map<Text, Overrides>, lines: [Str], team: Text) -> Bool {
+spec fn is_team_read(teams: Map<Text, Overrides>, lines: [[u8]], team: Text) -> Bool {
   own = lines_under(lines, team) else return not teams.has(team)
   parse_team(own) returns layer and has_layer(teams, team, layer)
 }
@@ -20,7 +20,7 @@ spec fn has_layer(by_owner: Map<Text, Overrides>, owner: Text, layer: Layer) -> 
 spec fn are_people_read(
   personal: Map<Text, Overrides>,
   developers: Map<Addr, Developer>,
-  lines: [Str],
+  lines: [[u8]],
 ) -> Bool {
   (every owner: Text { is_person_read(personal, developers, lines, owner) })
     and every address, developer in developers { is_listed(lines, address, developer) }
@@ -29,7 +29,7 @@ spec fn are_people_read(
 spec fn is_person_read(
   personal: Map<Text, Overrides>,
   developers: Map<Addr, Developer>,
-  lines: [Str],
+  lines: [[u8]],
   owner: Text,
 ) -> Bool {
   own = lines_under(lines, owner) else return true
@@ -40,7 +40,7 @@ spec fn is_person_read(
     }
 }
 
-spec fn is_listed(lines: [Str], address: Addr, developer: Developer) -> Bool {
+spec fn is_listed(lines: [[u8]], address: Addr, developer: Developer) -> Bool {
   lines_under(lines, developer.name) is some(own)
     and parse_person(own) returns person
     and person.addresses.has(address)
@@ -49,16 +49,19 @@ spec fn is_listed(lines: [Str], address: Addr, developer: Developer) -> Bool {
 
 // The layer has each record that these lines give, and no other name. A line that starts with one
 // of the keywords isn't a record.
-spec fn has_records_of(layer: Layer, lines: [Str], keywords: [Str]) -> Bool {
+spec fn has_records_of(layer: Layer, lines: [[u8]], keywords: [Str]) -> Bool {
   (every line in lines {
-    if is_record(line, keywords) {
-      record_on(line.trim()) is some((owner, entry)) and layer.says(owner, entry)
-    }
+    line.utf8() is some(text)
+      and if is_record(text, keywords) {
+        record_on(text.trim()) is some((owner, entry)) and layer.says(owner, entry)
+      }
   })
     and every owner: Name {
       if layer.entries.has(owner) {
         any line in lines {
-          is_record(line, keywords) and record_on(line.trim())?.0 == owner
+          line.utf8() is some(text)
+            and is_record(text, keywords)
+            and record_on(text.trim())?.0 == owner
         }
       }
     }
@@ -74,26 +77,26 @@ fn record_on(line: Str) -> (Name, Entry)? {
   (parse_owner(owner), parse_entry(rest)) catch _ { return none }
 }
 
-spec fn has_addresses_of(addresses: Map<Addr, Setting>, lines: [Str]) -> Bool {
+spec fn has_addresses_of(addresses: Map<Addr, Setting>, lines: [[u8]]) -> Bool {
   every address: Addr {
     addresses.has(address) == any line in lines { address_on(line) == address }
   }
 }
 
-fn address_on(line: Str) -> Addr? { addr.parse(try value_of(line, "$address"))?.unmapped() }
+fn address_on(line: [u8]) -> Addr? { addr.parse(try value_of(line, "$address"))?.unmapped() }
 
-fn value_of(line: Str, keyword: Str) -> Str? {
+fn value_of(line: [u8], keyword: Str) -> Str? {
   from line
 
-  (first, rest) = first_word(line.trim())
+  (first, rest) = first_word(try line.utf8()?.trim())
   if first == keyword { rest } else { none }
 }
 
 pub proof fn same_lines_give_same_person(
   was: Directory,
-  before: Str,
+  before: [u8],
   now: Directory,
-  after: Str,
+  after: [u8],
   address: Addr,
   developer: Developer,
 ) {
@@ -114,9 +117,9 @@ pub proof fn same_lines_give_same_person(
 
 pub proof fn same_lines_give_same_team(
   was: Directory,
-  before: Str,
+  before: [u8],
   now: Directory,
-  after: Str,
+  after: [u8],
   team: Text,
 ) {
   require is_team_read(was.teams, lines_of(before), team)

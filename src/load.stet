@@ -6,7 +6,6 @@ import settings
 import system
 import tasks
 import ./config
-import ./config_file { decode }
 import ./directory { Directory }
 import ./registry
 
@@ -43,16 +42,14 @@ pub fn load(folder: Path) -> Frozen<Directory> {
 data Parsed { directory: Frozen<Directory>, branches: List<Text> }
 
 fn read_config(folder: Path) -> Parsed {
-  files = config.Files {
-    shared: decode("shared.txt", io.read("{folder}/shared.txt")),
-    teams: decode("teams.txt", io.read("{folder}/teams.txt")),
-    people: decode("people.txt", io.read("{folder}/people.txt")),
-  }
-
+  shared = io.read("{folder}/shared.txt")
+  teams = io.read("{folder}/teams.txt")
+  people = io.read("{folder}/people.txt")
   listed = io.read("{folder}/branches.txt")
 
   // This runs on another thread, so that one developer's many records don't keep everyone waiting.
-  cores.compute(() => parse(files, listed)) else fail error.other("the load was canceled")
+  cores.compute(() => parse(config.Files { shared, teams, people }, listed))
+    else fail error.other("the load was canceled")
 }
 
 fn parse(files: config.Files, listed: [u8]) -> Parsed {

@@ -109,7 +109,7 @@ pub proof fn strangers_see_no_edits(was: Directory, now: Directory, caller: Addr
   claim respond(now, caller, datagram) == respond(was, caller, datagram)
 }
 
-spec fn has_same_lines(before: Str, after: Str, owner: Str) -> Bool {
+spec fn has_same_lines(before: [u8], after: [u8], owner: Str) -> Bool {
   lines_under(lines_of(before), owner) == lines_under(lines_of(after), owner)
 }
 
