@@ -209,6 +209,31 @@ test "a mistake in an edit is logged, and the answers stay as they were until it
   })
 }
 
+test "Ann's typo neither holds back Bob's edit nor keeps the server from starting" {
+  with_server(() => {
+    people = """
+      [ann]
+      www.acme.test A 127.0.0.l
+      [bob]
+      $address 127.0.0.1
+      www.acme.test A 10.3.3.3
+      """
+    since = checkpoint()
+    if each(true, false) {
+      reload_config([("config/people.txt", people), ("config/branches.txt", "fix/nav")])
+      wait(3s)
+    } else {
+      send_sigterm()
+      write_file("config/people.txt", people)
+      restart_with("fix/nav")
+    }
+
+    expect ask("www.acme.test") == "NOERROR, www.acme.test A 10.3.3.3"
+    expect branch_at("fix-nav") == "fix/nav"
+    expect since.was_logged("people.txt:2: `127.0.0.l` isn't an IPv4 address")
+  })
+}
+
 test "a lost heading is refused, so Bob doesn't get Ann's overrides" {
   people = """
     [ann]
