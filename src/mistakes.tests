@@ -1,0 +1,99 @@
+// Draws the lines of developers' sections, right and wrong, and checks whom their mistakes reach.
+import ./client { a, aaaa, any_type, query_for, records_of, summary, txt }
+import ./config
+import ./directory { Directory }
+import ./respond { respond }
+
+// `reason` is what's wrong with the line wherever it stands. ~ stands for a byte that isn't UTF-8.
+table Line      | text: Str           | reason: Str {
+  blank         | ""                  | ""
+  comment       | "# mine"            | ""
+  record        | "www.z A 127.0.0.1" | ""
+  alias         | "api.z CNAME www.z" | ""
+  hide          | "www.z HIDE"        | ""
+  team          | "$team web"         | ""
+  unknown_team  | "$team wbe"         | "teams.txt has no [wbe]"
+  typo          | "www.z A 127.0.0.l" | "`127.0.0.l` isn't an IPv4 address"
+  zone          | "$zone y"           | "`$zone` isn't a domain name"
+  latin_text    | "note.z TXT caf~"   | "this line isn't UTF-8"
+  latin_comment | "# caf~"            | "this line isn't UTF-8"
+}
+
+// A developer's lines, on either side of their address.
+data Section { before: List<Line> = [], after: List<Line> = [] }
+
+fn Section.first_mistake(self) -> Str? {
+  lines = @before + @after
+  for index, line in lines {
+    earlier = lines[..index]
+    if line is :team | :unknown_team and earlier.has(:team) {
+      return "a developer has only one team"
+    }
+
+    if (line is :hide and earlier.has(:record)) or (line is :record and earlier.has(:hide)) {
+      return "`www.z` can't have CNAME or HIDE beside another record"
+    }
+
+    if not line.reason.is_empty() { return line.reason }
+  }
+
+  none
+}
+
+fn text_of(lines: [Line]) -> Text { lines.map(line => "{line.text}\n").join("") }
+
+// Developer n is at the address 0.0.0.n.
+fn directory_of(sections: [Section]) -> Directory {
+  var people = ""
+  for n, section in sections {
+    people.add("[dev{n}]\n{text_of(section.before)}$address 0.0.0.{n}\n{text_of(section.after)}")
+  }
+
+  config.parse(config.Files {
+    shared: "$zone z\nwww.z A 10.0.0.1\napi.z A 10.0.0.2",
+    teams: "[web]\napi.z A 10.1.0.2",
+    people: people.bytes.replace("~", [0xE9]),
+  })
+}
+
+fn reply_to(directory: Directory, caller: Int, name: Str, type_number: u16) -> List<u8> {
+  respond(directory, :v4(u32(caller)), query_for(name, type_number))
+    else panic("there was no reply")
+}
+
+const names: List<Text> = ["www.z", "api.z", "note.z", "z", "y"]
+
+test "no lines under other headings change a byte of my replies" (sections: [Section; 3]) {
+  together = directory_of(sections)
+  for caller in 0..=3 {  // The last is a stranger.
+    alone = directory_of(List.filled_by(3, n => if n == caller { sections[n] } else { Section {} }))
+    for name in names {
+      for (asked, type_number) in [(name, a), ("_why.{name}", txt)] {
+        expect reply_to(together, caller, asked, type_number)
+          == reply_to(alone, caller, asked, type_number)
+      }
+    }
+  }
+}
+
+test "with a mistake I get no records, and am told my first one" (sections: [Section; 2]) {
+  directory = directory_of(sections)
+  for caller, section in sections {
+    reason = section.first_mistake() else {
+      expect summary(reply_to(directory, caller, "z", a)) == "NOERROR"
+      continue
+    }
+
+    for name in names {
+      for type_number in [a, aaaa, txt, any_type] {
+        expect summary(reply_to(directory, caller, name, type_number)) == "SERVFAIL"
+      }
+
+      expect summary(reply_to(directory, caller, "_why.{name}", a)) == "SERVFAIL"
+      expect records_of(reply_to(directory, caller, "_why.{name}", txt)) == [
+        "_why.{name} TXT you are dev{caller}, and your section has a mistake",
+        "_why.{name} TXT {reason}",
+      ]
+    }
+  }
+}
