@@ -1,7 +1,7 @@
 # Notes
 
 ## Open questions
-- **Should one developer's typo affect the others?** Now it holds back everyone's edits and new branches, and if the server is restarted before it's mended, nobody gets answers. Instead the server could load the other sections, and give that developer SERVFAIL, no overrides, or their last good ones (which would have to be saved). A bad heading or a shared address would still have to stop the load, since it's unclear whose lines those are.
+- **Should a lost heading in teams.txt be noticed?** If `[ops]` is deleted and its records are left, they join the team above, whose members then get them. The only sign is that the members of ops get SERVFAIL, as they would if the team had been removed on purpose. To tell the two apart, each team would need a line that marks its start, as `$address` does for a developer.
 
 ## Rules that must always hold
 1. My override never changes what another developer sees.
@@ -11,6 +11,8 @@
 5. Every listed branch gets a preview name that is legal in a host name, however awkward the branch's name is.
 6. The explanation names the layer that my answer really came from, and what it hid.
 7. No datagram and no mistake in an edited file stops a running server from answering.
+8. Short of the refusals that README.md lists, nothing under another developer's heading, right or wrong, changes any reply to me, holds back my edits, or keeps the server from starting.
+9. Once my section has been loaded with a mistake, I get no layer's records, and I can always ask why.
 
 ## Other rules that a user would notice
 - All developers share one people.txt. An `$address` line that can't be read still has to stand with its section's others.
@@ -29,6 +31,9 @@
 - An explanation shows at most 128 bytes of a developer's, a team's or a branch's name, and then `...`. The brief form shows 24.
 - A branch's name that isn't UTF-8 is shown with escapes such as `\xe9`, and a byte-order mark before a name isn't part of it. Listing two branches that differ only in those ways is a mistake. So is a NUL or a CR inside a name, as in a file that was saved as UTF-16.
 - A name that has records has at most 248 bytes, and at most 500 records in a layer. A text has at most 3,000 bytes, the preview zone 184, and a branch's name 8,000.
-- The four files are loaded together, and all have to exist. A mistake in any of them holds back every edit until it's mended, and at startup it ends the server with exit code 2. A new branch that can't be saved also holds back the edits, and so does damaged data that gives two listed branches one label.
+- The four files are loaded together, and all have to exist. A new branch that can't be saved holds back every edit, and so does damaged data that gives two listed branches one label.
+- A section's first mistake is the one on its earliest line, and it's logged again at each load. A comment that isn't UTF-8 is a mistake too.
+- A query for all types of `_why.NAME` is answered like one for TXT, even if my section has a mistake. Any other type then gets SERVFAIL.
+- If a mistake's explanation doesn't fit, the middle of the reason becomes `...`. The smallest replies show only 30 bytes of the developer's name.
 - A file that's newly empty is taken to be half written, and holds back every edit. So a script that lists no branches has to write a blank line.
 - If previews.txt can't be written, that's logged, and it stays out of date until the next load.

@@ -48,7 +48,24 @@ A record is `NAME TYPE VALUE`, where TYPE is A, AAAA, CNAME or TXT, or else `NAM
 
 The layers are personal, team, shared and preview. The first that mentions a name supplies all of its records, so overriding just the A record also hides staging's AAAA.
 
-Edits take effect within a few seconds, or on SIGHUP. Replace a file by renaming a new one over it, and to empty one, leave a blank line in it. A symbolic link that leads out of the folder is refused. A mistake is logged with its file and line, and the last good configuration stays in use. It also stays if reading the files would go over the memory limit, which is `STET_MEMORY` (such as `2G`), or else the container's or the machine's.
+Edits take effect within a few seconds, or on SIGHUP. Replace a file by renaming a new one over it, and to empty one, leave a blank line in it. A symbolic link that leads out of the folder is refused.
+
+### Mistakes
+A mistake under a developer's heading is theirs alone. That covers a line that can't be read or isn't UTF-8, records that conflict or pass a limit, a second `$team`, and a team that teams.txt doesn't have. Everything else loads, and the section's first mistake is logged with its file and line. An address that can't be read belongs to nobody. Until the section is mended, its other addresses get SERVFAIL for every name, and can ask why:
+
+    $ dig +short -p 5300 @127.0.0.1 -b 127.0.0.2 TXT _why.www.acme.test
+    "you are ann, and your section has a mistake"
+    "`127.0.0.l` isn't an IPv4 address"
+
+These refuse the whole load:
+- a bad or repeated heading, where any line that begins with `[` counts as a heading
+- a line before the first heading, unless it's blank or a comment in UTF-8
+- an address in two sections, even if one has a mistake
+- a section whose `$address` lines are apart (see below)
+- files that don't fit in the memory limit, which is `STET_MEMORY` (such as `2G`), or else the container's or the machine's
+- any mistake in the other three files
+
+A refusal is logged, and the last good configuration stays in use. At startup, the server exits with code 2.
 
 ### Lost headings
 If a heading is deleted or commented out, its lines join the section above. To notice that, a section's `$address` lines have to stand together, with only blank lines and comments between them. Otherwise the whole load is refused, and the log gives the later line.

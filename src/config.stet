@@ -38,8 +38,8 @@ pub fn parse(files: Files) -> Directory fails Mistake {
 
   common = parse_shared(files.shared) catch bad { fail bad.in_file("shared.txt") }
   teams = parse_teams(files.teams)
-  People { personal, developers } = parse_people(files.people, teams)
-  Directory { common, teams, personal, developers }
+  People { personal, mistakes, developers } = parse_people(files.people, teams)
+  Directory { common, teams, personal, mistakes, developers }
 }
 
 fn parse_shared(contents: [u8]) -> Common fails BadLine {
@@ -186,38 +186,59 @@ fn parse_team(lines: [[u8]]) -> Layer fails BadLine {
   layer
 }
 
-data People { personal: Map<Text, Overrides>, developers: Map<Addr, Developer> }
+data People {
+  personal: Map<Text, Overrides>,
+  mistakes: Map<Text, Mistake>,
+  developers: Map<Addr, Developer>,
+}
 
+// This only fails if it's unclear whose a line or an address is.
 fn parse_people(contents: [u8], teams: Map<Text, Overrides>) -> People fails Mistake {
-  claim if succeeds {
-    are_people_read(result.personal, result.developers, lines_of(contents))
-  }
+  claim if succeeds { are_people_read(result, teams, lines_of(contents)) }
 
   lines = lines_of(contents)
-  var personal = Map<Text, Overrides>(), developers = Map<Addr, Developer>()
+  var personal = Map<Text, Overrides>(), mistakes = Map<Text, Mistake>()
+  var developers = Map<Addr, Developer>()
   sections = split_sections(lines) catch bad { fail bad.in_file("people.txt") }
   for owner, section in sections {
     invariant every other: Text {
-      _rest.has(other) or is_person_read(personal, developers, lines, other)
+      if _rest.has(other) {
+        not mistakes.has(other)
+      } else {
+        is_person_read(personal, mistakes, teams, lines, other)
+      }
+    }
+
+    invariant every other: Text {
+      _rest.has(other) or has_own_addresses(developers, lines, other)
     }
 
     invariant every address, developer in developers { is_listed(lines, address, developer) }
 
+    team = team_in(section.lines)
     {
       check_addresses_are_together(section.lines)
-      Person { layer, team, addresses } = parse_person(section.lines)
-      if team is some(setting) and not teams.has(setting.word) {
-        fail BadLine { index: setting.index, reason: "teams.txt has no [{setting.word}]" }
-      }
-
-      assign_addresses(edit developers, addresses, Developer { name: owner, team: team?.word })
-      personal[owner] = Overrides { owner, layer }
+      assign_addresses(edit developers, addresses_in(section.lines), Developer {
+        name: owner,
+        team,
+      })
     } catch bad {
       fail bad.in_file("people.txt", section.start)
     }
+
+    layer = parse_person(section.lines, has_team(teams, team)) catch bad {
+      mistakes[owner] = bad.in_file("people.txt", section.start)
+      continue
+    }
+
+    personal[owner] = Overrides { owner, layer }
   }
 
-  People { personal, developers }
+  People { personal, mistakes, developers }
+}
+
+fn has_team(teams: Map<Text, Overrides>, team: Str?) -> Bool {
+  team is some(name) and teams.has(name)
 }
 
 // Addresses that are apart may be those of two developers, who mustn't share their overrides.
@@ -270,41 +291,65 @@ fn assign_addresses(
   }
 }
 
-// A line such as "$team web", which has still to be checked against the other sections.
+// An `$address` line, which has still to be checked against the other sections.
 data Setting { index: Size, word: Text }
 
-data Person { layer: Layer, team: Setting? = none, addresses: Map<Addr, Setting> = Map() }
+// Each address that can be read, whatever mistakes are around it.
+fn addresses_in(lines: [[u8]]) -> Map<Addr, Setting> {
+  claim has_addresses_of(result, lines)
 
-// This is given nothing but one developer's lines, so nobody else's can change what it returns.
-fn parse_person(lines: [[u8]]) -> Person fails BadLine {
-  claim if succeeds { has_records_of(result.layer, lines, ["$address", "$team"]) }
-  claim if succeeds {
-    every team: Text {
-      (result.team?.word == team) == any line in lines { value_of(line, "$team") == team }
+  var addresses = Map<Addr, Setting>()
+  for index, line in lines {
+    invariant has_addresses_of(addresses, lines[..index])
+
+    if value_of(line, "$address") is some(word) and addr.parse(word) is some(address) {
+      _ = addresses.get_or_insert(address.unmapped(), Setting { index, word })
     }
   }
 
-  claim if succeeds { has_addresses_of(result.addresses, lines) }
+  addresses
+}
 
-  var person = Person { layer: Layer.new() }
+fn team_in(lines: [[u8]]) -> Str? {
+  value_of(try lines.first_where(line => value_of(line, "$team") is not none), "$team")
+}
+
+// What follows the keyword, if the line begins with it.
+fn value_of(line: [u8], keyword: Str) -> Str? {
+  from line
+
+  (first, rest) = first_word(try line.utf8()?.trim())
+  if first == keyword { rest } else { none }
+}
+
+// This is given nothing but one developer's lines and whether their team exists, so nobody else's
+// lines can change its layer or its first mistake.
+fn parse_person(lines: [[u8]], is_team_known: Bool) -> Layer fails BadLine {
+  claim if succeeds { has_records_of(result, lines, ["$address", "$team"]) }
+  claim if succeeds {
+    every team: Text {
+      (team_in(lines) == team) == any line in lines { value_of(line, "$team") == team }
+    }
+  }
+
+  var layer = Layer.new(), has_seen_team = false
   for_each_line(lines, (index, line) => {
-    invariant has_records_of(person.layer, lines[..index], ["$address", "$team"])
-    invariant has_addresses_of(person.addresses, lines[..index])
+    invariant has_records_of(layer, lines[..index], ["$address", "$team"])
 
     match first_word(line) {
       ("$address", word) => {
-        address = addr.parse(word) else fail Problem { reason: "`{word}` isn't an IP address" }
-        _ = person.addresses.get_or_insert(address.unmapped(), Setting { index, word })
+        if addr.parse(word) is none { fail Problem { reason: "`{word}` isn't an IP address" } }
       }
       ("$team", word) => {
-        if person.team is not none { fail Problem { reason: "a developer has only one team" } }
-        person.team = Setting { index, word }
+        if has_seen_team { fail Problem { reason: "a developer has only one team" } }
+        if not is_team_known { fail Problem { reason: "teams.txt has no [{word}]" } }
+        has_seen_team = true
       }
-      else => add_record(edit person.layer, line)
+      else => add_record(edit layer, line)
     }
   })
 
-  person
+  layer
 }
 
 const blanks = ascii_set(" \t")

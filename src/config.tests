@@ -1,6 +1,8 @@
+// A mistake that doesn't refuse the whole load comes after its developer's name.
 fn mistake_in(files: Files) -> Text {
-  _ = parse(files) catch mistake { return "{mistake}" }
-  "no mistake"
+  directory = parse(files) catch mistake { return "{mistake}" }
+  if directory.mistakes.is_empty() { return "no mistake" }
+  directory.mistakes.map((developer, mistake) => "only {developer}: {mistake}").join("\n")
 }
 
 fn shared_mistake(shared: Str) -> Text { mistake_in(Files { shared }) }
@@ -42,12 +44,30 @@ test "two developers can't have the same address, however it's written" {
     == "people.txt:4: {second} already belongs to ann"
 }
 
+test "a shared address refuses the load, whatever other mistakes come before it" {
+  (anns, bobs) = (each("", "www A", "$team qa"), each("", "www A", "$address laptop"))
+  expect people_mistake("[ann]\n{anns}\n$address 10.0.0.1\n[bob]\n{bobs}\n$address 10.0.0.1")
+    == "people.txt:6: 10.0.0.1 already belongs to ann"
+}
+
+test "a line that isn't UTF-8 is still a heading, a comment or an address" {
+  (text, expected) = each(
+    ("[ann]\n$address ::1\n[b~b]", "people.txt:3: this line isn't UTF-8"),
+    ("[ann]\n$address ::1\n# ~\n$address ::2", "only ann: people.txt:3: this line isn't UTF-8"),
+    ("[ann]\n$address ::1\n$address ~\n$address ::2", "only ann: people.txt:3: this line isn't"),
+    ("[ann]\n$address ::1\n~\n$address ::2", "people.txt:4: this $address is apart"),
+    ("[ann]\n$address ::1\nwww HIDE\n$address ~", "people.txt:4: this $address is apart"),
+  )
+  people = text.bytes.replace("~", [0xE9])
+  expect mistake_in(Files { shared: "", people }).starts_with(expected)
+}
+
 test "a line can't end up in the wrong developer's section" {
   expect people_mistake("www A 10.0.0.1") == "people.txt:1: expected a [name] first"
   expect people_mistake("[ann]\n[bob]\n[ann]") == "people.txt:3: there's already a [ann]"
   expect people_mistake("[ann]\n{each("[bob", "[]", "[b b]", "[ bob]", "[bob] x")}")
     == "people.txt:2: a heading is one word in brackets"
-  expect people_mistake("[ann]\nbob]") == "people.txt:2: `bob]` isn't a domain name"
+  expect people_mistake("[ann]\nbob]") == "only ann: people.txt:2: `bob]` isn't a domain name"
 }
 
 table SampleLine | text: Str             | is_address: Bool | is_skipped: Bool {
@@ -96,17 +116,20 @@ test "a lost heading is noticed unless a side has no address, or their addresses
 }
 
 test "a developer has real addresses and at most one team, and can't add a zone" {
-  expect people_mistake("[ann]\n$address laptop") == "people.txt:2: `laptop` isn't an IP address"
-  expect people_mistake("[ann]\n$team qa") == "people.txt:2: teams.txt has no [qa]"
+  expect people_mistake("[ann]\n$address laptop")
+    == "only ann: people.txt:2: `laptop` isn't an IP address"
+  expect people_mistake("[ann]\n$team qa") == "only ann: people.txt:2: teams.txt has no [qa]"
   expect people_mistake("[ann]\n$team web\n$team ops")
-    == "people.txt:3: a developer has only one team"
-  expect people_mistake("[ann]\n$zone acme") == "people.txt:2: `$zone` isn't a domain name"
+    == "only ann: people.txt:3: a developer has only one team"
+  expect people_mistake("[ann]\n$zone acme")
+    == "only ann: people.txt:2: `$zone` isn't a domain name"
 }
 
 test "a mistake under a later heading has its line in the whole file" {
   first = "# people\n\n[ann]\n$address 10.0.0.1\n$address 10.0.0.1\n\n  [bob] \n# his\n"
   expect people_mistake(first) == "no mistake"
-  expect people_mistake(first + each("www A", "$team qa", "$address 10.0.0.1", "[ann]", "["))
+  expect people_mistake(first + each("www A", "$team qa")).starts_with("only bob: people.txt:9: ")
+  expect people_mistake(first + each("$address 10.0.0.1", "[ann]", "["))
     .starts_with("people.txt:9: ")
   expect mistake_in(Files { shared: "", teams: "\n[web]\n[ops]\n\nwww A" })
     .starts_with("teams.txt:5: ")
@@ -115,7 +138,7 @@ test "a mistake under a later heading has its line in the whole file" {
 test "one layer can't both hide a name and give it records" {
   teams = each("[web]\nwww HIDE\nwww A 10.0.0.1", "[web]\nwww A 10.0.0.1\nwww HIDE")
   expect mistake_in(Files { shared: "", teams }).starts_with("teams.txt:3: `www` can't have ")
-  expect people_mistake("[ann]\nwww HIDE A").starts_with("people.txt:2: expected A, ")
+  expect people_mistake("[ann]\nwww HIDE A").starts_with("only ann: people.txt:2: expected A, ")
 }
 
 test "an alias is its name's only record in a layer" {

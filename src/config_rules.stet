@@ -2,7 +2,7 @@
 part of config
 
 pub spec fn has_overrides_of(directory: Directory, teams: [[u8]], people: [[u8]]) -> Bool {
-  are_people_read(directory.personal, directory.developers, people)
+  are_people_read(people_in(directory), directory.teams, people)
     and every team: Text { is_team_read(directory.teams, teams, team) }
 }
 
@@ -16,35 +16,54 @@ spec fn has_layer(by_owner: Map<Text, Overrides>, owner: Text, layer: Layer) -> 
   by_owner.get(owner) is some(found) and found.owner == owner and identical(found.layer, layer)
 }
 
-// Each developer has the layer, the team and the addresses that their own lines give.
-spec fn are_people_read(
-  personal: Map<Text, Overrides>,
-  developers: Map<Addr, Developer>,
-  lines: [[u8]],
-) -> Bool {
-  (every owner: Text { is_person_read(personal, developers, lines, owner) })
-    and every address, developer in developers { is_listed(lines, address, developer) }
+// Each developer has the layer or the mistake, the team and the addresses that their own lines
+// give.
+spec fn are_people_read(people: People, teams: Map<Text, Overrides>, lines: [[u8]]) -> Bool {
+  (every owner: Text {
+    is_person_read(people.personal, people.mistakes, teams, lines, owner)
+      and has_own_addresses(people.developers, lines, owner)
+  }) and every address, developer in people.developers { is_listed(lines, address, developer) }
+}
+
+spec fn people_in(directory: Directory) -> People {
+  People {
+    personal: directory.personal,
+    mistakes: directory.mistakes,
+    developers: directory.developers,
+  }
 }
 
 spec fn is_person_read(
   personal: Map<Text, Overrides>,
-  developers: Map<Addr, Developer>,
+  mistakes: Map<Text, Mistake>,
+  teams: Map<Text, Overrides>,
   lines: [[u8]],
   owner: Text,
 ) -> Bool {
   own = lines_under(lines, owner) else return true
-  parse_person(own) returns person
-    and has_layer(personal, owner, person.layer)
-    and every address: Addr {
-      if person.addresses.has(address) { developers.get(address)?.name == owner }
-    }
+  is_team_known = has_team(teams, team_in(own))
+  if mistakes.get(owner) is some(mistake) {
+    parse_person(own, is_team_known) fails bad and bad.reason == mistake.reason
+  } else {
+    parse_person(own, is_team_known) returns layer and has_layer(personal, owner, layer)
+  }
+}
+
+spec fn has_own_addresses(developers: Map<Addr, Developer>, lines: [[u8]], owner: Text) -> Bool {
+  every address: Addr {
+    if lists(lines, owner, address) { developers.get(address)?.name == owner }
+  }
 }
 
 spec fn is_listed(lines: [[u8]], address: Addr, developer: Developer) -> Bool {
-  lines_under(lines, developer.name) is some(own)
-    and parse_person(own) returns person
-    and person.addresses.has(address)
-    and developer.team == person.team?.word
+  lists(lines, developer.name, address)
+    and lines_under(lines, developer.name) is some(own)
+    and developer.team == team_in(own)
+}
+
+// A line under the owner's heading gives this address.
+pub spec fn lists(lines: [[u8]], owner: Text, address: Addr) -> Bool {
+  lines_under(lines, owner) is some(own) and any line in own { address_on(line) == address }
 }
 
 // The layer has each record that these lines give, and no other name. A line that starts with one
@@ -85,13 +104,6 @@ spec fn has_addresses_of(addresses: Map<Addr, Setting>, lines: [[u8]]) -> Bool {
 
 fn address_on(line: [u8]) -> Addr? { addr.parse(try value_of(line, "$address"))?.unmapped() }
 
-fn value_of(line: [u8], keyword: Str) -> Str? {
-  from line
-
-  (first, rest) = first_word(try line.utf8()?.trim())
-  if first == keyword { rest } else { none }
-}
-
 pub proof fn same_lines_give_same_person(
   was: Directory,
   before: [u8],
@@ -100,14 +112,18 @@ pub proof fn same_lines_give_same_person(
   address: Addr,
   developer: Developer,
 ) {
-  require are_people_read(was.personal, was.developers, lines_of(before))
-  require are_people_read(now.personal, now.developers, lines_of(after))
+  require are_people_read(people_in(was), was.teams, lines_of(before))
+  require are_people_read(people_in(now), now.teams, lines_of(after))
   require was.developers.get(address) == developer
   require lines_under(lines_of(before), developer.name)
     == lines_under(lines_of(after), developer.name)
+  require if developer.team is some(team) { now.teams.has(team) == was.teams.has(team) }
 
   claim now.developers.get(address) == developer
-  claim identical(now.personal.get(developer.name), was.personal.get(developer.name))
+  claim now.mistakes.get(developer.name)?.reason == was.mistakes.get(developer.name)?.reason
+  claim if not was.mistakes.has(developer.name) {
+    identical(now.personal.get(developer.name), was.personal.get(developer.name))
+  }
 
   prove is_listed(lines_of(before), address, developer)
   prove now.developers.get(address) is some(found)

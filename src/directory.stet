@@ -1,5 +1,6 @@
 // Everything that was loaded, and the choice of a view for each caller.
 import addr { Addr }
+import ./config_file { Mistake }
 import ./view { Common, Overrides, View }
 
 pub data Developer { name: Text, team: Text? }
@@ -8,29 +9,43 @@ pub data Directory {
   common: Common,
   teams: Map<Text, Overrides>,
   personal: Map<Text, Overrides>,    // by the developer's name
+  mistakes: Map<Text, Mistake>,      // the first of each developer who has one in place of a layer
   developers: Map<Addr, Developer>,  // by each of their addresses, with IPv4 in its plain form
 }
 
+// A developer whose section has a mistake has no view, so no layer's records can reach them. Nor
+// can the mistake's line number, which depends on other people's lines.
+pub type Standing = served(View) | mistaken(developer: Str, reason: Str)
+
 // A caller whose address isn't a developer's sees no overrides.
-pub fn Directory.view_for(self, caller: Addr) -> View {
-  claim identical(result.common, @common)
+pub fn Directory.standing_of(self, caller: Addr) -> Standing {
+  claim if result is :served(view) { identical(view.common, @common) }
   claim if @developers.get(caller.unmapped()) is some(listed) {
-    identical(result.personal, @personal.get(listed.name))
-      and if listed.team is some(team) {
-        identical(result.team, @teams.get(team))
-      } else {
-        result.team is none
-      }
+    if @mistakes.get(listed.name) is some(first) {
+      result is :mistaken(name, reason) and name == listed.name and reason == first.reason
+    } else {
+      result is :served(view)
+        and identical(view.personal, @personal.get(listed.name))
+        and if listed.team is some(team) {
+          identical(view.team, @teams.get(team))
+        } else {
+          view.team is none
+        }
+    }
   } else {
-    result.personal is none and result.team is none
+    result is :served(view) and view.personal is none and view.team is none
   }
 
-  developer = @developers.get(caller.unmapped()) else return View { common: @common }
-  View {
+  developer = @developers.get(caller.unmapped()) else return :served(View { common: @common })
+  if @mistakes.get(developer.name) is some(mistake) {
+    return :mistaken(developer.name, mistake.reason)
+  }
+
+  :served(View {
     common: @common,
     team: if developer.team is some(team) { @teams.get(team) } else { none },
     personal: @personal.get(developer.name),
-  }
+  })
 }
 
 pub fn Directory.preview_listing(self) -> Text { @common.previews?.listing() else "" }

@@ -35,6 +35,27 @@ pub fn records(view: View, name: Name, room: Size) -> List<Record> {
   [:text(summarize_briefly(view, name)), :text(left_out(all.size - 1))]
 }
 
+// What a developer whose section has a mistake is told, whatever name they ask about.
+pub fn mistake_records(developer: Str, reason: Str, room: Size) -> List<Record> {
+  proved require room >= 230
+
+  // The smallest replies show less of the name, to leave room for the reason.
+  greeting = greet_with_mistake(short(developer, min(max_shown_size, room - 200)))
+  left = room - reply.text_record_size(greeting)
+  [:text(greeting), :text(without_middle(reason, reply.max_text_in(left)))]
+}
+
+fn greet_with_mistake(developer: Str) -> Text {
+  "you are {developer}, and your section has a mistake"
+}
+
+// A reason may quote a long word before it says what's wrong with it, so both ends are kept.
+fn without_middle(reason: Str, max_size: Size) -> Text {
+  if reason.size <= max_size { return reason }
+  half = (max_size - 3) / 2
+  "{reason.first_bytes(half)}...{reason.last_bytes(half)}"
+}
+
 // The lines that say which layers are involved come before any record, in case not all of them fit.
 pub fn lines(view: View, name: Name) -> List<Text> {
   claim result.size >= 2

@@ -157,3 +157,22 @@ test "whatever the sizes of the names and the reply, every layer is named" (
       and line.ends_with(" and shared")
   })
 }
+
+test "a mistake's explanation fits any reply, and keeps both ends of a long reason" {
+  developer = each("ann", "x{"é".repeat(3000)}"[..])
+  value = each("x", "é").repeat(5000)
+  people_text = "[{developer}]\n$address 0.0.0.1\nwww A {value}"
+  directory = config.parse(config.Files { shared, people: people_text })
+  for label_count in 0..=122 {  // The last gives the longest question.
+    asked = query_for("_why.{"x.".repeat(label_count)}acme", txt)
+    for datagram in [asked, with_edns(asked, 512), with_edns(asked, 4096)] {
+      sent = respond(directory, :v4(1), datagram) else panic("there was no reply")
+      [greeting, reason] = texts_of(sent) else panic("there weren't two lines")
+      expect not is_truncated(sent)
+      expect greeting.starts_with("you are {developer.first_bytes(30)}")
+        and greeting.ends_with(", and your section has a mistake")
+      expect reason.starts_with("`{value.first_bytes(50)}")
+        and reason.ends_with("` isn't an IPv4 address")
+    }
+  }
+}

@@ -80,6 +80,13 @@ fn publish_listing(data: Path) {
   }
 }
 
+fn log_mistakes() {
+  directory = Live.current()
+  for developer, mistake in directory.mistakes {
+    Log.line("the developer {developer} gets no records until this is mended: {mistake}")
+  }
+}
+
 // If a load fails, that's logged and tried again, and the last good directory stays in use.
 fn reload_on_changes(folders: Folders) {
   // Even a load that succeeds may be thrown away, so only the names in use are ever listed.
@@ -93,6 +100,7 @@ fn reload_on_changes(folders: Folders) {
     _ => load(folders.config),
     directory => {
       Live.replace(directory)
+      log_mistakes()
       publish_listing(folders.data)
     },
   )
@@ -100,6 +108,7 @@ fn reload_on_changes(folders: Folders) {
 
 fn serve(address: net.Address, folders: Folders) {
   with Live = Loaded { directory: load(folders.config) } {
+    log_mistakes()
     publish_listing(folders.data)
     _serving = serving.begin()
     socket = net.listen_udp(address.host, address.port)

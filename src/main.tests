@@ -195,15 +195,15 @@ test "an edit to any of the files takes effect within a few seconds" {
   })
 }
 
-test "a mistake in an edit is logged, and the answers stay as they were until it's mended" {
+test "a team's mistake is logged, and the answers stay as they were until it's mended" {
   with_server(() => {
     since = checkpoint()
-    reload_config([("config/people.txt", "[bob]\nwww A laptop"), ("config/branches.txt", "new")])
+    reload_config([("config/teams.txt", "[web]\nwww A laptop"), ("config/branches.txt", "new")])
     wait(3s)
-    expect since.was_logged("people.txt:2: `laptop` isn't an IPv4 address")
+    expect since.was_logged("teams.txt:2: `laptop` isn't an IPv4 address")
     expect branch_at("fix-login") == "fix/login" and branch_at("new") is none
 
-    reload_config([("config/people.txt", "[bob]")])
+    reload_config([("config/teams.txt", "[web]")])
     wait(3s)
     expect branch_at("new") == "new"
   })
@@ -231,6 +231,21 @@ test "Ann's typo neither holds back Bob's edit nor keeps the server from startin
     expect ask("www.acme.test") == "NOERROR, www.acme.test A 10.3.3.3"
     expect branch_at("fix-nav") == "fix/nav"
     expect since.was_logged("people.txt:2: `127.0.0.l` isn't an IPv4 address")
+  })
+}
+
+test "a developer whose team is removed gets SERVFAIL and is told why, until it's back" {
+  with_server("[ann]\n$team web\n$address 127.0.0.1", () => {
+    since = checkpoint()
+    reload_config([("config/teams.txt", "[ops]")])
+    wait(3s)
+    expect ask("www.acme.test") == "SERVFAIL"
+    expect summary(send(query_for("_why.www", txt))).ends_with(" TXT teams.txt has no [web]")
+    expect since.was_logged("people.txt:2: teams.txt has no [web]")
+
+    reload_config([("config/teams.txt", "[web]")])
+    wait(3s)
+    expect ask("www.acme.test") == "NOERROR, www.acme.test A 10.0.0.1"
   })
 }
 

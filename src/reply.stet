@@ -115,6 +115,12 @@ pub fn text_record_size(text: Str) -> Int {
   record_header_size + text.size + max(text.size.ceil_div(max_string_size), 1)
 }
 
+// The size of the longest text whose record fits in `room` bytes.
+pub fn max_text_in(room: Size) -> Int {
+  strings_size = room - record_header_size
+  strings_size - strings_size.ceil_div(max_string_size + 1)
+}
+
 // The answer section of a reply. Once a record doesn't fit, it takes no more.
 type Section {
   room: Int,

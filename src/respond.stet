@@ -2,7 +2,7 @@
 import addr { Addr }
 import ./config { Files }
 import ./config_file { lines_of, lines_under }
-import ./directory { Directory }
+import ./directory { Directory, Standing }
 import ./explain
 import ./query { Query, Type, any_class, internet_class }
 import ./reply { Answer, Code }
@@ -19,14 +19,14 @@ pub fn respond(directory: Directory, caller: Addr, datagram: [u8]) -> List<u8>? 
 
   // A query gets the answer of its caller's own view.
   claim if query.parse(datagram) is :query(asked) {
-    result == reply.encode(asked, answer(directory.view_for(caller), asked))
+    result == reply.encode(asked, answer(directory.standing_of(caller), asked))
   }
 
   match query.parse(datagram) {
     :ignored => none
     :malformed(header) => reply.header_only(header, :format_error)
     :unknown_opcode(header) => reply.header_only(header, :not_implemented)
-    :query(asked) => reply.encode(asked, answer(directory.view_for(caller), asked))
+    :query(asked) => reply.encode(asked, answer(directory.standing_of(caller), asked))
   }
 }
 
@@ -113,7 +113,14 @@ spec fn has_same_lines(before: [u8], after: [u8], owner: Str) -> Bool {
   lines_under(lines_of(before), owner) == lines_under(lines_of(after), owner)
 }
 
-fn answer(view: View, asked: Query) -> Answer {
+fn answer(standing: Standing, asked: Query) -> Answer {
+  match standing {
+    :served(view) => answer_from_view(view, asked)
+    :mistaken(developer, reason) => answer_with_mistake(developer, reason, asked)
+  }
+}
+
+fn answer_from_view(view: View, asked: Query) -> Answer {
   spec is_served = (asked.edns?.version else 0) == 0
     and asked.class is 1 | 255
     and asked.type_number is not 251 | 252
@@ -148,11 +155,22 @@ fn answer(view: View, asked: Query) -> Answer {
   if refusal(asked) is some(code) { return Answer { code } }
   subject = asked.name.without_first_label(explain.label)
     else return view.answer(asked.name, asked.type_number)
-  if asked.type_number != Type.txt.number and asked.type_number != Type.all_types.number {
-    return Answer { code: :no_error }
+  if not wants_text(asked) { return Answer { code: :no_error } }
+  Answer { code: :no_error, records: explain.records(view, subject, reply.room_for_records(asked)) }
+}
+
+fn answer_with_mistake(developer: Str, reason: Str, asked: Query) -> Answer {
+  if refusal(asked) is some(code) { return Answer { code } }
+  if asked.name.without_first_label(explain.label) is none or not wants_text(asked) {
+    return Answer { code: :server_failure }
   }
 
-  Answer { code: :no_error, records: explain.records(view, subject, reply.room_for_records(asked)) }
+  records = explain.mistake_records(developer, reason, reply.room_for_records(asked))
+  Answer { code: :no_error, records }
+}
+
+fn wants_text(asked: Query) -> Bool {
+  asked.type_number == Type.txt.number or asked.type_number == Type.all_types.number
 }
 
 // Why a query isn't served, whatever its name.

@@ -83,6 +83,23 @@ test "only the Internet class is served" {
   expect code_of(reply_to(with_byte(asked, asked.size - 1, 255))) == "NOERROR"
 }
 
+test "a mistake in my section changes no reply to a malformed or unsupported query" {
+  directory =
+    config.parse(config.Files { shared: one_site, people: "[ann]\n$address 0.0.0.1\nwww" })
+  name = each("www.acme.test", "_why.www.acme.test")
+  asked = query_for(name, txt)
+  for datagram in [
+    concat([asked, [0]]),
+    with_byte(asked, 2, 0x81),            // a response
+    with_byte(asked, 2, 5 << 3),          // an update
+    with_byte(asked, asked.size - 1, 3),  // another class
+    with_edns(asked, 1232, version: 1),
+    query_for(name, 252),
+  ] {
+    expect respond(directory, :v4(1), datagram) == respond_with(one_site, datagram)
+  }
+}
+
 test "a label that holds a dot isn't two labels" {
   asked = with_byte(query_for("www-acme.test", a), 16, '.')
   expect code_of(reply_to(asked)) == "REFUSED"
