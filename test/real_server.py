@@ -1,55 +1,10 @@
 #!/usr/bin/env python3
 """Runs the built server on real sockets, where each developer can have an address of their own."""
-import os, re, shutil, signal, socket, struct, subprocess, time
+import os, re, shutil, signal, time
 from concurrent.futures import ThreadPoolExecutor
-from contextlib import contextmanager
+from harness import TXT, ask, running, start, was_logged, write
 
-PORT = int(os.environ["PORT"])
-A, TXT = 1, 16
 DEVELOPERS, SITES, BRANCHES = 200, 100_000, 100_000
-
-
-def ask(source, name, kind=A):
-    """Returns the reply's code and the data of its records."""
-    question = b"".join(bytes([len(label)]) + label.encode() for label in name.split("."))
-    query = struct.pack(">6H", 7, 0x100, 1, 0, 0, 0) + question + struct.pack(">BHH", 0, kind, 1)
-    with socket.socket(socket.AF_INET, socket.SOCK_DGRAM) as client:
-        client.bind((source, 0))
-        client.settimeout(60)
-        client.sendto(query, ("127.0.0.1", PORT))
-        reply = client.recv(65535)
-
-    records, at = [], len(query)
-    for _ in range(struct.unpack_from(">H", reply, 6)[0]):
-        (size,) = struct.unpack_from(">H", reply, at + 10)
-        data = reply[at + 12 : at + 12 + size]
-        records.append(socket.inet_ntoa(data) if kind == A else data[1:].decode())
-        at += 12 + size
-    assert at == len(reply)
-    return reply[3] & 15, records
-
-
-def write(file, lines):
-    with open("config/new", "w", encoding="utf-8") as out:
-        out.writelines(line + "\n" for line in lines)
-    os.rename("config/new", f"config/{file}.txt")
-
-
-def start(while_starting=lambda server: None, **settings):
-    options = f"--listen 127.0.0.1:{PORT} --config config --data data".split()
-    server = subprocess.Popen([os.environ["PROGRAM"], *options], stdout=subprocess.PIPE, **settings)
-    while_starting(server)
-    assert server.stdout.readline().startswith(b"listening on "), f"it ended with {server.wait()}"
-    return server
-
-
-@contextmanager
-def running(**settings):
-    with start(**settings) as server:
-        try:
-            yield server
-        finally:
-            server.kill()
 
 
 def send_early_sighup(server):
@@ -132,11 +87,6 @@ def check_oversized_reload(file):
 
         write_records(file, ["mended A 1.1.1.1"])
         longest_wait_until(lambda: ann_sees("mended"))
-
-
-def was_logged(text):
-    with open("log", encoding="utf-8") as log:
-        return text in log.read()
 
 
 os.mkdir("config")

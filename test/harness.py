@@ -1,0 +1,55 @@
+"""What the scripts here use to start the built server and to query it."""
+import os, socket, struct, subprocess
+from contextlib import contextmanager
+
+PORT = int(os.environ["PORT"])
+COMMAND = [os.environ["PROGRAM"], *f"--listen 127.0.0.1:{PORT} --config config --data data".split()]
+A, TXT = 1, 16
+
+
+def ask(source, name, kind=A):
+    """Returns the reply's code and the data of its records."""
+    question = b"".join(bytes([len(label)]) + label.encode() for label in name.split("."))
+    query = struct.pack(">6H", 7, 0x100, 1, 0, 0, 0) + question + struct.pack(">BHH", 0, kind, 1)
+    with socket.socket(socket.AF_INET, socket.SOCK_DGRAM) as client:
+        client.bind((source, 0))
+        client.settimeout(60)
+        client.sendto(query, ("127.0.0.1", PORT))
+        reply = client.recv(65535)
+
+    records, at = [], len(query)
+    for _ in range(struct.unpack_from(">H", reply, 6)[0]):
+        (size,) = struct.unpack_from(">H", reply, at + 10)
+        data = reply[at + 12 : at + 12 + size]
+        records.append(socket.inet_ntoa(data) if kind == A else data[1:].decode())
+        at += 12 + size
+    assert at == len(reply) <= 512
+    assert not (name.startswith("_why.") and reply[2] & 2), "an explanation was truncated"
+    return reply[3] & 15, records
+
+
+def write(file, lines):
+    with open("config/new", "w", encoding="utf-8", errors="surrogateescape") as out:
+        out.writelines(line + "\n" for line in lines)
+    os.rename("config/new", f"config/{file}.txt")
+
+
+def start(while_starting=lambda server: None, **settings):
+    server = subprocess.Popen(COMMAND, stdout=subprocess.PIPE, **settings)
+    while_starting(server)
+    assert server.stdout.readline().startswith(b"listening on "), f"it ended with {server.wait()}"
+    return server
+
+
+@contextmanager
+def running(**settings):
+    with start(**settings) as server:
+        try:
+            yield server
+        finally:
+            server.kill()
+
+
+def was_logged(text):
+    with open("log", encoding="utf-8") as log:
+        return text in log.read()

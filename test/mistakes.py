@@ -1,0 +1,123 @@
+#!/usr/bin/env python3
+"""Edits the example's files under the built server, and checks whom each mistake reaches."""
+import os, shutil, signal, subprocess, time
+from contextlib import contextmanager
+from pathlib import Path
+from harness import COMMAND, TXT, ask, running, was_logged, write
+
+EXAMPLE = Path(__file__).resolve().parent.parent / "example"
+ANN, BOB, STRANGER = "127.0.0.2", "127.0.0.3", "127.0.0.9"
+WWW, API, NAV = "www.acme.test", "api.acme.test", "fix-nav.preview.acme.test"
+SERVFAIL = (2, [])
+
+ANNS = ["[ann]", f"$address {ANN}", "$team web", f"{WWW} A 127.0.0.1", ""]
+BOBS = ["[bob]", f"$address {BOB}", "$team web"]
+TYPO = f"{WWW} A 127.0.0.l"
+
+
+def reload(server, people):
+    write("people", people)
+    server.send_signal(signal.SIGHUP)
+
+
+def wait_until(is_done):
+    deadline = time.monotonic() + 60
+    while not is_done():
+        assert time.monotonic() < deadline, Path("log").read_text()
+        time.sleep(0.02)
+
+
+@contextmanager
+def edited_example(people, logged, branches=None):
+    """Starts from the example, and returns once the edit has put `logged` in the log."""
+    shutil.copytree(EXAMPLE, "config", dirs_exist_ok=True)
+    with open("log", "w") as log, running(stderr=log) as server:
+        if branches:
+            write("branches", branches)
+        reload(server, people)
+        wait_until(lambda: was_logged(logged))
+        yield server
+
+
+def gets(caller, name, address):
+    return ask(caller, name) == (0, [address])
+
+
+def why(caller, name=WWW):
+    return ask(caller, f"_why.{name}", TXT)[1]
+
+
+def told(developer, reason):
+    return [f"you are {developer}, and your section has a mistake", reason]
+
+
+def check_typo():
+    def check_answers():
+        assert gets(BOB, API, "10.3.3.3") and gets(BOB, WWW, "10.0.0.1")
+        assert gets(BOB, NAV, "10.0.0.9")
+        assert all(ask(ANN, name) == SERVFAIL for name in [API, WWW, NAV, "example.org"])
+        assert why(ANN) == told("ann", "`127.0.0.l` isn't an IPv4 address")
+
+    bobs = [*BOBS, f"{API} A 10.3.3.3"]
+    with edited_example([*ANNS[:3], TYPO, *bobs], "people.txt:4: ", ["main", "fix/nav"]):
+        check_answers()
+    with running() as server:
+        check_answers()
+        reload(server, ANNS + bobs)
+        wait_until(lambda: gets(ANN, WWW, "127.0.0.1"))
+
+
+def check_two_mistakes():
+    people = [*ANNS[:2], "$team wbe", *ANNS[3:], *BOBS, "note.acme.test TXT caf\udce9"]
+    with edited_example(people, "people.txt:9: "):
+        assert was_logged("people.txt:3: ")
+        assert ask(ANN, WWW) == ask(BOB, WWW) == SERVFAIL and gets(STRANGER, WWW, "10.0.0.1")
+        assert why(ANN) == told("ann", "teams.txt has no [wbe]")
+        assert why(BOB) == told("bob", "this line isn't UTF-8")
+
+
+def check_conflict():
+    with edited_example(ANNS + BOBS, "reload: done") as server:
+        before = why(BOB, API)
+        reload(server, [*ANNS, f"{WWW} HIDE", *BOBS])
+        wait_until(lambda: ask(ANN, API) == SERVFAIL)
+        assert gets(BOB, API, "10.1.0.2") and why(BOB, API) == before
+
+
+def check_long_mistake():
+    with edited_example([*ANNS, f"{API} A {'x' * 5000}", *BOBS], "people.txt:6: "):
+        greeting, reason = why(ANN, "x." * 118 + "test")
+        assert greeting == "you are ann, and your section has a mistake"
+        assert reason.endswith("xxx` isn't an IPv4 address")
+
+
+def check_unreadable_address():
+    people = [*ANNS, "[bob]", "$address 127.0.0.z", "$team web"]
+    with edited_example(people, "people.txt:7: `127.0.0.z`"):
+        assert gets(BOB, API, "10.0.0.2") and gets(ANN, API, "10.1.0.2")
+    with running():
+        assert gets(BOB, API, "10.0.0.2") and gets(ANN, API, "10.1.0.2")
+
+
+def check_two_addresses():
+    anns = ["[ann]", "$team web", f"$address {ANN}", "# her phone", "$address 127.0.0.4", ANNS[3]]
+    with edited_example(anns + BOBS, "reload: done"):
+        wait_until(lambda: gets("127.0.0.4", WWW, "127.0.0.1"))
+        assert gets(ANN, WWW, "127.0.0.1")
+
+
+def check_refused(people, logged):
+    with edited_example(people, logged):
+        assert gets(ANN, WWW, "127.0.0.1") and gets(BOB, WWW, "10.0.0.1")
+    assert subprocess.run(COMMAND, timeout=60).returncode == 2
+
+
+check_typo()
+check_two_mistakes()
+check_conflict()
+check_long_mistake()
+check_unreadable_address()
+check_two_addresses()
+for heading in ["#[bob]", "bob]"]:
+    check_refused([*ANNS, heading, f"$address {BOB}"], "people.txt:7: this $address is apart")
+check_refused([*ANNS[:2], f"$address {BOB}", "$team web", TYPO, *BOBS], "already belongs to ann")
