@@ -318,6 +318,7 @@ fn team_in(lines: [[u8]]) -> Str? {
 fn value_of(line: [u8], keyword: Str) -> Str? {
   from line
 
+  if not line.trim().starts_with(keyword) { return none }  // Most lines needn't be decoded.
   (first, rest) = first_word(try line.utf8()?.trim())
   if first == keyword { rest } else { none }
 }
