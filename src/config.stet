@@ -336,6 +336,9 @@ fn parse_person(lines: [[u8]], is_team_known: Bool) -> Layer fails BadLine {
   var layer = Layer.new(), has_seen_team = false
   for_each_line(lines, (index, line) => {
     invariant has_records_of(layer, lines[..index], ["$address", "$team"])
+    invariant every earlier in lines[..index] {
+      if value_of(earlier, "$team") is some(team) { has_seen_team and team_in(lines) == team }
+    }
 
     match first_word(line) {
       ("$address", word) => {
