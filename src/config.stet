@@ -4,8 +4,8 @@ part config_rules
 import addr { Addr }
 import codec
 import ./config_file {
-  BadLine, Mistake, Problem, byte_order_mark, for_each_line, is_blank_or_comment, lines_of,
-  lines_under, split_sections, without_mark,
+  BadLine, Mistake, Problem, Section, byte_order_mark, for_each_line, has_good_headings,
+  is_blank_or_comment, lines_of, lines_under, split_sections, without_mark,
 }
 import ./directory { Developer, Directory }
 import ./explain
@@ -35,6 +35,12 @@ pub fn parse(files: Files) -> Directory fails Mistake {
       and identical(result.common, parsed)
       and has_overrides_of(result, lines_of(files.teams), lines_of(files.people))
   }
+
+  // No other mistake under a developer's heading refuses the load.
+  claim succeeds
+    == (parse_shared(files.shared) succeeds
+      and parse_teams(files.teams) succeeds
+      and has_clear_owners(lines_of(files.people)))
 
   common = parse_shared(files.shared) catch bad { fail bad.in_file("shared.txt") }
   teams = parse_teams(files.teams)
@@ -194,12 +200,24 @@ data People {
 
 // This only fails if it's unclear whose a line or an address is.
 fn parse_people(contents: [u8], teams: Map<Text, Overrides>) -> People fails Mistake {
+  claim succeeds == has_clear_owners(lines_of(contents))
   claim if succeeds { are_people_read(result, teams, lines_of(contents)) }
 
-  lines = lines_of(contents)
+  spec lines = lines_of(contents)
+  sections = split_sections(lines_of(contents)) catch bad { fail bad.in_file("people.txt") }
+  prove every owner: Text {
+    every address: Addr {
+      lists(lines, owner, address)
+        == (sections.get(owner) is some(section) and gives(section.lines, address))
+    }
+  }
+
+  developers = list_developers(sections)
+  prove has_clear_owners(lines)
+  prove every owner: Text { has_own_addresses(developers, lines, owner) }
+  prove every address, developer in developers { is_listed(lines, address, developer) }
+
   var personal = Map<Text, Overrides>(), mistakes = Map<Text, Mistake>()
-  var developers = Map<Addr, Developer>()
-  sections = split_sections(lines) catch bad { fail bad.in_file("people.txt") }
   for owner, section in sections {
     invariant every other: Text {
       if _rest.has(other) {
@@ -209,24 +227,7 @@ fn parse_people(contents: [u8], teams: Map<Text, Overrides>) -> People fails Mis
       }
     }
 
-    invariant every other: Text {
-      _rest.has(other) or has_own_addresses(developers, lines, other)
-    }
-
-    invariant every address, developer in developers { is_listed(lines, address, developer) }
-
-    team = team_in(section.lines)
-    {
-      check_addresses_are_together(section.lines)
-      assign_addresses(edit developers, addresses_in(section.lines), Developer {
-        name: owner,
-        team,
-      })
-    } catch bad {
-      fail bad.in_file("people.txt", section.start)
-    }
-
-    layer = parse_person(section.lines, has_team(teams, team)) catch bad {
+    layer = parse_person(section.lines, has_team(teams, team_in(section.lines))) catch bad {
       mistakes[owner] = bad.in_file("people.txt", section.start)
       continue
     }
@@ -237,14 +238,64 @@ fn parse_people(contents: [u8], teams: Map<Text, Overrides>) -> People fails Mis
   People { personal, mistakes, developers }
 }
 
+fn list_developers(sections: Map<Text, Section>) -> Map<Addr, Developer> fails Mistake {
+  claim if succeeds {
+    every owner, section in sections { is_assigned(result, owner, section.lines) }
+  }
+
+  claim if succeeds {
+    every address, developer in result { is_from(sections, address, developer) }
+  }
+
+  claim if fails {
+    any owner, section in sections {
+      not are_addresses_together(section.lines) or any other, theirs in sections {
+        other != owner and any address: Addr {
+          gives(section.lines, address) and gives(theirs.lines, address)
+        }
+      }
+    }
+  }
+
+  var developers = Map<Addr, Developer>()
+  for owner, section in sections {
+    invariant every other, done in sections {
+      _rest.has(other) or is_assigned(developers, other, done.lines)
+    }
+
+    invariant every address, listed in developers {
+      is_from(sections, address, listed) and not _rest.has(listed.name)
+    }
+
+    developer = Developer { name: owner, team: team_in(section.lines) }
+    {
+      check_addresses_are_together(section.lines)
+      assign_addresses(edit developers, addresses_in(section.lines), developer)
+    } catch bad {
+      fail bad.in_file("people.txt", section.start)
+    }
+  }
+
+  developers
+}
+
 fn has_team(teams: Map<Text, Overrides>, team: Str?) -> Bool {
   team is some(name) and teams.has(name)
 }
 
 // Addresses that are apart may be those of two developers, who mustn't share their overrides.
 fn check_addresses_are_together(lines: [[u8]]) fails BadLine {
+  claim succeeds == are_addresses_together(lines)
+
   var has_begun = false, has_ended = false
   for index, line in lines {
+    invariant are_addresses_together(lines[..index])
+    invariant has_begun == any first in 0..index { is_address_line(lines[first]) }
+    invariant has_ended == any other in 0..index {
+      not (is_address_line(lines[other]) or is_blank_or_comment(lines[other]))
+        and any first in 0..other { is_address_line(lines[first]) }
+    }
+
     if is_address_line(line) {
       if has_ended {
         fail BadLine {
@@ -269,6 +320,10 @@ fn assign_addresses(
   addresses: Map<Addr, Setting>,
   developer: Developer,
 ) fails BadLine {
+  claim if fails {
+    any address, _ in addresses { (old developers).has(address) }
+  }
+
   claim if succeeds {
     every address: Addr {
       if addresses.has(address) {

@@ -57,36 +57,72 @@ pub spec fn lines_under(lines: [[u8]], owner: Str) -> [[u8]]? {
 
 spec fn is_heading_of(line: [u8], owner: Str) -> Bool { line.trim() == ['['] + owner.bytes + [']'] }
 
+// Each heading is one word in brackets, none is repeated, and only blank lines and comments come
+// before the first.
+pub spec fn has_good_headings(lines: [[u8]]) -> Bool {
+  every at in 0..lines.size { is_well_placed(lines, at) }
+}
+
+spec fn is_well_placed(lines: [[u8]], at: Int) -> Bool {
+  line = lines.get(at) else return true
+  if line.trim().starts_with("[") {
+    line.utf8() is some(heading)
+      and parse_heading(heading.trim()) is some(owner)
+      and every earlier in 0..at { not is_heading_of(lines[earlier], owner) }
+  } else {
+    is_ignored(line) or any earlier in 0..at { lines[earlier].trim().starts_with("[") }
+  }
+}
+
+spec fn is_ignored(line: [u8]) -> Bool { line.utf8() is some(text) and is_blank_or_comment(text) }
+
 // Returns each owner's section.
 pub fn split_sections(lines: [[u8]]) -> Map<Text, Section> fails BadLine {
+  claim succeeds == has_good_headings(lines)
   claim if succeeds {
     every owner: Text { result.get(owner)?.lines == lines_under(lines, owner) }
   }
 
   var sections = Map<Text, Section>(), at = next_heading(lines, 0)
-  for_each_line(lines[..at], (_, _) => fail Problem { reason: "expected a [name] first" })
+  prove every early in 0..at { is_well_placed(lines, early) == is_ignored(lines[early]) }
+  check_preamble(lines[..at])
   while at < lines.size {
+    invariant every done in 0..at { is_well_placed(lines, done) }
     invariant every other: Text {
       if sections.get(other) is some(section) {
         lines_under(lines, other) == section.lines
+          and any done in 0..at { is_heading_of(lines[done], other) }
       } else {
         every done in 0..at { not is_heading_of(lines[done], other) }
       }
     }
 
+    prove lines[at].trim().starts_with("[")
+    prove if has_good_headings(lines) { is_well_placed(lines, at) }
     heading = lines[at].utf8() else fail BadLine { index: at, reason: not_utf8 }
     owner = parse_heading(heading.trim())
       else fail BadLine { index: at, reason: "a heading is one word in brackets" }
     if sections.has(owner) {
+      prove any earlier in 0..at { is_heading_of(lines[earlier], owner) }
+      prove not is_well_placed(lines, at)
       fail BadLine { index: at, reason: "there's already a [{owner}]" }
     }
 
     end = next_heading(lines, at + 1)
     sections[owner] = Section { start: at + 1, lines: lines[at + 1..end] }
+    prove lines[at].trim().starts_with("[") and is_well_placed(lines, at)
+    prove every own in at + 1..end { is_well_placed(lines, own) }
     at = end
   }
 
   sections
+}
+
+// The lines before the first heading are nobody's.
+fn check_preamble(lines: [[u8]]) fails BadLine {
+  claim succeeds == every line in lines { is_ignored(line) }
+
+  for_each_line(lines, (_, _) => fail Problem { reason: "expected a [name] first" })
 }
 
 fn next_heading(lines: [[u8]], start: Size) -> Size {

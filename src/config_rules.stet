@@ -6,6 +6,33 @@ pub spec fn has_overrides_of(directory: Directory, teams: [[u8]], people: [[u8]]
     and every team: Text { is_team_read(directory.teams, teams, team) }
 }
 
+// It's clear whose each line and each address is, whatever else is wrong with them.
+spec fn has_clear_owners(lines: [[u8]]) -> Bool {
+  has_good_headings(lines)
+    and (every owner: Text {
+      if lines_under(lines, owner) is some(own) { are_addresses_together(own) }
+    })
+    and every address: Addr {
+      every one: Text {
+        every other: Text {
+          if lists(lines, one, address) and lists(lines, other, address) { one == other }
+        }
+      }
+    }
+}
+
+spec fn are_addresses_together(lines: [[u8]]) -> Bool {
+  every last in 0..lines.size {
+    every between in 0..last {
+      every first in 0..between {
+        if is_address_line(lines[first]) and is_address_line(lines[last]) {
+          is_address_line(lines[between]) or is_blank_or_comment(lines[between])
+        }
+      }
+    }
+  }
+}
+
 // The team has the layer that its own lines give.
 spec fn is_team_read(teams: Map<Text, Overrides>, lines: [[u8]], team: Text) -> Bool {
   own = lines_under(lines, team) else return not teams.has(team)
@@ -63,7 +90,23 @@ spec fn is_listed(lines: [[u8]], address: Addr, developer: Developer) -> Bool {
 
 // A line under the owner's heading gives this address.
 pub spec fn lists(lines: [[u8]], owner: Text, address: Addr) -> Bool {
-  lines_under(lines, owner) is some(own) and any line in own { address_on(line) == address }
+  lines_under(lines, owner) is some(own) and gives(own, address)
+}
+
+spec fn gives(lines: [[u8]], address: Addr) -> Bool {
+  any line in lines { address_on(line) == address }
+}
+
+spec fn is_assigned(developers: Map<Addr, Developer>, owner: Text, own: [[u8]]) -> Bool {
+  are_addresses_together(own) and every address: Addr {
+    if gives(own, address) { developers.get(address)?.name == owner }
+  }
+}
+
+spec fn is_from(sections: Map<Text, Section>, address: Addr, developer: Developer) -> Bool {
+  sections.get(developer.name) is some(section)
+    and gives(section.lines, address)
+    and developer.team == team_in(section.lines)
 }
 
 // The layer has each record that these lines give, and no other name. A line that starts with one
@@ -97,9 +140,7 @@ fn record_on(line: Str) -> (Name, Entry)? {
 }
 
 spec fn has_addresses_of(addresses: Map<Addr, Setting>, lines: [[u8]]) -> Bool {
-  every address: Addr {
-    addresses.has(address) == any line in lines { address_on(line) == address }
-  }
+  every address: Addr { addresses.has(address) == gives(lines, address) }
 }
 
 fn address_on(line: [u8]) -> Addr? { addr.parse(try value_of(line, "$address"))?.unmapped() }
