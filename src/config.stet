@@ -382,6 +382,7 @@ fn value_of(line: [u8], keyword: Str) -> Str? {
 // lines can change its layer or its first mistake.
 fn parse_person(lines: [[u8]], is_team_known: Bool) -> Layer fails BadLine {
   claim if succeeds { has_records_of(result, lines, ["$address", "$team"]) }
+  claim if succeeds { is_team_known or team_in(lines) is none }
   claim if succeeds {
     every team: Text {
       (team_in(lines) == team) == any line in lines { value_of(line, "$team") == team }

@@ -38,15 +38,25 @@ pub fn records(view: View, name: Name, room: Size) -> List<Record> {
 // What a developer whose section has a mistake is told, whatever name they ask about.
 pub fn mistake_records(developer: Str, reason: Str, room: Size) -> List<Record> {
   proved require room >= 230
+  claim result.sum(record => wire.record_size(record)) <= room
+  claim result is [:text(first), :text(second)]
+    and tells_of_mistake(first, second, developer, reason)
 
   // The smallest replies show less of the name, to leave room for the reason.
-  greeting = greet_with_mistake(short(developer, min(max_shown_size, room - 200)))
+  greeting = greet_with_mistake(developer, min(max_shown_size, room - 200))
   left = room - reply.text_record_size(greeting)
   [:text(greeting), :text(without_middle(reason, reply.max_text_in(left)))]
 }
 
-fn greet_with_mistake(developer: Str) -> Text {
-  "you are {developer}, and your section has a mistake"
+// However small the reply, this much of the name and the reason is shown.
+pub spec fn tells_of_mistake(first: Str, second: Str, developer: Str, reason: Str) -> Bool {
+  (any name_size in 30..=128 { first == greet_with_mistake(developer, name_size) })
+    and (second == reason
+      or (reason.size > 128 and second.size >= 60 and second.bytes[..60] == reason.bytes[..60]))
+}
+
+fn greet_with_mistake(developer: Str, name_size: Size) -> Text {
+  "you are {short(developer, name_size)}, and your section has a mistake"
 }
 
 // A reason may quote a long word before it says what's wrong with it, so both ends are kept.

@@ -17,7 +17,7 @@ pub fn respond(directory: Directory, caller: Addr, datagram: [u8]) -> List<u8>? 
   // Every datagram gets a reply, unless it's less than a header or is itself a response.
   claim (result is none) == (datagram.size < 12 or datagram[2] >= 0x80)
 
-  // A query gets the answer of its caller's own view.
+  // A query gets the answer for its caller's own view or mistake.
   claim if query.parse(datagram) is :query(asked) {
     result == reply.encode(asked, answer(directory.standing_of(caller), asked))
   }
@@ -68,8 +68,8 @@ pub proof fn team_overrides_are_private(
 }
 
 // If an accepted edit of people.txt and teams.txt leaves alone a developer's lines and their
-// team's, that developer gets the very same bytes. `common` stands for any shared records and
-// previews.
+// team's, that developer gets the very same bytes, whatever mistakes their section or any other
+// has. `common` stands for any shared records and previews.
 pub proof fn edits_are_private(
   before: Files,
   after: Files,
@@ -109,11 +109,39 @@ pub proof fn strangers_see_no_edits(was: Directory, now: Directory, caller: Addr
   claim respond(now, caller, datagram) == respond(was, caller, datagram)
 }
 
+// Nothing in any layer reaches an address that's listed in a section with a mistake: its replies
+// would be the same if the layers were those of any other directory.
+pub proof fn mistakes_withhold_every_layer(
+  files: Files,
+  developer: Text,
+  other: Directory,
+  caller: Addr,
+  datagram: [u8],
+) {
+  require config.parse(files) succeeds and config.parse(files).mistakes.has(developer)
+  require config.lists(lines_of(files.people), developer, caller.unmapped())
+
+  spec loaded = config.parse(files)
+  spec swapped = Directory { ..other, mistakes: loaded.mistakes, developers: loaded.developers }
+  claim respond(swapped, caller, datagram) == respond(loaded, caller, datagram)
+}
+
 spec fn has_same_lines(before: [u8], after: [u8], owner: Str) -> Bool {
   lines_under(lines_of(before), owner) == lines_under(lines_of(after), owner)
 }
 
+spec fn is_supported(asked: Query) -> Bool {
+  (asked.edns?.version else 0) == 0
+    and asked.class is 1 | 255
+    and asked.type_number is not 251 | 252
+}
+
 fn answer(standing: Standing, asked: Query) -> Answer {
+  claim if standing is :served(view) { result == answer_from_view(view, asked) }
+  claim if standing is :mistaken(developer, reason) {
+    result == answer_with_mistake(developer, reason, asked)
+  }
+
   match standing {
     :served(view) => answer_from_view(view, asked)
     :mistaken(developer, reason) => answer_with_mistake(developer, reason, asked)
@@ -121,9 +149,7 @@ fn answer(standing: Standing, asked: Query) -> Answer {
 }
 
 fn answer_from_view(view: View, asked: Query) -> Answer {
-  spec is_served = (asked.edns?.version else 0) == 0
-    and asked.class is 1 | 255
-    and asked.type_number is not 251 | 252
+  spec is_served = is_supported(asked)
   spec explained = asked.name.without_first_label("_why")
   claim if is_served and explained is none { result == view.answer(asked.name, asked.type_number) }
   claim if is_served and explained is some(subject) and asked.type_number is 16 | 255 {
@@ -160,6 +186,22 @@ fn answer_from_view(view: View, asked: Query) -> Answer {
 }
 
 fn answer_with_mistake(developer: Str, reason: Str, asked: Query) -> Answer {
+  spec asks_why =
+    asked.name.without_first_label("_why") is not none and asked.type_number is 16 | 255
+  claim result.aliases.is_empty()
+  claim if not is_supported(asked) {
+    refusal(asked) == result.code and result.records.is_empty()
+  } else if asks_why {
+    result.code is :no_error
+      and result.records is [:text(first), :text(second)]
+      and explain.tells_of_mistake(first, second, developer, reason)
+  } else {
+    result.code is :server_failure and result.records.is_empty()
+  }
+
+  // It's never truncated.
+  claim wire.answer_section(12 + asked.question.size, result).size <= reply.room_for_records(asked)
+
   if refusal(asked) is some(code) { return Answer { code } }
   if asked.name.without_first_label(explain.label) is none or not wants_text(asked) {
     return Answer { code: :server_failure }
