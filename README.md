@@ -81,13 +81,20 @@ So begin each section with its `$team` or a record, and put its addresses after 
 The numbers are those of the rules in [NOTES.md](NOTES.md). `stet prove --list-claims` prints the claims.
 
 **Overrides are private (1).**
-- If an accepted edit of people.txt and teams.txt leaves alone the lines under a developer's heading and under their team's, no byte of any reply to that developer changes. Nor does it for an address that's listed neither before nor after.
-- Each record under a heading is in that owner's layer, which has no other name. A caller's view has the layers of the developer whose `$address` line lists them and of that developer's `$team`, and any other caller's has no overrides.
+- If an accepted edit of people.txt and teams.txt leaves alone the lines under a developer's heading and under their team's, no byte of any reply to that developer changes, whichever sections have mistakes. Nor does it for an address that's listed neither before nor after.
+- Each record in a section without a mistake is in that owner's layer, which has no other name. A caller's view has the layers of the developer whose `$address` line lists them and of that developer's `$team`, and any other caller's has no overrides.
 - A reply is sent only to the address that it was worked out for.
 
-An edit that's refused isn't private: it holds back everyone's edits, and keeps the server from starting. Reading one line's words, name, address or record is only tested, and so is getting the files from the disk into the running server. So are that valid files are accepted, and that a name has no records beyond those of its lines.
+An edit that's refused isn't private: it holds back everyone's edits, and keeps the server from starting. Reading one line's words, name, address or record is only tested, and so is getting the files from the disk into the running server. So are that valid lines aren't taken for mistakes, and that a name has no records beyond those of its lines.
 
-**An override hides the lower layers (2).**
+**A developer's mistake is theirs alone (8, 9).**
+- If shared.txt and teams.txt are accepted, people.txt is refused exactly when it has a bad or repeated heading, a line before the first, a section whose `$address` lines are apart, or an address in two sections.
+- A section has a mistake if a line isn't UTF-8, a record can't be read, or teams.txt lacks its team. No reply to any of its readable addresses then depends on any layer.
+- Those addresses get SERVFAIL and no records for every supported query, except one for the text of `_why.NAME`. That's never truncated, and has the developer's name and the reason, which may both be cut. A reason of up to 128 bytes is always whole.
+
+Telling whether one line is a good heading, a comment or an `$address` line is only tested. So are that the other kinds of mistake are noticed, that the reason is the first mistake's, its wording, the log and its line numbers, and that the server goes on to start or reload.
+
+**An override hides the lower layers (2).** This is about callers whose section has no mistake.
 - Every alias and record in an answer comes from the highest layer of the caller's view that mentions its name.
 - Aliases are followed to their end, and SERVFAIL is given exactly when there are more than 16, as in a loop. A query for CNAME or for all types stops at the first.
 - If the last name has records, the answer has all those of the type that was asked for, and if it's hidden, it doesn't exist. A name in a zone that no layer has doesn't exist either, unless it's a zone's top or has a zone or a name with records under it. Outside the zones it's refused, unless an alias led to it.
@@ -103,7 +110,7 @@ That the zones and the previews' records are those of the `$zone` and `$preview`
 
 That saved labels survive crashes, power cuts and a full disk is only tested, and the proofs take the store's word that rows read back unchanged. Each load checks, as it runs, that no listed branch's label is missing or shared with another listed one. Reading branches.txt, refusing it if there's no `$preview` line, the text of previews.txt and that it gets written are only tested.
 
-**An explanation tells the truth (6).**
+**An explanation tells the truth (6).** This too is about callers whose section has no mistake.
 - It's made from a list that has every layer of the caller's view that mentions the name, once each, from the highest down, under its right owner or branch. The first is the one that answers come from.
 - It has a summary for the name and for each one that up to 16 aliases lead to, and a line for each of those layers' records, where only the first layer's are marked as used.
 - It's never truncated, and it counts any lines that it leaves out. Every client gets a summary of the name that it asked about, in full or in brief. One that can receive 2,048 bytes gets it in full, if that's a legal name.
