@@ -289,6 +289,7 @@ fn check_addresses_are_together(lines: [[u8]]) fails BadLine {
 
   var has_begun = false, has_ended = false
   for index, line in lines {
+    // An address line can only break this once the run of them has ended.
     invariant are_addresses_together(lines[..index])
     invariant has_begun == any first in 0..index { is_address_line(lines[first]) }
     invariant has_ended == any other in 0..index {
