@@ -358,7 +358,7 @@ fn addresses_in(lines: [[u8]]) -> Map<Addr, Setting> {
   for index, line in lines {
     invariant has_addresses_of(addresses, lines[..index])
 
-    if value_of(line, "$address") is some(word) and addr.parse(word) is some(address) {
+    if after_keyword(line, "$address") is some(word) and addr.parse(word) is some(address) {
       _ = addresses.get_or_insert(address.unmapped(), Setting { index, word })
     }
   }
@@ -367,12 +367,13 @@ fn addresses_in(lines: [[u8]]) -> Map<Addr, Setting> {
 }
 
 fn team_in(lines: [[u8]]) -> Str? {
-  value_of(try lines.first_where(line => value_of(line, "$team") is not none), "$team")
+  after_keyword(try lines.first_where(line => after_keyword(line, "$team") is not none), "$team")
 }
 
-// What follows the keyword, if the line begins with it.
-fn value_of(line: [u8], keyword: Str) -> Str? {
+// Returns none unless the line is UTF-8, and has this as its first word.
+fn after_keyword(line: [u8], keyword: Str) -> Str? {
   from line
+  claim result == value_of(line, keyword)
 
   if not line.trim().starts_with(keyword) { return none }  // Most lines needn't be decoded.
   (first, rest) = first_word(try line.utf8()?.trim())

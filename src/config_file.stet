@@ -110,7 +110,7 @@ pub fn split_sections(lines: [[u8]]) -> Map<Text, Section> fails BadLine {
 
     end = next_heading(lines, at + 1)
     sections[owner] = Section { start: at + 1, lines: lines[at + 1..end] }
-    prove lines[at].trim().starts_with("[") and is_well_placed(lines, at)
+    prove is_well_placed(lines, at)
     prove every own in at + 1..end { is_well_placed(lines, own) }
     at = end
   }

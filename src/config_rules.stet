@@ -68,7 +68,7 @@ spec fn is_person_read(
   owner: Text,
 ) -> Bool {
   own = lines_under(lines, owner) else return true
-  is_team_known = has_team(teams, team_in(own))
+  is_team_known = team_in(own) is some(team) and teams.has(team)
   if mistakes.get(owner) is some(mistake) {
     parse_person(own, is_team_known) fails bad and bad.reason == mistake.reason
   } else {
@@ -144,6 +144,13 @@ spec fn has_addresses_of(addresses: Map<Addr, Setting>, lines: [[u8]]) -> Bool {
 }
 
 fn address_on(line: [u8]) -> Addr? { addr.parse(try value_of(line, "$address"))?.unmapped() }
+
+fn value_of(line: [u8], keyword: Str) -> Str? {
+  from line
+
+  (first, rest) = first_word(try line.utf8()?.trim())
+  if first == keyword { rest } else { none }
+}
 
 pub proof fn same_lines_give_same_person(
   was: Directory,
