@@ -367,6 +367,8 @@ fn addresses_in(lines: [[u8]]) -> Map<Addr, Setting> {
 }
 
 fn team_in(lines: [[u8]]) -> Str? {
+  claim result is none or any line in lines { value_of(line, "$team") == result }
+
   after_keyword(try lines.first_where(line => after_keyword(line, "$team") is not none), "$team")
 }
 
@@ -394,6 +396,7 @@ fn parse_person(lines: [[u8]], is_team_known: Bool) -> Layer fails BadLine {
   var layer = Layer.new(), has_seen_team = false
   for_each_line(lines, (index, line) => {
     invariant has_records_of(layer, lines[..index], ["$address", "$team"])
+    invariant is_team_known or not has_seen_team  // So an unknown team can't get past the loop.
     invariant every earlier in lines[..index] {
       if value_of(earlier, "$team") is some(team) { has_seen_team and team_in(lines) == team }
     }
