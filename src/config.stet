@@ -10,7 +10,7 @@ import ./config_file {
 import ./directory { Developer, Directory }
 import ./explain
 import ./layer { Conflict, Entry, Layer, max_records }
-import ./name { Name, Target, max_label_size, max_name_size }
+import ./name { Name, max_label_size, max_name_size }
 import ./previews { Previews }
 import ./registry { max_branch_size }
 import ./view { Common, Overrides }
@@ -425,7 +425,7 @@ fn first_word(line: Str) -> (Str, Str) {
   (line[..end], line[end..].trim())
 }
 
-fn parse_name(word: Str) -> Target fails Problem {
+fn parse_name(word: Str) -> Name fails Problem {
   name.parse(word) else fail Problem { reason: "`{word}` isn't a domain name" }
 }
 

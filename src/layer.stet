@@ -1,11 +1,11 @@
 // One layer of records: the shared ones, a team's or a developer's.
 import addr { Addr }
-import ./name { Name, Target }
+import ./name { Name }
 
 pub type Record = address(Addr) | text(Text)
 
 // All that one layer says about one name.
-pub type Entry = records(List<Record>) | alias(Target) | hidden
+pub type Entry = records(List<Record>) | alias(Name) | hidden
 
 // This is more than any reply can carry. With no limit, one developer's records could make every
 // reload take seconds, during which nobody is answered.

@@ -1,6 +1,6 @@
 // Writes DNS replies.
 import ./layer { Record }
-import ./name { Target }
+import ./name { Name }
 import ./query { Header, Query, Type, header_size, opcode_mask, response_flag }
 import ./wire {
   alias_records, answer_section, data_records, last_name_at, resource_record, strings_of,
@@ -33,7 +33,7 @@ pub table Code    | number: u16 | is_authoritative: Bool {
 
 // Each of `aliases` is the target of the one before, starting from the name that was asked for. The
 // records belong to the last name in that chain.
-pub data Answer { code: Code, aliases: List<Target> = [], records: List<Record> = [] }
+pub data Answer { code: Code, aliases: List<Name> = [], records: List<Record> = [] }
 
 pub table record_type(record: Record) -> Type {
   :address(:v4(_))    => :a
@@ -168,7 +168,7 @@ fn Section.of(answer: Answer, start: Size, room: Size) -> Section {
   section
 }
 
-fn Section.add_alias(edit self, target: Target) {
+fn Section.add_alias(edit self, target: Name) {
   target_at = @start + @bytes.size + record_header_size
   @add(:cname, target.wire_form())
   @owner_at = target_at

@@ -1,6 +1,6 @@
 // What one caller sees, and the answers that follow from it.
 import ./layer { Entry, Layer, Record, has_records_under }
-import ./name { Name, Target }
+import ./name { Name }
 import ./previews { Previews }
 import ./query { Type }
 import ./reply { Answer, record_type }
@@ -144,7 +144,7 @@ pub fn View.answer(self, name: Name, type_number: u16) -> Answer {
   }
 
   wants_the_alias = type_number == Type.cname.number or type_number == Type.all_types.number
-  var aliases = List<Target>()
+  var aliases = List<Name>()
   loop {
     invariant @after_aliases(name, aliases.size) == (aliases.last() else name)
 
@@ -174,7 +174,7 @@ pub fn View.answer(self, name: Name, type_number: u16) -> Answer {
   }
 }
 
-spec fn View.is_visible_chain(self, name: Name, aliases: [Target]) -> Bool {
+spec fn View.is_visible_chain(self, name: Name, aliases: [Name]) -> Bool {
   every index in 0..aliases.size {
     @visible_entry(if index == 0 { name } else { aliases[index - 1] }) is some(:alias(target))
       and target == aliases[index]

@@ -1,6 +1,6 @@
 // The bytes that RFC 1035 gives an answer. Only claims use this, to check the code in reply.stet.
 import ./layer { Record }
-import ./name { Target }
+import ./name { Name }
 import ./reply { Answer }
 
 // `start` is where the section begins in its reply.
@@ -9,7 +9,7 @@ pub spec fn answer_section(start: Int, answer: Answer) -> [u8] {
     + data_records(last_name_at(start, answer.aliases), answer.records)
 }
 
-pub spec fn alias_records(start: Int, aliases: [Target]) -> [u8] {
+pub spec fn alias_records(start: Int, aliases: [Name]) -> [u8] {
   target = aliases.last() else return []
   earlier = aliases[..aliases.size - 1]
   before = alias_records(start, earlier)
@@ -17,12 +17,12 @@ pub spec fn alias_records(start: Int, aliases: [Target]) -> [u8] {
 }
 
 // Where a reply spells out the name that its aliases lead to.
-pub spec fn last_name_at(start: Int, aliases: [Target]) -> Int {
+pub spec fn last_name_at(start: Int, aliases: [Name]) -> Int {
   name_before(start + alias_records(start, aliases).size, aliases)
 }
 
 // With no aliases it's the question's name, and otherwise the target that their records end with.
-spec fn name_before(end: Int, aliases: [Target]) -> Int {
+spec fn name_before(end: Int, aliases: [Name]) -> Int {
   if aliases.last() is some(target) { end - target.on_the_wire().size } else { 12 }
 }
 
