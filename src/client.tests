@@ -10,14 +10,28 @@ pub const any_type: u16 = 255
 // A query with the id 0x1234 that asks for recursion, as a stub resolver's does.
 pub fn query_for(name: Str, type_number: u16) -> List<u8> {
   var bytes: List<u8> = [0x12, 0x34, 1, 0, 0, 1, 0, 0, 0, 0, 0, 0]
-  for label in name.split('.') {
-    bytes.push(u8(label.size))
-    bytes.extend(label)
-  }
-
-  bytes.push(0)
+  bytes.extend(spelled(name))
   bytes.put_be16(type_number)
   bytes.put_be16(1)
+  bytes
+}
+
+pub fn spelled(name: Str) -> List<u8> {
+  name.split('.').list().flat_map(label => [u8(label.size)] + label.bytes) + [0]
+}
+
+// A record as a resolver writes it, with a TTL of 300 seconds.
+pub fn record(owner: [u8], type_number: u16, contents: [u8]) -> List<u8> {
+  size = u16(contents.size)
+  concat([owner, type_number.be_bytes(), [0, 1, 0, 0, 1, 44], size.be_bytes(), contents])
+}
+
+// A resolver's NOERROR reply to a query. `others` go in its additional section.
+pub fn reply_with(query: [u8], answers: [List<u8>], others: [List<u8>] = []) -> List<u8> {
+  var bytes = concat([query[..2], [0x81, 0x80, 0, 1]])
+  for count in [answers.size, 0, others.size] { bytes.put_be16(u16(count)) }
+  bytes.extend(query[12..name_at(query, 12).1 + 4])
+  for written in answers + others { bytes.extend(written) }
   bytes
 }
 
@@ -82,6 +96,6 @@ pub fn records_of(reply: [u8]) -> List<Text> {
 
 pub fn summary(reply: [u8]) -> Text {
   var text: Text = code_of(reply)
-  for record in records_of(reply) { text.add(", {record}") }
+  for line in records_of(reply) { text.add(", {line}") }
   text
 }

@@ -302,5 +302,6 @@ fn describe_record(record: Record) -> Text {
   match record {
     :address(address) => if address is :v4(_) { "A {address}" } else { "AAAA {address}" }
     :text(text) => "TXT {text}"
+    :other(type_number, _) => "TYPE{type_number}"
   }
 }

@@ -2,7 +2,8 @@
 import addr { Addr }
 import ./name { Name }
 
-pub type Record = address(Addr) | text(Text)
+// Only upstream gives other records, and their bytes are passed on.
+pub type Record = address(Addr) | text(Text) | other(type_number: u16, contents: List<u8>)
 
 // All that one layer says about one name.
 pub type Entry = records(List<Record>) | alias(Name) | hidden

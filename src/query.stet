@@ -7,8 +7,7 @@ pub const response_flag: u16 = 0x8000
 pub const opcode_mask: u16 = 0x7800
 pub const internet_class: u16 = 1
 pub const any_class: u16 = 255
-
-const max_wire_name_size = 255
+pub const max_wire_name_size = 255
 
 // The types of record and of question that get special treatment.
 pub table Type | number: u16 {

@@ -16,7 +16,8 @@ const max_string_size = 255
 const ttl_seconds: u32 = 5
 
 const authoritative_flag: u16 = 0x0400
-const truncated_flag: u16 = 0x0200
+pub const truncated_flag: u16 = 0x0200
+pub const recursion_desired_flag: u16 = 0x0100
 
 // Recursion desired and checking disabled, which a reply repeats.
 const repeated_flags: u16 = 0x0110
@@ -35,10 +36,17 @@ pub table Code    | number: u16 | is_authoritative: Bool {
 // records belong to the last name in that chain.
 pub data Answer { code: Code, aliases: List<Name> = [], records: List<Record> = [] }
 
-pub table record_type(record: Record) -> Type {
-  :address(:v4(_))    => :a
-  :address(:v6(_, _)) => :aaaa
-  :text(_)            => :txt
+pub fn record_type(record: Record) -> u16 {
+  match record {
+    :address(:v4(_)) => Type.a.number
+    :address(:v6(_, _)) => Type.aaaa.number
+    :text(_) => Type.txt.number
+    :other(type_number, _) => type_number
+  }
+}
+
+pub fn is_asked(record: Record, type_number: u16) -> Bool {
+  type_number == Type.all_types.number or type_number == record_type(record)
 }
 
 // The reply to a message whose question couldn't be read.
@@ -170,22 +178,22 @@ fn Section.of(answer: Answer, start: Size, room: Size) -> Section {
 
 fn Section.add_alias(edit self, target: Name) {
   target_at = @start + @bytes.size + record_header_size
-  @add(:cname, target.wire_form())
+  @add(Type.cname.number, target.wire_form())
   @owner_at = target_at
 }
 
-fn Section.add(edit self, kind: Type, contents: [u8]) {
+fn Section.add(edit self, type_number: u16, contents: [u8]) {
   claim @room == old @room and @start == old @start and @owner_at == old @owner_at
   claim @is_truncated == (old @is_truncated or old @bytes.size + 12 + contents.size > @room)
   claim if not @is_truncated and 0 <= @owner_at < 0x4000 {
-    @bytes == old @bytes + resource_record(@owner_at, kind.number, contents)
+    @bytes == old @bytes + resource_record(@owner_at, type_number, contents)
       and @count == old @count + 1
   }
 
   if @bytes.size + record_header_size + contents.size > @room { @is_truncated = true }
   if @is_truncated { return }
   @bytes.put_be16(0xC000 | u16(@owner_at))
-  @bytes.put_be16(kind.number)
+  @bytes.put_be16(type_number)
   @bytes.put_be16(query.internet_class)
   @bytes.put_be32(ttl_seconds)
   @bytes.put_be16(u16(contents.size))
@@ -197,6 +205,7 @@ fn record_data(record: Record) -> List<u8> {
   match record {
     :address(address) => address.bytes()
     :text(text) => text_data(text)
+    :other(_, contents) => contents
   }
 }
 
@@ -213,7 +222,7 @@ fn text_data(text: [u8]) -> List<u8> {
   }
 }
 
-fn put_opt(edit out: List<u8>, code: Code) {
+pub fn put_opt(edit out: List<u8>, code: Code) {
   out.push(0)
   out.put_be16(Type.opt.number)
   out.put_be16(max_datagram_size)

@@ -1,9 +1,9 @@
 // What one caller sees, and the answers that follow from it.
-import ./layer { Entry, Layer, Record, has_records_under }
+import ./layer { Entry, Layer, has_records_under }
 import ./name { Name }
 import ./previews { Previews }
 import ./query { Type }
-import ./reply { Answer, record_type }
+import ./reply { Answer, is_asked, record_type }
 import ./zones { Zones }
 
 // An answer that needs more aliases than this is taken to be a loop.
@@ -114,7 +114,7 @@ pub fn View.answer(self, name: Name, type_number: u16) -> Answer {
       and @visible_entry(result.aliases.last() else name) is some(:records(visible)) {
     result.code is :no_error
       and result.records == visible.filter(record => {
-        type_number == Type.all_types.number or record_type(record).number == type_number
+        type_number == Type.all_types.number or record_type(record) == type_number
       })
   }
 
@@ -192,10 +192,6 @@ pub proof fn chain_stays_ended(view: View, name: Name, count: Int, later: Int) {
   claim if count <= later and view.after_aliases(name, count) is none {
     view.after_aliases(name, later) is none
   }
-}
-
-fn is_asked(record: Record, type_number: u16) -> Bool {
-  type_number == Type.all_types.number or type_number == record_type(record).number
 }
 
 // A name without records exists if it has others under it, since NXDOMAIN would deny those too

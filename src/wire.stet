@@ -42,6 +42,7 @@ spec fn data_record(owner_at: Int, record: Record) -> [u8] {
       resource_record(owner_at, 28, big_endian_bytes(high, 8) + big_endian_bytes(low, 8))
     }
     :text(text) => resource_record(owner_at, 16, strings_of(text))
+    :other(type_number, contents) => resource_record(owner_at, type_number, contents)
   }
 }
 
