@@ -3,6 +3,7 @@ import addr
 
 pub const a: u16 = 1
 pub const cname: u16 = 5
+pub const mx: u16 = 15
 pub const txt: u16 = 16
 pub const aaaa: u16 = 28
 pub const any_type: u16 = 255
@@ -49,6 +50,16 @@ pub fn code_of(reply: [u8]) -> Str {
 
 pub fn is_truncated(reply: [u8]) -> Bool { (reply[2] & 2) != 0 }
 
+pub fn is_authoritative(reply: [u8]) -> Bool { (reply[2] & 4) != 0 }
+
+pub fn offers_recursion(reply: [u8]) -> Bool { (reply[3] & 0x80) != 0 }
+
+// The name and the type that a message asks about.
+pub fn question_of(message: [u8]) -> (Text, u16) {
+  (name, end) = name_at(message, 12)
+  (name, u16(number_at(message, end)))
+}
+
 fn number_at(reply: [u8], at: Int) -> Int { Int(reply[at]) * 256 + Int(reply[at + 1]) }
 
 // Returns the name that starts at `start`, and where it ends.
@@ -84,6 +95,7 @@ pub fn records_of(reply: [u8]) -> List<Text> {
     records.push(match (number_at(reply, fields), addr.from_bytes(contents)) {
       (1, some(address)) => "{owner} A {address}"
       (5, _) => "{owner} CNAME {name_at(reply, fields + 10).0}"
+      (15, _) => "{owner} MX {number_at(contents, 0)} {name_at(reply, fields + 12).0}"
       (16, _) => "{owner} TXT {joined_strings(contents)}"
       (28, some(address)) => "{owner} AAAA {address}"
       else => panic("the record isn't of a known type")

@@ -1,7 +1,7 @@
 // Everything that was loaded, and the choice of a view for each caller.
 import addr { Addr }
 import ./config_file { Mistake }
-import ./view { Common, Overrides, View }
+import ./view { Common, Fetched, Overrides, View }
 
 pub data Developer { name: Text, team: Text? }
 
@@ -18,8 +18,11 @@ pub data Directory {
 pub type Standing = served(View) | mistaken(developer: Str, reason: Str)
 
 // A caller whose address isn't a developer's sees no overrides.
-pub fn Directory.standing_of(self, caller: Addr) -> Standing {
-  claim if result is :served(view) { identical(view.common, @common) }
+pub fn Directory.standing_of(self, caller: Addr, upstream: read Fetched? = none) -> Standing {
+  claim if result is :served(view) {
+    identical(view.common, @common) and identical(view.upstream, upstream)
+  }
+
   claim if @developers.get(caller.unmapped()) is some(listed) {
     if @mistakes.get(listed.name) is some(first) {
       result is :mistaken(name, reason) and name == listed.name and reason == first.reason
@@ -36,7 +39,8 @@ pub fn Directory.standing_of(self, caller: Addr) -> Standing {
     result is :served(view) and view.personal is none and view.team is none
   }
 
-  developer = @developers.get(caller.unmapped()) else return :served(View { common: @common })
+  developer =
+    @developers.get(caller.unmapped()) else return :served(View { common: @common, upstream })
   if @mistakes.get(developer.name) is some(mistake) {
     return :mistaken(developer.name, mistake.reason)
   }
@@ -45,6 +49,7 @@ pub fn Directory.standing_of(self, caller: Addr) -> Standing {
     common: @common,
     team: if developer.team is some(team) { @teams.get(team) } else { none },
     personal: @personal.get(developer.name),
+    upstream,
   })
 }
 

@@ -281,6 +281,7 @@ fn describe_source(source: Source, owner_size: Size = max_shown_size) -> Text {
     :team(team) => "team {short(team, owner_size)}"
     :shared => "shared"
     :preview(branch) => "branch {short(branch, owner_size)}"
+    :upstream => "upstream"
   }
 }
 
@@ -290,7 +291,8 @@ fn short(owner: Str, max_size: Size = max_shown_size) -> Text {
 }
 
 // As it's written in the configuration, without the name.
-fn describe_entry(entry: Entry) -> List<Text> {
+fn describe_entry(found: read Entry?) -> List<Text> {
+  entry = found else return []
   match entry {
     :records(records) => records.map(record => describe_record(record))
     :alias(target) => ["CNAME {target}"]

@@ -86,6 +86,8 @@ pub spec fn Name.is_child(self, first: Label, parent: Name) -> Bool {
   @text.bytes == first.bytes + ['.'] + parent.text.bytes
 }
 
+pub fn Name.first_label(self) -> Str { @text.cut('.').0 }
+
 // Returns none unless the name has this label first, and others after it.
 pub fn Name.without_first_label(self, label: Str) -> Name? {
   (first, rest) = @text.cut('.')

@@ -18,6 +18,7 @@ const ttl_seconds: u32 = 5
 const authoritative_flag: u16 = 0x0400
 pub const truncated_flag: u16 = 0x0200
 pub const recursion_desired_flag: u16 = 0x0100
+const recursion_available_flag: u16 = 0x0080
 
 // Recursion desired and checking disabled, which a reply repeats.
 const repeated_flags: u16 = 0x0110
@@ -34,7 +35,12 @@ pub table Code    | number: u16 | is_authoritative: Bool {
 
 // Each of `aliases` is the target of the one before, starting from the name that was asked for. The
 // records belong to the last name in that chain.
-pub data Answer { code: Code, aliases: List<Name> = [], records: List<Record> = [] }
+pub data Answer {
+  code: Code,
+  aliases: List<Name> = [],
+  records: List<Record> = [],
+  used_upstream: Bool = false,
+}
 
 pub fn record_type(record: Record) -> u16 {
   match record {
@@ -50,16 +56,16 @@ pub fn is_asked(record: Record, type_number: u16) -> Bool {
 }
 
 // The reply to a message whose question couldn't be read.
-pub fn header_only(header: Header, code: Code) -> List<u8> {
+pub fn header_only(header: Header, code: Code, has_upstream: Bool) -> List<u8> {
   var out = List<u8>()
   out.put_be16(header.id)
-  out.put_be16(reply_flags(header, code))
+  out.put_be16(reply_flags(header, Answer { code }, has_upstream))
   out.grow_by(8, 0)
   out
 }
 
 // If the records don't all fit, the reply has those that do, and is marked as truncated.
-pub fn encode(query: Query, answer: Answer) -> List<u8> {
+pub fn encode(query: Query, answer: Answer, has_upstream: Bool) -> List<u8> {
   claim result.size
     <= max(if query.edns is some(edns) { min(edns.payload_size, 4096) } else { 0 }, 512)
 
@@ -67,6 +73,10 @@ pub fn encode(query: Query, answer: Answer) -> List<u8> {
   spec start = 12 + query.question.size
   claim result.be16(0) == query.header.id and appears_at(result, query.question, 12)
   claim result.be16(2) is some(flags) and flags >= 0x8000 and flags % 16 == answer.code.number % 16
+
+  // It offers recursion just if there's an upstream, and isn't authoritative if it used that.
+  claim result.be16(2) is some(flags) and ((flags & 0x0080) != 0) == has_upstream
+  claim result.be16(2) is some(flags) and ((flags & 0x0400) == 0 or not answer.used_upstream)
 
   // It has all of the answer and no other record, unless that doesn't fit, and then it says so.
   spec whole = answer_section(start, answer)
@@ -84,9 +94,8 @@ pub fn encode(query: Query, answer: Answer) -> List<u8> {
 
   var out = List<u8>()
   out.put_be16(query.header.id)
-  out.put_be16(
-    reply_flags(query.header, answer.code) | (if section.is_truncated { truncated_flag } else { 0 })
-  )
+  truncation = if section.is_truncated { truncated_flag } else { 0 }
+  out.put_be16(reply_flags(query.header, answer, has_upstream) | truncation)
   out.put_be16(1)
   out.put_be16(section.count)
   out.put_be16(0)
@@ -98,11 +107,14 @@ pub fn encode(query: Query, answer: Answer) -> List<u8> {
 }
 
 // The low four bits of a code go in the header, and the rest in the OPT record.
-fn reply_flags(header: Header, code: Code) -> u16 {
+fn reply_flags(header: Header, answer: Answer, has_upstream: Bool) -> u16 {
   claim (result & truncated_flag) == 0
 
-  authority = if code.is_authoritative { authoritative_flag } else { 0 }
-  response_flag | authority | (header.flags & (opcode_mask | repeated_flags)) | (code.number & 0xF)
+  is_authoritative = answer.code.is_authoritative and not answer.used_upstream
+  authority = if is_authoritative { authoritative_flag } else { 0 }
+  recursion = if has_upstream { recursion_available_flag } else { 0 }
+  repeated = header.flags & (opcode_mask | repeated_flags)
+  response_flag | authority | recursion | repeated | (answer.code.number & 0xF)
 }
 
 pub fn room_for_records(query: Query) -> Int {

@@ -6,11 +6,18 @@ import ./directory { Directory, Standing }
 import ./explain
 import ./query { Query, Type, any_class, internet_class }
 import ./reply { Answer, Code }
-import ./view { Common, Overrides, View }
+import ./upstream { Question }
+import ./view { Common, Fetched, Overrides, View }
 import ./wire
 
-// Returns none if the datagram should get no reply.
-pub fn respond(directory: Directory, caller: Addr, datagram: [u8]) -> List<u8>? {
+// Returns none if the datagram should get no reply. If the server has an upstream, `upstream` is
+// what was fetched from it for this datagram.
+pub fn respond(
+  directory: Directory,
+  caller: Addr,
+  datagram: [u8],
+  upstream: read Fetched? = none,
+) -> List<u8>? {
   claim never panics
   claim terminates
 
@@ -19,15 +26,29 @@ pub fn respond(directory: Directory, caller: Addr, datagram: [u8]) -> List<u8>? 
 
   // A query gets the answer for its caller's own view or mistake.
   claim if query.parse(datagram) is :query(asked) {
-    result == reply.encode(asked, answer(directory.standing_of(caller), asked))
+    result == reply.encode(
+      asked,
+      answer(directory.standing_of(caller, upstream), asked),
+      upstream is not none,
+    )
   }
 
+  has_upstream = upstream is not none
   match query.parse(datagram) {
     :ignored => none
-    :malformed(header) => reply.header_only(header, :format_error)
-    :unknown_opcode(header) => reply.header_only(header, :not_implemented)
-    :query(asked) => reply.encode(asked, answer(directory.standing_of(caller), asked))
+    :malformed(header) => reply.header_only(header, :format_error, has_upstream)
+    :unknown_opcode(header) => reply.header_only(header, :not_implemented, has_upstream)
+    :query(asked) => {
+      reply.encode(asked, answer(directory.standing_of(caller, upstream), asked), has_upstream)
+    }
   }
+}
+
+// The question whose chain of aliases the reply to a datagram follows, if it follows any.
+pub fn question_in(datagram: [u8]) -> Question? {
+  :query(asked) = query.parse(datagram) else return none
+  if refusal(asked) is not none { return none }
+  Question { name: asked.name, type_number: asked.type_number }
 }
 
 // Whatever one developer does to their overrides, every other caller gets the very same bytes in
@@ -38,6 +59,7 @@ pub proof fn overrides_are_private(
   edited: Map<Text, Overrides>,
   caller: Addr,
   datagram: [u8],
+  upstream: read Fetched?,
 ) {
   require every other: Text {
     other == developer or identical(edited.get(other), directory.personal.get(other))
@@ -45,8 +67,8 @@ pub proof fn overrides_are_private(
 
   require directory.developers.get(caller.unmapped())?.name != developer
 
-  claim respond(Directory { ..directory, personal: edited }, caller, datagram)
-    == respond(directory, caller, datagram)
+  claim respond(Directory { ..directory, personal: edited }, caller, datagram, upstream)
+    == respond(directory, caller, datagram, upstream)
 }
 
 // The same goes for a team's overrides, and every caller who isn't in that team.
@@ -56,6 +78,7 @@ pub proof fn team_overrides_are_private(
   edited: Map<Text, Overrides>,
   caller: Addr,
   datagram: [u8],
+  upstream: read Fetched?,
 ) {
   require every other: Text {
     other == team or identical(edited.get(other), directory.teams.get(other))
@@ -63,8 +86,8 @@ pub proof fn team_overrides_are_private(
 
   require directory.developers.get(caller.unmapped())?.team != team
 
-  claim respond(Directory { ..directory, teams: edited }, caller, datagram)
-    == respond(directory, caller, datagram)
+  claim respond(Directory { ..directory, teams: edited }, caller, datagram, upstream)
+    == respond(directory, caller, datagram, upstream)
 }
 
 // If an accepted edit of people.txt and teams.txt leaves alone a developer's lines and their
@@ -76,6 +99,7 @@ pub proof fn edits_are_private(
   common: Common,
   caller: Addr,
   datagram: [u8],
+  upstream: read Fetched?,
 ) {
   require config.parse(before) succeeds and config.parse(after) succeeds
   require config.parse(before).developers.get(caller.unmapped()) is some(developer)
@@ -84,7 +108,7 @@ pub proof fn edits_are_private(
 
   spec was = Directory { ..config.parse(before), common }
   spec now = Directory { ..config.parse(after), common }
-  claim respond(now, caller, datagram) == respond(was, caller, datagram)
+  claim respond(now, caller, datagram, upstream) == respond(was, caller, datagram, upstream)
 
   if was.developers.get(caller.unmapped()) is some(listed) {
     config.same_lines_give_same_person(
@@ -102,11 +126,17 @@ pub proof fn edits_are_private(
 }
 
 // Nor can any such edit reach a caller whose address is in neither version.
-pub proof fn strangers_see_no_edits(was: Directory, now: Directory, caller: Addr, datagram: [u8]) {
+pub proof fn strangers_see_no_edits(
+  was: Directory,
+  now: Directory,
+  caller: Addr,
+  datagram: [u8],
+  upstream: read Fetched?,
+) {
   require identical(now.common, was.common)
   require not was.developers.has(caller.unmapped()) and not now.developers.has(caller.unmapped())
 
-  claim respond(now, caller, datagram) == respond(was, caller, datagram)
+  claim respond(now, caller, datagram, upstream) == respond(was, caller, datagram, upstream)
 }
 
 // Nothing in any layer reaches an address that's listed in a section with a mistake: its replies
@@ -117,13 +147,14 @@ pub proof fn mistakes_withhold_every_layer(
   other: Directory,
   caller: Addr,
   datagram: [u8],
+  upstream: read Fetched?,
 ) {
   require config.parse(files) succeeds and config.parse(files).mistakes.has(developer)
   require config.lists(lines_of(files.people), developer, caller.unmapped())
 
   spec loaded = config.parse(files)
   spec swapped = Directory { ..other, mistakes: loaded.mistakes, developers: loaded.developers }
-  claim respond(swapped, caller, datagram) == respond(loaded, caller, datagram)
+  claim respond(swapped, caller, datagram, upstream) == respond(loaded, caller, datagram, upstream)
 }
 
 spec fn has_same_lines(before: [u8], after: [u8], owner: Str) -> Bool {

@@ -1,9 +1,11 @@
 // What one caller sees, and the answers that follow from it.
+import ./explain
 import ./layer { Entry, Layer, has_records_under }
 import ./name { Name }
 import ./previews { Previews }
 import ./query { Type }
 import ./reply { Answer, is_asked, record_type }
+import ./upstream { Question, Reply }
 import ./zones { Zones }
 
 // An answer that needs more aliases than this is taken to be a loop.
@@ -15,18 +17,22 @@ pub data Common { zones: Zones, shared: Layer, previews: Previews? }
 // A layer that belongs to a team or a developer.
 pub data Overrides { owner: Text, layer: Layer }
 
+// What upstream has said so far, for one query. A name that it denies is hidden.
+pub type Fetched = Map<Name, Entry>
+
 pub data View {
   common: read Common,
   team: read Overrides? = none,
   personal: read Overrides? = none,
+  upstream: read Fetched? = none,  // none if the server has no upstream
 }
 
-pub type Source = personal(Str) | team(Str) | shared | preview(branch: Str)
+pub type Source = personal(Str) | team(Str) | shared | preview(branch: Str) | upstream
 
-// What one layer says about a name.
-pub data Finding { source: Source, entry: read Entry }
+// What one layer says about a name. Only upstream can have no entry, if it wasn't asked or failed.
+pub data Finding { source: Source, entry: read Entry? }
 
-// A personal entry hides a team's, which hides a shared one, which hides a preview.
+// A personal entry hides a team's, which hides a shared one, which hides a preview or upstream.
 pub spec fn View.visible_entry(self, name: Name) -> Entry? {
   if @personal?.layer.entries.get(name) is some(entry) { return entry }
   if @team?.layer.entries.get(name) is some(entry) { return entry }
@@ -34,8 +40,23 @@ pub spec fn View.visible_entry(self, name: Name) -> Entry? {
   if @common.previews is some(previews) and previews.branches.has(name) {
     previews.entry
   } else {
-    none
+    @entry_from(:upstream, name)
   }
+}
+
+// Whether upstream is this name's lowest layer, even if another hides it.
+pub spec fn View.has_upstream_under(self, name: Name) -> Bool {
+  @upstream is not none
+    and name.first_label() != "_why"
+    and @common.previews?.branches.has(name) != true
+    and not any top in @common.zones.tops { name == top or name.is_under(top) }
+}
+
+pub spec fn View.is_left_to_upstream(self, name: Name) -> Bool {
+  @has_upstream_under(name)
+    and @personal?.layer.entries.has(name) != true
+    and @team?.layer.entries.has(name) != true
+    and not @common.shared.entries.has(name)
 }
 
 // What the layer that a source names has for a name. It's none if that isn't one of this view's.
@@ -45,6 +66,7 @@ pub spec fn View.entry_from(self, source: Source, name: Name) -> Entry? {
     :team(owner) if @team?.owner == owner => @team?.layer.entries.get(name)
     :shared => @common.shared.entries.get(name)
     :preview(branch) if @common.previews?.branches.get(name) == branch => @common.previews?.entry
+    :upstream if @is_left_to_upstream(name) => @upstream?.get(name)
     else => none
   }
 }
@@ -54,7 +76,7 @@ spec fn height(source: Source) -> Int {
     :personal(_) => 3
     :team(_) => 2
     :shared => 1
-    :preview(_) => 0
+    :preview(_) | :upstream => 0
   }
 }
 
@@ -66,6 +88,7 @@ pub fn View.findings(self, name: Name) -> List<Finding> {
 
   // Each finding names the layer that its entry came from.
   claim every finding in result { @entry_from(finding.source, name) == finding.entry }
+  claim every finding in result { finding.entry is not none or finding.source is :upstream }
 
   // No layer is left out, repeated or out of order.
   claim result.size <= 4
@@ -75,6 +98,8 @@ pub fn View.findings(self, name: Name) -> List<Finding> {
     }
   }
 
+  claim (result.last()?.source is some(:upstream)) == @has_upstream_under(name)
+  claim (result.first()?.source is some(:upstream)) == @is_left_to_upstream(name)
   claim every at in 1..result.size { height(result[at - 1].source) > height(result[at].source) }
 
   var found = List<Finding>()
@@ -92,9 +117,66 @@ pub fn View.findings(self, name: Name) -> List<Finding> {
 
   if @common.previews is some(previews) and previews.branches.get(name) is some(branch) {
     found.push(Finding { source: :preview(branch), entry: previews.entry })
+  } else if @upstream is some(fetched) and @may_forward(name) {
+    is_highest = found.is_empty()
+    found.push(Finding {
+      source: :upstream,
+      entry: if is_highest { fetched.get(name) } else { none },
+    })
   }
 
   found
+}
+
+fn View.may_forward(self, name: Name) -> Bool {
+  name.first_label() != explain.label and not @common.zones.covers(name)
+}
+
+// Whether the name is left to upstream, which hasn't answered for it.
+pub fn View.awaits(self, name: Name) -> Bool {
+  claim result == (@is_left_to_upstream(name) and @visible_entry(name) is none)
+
+  @findings(name) is [first, ..] and first.entry is none
+}
+
+// The first name that an answer needs upstream for, and that it hasn't answered for.
+pub fn View.first_awaited(self, question: Question) -> Name? {
+  claim if result is some(awaited) { @awaits(awaited) }
+
+  var current = question.name
+  for _ in 0..=max_aliases {
+    findings = @findings(current)
+    first = try findings.first()
+    entry = first.entry else return current
+    :alias(target) = entry else return none
+    if stops_at_alias(question.type_number) { return none }
+    current = target
+  }
+
+  none
+}
+
+// Asks for each name that the answer needs from upstream, until it's complete or `ask` fails.
+pub fn View.fetch(self, question: Question, ask: fn(Question) -> Reply?) -> Fetched {
+  var fetched = Fetched()
+  while View { ..self, upstream: fetched }.first_awaited(question) is some(awaited) {
+    given = ask(Question { ..question, name: awaited }) else break
+
+    // The rest of the reply is dropped once its aliases lead to a name that isn't left to upstream.
+    var current = awaited
+    while View { ..self, upstream: fetched }.awaits(current) {
+      entry = given.entry_for(current)
+      fetched[current] = entry
+      :alias(target) = entry else break
+      current = target
+    }
+  }
+
+  fetched
+}
+
+fn stops_at_alias(type_number: u16) -> Bool {
+  type_number == Type.cname.number or type_number == Type.all_types.number
 }
 
 // Aliases are followed within this view, so an override of a name also applies to its aliases.
@@ -122,10 +204,17 @@ pub fn View.answer(self, name: Name, type_number: u16) -> Answer {
     result.code is :no_such_name
   }
 
-  // The chain goes on to its end. It's only given up if it has more than 16 aliases.
+  // The chain goes on to its end. It's only given up if it has more than 16 aliases, or needs a
+  // name that upstream hasn't answered for.
   spec is_followed = type_number != 5 and type_number != 255
   spec last = result.aliases.last() else name
-  claim (result.code is :server_failure) == (is_followed and @after_aliases(name, 17) is not none)
+  spec most_aliases = if is_followed { 16 } else { 0 }
+  spec is_unanswered = any count in 0..=most_aliases {
+    @after_aliases(name, count) is some(reached) and @awaits(reached)
+  }
+
+  claim (result.code is :server_failure)
+    == (is_unanswered or (is_followed and @after_aliases(name, 17) is not none))
   claim if result.code is :server_failure {
     result.aliases.is_empty() and result.records.is_empty()
   } else if is_stopped {
@@ -135,7 +224,7 @@ pub fn View.answer(self, name: Name, type_number: u16) -> Answer {
   }
 
   // What's said of a name that no layer has depends on whether it's in a zone.
-  claim if not is_stopped and @visible_entry(last) is none {
+  claim if not is_stopped and @visible_entry(last) is none and not @is_left_to_upstream(last) {
     if @common.zones.covers(last) {
       if @is_implied(last) { result.code is :no_error } else { result.code is :no_such_name }
     } else {
@@ -143,33 +232,44 @@ pub fn View.answer(self, name: Name, type_number: u16) -> Answer {
     }
   }
 
-  wants_the_alias = type_number == Type.cname.number or type_number == Type.all_types.number
-  var aliases = List<Name>()
+  // It used upstream if any name that it speaks for is left to upstream.
+  claim if result.code is not :server_failure {
+    result.used_upstream
+      == (@is_left_to_upstream(name)
+        or (is_followed and any target in result.aliases { @is_left_to_upstream(target) }))
+  }
+
+  var aliases = List<Name>(), used_upstream = false
   loop {
     invariant @after_aliases(name, aliases.size) == (aliases.last() else name)
 
     proof chain_stays_ended(self, name, aliases.size + 1, 17)
     current = aliases.last() else name
     findings = @findings(current)
+    is_from_upstream = findings.first()?.source is some(:upstream)
+    if is_from_upstream { used_upstream = true }
     match findings.first()?.entry {
       some(:records(records)) => {
         asked = records.filter(record => is_asked(record, type_number))
-        return Answer { code: :no_error, aliases, records: asked }
+        return Answer { code: :no_error, aliases, records: asked, used_upstream }
       }
       some(:alias(target)) => {
-        if aliases.size >= max_aliases { return Answer { code: :server_failure } }
+        if aliases.size >= max_aliases { return Answer { code: :server_failure, used_upstream } }
         aliases.push(target)
-        if wants_the_alias { return Answer { code: :no_error, aliases } }
+        if stops_at_alias(type_number) { return Answer { code: :no_error, aliases, used_upstream } }
       }
-      some(:hidden) => return Answer { code: :no_such_name, aliases }
+      some(:hidden) => return Answer { code: :no_such_name, aliases, used_upstream }
+      none if is_from_upstream => return Answer { code: :server_failure, used_upstream }
       none if @common.zones.covers(current) => {
         return Answer {
           code: if @is_implied(current) { :no_error } else { :no_such_name },
           aliases,
+          used_upstream,
         }
       }
-      // An alias that leads out of the zones is left for the client to follow.
-      none => return Answer { code: if aliases.is_empty() { :refused } else { :no_error }, aliases }
+      none if aliases.is_empty() => return Answer { code: :refused }
+      // An alias that leads out of every layer is left for the client to follow.
+      none => return Answer { code: :no_error, aliases, used_upstream }
     }
   }
 }

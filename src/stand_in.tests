@@ -1,0 +1,56 @@
+// A resolver for the tests, which shares no code with the server, and a way to ask through it.
+import addr { Addr }
+import ./client { a, aaaa, cname, mx, question_of, record, reply_with, spelled, txt }
+import ./directory { Directory }
+import ./respond { question_in, respond }
+import ./upstream
+import ./view
+
+// `known` has a line for each record, such as "img.client.com A 192.0.2.2". The reply follows the
+// aliases, and its answers then have every known record that isn't an alias, whatever its name.
+pub fn resolve(known: Str, query: [u8]) -> List<u8> {
+  lines = known.lines().map(line => line.words().list()).filter(words => not words.is_empty())
+  var name = question_of(query).0, aliases = List<List<u8>>()
+  while lines.first_where(words => words[0] == name and words[1] == "CNAME") is some(alias) {
+    if aliases.has(record_of(alias)) { break }
+    aliases.push(record_of(alias))
+    name = alias[2]
+  }
+
+  others = lines.filter(words => words[1] != "CNAME").map(words => record_of(words))
+  var reply = reply_with(query, aliases + others, others)
+  if not lines.any(words => words[0] == name) { reply[3] |= 3 }
+  reply
+}
+
+fn record_of(words: [Str]) -> List<u8> {
+  owner = spelled(words[0])
+  match (words[1], addr.parse(words[2])) {
+    ("A", some(address)) => record(owner, a, address.bytes())
+    ("AAAA", some(address)) => record(owner, aaaa, address.bytes())
+    ("CNAME", _) => record(owner, cname, spelled(words[2]))
+    ("MX", _) => record(owner, mx, [0, 10] + spelled(words[3]))
+    ("TXT", _) => record(owner, txt, [u8(words[2].size)] + words[2].bytes)
+    else => panic("the record isn't of a known type")
+  }
+}
+
+pub data Exchange { reply: List<u8>, asked_upstream: List<Text> }
+
+// Answers a datagram as the server does, with an upstream that never answers for names under slow.
+pub fn exchange(directory: Directory, caller: Addr, datagram: [u8], known: Str) -> Exchange {
+  var asked_upstream = List<Text>(), fetched = view.Fetched()
+  if directory.standing_of(caller) is :served(seen) and question_in(datagram) is some(first) {
+    fetched = seen.fetch(first, question => {
+      query = upstream.encode(7, question)
+      name = question_of(query).0
+      asked_upstream.push(name)
+      if name.contains(".slow.") { return none }
+      :answered(given) = upstream.parse(7, question, resolve(known, query)) else return none
+      given
+    })
+  }
+
+  reply = respond(directory, caller, datagram, fetched) else panic("there was no reply")
+  Exchange { reply, asked_upstream }
+}
