@@ -1,7 +1,9 @@
 // Answers a TXT query for _why.NAME, which says where the caller's records for NAME come from.
-import ./layer { Entry, Record }
+import ./layer { Record }
 import ./name { Name }
+import ./query { Type }
 import ./reply
+import ./upstream { Question }
 import ./view { Finding, Source, View, chain_stays_ended, max_aliases }
 import ./wire
 
@@ -13,15 +15,34 @@ const max_shown_size = 128
 // With this, a summary fits in any reply, even one of 512 bytes that has the longest question.
 const max_brief_size = 24
 
-// If the name's summary would be left out, the reply has a brief one in place of all else.
+// With this, it still does beside the line about upstream's failure.
+const max_briefest_size = 10
+
+pub const no_usable_answer = "upstream gave no usable answer"
+
+// An explanation follows the aliases that this question would.
+pub fn question_about(name: Name) -> Question { Question { name, type_number: Type.a.number } }
+
+pub fn is_unanswered(view: View, name: Name) -> Bool {
+  view.first_awaited(question_about(name)) is not none
+}
+
+// If the name's summary or upstream's failure would be left out, the reply has a brief summary and
+// that failure in place of all else.
 pub fn records(view: View, name: Name, room: Size) -> List<Record> {
   proved require room >= 230
 
   spec summary = summarize(name, view.findings(name))
   spec brief = summarize_briefly(view, name)
   claim result.has(:text(summary)) or result.has(:text(brief))
-  claim if fit(lines(view, name), room).has(:text(summary)) {
-    result == fit(lines(view, name), room)
+  claim if is_unanswered(view, name) { result.has(:text(no_usable_answer)) }
+
+  spec full = fit(lines(view, name), room)
+  claim if full.has(:text(summary))
+      and (full.has(:text(no_usable_answer)) or not is_unanswered(view, name)) {
+    result == full
+  } else if is_unanswered(view, name) {
+    result == [:text(brief), :text(no_usable_answer), :text(left_out(lines(view, name).size - 2))]
   } else {
     result == [:text(brief), :text(left_out(lines(view, name).size - 1))]
   }
@@ -30,9 +51,11 @@ pub fn records(view: View, name: Name, room: Size) -> List<Record> {
 
   all = lines(view, name)
   fitted = fit(all, room)
-  if fitted.has(:text(all[1])) { return fitted }
-  proof smaller_count_is_shorter(all.size - 1, 1 << 56)
-  [:text(summarize_briefly(view, name)), :text(left_out(all.size - 1))]
+  failure: List<Record> = if is_unanswered(view, name) { [:text(no_usable_answer)] } else { [] }
+  if fitted.has(:text(all[1])) and failure.all(line => fitted.has(line)) { return fitted }
+  left_out_count = all.size - 1 - failure.size
+  proof smaller_count_is_shorter(left_out_count, 1 << 56)
+  [Record.text(summarize_briefly(view, name))] + failure + [Record.text(left_out(left_out_count))]
 }
 
 // What a developer whose section has a mistake is told, whatever name they ask about.
@@ -75,6 +98,8 @@ pub fn lines(view: View, name: Name) -> List<Text> {
   // Those two stay short, whatever is in the files.
   claim result.size >= 2 and result[0].size + result[1].size <= name.size() + 1000
 
+  claim if is_unanswered(view, name) { result.get(2) == no_usable_answer }
+
   // Every name that the aliases lead to is explained too.
   claim every reached in follow_aliases(view, name).names {
     result.has(summarize(reached, view.findings(reached)))
@@ -99,6 +124,7 @@ pub fn lines(view: View, name: Name) -> List<Text> {
     summaries.push("the aliases form a loop, or there are more than {max_aliases}")
   }
 
+  if is_unanswered(view, name) { summaries.insert(2, no_usable_answer) }
   summaries + details
 }
 
@@ -151,9 +177,10 @@ pub fn summarize(name: Name, findings: [Finding]) -> Text {
 }
 
 pub fn summarize_briefly(view: View, name: Name) -> Text {
-  claim result.size <= 150
+  claim result.size <= if is_unanswered(view, name) { 108 } else { 150 }
 
-  "it {describe_findings(view.findings(name), max_brief_size)}"
+  owner_size = if is_unanswered(view, name) { max_briefest_size } else { max_brief_size }
+  "it {describe_findings(view.findings(name), owner_size)}"
 }
 
 fn describe_findings(findings: [Finding], owner_size: Size) -> Text {
@@ -172,7 +199,7 @@ fn list_records(name: Name, findings: [Finding]) -> List<Text> {
   // Each layer's records are listed under that layer, and only the first is said to be used.
   claim every line: Text {
     result.has(line) == any index, finding in findings {
-      any record in describe_entry(finding.entry) {
+      any record in describe_records(finding) {
         line == record_line(index == 0, finding.source, name, record)
       }
     }
@@ -180,7 +207,7 @@ fn list_records(name: Name, findings: [Finding]) -> List<Text> {
 
   var listed = List<Text>()
   for index, finding in findings {
-    for record in describe_entry(finding.entry) {
+    for record in describe_records(finding) {
       listed.push(record_line(index == 0, finding.source, name, record))
     }
   }
@@ -206,12 +233,20 @@ pub fn fit(lines: [Text], room: Size) -> List<Record> {
 
   claim if room >= 100 { result.sum(record => wire.record_size(record)) <= room }
 
-  // Later lines never take the place of the first two.
+  // Later lines never take the place of the first two, or of the third.
   spec is_start_kept = lines.size >= 2
     and reply.text_record_size(lines[0]) + reply.text_record_size(lines[1]) + 100 <= room
   claim if is_start_kept {
     result.size >= 2 and result[0] == :text(lines[0]) and result[1] == :text(lines[1])
   }
+
+  spec is_third_kept = lines.size >= 3
+    and reply.text_record_size(lines[0])
+        + reply.text_record_size(lines[1])
+        + reply.text_record_size(lines[2])
+        + 100
+      <= room
+  claim if is_third_kept { result.get(2) == :text(lines[2]) }
 
   if lines.sum(line => i128(reply.text_record_size(line))) <= room {
     return lines.map(line => :text(line))
@@ -234,6 +269,8 @@ pub fn fit(lines: [Text], room: Size) -> List<Record> {
     invariant if is_start_kept {
       every kept in 0..min(at, 2) { records.get(kept) == :text(lines[kept]) }
     }
+
+    invariant if is_third_kept and at >= 3 { records.get(2) == :text(lines[2]) }
 
     size = reply.text_record_size(line)
     if size <= left {
@@ -291,11 +328,12 @@ fn short(owner: Str, max_size: Size = max_shown_size) -> Text {
 }
 
 // As it's written in the configuration, without the name.
-fn describe_entry(found: read Entry?) -> List<Text> {
-  entry = found else return []
+fn describe_records(finding: Finding) -> List<Text> {
+  entry = finding.entry else return []
   match entry {
     :records(records) => records.map(record => describe_record(record))
     :alias(target) => ["CNAME {target}"]
+    :hidden if finding.source is :upstream => []  // Its NXDOMAIN isn't a record.
     :hidden => ["HIDE"]
   }
 }

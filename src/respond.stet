@@ -48,7 +48,9 @@ pub fn respond(
 pub fn question_in(datagram: [u8]) -> Question? {
   :query(asked) = query.parse(datagram) else return none
   if refusal(asked) is not none { return none }
-  Question { name: asked.name, type_number: asked.type_number }
+  subject = asked.name.without_first_label(explain.label)
+    else return Question { name: asked.name, type_number: asked.type_number }
+  if wants_text(asked) { explain.question_about(subject) } else { none }
 }
 
 // Whatever one developer does to their overrides, every other caller gets the very same bytes in
@@ -213,7 +215,11 @@ fn answer_from_view(view: View, asked: Query) -> Answer {
   subject = asked.name.without_first_label(explain.label)
     else return view.answer(asked.name, asked.type_number)
   if not wants_text(asked) { return Answer { code: :no_error } }
-  Answer { code: :no_error, records: explain.records(view, subject, reply.room_for_records(asked)) }
+  Answer {
+    code: :no_error,
+    records: explain.records(view, subject, reply.room_for_records(asked)),
+    used_upstream: view.answer(subject, Type.a.number).used_upstream,
+  }
 }
 
 fn answer_with_mistake(developer: Str, reason: Str, asked: Query) -> Answer {

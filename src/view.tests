@@ -1,7 +1,7 @@
 // What callers get when the server has an upstream.
 import ./client {
   a, aaaa, any_type, cname, is_authoritative, is_truncated, mx, offers_recursion, query_for,
-  records_of, summary, with_edns,
+  records_of, summary, txt, with_edns,
 }
 import ./config
 import ./stand_in { Exchange, exchange }
@@ -166,6 +166,9 @@ test "a developer with a mistake gets nothing from upstream" {
   asked = query_for("img.client.com", a)
   sent = send(ann, asked, typo)
   expect summary(sent.reply) == "SERVFAIL" and sent.asked_upstream.is_empty()
+  explained = send(ann, query_for("_why.img.client.com", txt), typo)
+  expect summary(explained.reply).ends_with("`127.0.0.l` isn't an IPv4 address")
+  expect explained.asked_upstream.is_empty()
   expect summary(send(bob, asked, typo).reply) == "NOERROR, img.client.com A 192.0.2.2"
 }
 
@@ -174,5 +177,75 @@ test "a query that isn't served isn't passed on, and is still offered recursion"
   for datagram in [asked + [0], with_edns(asked, 512, version: 1), query_for("client.com", 252)] {
     sent = send(ann, datagram)
     expect sent.asked_upstream.is_empty() and offers_recursion(sent.reply)
+  }
+}
+
+fn why(caller: u32, name: Str, more_anns: Str = "") -> List<Text> {
+  sent = send(caller, with_edns(query_for("_why.{name}", txt), 4096), more_anns)
+  expect sent.asked_upstream == send(caller, query_for(name, a), more_anns).asked_upstream
+  expect is_authoritative(sent.reply) == sent.asked_upstream.is_empty()
+  records_of(sent.reply).map(line => line.trim_prefix("_why.{name} TXT "))
+}
+
+test "an explanation follows upstream's aliases into my layers" {
+  expect why(ann, "m.client.com") == [
+    "you are ann, in team web",
+    "m.client.com comes from upstream, and hides nothing",
+    "www.client.com comes from personal ann, and hides upstream",
+    "used upstream: m.client.com CNAME www.client.com",
+    "used personal ann: www.client.com A 127.0.0.1",
+  ]
+  expect why(bob, "www.client.com")[1..] == [
+    "www.client.com comes from upstream, and hides nothing",
+    "used upstream: www.client.com A 192.0.2.1",
+  ]
+  expect why(ann, "x.client.com").has("the aliases form a loop, or there are more than 16")
+}
+
+test "only a name outside the zones hides upstream" {
+  expect why(ann, "ads.client.com")[1..] == [
+    "ads.client.com comes from personal ann, and hides upstream",
+    "used personal ann: ads.client.com HIDE",
+  ]
+  expect why(ann, "www.acme.test")[1] == "www.acme.test comes from shared, and hides nothing"
+  expect why(ann, "nope.acme.test")[1] == "nope.acme.test isn't in any layer"
+}
+
+test "an explanation lists no records if upstream had none" {
+  name = each("nope.client.com", "client.com")
+  expect why(bob, name)[1..] == ["{name} comes from upstream, and hides nothing"]
+}
+
+test "an explanation asks upstream only for what it explains" {
+  expect send(bob, query_for("_why.img.client.com", a)).asked_upstream.is_empty()
+  expect why(bob, "_why.client.com")[1..] == ["_why.client.com isn't in any layer"]
+}
+
+test "an explanation says that upstream failed, and how the aliases led there" {
+  expect why(ann, "mine.test", "mine.test CNAME a.slow.client.com")[1..] == [
+    "mine.test comes from personal ann, and hides upstream",
+    "upstream gave no usable answer",
+    "a.slow.client.com comes from upstream, and hides nothing",
+    "used personal ann: mine.test CNAME a.slow.client.com",
+  ]
+}
+
+test "the smallest reply names every layer, and upstream's failure" {
+  owner = "o".repeat(each(1, 30, 200))
+  for label_count in 0..=122 {  // The last gives the longest question.
+    name = "{"x.".repeat(label_count)}test"
+    line = "{name} CNAME a.slow.client.com"
+    directory = config.parse(config.Files {
+      shared: line,
+      teams: "[{owner}]\n{line}",
+      people: "[{owner}]\n$address 0.0.0.2\n$team {owner}\n{line}",
+    })
+
+    sent = exchange(directory, :v4(ann), with_edns(query_for("_why.{name}", txt), 512), known).reply
+    lines = records_of(sent).map(record => record.trim_prefix("_why.{name} TXT "))
+    expect not is_truncated(sent) and lines.has("upstream gave no usable answer")
+    expect lines.any(it => it.contains("from personal o") and it.ends_with("shared and upstream"))
+    shown = lines.count(it => not it.ends_with("didn't fit in this reply"))
+    expect shown == 7 or lines[shown].starts_with("{7 - shown} line")
   }
 }
