@@ -4,6 +4,7 @@ import ./client { a, query_for, records_of, summary, txt, with_edns }
 import ./config
 import ./directory { Directory }
 import ./respond { respond }
+import ./stand_in { Exchange, exchange }
 
 // With so few of each, generated lines often override each other.
 type Site = red | green | blue
@@ -43,9 +44,9 @@ fn consistent(lines: [Line]) -> List<Line> {
   kept
 }
 
-fn directory_of(lines: [Line]) -> Directory {
+fn directory_of(lines: [Line], zone: Str = "z") -> Directory {
   config.parse(config.Files {
-    shared: "$zone z\n{section(lines, :everyone)}",
+    shared: "$zone {zone}\n{section(lines, :everyone)}",
     teams: "[web]\n{section(lines, :web)}\n[ops]\n{section(lines, :ops)}",
     people: """
       [ann]\n$address 0.0.0.0\n$team web\n{section(lines, :ann)}
@@ -157,6 +158,65 @@ test "removing Ann's lines changes no byte of anyone else's replies" (generated:
   for caller in 1..layers_by_caller.size {
     for name in ["red.z", "green.z", "z", "_why.red.z"] {
       expect reply_from(with_ann, caller, name, txt) == reply_from(without_ann, caller, name, txt)
+    }
+  }
+}
+
+// Only blue is in a zone here. Each of the upstream's lines is written as if it were shared.
+data World { mine: List<Line>, upstream: List<Line> }
+
+fn World.of(generated: [Line], theirs: [(Site, Value)]) -> World {
+  upstream = theirs
+    .filter(it => it.1 is not :hidden)
+    .map(it => Line { owner: :everyone, site: it.0, value: it.1 })
+
+  // With few lines, sites are often left to upstream. With any number, they'd all be overridden.
+  World {
+    mine: consistent(generated.first_items(6)),
+    upstream: consistent(upstream.first_items(20)),
+  }
+}
+
+fn World.is_left_to_upstream(self, caller: Int, site: Site) -> Bool {
+  site is not :blue and stacked(@mine, caller, site).is_empty()
+}
+
+fn World.ask(self, caller: Int, name: Str, type_number: u16) -> Exchange {
+  datagram = with_edns(query_for(name, type_number), 4096)
+  exchange(directory_of(@mine, "blue.z"), :v4(u32(caller)), datagram, section(@upstream, :everyone))
+}
+
+test "with an upstream, every caller's answers are the model's" (
+  generated: List<Line>,
+  theirs: List<(Site, Value)>,
+) {
+  world = World.of(generated, theirs)
+  for caller in 0..layers_by_caller.size {
+    var lines = world.mine + world.upstream.filter(it => world.is_left_to_upstream(caller, it.site))
+    if stacked(lines, caller, :blue).is_empty() {
+      // A zone's top exists.
+      lines.push(Line { owner: :everyone, site: :blue, value: :text(true) })
+    }
+
+    for site in Site.all {
+      sent = world.ask(caller, "{site.name}.z", a)
+      expect summary(sent.reply) == expected_summary(lines, caller, site)
+      expect sent.asked_upstream.all(asked => {
+        Site.all.any(it => asked == "{it.name}.z" and world.is_left_to_upstream(caller, it))
+      })
+    }
+  }
+}
+
+test "Ann's lines change nothing that anyone else asks upstream or gets from it" (
+  generated: List<Line>,
+  theirs: List<(Site, Value)>,
+) {
+  with_ann = World.of(generated, theirs)
+  without_ann = World { ..with_ann, mine: with_ann.mine.filter(line => line.owner != :ann) }
+  for caller in 1..layers_by_caller.size {
+    for (name, type_number) in [("red.z", a), ("green.z", txt), ("_why.red.z", txt)] {
+      expect with_ann.ask(caller, name, type_number) == without_ann.ask(caller, name, type_number)
     }
   }
 }
