@@ -1,6 +1,7 @@
-// viewdns --listen HOST:PORT --config FOLDER --data FOLDER
+// viewdns --listen HOST:PORT --config FOLDER --data FOLDER [--upstream IP:PORT]
 //
 // A DNS server over UDP that gives each developer their own view of the names.
+import addr
 import cli
 import error
 import io
@@ -13,12 +14,14 @@ import ./directory { Directory }
 import ./load { load, watched_files }
 import ./registry { database }
 import ./reply { max_datagram_size }
+import ./resolver
 import ./respond { respond }
 
 data Options is cli.Cli {
-  listen: net.Address,  // where queries arrive
-  config: cli.File,     // the folder that has the records
-  data: cli.File,       // the folder where preview names are saved
+  listen: net.Address,       // where queries arrive
+  config: cli.File,          // the folder that has the records
+  data: cli.File,            // the folder where preview names are saved
+  upstream: settings.Peer?,  // the IP:PORT of a recursive resolver, for names outside the zones
 }
 
 data Folders { config: Path, data: Path }
@@ -47,28 +50,46 @@ fn next_datagram(socket: net.Socket) -> tasks.Next<Datagram> {
 
 claim never uses Udp.reply except [handle_datagram]
 claim never uses Udp.send
+claim never uses Udp.write except [resolver.ask]
+claim never uses resolver.ask except [resolver.fetch]
 
-fn handle_datagram(socket: net.Socket, datagram: Datagram) {
+fn handle_datagram(socket: net.Socket, upstream: settings.Peer?, datagram: Datagram) {
   // A reply goes only to its datagram's sender, and is the one for that sender's address.
   claim before Udp.reply(_, peer, sent) {
-    identical(peer, datagram.sender) and any respond(_, address, asked) returned answer {
+    identical(peer, datagram.sender) and any respond(_, address, asked, _) returned answer {
       peer.endpoint()?.address == address and asked == datagram.bytes and answer == sent
     }
+  }
+
+  // It comes from one version of the files, and from what was fetched for that sender alone.
+  claim Live.current.calls.size <= 1
+  claim before respond(files, address, asked, given) {
+    (given is none) == (upstream is none)
+      and if given is some(layer) {
+        any resolver.fetch(_, earlier, caller, bytes) returned fetched {
+          identical(earlier, files)
+            and caller == address
+            and bytes == asked
+            and identical(fetched, layer)
+        }
+      }
   }
 
   claim after respond returned some(_) { Udp.reply called }
 
   caller = datagram.sender.endpoint() else return
-  response = respond(Live.current(), caller.address, datagram.bytes) else return
+  directory = Live.current()
+  fetched = upstream.map(peer => resolver.fetch(peer, directory, caller.address, datagram.bytes))
+  response = respond(directory, caller.address, datagram.bytes, fetched) else return
   _ = Udp.reply(socket, datagram.sender, response)  // If it's lost, the client asks again.
 }
 
 // Returns true if it was canceled, and false if the socket failed.
-fn answer_queries(socket: net.Socket) -> Bool {
+fn answer_queries(socket: net.Socket, upstream: settings.Peer?) -> Bool {
   tasks.workers<Datagram>(
     limits: tasks.request_limits,
     () => next_datagram(socket),
-    datagram => handle_datagram(socket, datagram),
+    datagram => handle_datagram(socket, upstream, datagram),
   )
   tasks.is_canceled()
 }
@@ -106,7 +127,7 @@ fn reload_on_changes(folders: Folders) {
   )
 }
 
-fn serve(address: net.Address, folders: Folders) {
+fn serve(address: net.Address, upstream: settings.Peer?, folders: Folders) {
   with Live = Loaded { directory: load(folders.config) } {
     log_mistakes()
     publish_listing(folders.data)
@@ -114,7 +135,7 @@ fn serve(address: net.Address, folders: Folders) {
     socket = net.listen_udp(address.host, address.port)
     Console.line("listening on {address}")
     was_told_to_stop = tasks.cancel_when(
-      () => answer_queries(socket),
+      () => answer_queries(socket, upstream),
       () => tasks.cancel_when(
         () => { _ = Signal.wait_for_term() },
         () => reload_on_changes(folders),
@@ -129,8 +150,14 @@ fn serve(address: net.Address, folders: Folders) {
 fn main() {
   _ = Reload.wait(-1)  // This returns at once. Without it, SIGHUP would end the first load.
   options = cli.read<Options>("viewdns")
+
+  // A host name would be looked up for each query, perhaps through this very server.
+  if options.upstream is some(peer) and addr.parse(peer.host) is none {
+    fail cli.invalid("viewdns", "--upstream needs an IP address and a port")
+  }
+
   folders = Folders { config: options.config.path(), data: options.data.path() }
   with saved_state.Store = database.open_in(folders.data) {
-    database.upkeep().run(() => serve(options.listen, folders))
+    database.upkeep().run(() => serve(options.listen, options.upstream, folders))
   }
 }

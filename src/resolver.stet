@@ -1,0 +1,70 @@
+// Asks the upstream resolver, over UDP, for the names that a caller's layers leave to it.
+import addr { Addr }
+import net
+import settings
+import tasks
+import ./directory { Directory }
+import ./reply { max_datagram_size }
+import ./respond { question_in }
+import ./upstream { Outcome, Question, Reply }
+import ./view { Fetched }
+
+const time_for_answer = 3s
+const resend_interval = 1s
+
+// What the reply to a datagram needs from upstream. Whatever upstream didn't give is left out.
+pub fn fetch(
+  resolver: settings.Peer,
+  directory: Directory,
+  caller: Addr,
+  datagram: [u8],
+) -> Fetched {
+  // Upstream is only asked for names that are left to it, and never for a developer with a mistake.
+  claim before ask(_, asked) {
+    directory.standing_of(caller, Fetched()) is :served(seen)
+      and seen.is_left_to_upstream(asked.name)
+  }
+
+  nothing = Fetched()
+  :served(view) = directory.standing_of(caller, nothing) else return Fetched()
+  question = question_in(datagram) else return Fetched()
+  if view.first_awaited(question) is none { return Fetched() }
+  tasks.limit_waits(time_for_answer, () => view.fetch(question, next => ask(resolver, next)))
+}
+
+// Returns none if upstream fails, or once the task's time is over.
+fn ask(resolver: settings.Peer, question: Question) -> Reply? {
+  // A socket of its own hears from nobody else, and has a port that a forger has to guess too.
+  :ok(socket) = Udp.connect(resolver.host, resolver.port) else return none
+  id = u16(Random.below(1 << 16))
+  query = upstream.encode(id, question)
+  while not tasks.is_canceled() {
+    _ = Udp.write(socket, query)  // If it's lost, it's sent again.
+    match tasks.limit_waits(resend_interval, () => await_reply(socket, id, question)) {
+      :answered(given) => return given
+      :failed => return none
+      :ignored => {}
+    }
+  }
+
+  none
+}
+
+// Returns :ignored if the time runs out before a reply that counts.
+fn await_reply(socket: net.Socket, id: u16, question: Question) -> Outcome {
+  // A flood of junk never makes this wait, so it has to give other tasks their turn.
+  while tasks.yield_now() {
+    var message = List<u8>()
+    match Udp.receive(socket, edit message, max_datagram_size) {
+      :ok(_, _) => {
+        outcome = upstream.parse(id, question, message)
+        if outcome is not :ignored { return outcome }
+      }
+      :refused => {}  // That report can be forged, and upstream may be restarting.
+      :timed_out | :canceled => break
+      :closed | :malformed => return :failed
+    }
+  }
+
+  :ignored
+}

@@ -1,0 +1,179 @@
+// These tests run the real main on a simulated network and clock, and play its upstream.
+import server/scenarios {
+  checkpoint, reload_config, run_command, send_sigterm, udp_connect_to, udp_listen_at, wait,
+  write_bytes,
+}
+import ./client { a, query_for, question_of, summary, txt, with_edns }
+import ./main
+import ./stand_in { resolve }
+
+with scenarios
+
+const arguments = "--listen 127.0.0.1:8090 --config config --data data --upstream 127.0.0.1:5353"
+
+const shared = """
+  $zone acme.test
+  stage.acme.test  CNAME  site.host.example
+  www.client.com   A      10.0.0.1
+  """
+
+const known = """
+  img.client.com     A      192.0.2.2
+  site.host.example  A      192.0.2.4
+  m.client.com       CNAME  www.client.com
+  back.client.com    CNAME  stage.acme.test
+  """
+
+const image = "NOERROR, img.client.com A 192.0.2.2"
+
+fn with_server(scenario: fn()) {
+  scenarios.run(
+    main.main,
+    settings: arguments.words().list(),
+    files: [
+      ("config/shared.txt", shared),
+      ("config/teams.txt", "[web]"),
+      ("config/people.txt", "[ann]"),
+      ("config/branches.txt", "\n"),
+    ],
+    () => {
+      udp_listen_at("upstream", 5353)
+      scenario()
+    },
+  )
+}
+
+// Sends a query, and doesn't wait for its reply.
+fn begin(name: Str, type_number: u16 = a) {
+  udp_connect_to("client", 8090)
+  _ = write_bytes("client", query_for(name, type_number), 0s)
+}
+
+// What arrives on a connection within that time.
+fn heard(connection: Str, time: Duration = 200ms) -> List<u8> {
+  write_bytes(connection, [], time).bytes()
+}
+
+fn reply_from_upstream(message: [u8]) { _ = write_bytes("upstream", message, 0s) }
+
+fn with_byte(take message: List<u8>, at: Int, byte: u8) -> List<u8> {
+  message[at] = byte
+  message
+}
+
+test "upstream is asked with EDNS and a new id, and its answer is passed on" {
+  with_server(() => {
+    var ids = Set<List<u8>>()
+    for _ in 0..4 {
+      begin("IMG.client.com")
+      query = heard("upstream")
+      ids.add(query[..2])
+      expect query[2..] == with_edns(query_for("img.client.com", a), 4096)[2..]
+      reply_from_upstream(resolve(known, query))
+      expect summary(heard("client")) == "NOERROR, IMG.client.com A 192.0.2.2"
+    }
+
+    expect ids.size > 2
+  })
+}
+
+test "replies that are malformed or aren't to this query are ignored" {
+  with_server(() => {
+    begin("img.client.com")
+    query = heard("upstream")
+    forged = resolve("img.client.com A 6.6.6.6", query)
+    reply_from_upstream(with_byte(forged, 1, forged[1] ^ 1))
+    reply_from_upstream(with_byte(forged, 13, 'x'))
+    reply_from_upstream(concat([forged[..32], [0xC0, 32], forged[48..]]))
+    reply_from_upstream(forged + List.filled(5000, u8(0)))
+    reply_from_upstream(resolve(known, query))
+    expect summary(heard("client")) == image
+  })
+}
+
+test "a query is sent again each second, whatever junk comes, and fails after three" {
+  with_server(() => {
+    since = checkpoint()
+    begin("img.client.com")
+    query = heard("upstream")
+    for second in 1..=2 {
+      wait(500ms)
+      reply_from_upstream("junk")
+      expect heard("upstream", 1s) == query and (checkpoint().at - since.at) / 250 == second * 4
+    }
+
+    expect summary(heard("client", 2s)) == "SERVFAIL" and (checkpoint().at - since.at) / 250 == 12
+    expect heard("upstream", 5s).is_empty()
+  })
+}
+
+test "upstream may drop the first query, or be down when it comes" {
+  with_server(() => {
+    is_down = each(true, false)
+    if is_down { scenarios.close("upstream") }
+    begin("img.client.com")
+    wait(500ms)
+    if is_down { udp_listen_at("upstream", 5353) } else { _ = heard("upstream") }
+    reply_from_upstream(resolve(known, heard("upstream", 1s)))
+    expect summary(heard("client")) == image
+  })
+}
+
+test "an error or a truncated reply gives SERVFAIL at once" {
+  with_server(() => {
+    begin("img.client.com")
+    (at, byte) = each((3, u8(0x85)), (2, 0x83))
+    reply_from_upstream(with_byte(resolve(known, heard("upstream")), at, byte))
+    expect summary(heard("client")) == "SERVFAIL"
+  })
+}
+
+test "the three seconds are for the whole answer, however often upstream is asked" {
+  with_server(() => {
+    since = checkpoint()
+    begin("_why.back.client.com", txt)
+    query = heard("upstream")
+    wait(2s)
+    reply_from_upstream(resolve(known, query))
+    explained = summary(heard("client", 2s))
+    expect (checkpoint().at - since.at) / 250 == 12
+    expect explained.starts_with("NOERROR") and explained.contains("upstream gave no usable answer")
+    expect explained.contains("used upstream: back.client.com CNAME stage.acme.test")
+  })
+}
+
+test "an answer that waits keeps its version of the files, and holds up nobody" {
+  with_server(() => {
+    wait(5s)
+    begin("m.client.com")
+    query = heard("upstream")
+    reload_config([("config/shared.txt", "www.client.com A 10.0.0.2")])
+    wait(1500ms)
+    udp_connect_to("other", 8090)
+    expect summary(write_bytes("other", query_for("www.client.com", a), 10ms).bytes())
+      == "NOERROR, www.client.com A 10.0.0.2"
+
+    reply_from_upstream(resolve(known, query))
+    expect summary(heard("client"))
+      == "NOERROR, m.client.com CNAME www.client.com, www.client.com A 10.0.0.1"
+  })
+}
+
+test "SIGTERM doesn't wait for upstream" {
+  with_server(() => {
+    begin("img.client.com")
+    expect question_of(heard("upstream")) == ("img.client.com", a)
+    since = checkpoint()
+    send_sigterm()
+    expect since.exit_codes() == [0] and checkpoint().at - since.at < 500
+  })
+}
+
+test "upstream has to be an IP address and a port" {
+  with_server(() => {
+    send_sigterm()
+    written = each("localhost:53", "127.0.0.1", "127.0.0.1:0", ":53")
+    refused = run_command(arguments.replace("127.0.0.1:5353", written))
+    expect refused.exit_code == 2 and refused.stderr.contains("--upstream")
+  })
+}
