@@ -16,6 +16,7 @@ import ./registry { database }
 import ./reply { max_datagram_size }
 import ./resolver
 import ./respond { respond }
+import ./waiting { Waiting, WaitingRoom, max_waiting }
 
 data Options is cli.Cli {
   listen: net.Address,       // where queries arrive
@@ -87,6 +88,7 @@ fn handle_datagram(socket: net.Socket, upstream: settings.Peer?, datagram: Datag
 // Returns true if it was canceled, and false if the socket failed.
 fn answer_queries(socket: net.Socket, upstream: settings.Peer?) -> Bool {
   tasks.workers<Datagram>(
+    max_tasks: 2 * max_waiting,  // Queries that wait on upstream can never fill the pool.
     limits: tasks.request_limits,
     () => next_datagram(socket),
     datagram => handle_datagram(socket, upstream, datagram),
@@ -128,7 +130,7 @@ fn reload_on_changes(folders: Folders) {
 }
 
 fn serve(address: net.Address, upstream: settings.Peer?, folders: Folders) {
-  with Live = Loaded { directory: load(folders.config) } {
+  with Live = Loaded { directory: load(folders.config) }, Waiting = WaitingRoom.new() {
     log_mistakes()
     publish_listing(folders.data)
     _serving = serving.begin()

@@ -8,6 +8,7 @@ import ./reply { max_datagram_size }
 import ./respond { question_in }
 import ./upstream { Outcome, Question, Reply }
 import ./view { Fetched }
+import ./waiting { Waiting }
 
 const time_for_answer = 3s
 const resend_interval = 1s
@@ -29,6 +30,7 @@ pub fn fetch(
   :served(view) = directory.standing_of(caller, nothing) else return Fetched()
   question = question_in(datagram) else return Fetched()
   if view.first_awaited(question) is none { return Fetched() }
+  _place = Waiting.enter(caller) else return Fetched()
   tasks.limit_waits(time_for_answer, () => view.fetch(question, next => ask(resolver, next)))
 }
 

@@ -177,3 +177,28 @@ test "upstream has to be an IP address and a port" {
     expect refused.exit_code == 2 and refused.stderr.contains("--upstream")
   })
 }
+
+test "of 150 queries at once, 100 wait, and no answer that's in a layer does" {
+  with_server(() => {
+    for _ in 0..2 {  // The first round's places are given back.
+      since = checkpoint()
+      waits = tasks.map_index(152, n => {
+        if n >= 150 { wait(1s) }
+        asked = match n {
+          150 => query_for("www.client.com", a)
+          151 => query_for("_why.img.client.com", txt)
+          else => query_for("n{n}.client.com", a)
+        }
+
+        udp_connect_to("client-{n}", 8090)
+        sent = write_bytes("client-{n}", asked, 5s).bytes()
+        (summary(sent), (checkpoint().at - since.at) / 500)
+      })
+
+      expect waits.count(it => it == ("SERVFAIL", 0)) == 50
+      expect waits.count(it => it == ("SERVFAIL", 6)) == 100
+      expect waits[150] == ("NOERROR, www.client.com A 10.0.0.1", 2)
+      expect waits[151].0.ends_with("upstream gave no usable answer") and waits[151].1 == 2
+    }
+  })
+}
