@@ -34,8 +34,8 @@ def write(file, lines):
     os.rename("config/new", f"config/{file}.txt")
 
 
-def start(while_starting=lambda server: None, **settings):
-    server = subprocess.Popen(COMMAND, stdout=subprocess.PIPE, **settings)
+def start(while_starting=lambda server: None, options=(), **settings):
+    server = subprocess.Popen([*COMMAND, *options], stdout=subprocess.PIPE, **settings)
     while_starting(server)
     assert server.stdout.readline().startswith(b"listening on "), f"it ended with {server.wait()}"
     return server

@@ -1,0 +1,195 @@
+#!/usr/bin/env python3
+"""Runs the built server with a stand-in upstream, on real sockets."""
+import resource, shutil, socket, struct, time
+from concurrent.futures import ThreadPoolExecutor
+from contextlib import contextmanager
+from pathlib import Path
+from harness import PORT, running, write
+from stand_in import Upstream, message_of, send
+
+EXAMPLE = Path(__file__).resolve().parent.parent / "example"
+ANN, BOB, STRANGER = "127.0.0.2", "127.0.0.3", "127.0.0.9"
+WWW, IMG = "www.client.com", "img.client.com"
+ANNS_WWW, REAL_WWW, REAL_IMG = f"{WWW} A 127.0.0.1", f"{WWW} A 192.0.2.1", f"{IMG} A 192.0.2.2"
+STAGE, SITE = "stage.acme.test CNAME site.host.example", "site.host.example A 192.0.2.4"
+X, Y = "x.client.com CNAME y.client.com", "y.client.com A 192.0.2.5"
+M, T = f"m.client.com CNAME {WWW}", "t.client.com CNAME ads.client.com"
+BACK, MAIL = "back.client.com CNAME stage.acme.test", f"client.com MX 10 {WWW}"
+REAL_WWW6, ADS = f"{WWW} AAAA 2001:db8::1", "ads.client.com A 192.0.2.3"
+KNOWN = [REAL_WWW, REAL_WWW6, REAL_IMG, ADS, SITE, Y, X, M, T, BACK, MAIL]
+AUTHORITATIVE, TRUNCATED, RECURSION = 0x400, 0x200, 0x80
+
+
+def write_config(more_anns=()):
+    shutil.copytree(EXAMPLE, "config", dirs_exist_ok=True)
+    write("shared", [*Path("config/shared.txt").read_text().splitlines(), STAGE])
+    anns = [ANNS_WWW, "ads.client.com HIDE", "y.client.com CNAME x.client.com", *more_anns]
+    write("people", [Path("config/people.txt").read_text().replace("[bob]", "\n".join([*anns, "[bob]"]))])
+
+
+@contextmanager
+def serving(more_anns=(), more_known=(), **settings):
+    write_config(more_anns)
+    upstream = Upstream([*KNOWN, *more_known])
+    with running(options=upstream.option, **settings):
+        yield upstream
+
+
+def ask(caller, name, kind="A"):
+    return send(caller, name, kind)().lines
+
+
+def check_own_names():
+    with serving() as upstream:
+        assert ask(ANN, WWW) == ["NOERROR", ANNS_WWW] and ask(ANN, WWW, "AAAA") == ["NOERROR"]
+        assert ask(ANN, "ads.client.com") == ask(ANN, "nope.acme.test") == ["NXDOMAIN"]
+        assert upstream.asked == []
+        assert ask(BOB, WWW) == ask(STRANGER, WWW) == ["NOERROR", REAL_WWW]
+        for caller in [ANN, BOB, STRANGER]:
+            reply = send(caller, IMG)()
+            assert reply.lines == ["NOERROR", REAL_IMG]
+            assert reply.flags & (AUTHORITATIVE | RECURSION) == RECURSION
+            assert ask(caller, "nope.client.com") == ["NXDOMAIN"]
+    with running():
+        assert ask(ANN, IMG) == ["REFUSED"]
+
+
+def check_aliases():
+    with serving() as upstream:
+        assert ask(BOB, "back.client.com") == ["NOERROR", BACK, STAGE, SITE]
+        assert upstream.asked == ["back.client.com", "site.host.example"]
+        assert ask(ANN, "x.client.com") == ["SERVFAIL"] and ask(BOB, "x.client.com") == ["NOERROR", X, Y]
+        assert ask(ANN, "m.client.com", "AAAA") == ["NOERROR", M]
+        assert ask(BOB, "m.client.com", "AAAA") == ["NOERROR", M, REAL_WWW6]
+        assert ask(ANN, "t.client.com") == ["NXDOMAIN", T]
+        assert ask(BOB, "t.client.com") == ["NOERROR", T, ADS]
+
+        callers = [(ANN, ANNS_WWW), (BOB, REAL_WWW)] * 20
+        for receive, record in [(send(caller, "m.client.com"), it) for caller, it in callers]:
+            assert receive().lines == ["NOERROR", M, record]
+
+
+def check_extra_records():
+    with serving() as upstream:
+        upstream.replies = lambda *question: [upstream.resolve(*question, extra=[REAL_WWW])]
+        assert ask(ANN, "client.com", "MX") == ["NOERROR", MAIL]
+
+
+def check_explanations():
+    with serving():
+        assert ask(ANN, "_why.m.client.com", "TXT")[1:] == [
+            "you are ann, in team web",
+            "m.client.com comes from upstream, and hides nothing",
+            f"{WWW} comes from personal ann, and hides upstream",
+            f"used upstream: {M}",
+            f"used personal ann: {ANNS_WWW}",
+        ]
+        assert ask(BOB, f"_why.{WWW}", "TXT")[2:] == [
+            f"{WWW} comes from upstream, and hides nothing",
+            f"used upstream: {REAL_WWW}",
+        ]
+
+
+def check_bad_replies():
+    def after_junk(id, name, kind):
+        forged = message_of(id, 0x8180, name, kind, [f"{name} A 6.6.6.6"])
+        with socket.socket(socket.AF_INET, socket.SOCK_DGRAM) as elsewhere:
+            elsewhere.sendto(forged, upstream.sender)
+        yield struct.pack(">H", id ^ 1) + forged[2:]
+        yield upstream.resolve(id, WWW, kind)
+        yield forged[:32] + b"\xc0\x20" + forged[34:]
+        yield upstream.resolve(id, name, kind)
+
+    with serving() as upstream:
+        upstream.replies = lambda *question: [upstream.resolve(*question)] * (len(upstream.asked) - 1)
+        assert ask(BOB, IMG) == ["NOERROR", REAL_IMG] and upstream.asked == [IMG, IMG]
+        upstream.replies = after_junk
+        assert ask(BOB, IMG) == ["NOERROR", REAL_IMG]
+        for flags in [0x8185, 0x8380]:
+            upstream.replies = lambda *question: [upstream.resolve(*question, flags)]
+            assert ask(BOB, IMG) == ["SERVFAIL"]
+
+
+def check_nobody_waits():
+    for caller, name, record in [(ANN, WWW, ANNS_WWW), (BOB, IMG, REAL_IMG)]:
+        reply = send(caller, name)()
+        assert reply.lines == ["NOERROR", record] and reply.seconds < 1, reply
+
+
+def check_slow_upstream():
+    with serving(), ThreadPoolExecutor(150) as pool:
+        waits = [pool.submit(send(ANN, f"n{n}.slow.client.com")) for n in range(150)]
+        check_nobody_waits()
+        explained = send(BOB, "_why.a.slow.client.com", "TXT")()
+        assert explained.lines[0] == "NOERROR" and 2.9 < explained.seconds < 5
+        assert "upstream gave no usable answer" in explained.lines
+
+        replies = [wait.result() for wait in waits]
+        assert all(reply.lines == ["SERVFAIL"] for reply in replies)
+        assert sum(reply.seconds < 2 for reply in replies) == 50
+        assert sum(2.9 < reply.seconds < 5 for reply in replies) == 100
+
+
+def check_mistake():
+    with serving(["bad.acme.test A 127.0.0.l"]) as upstream:
+        assert ask(ANN, IMG) == ["SERVFAIL"]
+        assert ask(ANN, f"_why.{IMG}", "TXT")[2] == "`127.0.0.l` isn't an IPv4 address"
+        assert upstream.asked == [] and ask(BOB, IMG) == ["NOERROR", REAL_IMG]
+
+
+def check_largest_reply():
+    """Upstream's reply nearly fills 4,096 bytes, and is 14 times that once its names are written out."""
+    host = ".".join(["h" * 60] * 4)
+    mail = [f"big MX {n} {host}" for n in range(238)]
+    with serving(more_known=mail):
+        reply = send(BOB, "big", "MX", edns=True)()
+        assert reply.lines == ["NOERROR", *mail[:15]] and reply.flags & TRUNCATED
+
+
+def check_junk_flood():
+    """Each of these takes long to read, and turns out to be malformed only at its end."""
+
+    def flood(id, name, kind):
+        if name != "flood.example":
+            return [upstream.resolve(id, name, kind)]
+        junk = message_of(id, 0x8180, name, kind, [f"{'x.' * 126}x A 6.6.6.6"] * 230) + b"!"
+        return (junk for _ in iter(lambda: time.monotonic() < end, False))
+
+    with serving() as upstream:
+        upstream.replies, end = flood, time.monotonic() + 3.5
+        receive = send(BOB, "flood.example")
+        while time.monotonic() < end - 1:
+            reply = send(ANN, WWW)()
+            assert reply.lines == ["NOERROR", ANNS_WWW] and reply.seconds < 1, reply
+        assert receive().lines == ["SERVFAIL"]
+
+
+def check_full_server():
+    """With every place taken and only 1,024 descriptors, the layers still answer and reload."""
+    with serving(preexec_fn=lambda: resource.setrlimit(resource.RLIMIT_NOFILE, (1024, 1024))):
+        write_config(["new.client.com A 127.0.0.1"])
+        deadline = time.monotonic() + 60
+        while True:
+            for n in range(12):
+                with socket.socket(socket.AF_INET, socket.SOCK_DGRAM) as client:
+                    client.bind((f"127.0.1.{n + 1}", 0))
+                    for _ in range(100):
+                        client.sendto(message_of(7, 0x100, "a.slow.test", "A"), ("127.0.0.1", PORT))
+                reply = send(ANN, WWW)()
+                assert reply.lines == ["NOERROR", ANNS_WWW] and reply.seconds < 1, reply
+            if ask(ANN, "new.client.com") == ["NOERROR", "new.client.com A 127.0.0.1"]:
+                return
+            assert time.monotonic() < deadline, "the reload never ended"
+            time.sleep(0.1)
+
+
+check_own_names()
+check_aliases()
+check_extra_records()
+check_explanations()
+check_bad_replies()
+check_slow_upstream()
+check_mistake()
+check_largest_reply()
+check_junk_flood()
+check_full_server()
