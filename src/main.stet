@@ -6,6 +6,7 @@ import cli
 import error
 import io
 import net
+import semaphore { Semaphore }
 import serving
 import settings
 import tasks
@@ -14,7 +15,7 @@ import ./directory { Directory }
 import ./load { load, watched_files }
 import ./registry { database }
 import ./reply { max_datagram_size }
-import ./resolver
+import ./resolver { Reading }
 import ./respond { respond }
 import ./waiting { Waiting, WaitingRoom, max_waiting }
 
@@ -130,7 +131,9 @@ fn reload_on_changes(folders: Folders) {
 }
 
 fn serve(address: net.Address, upstream: settings.Peer?, folders: Folders) {
-  with Live = Loaded { directory: load(folders.config) }, Waiting = WaitingRoom.new() {
+  with Live = Loaded { directory: load(folders.config) },
+      Waiting = WaitingRoom.new(),
+      Reading = Semaphore.new(1) {
     log_mistakes()
     publish_listing(folders.data)
     _serving = serving.begin()

@@ -1,6 +1,7 @@
 // Asks the upstream resolver, over UDP, for the names that a caller's layers leave to it.
 import addr { Addr }
 import net
+import semaphore { Semaphore }
 import settings
 import tasks
 import ./directory { Directory }
@@ -12,6 +13,9 @@ import ./waiting { Waiting }
 
 const time_for_answer = 3s
 const resend_interval = 1s
+
+// It has one permit, for reading one of upstream's datagrams.
+pub shared port Reading = Semaphore
 
 // What the reply to a datagram needs from upstream. Whatever upstream didn't give is left out.
 pub fn fetch(
@@ -40,33 +44,40 @@ fn ask(resolver: settings.Peer, question: Question) -> Reply? {
   :ok(socket) = Udp.connect(resolver.host, resolver.port) else return none
   id = u16(Random.below(1 << 16))
   query = upstream.encode(id, question)
+  var send_at = Clock.monotonic()
   while not tasks.is_canceled() {
-    _ = Udp.write(socket, query)  // If it's lost, it's sent again.
-    match tasks.limit_waits(resend_interval, () => await_reply(socket, id, question)) {
-      :answered(given) => return given
-      :failed => return none
-      :ignored => {}
+    now = Clock.monotonic()
+    if now >= send_at {
+      _ = Udp.write(socket, query)  // If it's lost, it's sent again.
+      send_at = now + resend_interval
+    }
+
+    var message = List<u8>()
+    match tasks.limit_waits(
+      send_at - now,
+      () => Udp.receive(socket, edit message, max_datagram_size),
+    ) {
+      :ok(_, _) => match read_in_turn(id, question, message) {
+        :answered(given) => return given
+        :failed => return none
+        :ignored => {}
+      }
+      // A report that upstream's port is closed can be forged, and upstream may be restarting.
+      :refused | :timed_out => {}
+      :canceled | :closed | :malformed => return none
     }
   }
 
   none
 }
 
-// Returns :ignored if the time runs out before a reply that counts.
-fn await_reply(socket: net.Socket, id: u16, question: Question) -> Outcome {
-  // A flood of junk never makes this wait, so it has to give other tasks their turn.
-  while tasks.yield_now() {
-    var message = List<u8>()
-    match Udp.receive(socket, edit message, max_datagram_size) {
-      :ok(_, _) => {
-        outcome = upstream.parse(id, question, message)
-        if outcome is not :ignored { return outcome }
-      }
-      :refused => {}  // That report can be forged, and upstream may be restarting.
-      :timed_out | :canceled => break
-      :closed | :malformed => return :failed
-    }
-  }
-
-  :ignored
+// Other queries are answered between any two of upstream's datagrams, even if every socket is being
+// flooded with ones that are slow to read.
+fn read_in_turn(id: u16, question: Question, message: [u8]) -> Outcome {
+  semaphore.with_permit(Reading, () => {
+    _ = tasks.sleep(0s)
+    upstream.parse(id, question, message)
+  }) catch _ {
+    :failed
+  }  // The time is over.
 }

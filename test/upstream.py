@@ -147,21 +147,32 @@ def check_largest_reply():
 
 
 def check_junk_flood():
-    """Each of these takes long to read, and turns out to be malformed only at its end."""
+    """Every waiting query gets datagrams that are slow to read, and malformed only at their end."""
+    odd = ".".join(["*" * 62] * 4)
+    junk = message_of(0, 0x8180, "flood", "A", [f"{odd} CNAME {odd}"] * 270)[2:] + b"!"
+    targets = {}
 
-    def flood(id, name, kind):
-        if name != "flood.example":
-            return [upstream.resolve(id, name, kind)]
-        junk = message_of(id, 0x8180, name, kind, [f"{'x.' * 126}x A 6.6.6.6"] * 230) + b"!"
-        return (junk for _ in iter(lambda: time.monotonic() < end, False))
+    def remember(id, name, kind):
+        targets[upstream.sender] = struct.pack(">H", id) + junk
+        return []
 
-    with serving() as upstream:
-        upstream.replies, end = flood, time.monotonic() + 3.5
-        receive = send(BOB, "flood.example")
-        while time.monotonic() < end - 1:
+    def flood(end):
+        while time.monotonic() < end:
+            for sender, datagram in list(targets.items()):
+                upstream.socket.sendto(datagram, sender)
+
+    with serving() as upstream, ThreadPoolExecutor(1) as pool:
+        upstream.replies, waits = remember, []
+        for n in range(900):
+            waits.append(send(f"127.0.1.{n // 100 + 1}", "flood"))
+            if n % 50 == 0:
+                ask(ANN, WWW)  # This keeps the queries from overflowing the server's socket.
+        flooding = pool.submit(flood, time.monotonic() + 2)
+        while not flooding.done():
             reply = send(ANN, WWW)()
-            assert reply.lines == ["NOERROR", ANNS_WWW] and reply.seconds < 1, reply
-        assert receive().lines == ["SERVFAIL"]
+            assert reply.lines == ["NOERROR", ANNS_WWW] and reply.seconds < 0.5, reply
+        flooding.result()
+        assert all(receive().lines == ["SERVFAIL"] for receive in waits)
 
 
 def check_full_server():
