@@ -40,6 +40,10 @@ pub fn fetch(
 
 // Returns none if upstream fails, or once the task's time is over.
 fn ask(resolver: settings.Peer, question: Question) -> Reply? {
+  claim before Udp.write(_, sent) {
+    any upstream.encode(_, asked) returned written { asked == question and written == sent }
+  }
+
   // A socket of its own hears from nobody else, and has a port that a forger has to guess too.
   :ok(socket) = Udp.connect(resolver.host, resolver.port) else return none
   id = u16(Random.below(1 << 16))

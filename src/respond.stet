@@ -69,6 +69,7 @@ pub proof fn overrides_are_private(
 
   require directory.developers.get(caller.unmapped())?.name != developer
 
+  claim sees_the_same(Directory { ..directory, personal: edited }, directory, caller, upstream)
   claim respond(Directory { ..directory, personal: edited }, caller, datagram, upstream)
     == respond(directory, caller, datagram, upstream)
 }
@@ -88,6 +89,7 @@ pub proof fn team_overrides_are_private(
 
   require directory.developers.get(caller.unmapped())?.team != team
 
+  claim sees_the_same(Directory { ..directory, teams: edited }, directory, caller, upstream)
   claim respond(Directory { ..directory, teams: edited }, caller, datagram, upstream)
     == respond(directory, caller, datagram, upstream)
 }
@@ -110,6 +112,7 @@ pub proof fn edits_are_private(
 
   spec was = Directory { ..config.parse(before), common }
   spec now = Directory { ..config.parse(after), common }
+  claim sees_the_same(now, was, caller, upstream)
   claim respond(now, caller, datagram, upstream) == respond(was, caller, datagram, upstream)
 
   if was.developers.get(caller.unmapped()) is some(listed) {
@@ -138,6 +141,7 @@ pub proof fn strangers_see_no_edits(
   require identical(now.common, was.common)
   require not was.developers.has(caller.unmapped()) and not now.developers.has(caller.unmapped())
 
+  claim sees_the_same(now, was, caller, upstream)
   claim respond(now, caller, datagram, upstream) == respond(was, caller, datagram, upstream)
 }
 
@@ -157,6 +161,16 @@ pub proof fn mistakes_withhold_every_layer(
   spec loaded = config.parse(files)
   spec swapped = Directory { ..other, mistakes: loaded.mistakes, developers: loaded.developers }
   claim respond(swapped, caller, datagram, upstream) == respond(loaded, caller, datagram, upstream)
+}
+
+// What's asked upstream for a caller, and what's kept of its replies, depends on no other layers.
+spec fn sees_the_same(
+  one: Directory,
+  other: Directory,
+  caller: Addr,
+  upstream: read Fetched?,
+) -> Bool {
+  identical(one.standing_of(caller, upstream), other.standing_of(caller, upstream))
 }
 
 spec fn has_same_lines(before: [u8], after: [u8], owner: Str) -> Bool {
@@ -194,6 +208,14 @@ fn answer_from_view(view: View, asked: Query) -> Answer {
   // An explanation fits in its reply, so it's never truncated.
   claim if explained is not none {
     wire.answer_section(12 + asked.question.size, result).size <= reply.room_for_records(asked)
+  }
+
+  // It says so if upstream hasn't answered for a name that a query for A would need.
+  claim if is_served
+      and explained is some(subject)
+      and asked.type_number is 16 | 255
+      and view.is_unanswered(subject, 1) {
+    result.records.has(:text("upstream gave no usable answer"))
   }
 
   // Every client is told the layers, whatever is in them.

@@ -27,6 +27,14 @@ pub type Outcome = answered(Reply) | failed | ignored
 type Malformed {}
 
 pub fn encode(id: u16, question: Question) -> List<u8> {
+  // It asks for recursion and offers 4,096 bytes. Its OPT record has no options, such as a subnet.
+  claim result
+    == big_endian_bytes(id, 2)
+      + [1, 0, 0, 1, 0, 0, 0, 0, 0, 1]
+      + question.name.on_the_wire()
+      + big_endian_bytes(question.type_number, 2)
+      + [0, 1, 0, 0, 41, 16, 0, 0, 0, 0, 0, 0, 0]
+
   var out = List<u8>()
   out.put_be16(id)
   out.put_be16(recursion_desired_flag)
@@ -163,7 +171,7 @@ fn read_labels(message: [u8], edit input: Cursor) -> List<[u8]> {
     pointer = read_until_pointer(edit there, edit labels)
   }
 
-  if labels.sum(label => 1 + label.size) >= max_wire_name_size { fail Malformed {} }
+  if labels.sum(label => i128(1 + label.size)) >= max_wire_name_size { fail Malformed {} }
   labels
 }
 

@@ -139,12 +139,28 @@ pub fn View.awaits(self, name: Name) -> Bool {
   @findings(name) is [first, ..] and first.entry is none
 }
 
+// Whether the aliases that a query follows lead to a name that's awaited.
+pub spec fn View.is_unanswered(self, name: Name, type_number: u16) -> Bool {
+  any count in 0..=16 {
+    (count == 0 or type_number is not 5 | 255)
+      and @after_aliases(name, count) is some(reached)
+      and @is_left_to_upstream(reached)
+      and @visible_entry(reached) is none
+  }
+}
+
 // The first name that an answer needs upstream for, and that it hasn't answered for.
 pub fn View.first_awaited(self, question: Question) -> Name? {
   claim if result is some(awaited) { @awaits(awaited) }
+  claim (result is not none) == @is_unanswered(question.name, question.type_number)
 
   var current = question.name
-  for _ in 0..=max_aliases {
+  for count in 0..max_aliases + 1 {
+    invariant @after_aliases(question.name, count) == current
+    invariant count == 0 or question.type_number is not 5 | 255
+    invariant @has_aliases(question.name, count)
+
+    proof chain_ends_here(self, question.name, count)
     findings = @findings(current)
     first = try findings.first()
     entry = first.entry else return current
@@ -208,13 +224,8 @@ pub fn View.answer(self, name: Name, type_number: u16) -> Answer {
   // name that upstream hasn't answered for.
   spec is_followed = type_number != 5 and type_number != 255
   spec last = result.aliases.last() else name
-  spec most_aliases = if is_followed { 16 } else { 0 }
-  spec is_unanswered = any count in 0..=most_aliases {
-    @after_aliases(name, count) is some(reached) and @awaits(reached)
-  }
-
   claim (result.code is :server_failure)
-    == (is_unanswered or (is_followed and @after_aliases(name, 17) is not none))
+    == (@is_unanswered(name, type_number) or (is_followed and @after_aliases(name, 17) is not none))
   claim if result.code is :server_failure {
     result.aliases.is_empty() and result.records.is_empty()
   } else if is_stopped {
@@ -243,6 +254,14 @@ pub fn View.answer(self, name: Name, type_number: u16) -> Answer {
   loop {
     invariant @after_aliases(name, aliases.size) == (aliases.last() else name)
 
+    invariant @has_aliases(name, aliases.size)
+    invariant aliases.is_empty() or is_followed
+    invariant used_upstream
+      == (not aliases.is_empty()
+        and (@is_left_to_upstream(name)
+          or any target in aliases[..aliases.size - 1] { @is_left_to_upstream(target) }))
+
+    proof chain_ends_here(self, name, aliases.size)
     proof chain_stays_ended(self, name, aliases.size + 1, 17)
     current = aliases.last() else name
     findings = @findings(current)
@@ -291,6 +310,34 @@ pub spec fn View.after_aliases(self, name: Name, count: Int) -> Name? {
 pub proof fn chain_stays_ended(view: View, name: Name, count: Int, later: Int) {
   claim if count <= later and view.after_aliases(name, count) is none {
     view.after_aliases(name, later) is none
+  }
+}
+
+// Each of the first `count` names in the chain is an alias.
+spec fn View.has_aliases(self, name: Name, count: Int) -> Bool {
+  every earlier in 0..count {
+    @after_aliases(name, earlier) is some(reached) and @visible_entry(reached) is some(:alias(_))
+  }
+}
+
+proof fn chain_ends_here(view: View, name: Name, count: Size) {
+  claim if view.after_aliases(name, count + 1) is none {
+    every later in count + 1..=17 { view.after_aliases(name, later) is none }
+  }
+
+  prove every later in count + 1..=17 {
+    view.after_aliases(name, count + 1) is not none or view.after_aliases(name, later) is none
+  } by {
+    chain_stays_ended(view, name, count + 1, later)
+  }
+}
+
+// Whatever upstream says, a name that another layer mentions, or that's in a zone, is as it would
+// be without upstream.
+pub proof fn upstream_is_lowest(view: View, name: Name) {
+  spec alone = View { ..view, upstream: none }
+  claim if alone.visible_entry(name) is not none or view.common.zones.covers(name) {
+    not view.is_left_to_upstream(name) and view.visible_entry(name) == alone.visible_entry(name)
   }
 }
 
