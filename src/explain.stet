@@ -47,6 +47,7 @@ pub fn records(view: View, name: Name, room: Size) -> List<Record> {
     result == [:text(brief), :text(left_out(lines(view, name).size - 1))]
   }
 
+  claim if name.size() <= 253 and room >= 1700 { result.get(1) == :text(summary) }
   claim result.sum(record => wire.record_size(record)) <= room
 
   all = lines(view, name)

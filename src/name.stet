@@ -47,16 +47,12 @@ pub fn from_labels(labels: [[u8]]) -> Name {
     spec start = text
     for at, byte in label {
       invariant text.starts_with(start) and text.size <= start.size + escape_size * at
-      invariant not text.bytes[start.size..].has('.')
 
       lower = byte.lower_ascii()
       if is_name_byte(lower) { text.push(lower) } else { text.add("\\{byte.zero_pad(3)}") }
     }
 
     proof parts_join(before, '.', text.bytes[start.size..])
-    prove if index > 0 {
-      text.bytes == before.bytes + ['.'] + text.bytes[start.size..]
-    }
   }
 
   Name { text }

@@ -68,6 +68,9 @@ fn read_query(header: Header, edit input: Cursor) -> Query {
   class = input.be16()
   question = copy from_question[..from_question.size - input.remaining()]
 
+  prove question.be16(question.size - 4) == type_number
+  prove question.be16(question.size - 2) == class
+
   edns = read_edns(edit input, record_count)
   if not input.is_at_end() { fail Malformed {} }
   Query { header, question, name, type_number, class, edns }

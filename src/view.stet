@@ -324,12 +324,6 @@ proof fn chain_ends_here(view: View, name: Name, count: Size) {
   claim if view.after_aliases(name, count + 1) is none {
     every later in count + 1..=17 { view.after_aliases(name, later) is none }
   }
-
-  prove every later in count + 1..=17 {
-    view.after_aliases(name, count + 1) is not none or view.after_aliases(name, later) is none
-  } by {
-    chain_stays_ended(view, name, count + 1, later)
-  }
 }
 
 // Whatever upstream says, a name that another layer mentions, or that's in a zone, is as it would
