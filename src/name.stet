@@ -147,6 +147,7 @@ spec fn unescaped(label: [u8]) -> [u8] {
 fn unescape(label: [u8]) -> List<u8> {
   claim result == unescaped(label)
 
+  if not label.has('\\') { return copy label }  // This is nearly every label.
   var out = List<u8>(), rest = label
   while not rest.is_empty() {
     escaped = escaped_byte(rest.first_items(escape_size))
