@@ -35,23 +35,62 @@ The server lists the preview names in the data folder:
 
 Have each laptop send its queries for your domains straight to this server, since a resolver in between hides the caller's address. Addresses can be forged, so run it on a network that you trust, and keep secrets out of the records.
 
+## Working on a client's site
+Ann wants www.client.com to reach her laptop, and the rest of client.com to work as usual.
+
+1. Start the server with a recursive resolver as its upstream:
+
+       tmp/main --listen 127.0.0.1:5300 --config example --data data --upstream 192.0.2.53:53
+
+2. Ann adds this under `[ann]` in people.txt. Don't add `$zone client.com`, which would make the client's other names not exist.
+
+       www.client.com  A  127.0.0.1
+
+3. Each laptop sends its queries for client.com to this server. On macOS, that's a file /etc/resolver/client.com with the lines `nameserver 127.0.0.1` and `port 5300`, or wherever the server listens.
+
+4. Ann gets her own page with the client's real images, and Bob gets the real page:
+
+       $ dig +short -p 5300 @127.0.0.1 -b 127.0.0.2 www.client.com
+       127.0.0.1
+       $ dig +short -p 5300 @127.0.0.1 -b 127.0.0.2 img.client.com
+       192.0.2.2
+       $ dig +short -p 5300 @127.0.0.1 -b 127.0.0.3 www.client.com
+       192.0.2.1
+
+5. The client's own aliases lead to her override too:
+
+       $ dig +short -p 5300 @127.0.0.1 -b 127.0.0.2 TXT _why.m.client.com
+       "you are ann, in team web"
+       "m.client.com comes from upstream, and hides nothing"
+       "www.client.com comes from personal ann, and hides upstream"
+       "used upstream: m.client.com CNAME www.client.com"
+       "used personal ann: www.client.com A 127.0.0.1"
+
+6. When she's done, she removes the line, and gets the real site again within seconds.
+
+**Anyone who can reach the server can use its upstream,** whether or not their address is listed. So never expose it to the internet, where it would be an open resolver.
+
+Upstream is asked for each name outside the zones that none of the caller's other layers mentions, including one that an alias leads to. It isn't told who asked, and nothing is cached. An unanswered query is sent again each second. The caller gets SERVFAIL if upstream gives an error or a truncated reply, or if the answer isn't complete after 3 seconds, and an explanation then says `upstream gave no usable answer`.
+
+At most 100 queries from one address wait on upstream together, and **at most 900 in all**. Further ones that need it get SERVFAIL at once, so nine busy addresses can keep upstream from everyone else. Each waiting query has a socket, so allow the server at least 1,024 open files.
+
 ## The configuration folder
 
 | File | Its lines |
 |-|-|
-| shared.txt | Records. `$zone NAME` makes unknown names under NAME not exist, where others are refused. `$preview ZONE TYPE VALUE` gives that record to every preview name, and puts them under ZONE. |
+| shared.txt | Records. `$zone NAME` makes unknown names under NAME not exist, where others are refused or asked upstream. `$preview ZONE TYPE VALUE` gives that record to every preview name, and puts them under ZONE. |
 | teams.txt | `[team]`, and then that team's records. |
 | people.txt | `[developer]`, and then their records, an `$address IP` for each of their addresses, and at most one `$team NAME`. |
 | branches.txt | One branch on each line, as from `git for-each-ref --format='%(refname:lstrip=2)' refs/heads`. |
 
 A record is `NAME TYPE VALUE`, where TYPE is A, AAAA, CNAME or TXT, or else `NAME HIDE`, which removes the name. Except in branches.txt, a line that begins with `#` is a comment.
 
-The layers are personal, team, shared and preview. The first that mentions a name supplies all of its records, so overriding just the A record also hides staging's AAAA.
+The layers are personal, team, shared and preview, and then upstream, if there is one, for names outside the zones. The first that mentions a name supplies all of its records, so overriding just the A record also hides staging's AAAA.
 
 Edits take effect within a few seconds, or on SIGHUP. Replace a file by renaming a new one over it, and to empty one, leave a blank line in it. A symbolic link that leads out of the folder is refused.
 
 ### Mistakes
-A mistake under a developer's heading is theirs alone. That covers a line that can't be read or isn't UTF-8, records that conflict or pass a limit, a second `$team`, and a team that teams.txt doesn't have. Everything else loads, and the section's first mistake is logged with its file and line. An address that can't be read belongs to nobody. Until the section is mended, its other addresses get SERVFAIL for every name, and can ask why:
+A mistake under a developer's heading is theirs alone. That covers a line that can't be read or isn't UTF-8, records that conflict or pass a limit, a second `$team`, and a team that teams.txt doesn't have. Everything else loads, and the section's first mistake is logged with its file and line. An address that can't be read belongs to nobody. Until the section is mended, its other addresses get SERVFAIL for every name, even upstream's, and can ask why:
 
     $ dig +short -p 5300 @127.0.0.1 -b 127.0.0.2 TXT _why.www.acme.test
     "you are ann, and your section has a mistake"
@@ -80,12 +119,12 @@ So begin each section with its `$team` or a record, and put its addresses after 
 ## What's proved, and where each proof stops
 The numbers are those of the rules in [NOTES.md](NOTES.md). `stet prove --list-claims` prints the claims.
 
-**Overrides are private (1).**
-- If an accepted edit of people.txt and teams.txt leaves alone the lines under a developer's heading and under their team's, no byte of any reply to that developer changes, whichever sections have mistakes. Nor does it for an address that's listed neither before nor after.
+**Overrides are private (1, 12).**
+- If an accepted edit of people.txt and teams.txt leaves alone the lines under a developer's heading and under their team's, no byte of any reply to that developer changes, whichever sections have mistakes. Nor does it for an address that's listed neither before nor after. With an upstream, their view stays the same, and so does each reply that's made from the same fetched records.
 - Each record in a section without a mistake is in that owner's layer, which has no other name. A caller's view has the layers of the developer whose `$address` line lists them and of that developer's `$team`, and any other caller's has no overrides.
-- A reply is sent only to the address that it was worked out for.
+- A reply is sent only to the address that it was worked out for. It's made from one version of the files, and from what was fetched for that very datagram and address.
 
-An edit that's refused isn't private: it holds back everyone's edits, and keeps the server from starting. Reading one line's words, name, address or record is only tested, and so is getting the files from the disk into the running server. So are that valid lines aren't taken for mistakes, and that a name has no records beyond those of its lines.
+An edit that's refused isn't private: it holds back everyone's edits, and keeps the server from starting. Reading one line's words, name, address or record is only tested, and so is getting the files from the disk into the running server. So are that other people's lines don't change what's fetched, that valid lines aren't taken for mistakes, and that a name has no records beyond those of its lines.
 
 **A developer's mistake is theirs alone (8, 9).**
 - If shared.txt and teams.txt are accepted, people.txt is refused exactly when it has a bad or repeated heading, a line before the first, a section whose `$address` lines are apart, or an address in two sections.
@@ -96,11 +135,20 @@ Telling whether one line is a good heading, a comment or an `$address` line is o
 
 **An override hides the lower layers (2).** This is about callers whose section has no mistake.
 - Every alias and record in an answer comes from the highest layer of the caller's view that mentions its name.
-- Aliases are followed to their end, and SERVFAIL is given exactly when there are more than 16, as in a loop. A query for CNAME or for all types stops at the first.
-- If the last name has records, the answer has all those of the type that was asked for, and if it's hidden, it doesn't exist. A name in a zone that no layer has doesn't exist either, unless it's a zone's top or has a zone or a name with records under it. Outside the zones it's refused, unless an alias led to it.
+- Aliases are followed to their end, and SERVFAIL is given exactly when there are more than 16, as in a loop, or they reach a name that's left to upstream and has no answer from it. A query for CNAME or for all types stops at the first.
+- If the last name has records, the answer has all those of the type that was asked for, and if it's hidden, it doesn't exist. A name in a zone that no layer has doesn't exist either, unless it's a zone's top or has a zone or a name with records under it. Outside the zones it's refused, unless it's left to upstream or an alias led to it.
 - The reply is that answer, with the query's id and question. Its answer section has exactly the bytes that RFC 1035 gives those records, or else they don't fit and it's marked as truncated. It's never larger than 512 bytes, or the EDNS size that was read from its query.
 
-That the zones and the previews' records are those of the `$zone` and `$preview` lines is only tested. That a well-formed query is accepted, and the reading of its name and its EDNS record, are only tested. So are the records in a truncated reply, the OPT record, the other flags, and the codes for malformed or unsupported queries.
+That the zones and the previews' records are those of the `$zone` and `$preview` lines is only tested. That a well-formed query is accepted, and the reading of its name and its EDNS record, are only tested. So are the records in a truncated reply, the OPT record, the flags that aren't named here, and the codes for malformed or unsupported queries.
+
+**Upstream is the lowest layer (10, 11).**
+- Upstream is never asked for a name that the caller's other layers mention, that's in a zone or whose first label is `_why`, or for a developer with a mistake. Whatever it has said, such a name's records and aliases never come from it.
+- A query to it has only an id, the question, the request for recursion and EDNS for 4,096 bytes.
+- Reading one of its datagrams always ends and never panics. One is ignored unless it's a response with the query's id, and isn't an answer if it's marked as truncated, or its header's code isn't NOERROR or NXDOMAIN.
+- A reply to a well-formed query offers recursion exactly when there's an upstream. An answer that used upstream isn't authoritative.
+- There are at most 100 places to wait for each address and 900 in all, and a place is only refused at one of those limits.
+
+That good replies are accepted, that their records and compressed names are read correctly, and that the rest of one is dropped where its aliases leave upstream, are only tested. So are ignoring the wrong source or question, the id's choice, the resending, the 3 seconds, that each waiting query holds a place and gives it back, that an explanation that used upstream isn't authoritative, and that other answers don't wait. A test fills every place on real sockets, and floods each with junk.
 
 **Preview names are distinct, stable and legal (3 to 5).**
 - Naming a list of branches gives each a label. No change to the store alters or frees a label, or gives two branches the same one. The store also checks that before it saves a change.
@@ -111,14 +159,15 @@ That the zones and the previews' records are those of the `$zone` and `$preview`
 That saved labels survive crashes, power cuts and a full disk is only tested, and the proofs take the store's word that rows read back unchanged. Each load checks, as it runs, that no listed branch's label is missing or shared with another listed one. Reading branches.txt, refusing it if there's no `$preview` line, the text of previews.txt and that it gets written are only tested.
 
 **An explanation tells the truth (6).** This too is about callers whose section has no mistake.
-- It's made from a list that has every layer of the caller's view that mentions the name, once each, from the highest down, under its right owner or branch. The first is the one that answers come from.
+- It's made from a list that has every layer of the caller's view that mentions the name, once each, from the highest down, under its right owner or branch. If there's an upstream, it's last in the list for the names outside the zones, except those whose first label is `_why`, and has no records there if it's hidden. The first is the one that answers come from.
 - It has a summary for the name and for each one that up to 16 aliases lead to, and a line for each of those layers' records, where only the first layer's are marked as used.
+- It says so if upstream hasn't answered for a name that a query for A would need, however small the reply.
 - It's never truncated, and it counts any lines that it leaves out. Every client gets a summary of the name that it asked about, in full or in brief. One that can receive 2,048 bytes gets it in full, if that's a legal name.
 
 Putting a layer, a record or a summary into words is only tested, including which layer the summary calls the source. So is telling `_why.NAME` from other names.
 
 **Bad input doesn't stop the server (7).**
-- Working out the reply to a datagram always ends and never panics, whatever is loaded. There is a reply unless the datagram is shorter than a header, or is itself a response.
+- Working out the reply to a datagram always ends and never panics, whatever is loaded or has been fetched. There is a reply unless the datagram is shorter than a header, or is itself a response.
 - Parsing the four files always ends and never panics, whatever is in them.
 
 The socket's loop, which drops a datagram of over 4,096 bytes, is only tested. So is the rest of a reload: that choosing and saving labels doesn't panic, that callers are answered while the files are parsed, that parsing keeps to the memory limit, and that the last good files stay in use. No proof limits time or memory, but a test runs the server on real sockets with 200 developers, 100,000 records and 100,000 branches.

@@ -82,6 +82,6 @@ fn read_in_turn(id: u16, question: Question, message: [u8]) -> Outcome {
     _ = tasks.sleep(0s)
     upstream.parse(id, question, message)
   }) catch _ {
-    :failed
-  }  // The time is over.
+    :failed  // The time is over.
+  }
 }
