@@ -1,7 +1,7 @@
 # Notes
 
 ## Open questions
-None.
+- May callers share what's remembered? The ticket says that a name that's asked for again is answered from memory, whoever asks, and rules 1, 8 and 12 say that my overrides change nothing for anyone else. I kept the rules by remembering only upstream's own replies, and never anyone's finished answer. But my overrides do decide which of my queries reach upstream, and so whether a colleague's next answer is a remembered or a new one. If even that's too much, each developer needs a memory of their own.
 
 ## Rules that must always hold
 1. My override never changes what another developer sees.
@@ -16,6 +16,8 @@ None.
 10. A name that my other layers mention, or that's in a zone, is never asked upstream for me, and I never get upstream's records for it, however the aliases lead there.
 11. Whatever upstream sends or fails to send, the server keeps running, and answers that don't need upstream don't wait for it.
 12. My overrides never change what another developer gets from upstream.
+13. I never get something that upstream said once its time is over.
+14. However many names are asked for, what's remembered stays within its limit.
 
 ## Other rules that a user would notice
 - All developers share one people.txt. An `$address` line that can't be read still has to stand with its section's others.
@@ -46,3 +48,8 @@ None.
 - If upstream's aliases end at a name that's left to it, its NXDOMAIN or empty answer stands, even if I have names under that one. An explanation says that the name comes from upstream, and lists no records.
 - Upstream's reply is malformed if any of its sections is cut short, bytes follow them, a name points forward, or an address or one of those six types has the wrong size. A reply that's marked as truncated gives SERVFAIL whatever follows its question.
 - A closed port at upstream counts as no reply, so the query is sent again until its 3 seconds are over.
+- Remembered replies go through my layers as they are now, so an edit or a mistake takes effect as soon as it's loaded. A reload forgets nothing.
+- Only the TTLs of what my own answer takes from upstream count. So those past a name that I override don't, nor those past the first alias in a query for CNAME or for all types, nor a SOA record's beside NXDOMAIN or an empty answer. A TTL of 2^31 or more is a long one (RFC 8767).
+- A reply is remembered for the name that the caller asked about. Asking for an alias doesn't remember an answer for its target.
+- An answer comes wholly from memory, or wholly from upstream. If it needs several of upstream's replies and one's time is over, all are asked for again. The query that fetched a reply uses it whatever its TTL, even if it then waits for another.
+- Queries that arrive while the same question waits on upstream each ask it too. The latest reply replaces the one before.
