@@ -21,10 +21,10 @@ pub fn spelled(name: Str) -> List<u8> {
   name.split('.').list().flat_map(label => [u8(label.size)] + label.bytes) + [0]
 }
 
-// A record as a resolver writes it, with a TTL of 300 seconds.
-pub fn record(owner: [u8], type_number: u16, contents: [u8]) -> List<u8> {
+// A record as a resolver writes it.
+pub fn record(owner: [u8], type_number: u16, contents: [u8], ttl: u32 = 300) -> List<u8> {
   size = u16(contents.size)
-  concat([owner, type_number.be_bytes(), [0, 1, 0, 0, 1, 44], size.be_bytes(), contents])
+  concat([owner, type_number.be_bytes(), [0, 1], ttl.be_bytes(), size.be_bytes(), contents])
 }
 
 // A resolver's NOERROR reply to a query. `others` go in its additional section.

@@ -13,6 +13,8 @@ pub data Question { name: Name, type_number: u16 }
 pub data Reply {
   aliases: Map<Name, Name> = Map(),
   records: Map<Name, List<Record>> = Map(),
+  alias_ttls: Map<Name, Duration> = Map(),
+  record_ttls: Map<Name, Duration> = Map(),  // the smallest among each name's records
   is_no_such_name: Bool = false,
 }
 
@@ -20,6 +22,12 @@ pub data Reply {
 pub fn Reply.entry_for(self, owner: Name) -> Entry {
   if @aliases.get(owner) is some(target) { return :alias(target) }
   if @is_no_such_name { :hidden } else { :records(@records.get(owner) else []) }
+}
+
+// The smallest TTL in a name's entry, or none if that has no alias and no records.
+pub fn Reply.ttl_for(self, owner: Name) -> Duration? {
+  if @aliases.has(owner) { return @alias_ttls.get(owner) }
+  if @is_no_such_name { none } else { @record_ttls.get(owner) }
 }
 
 pub type Outcome = answered(Reply) | failed | ignored
@@ -82,12 +90,16 @@ fn read_reply(id: u16, question: Question, message: [u8]) -> Outcome {
   var given = Reply { is_no_such_name: code == Code.no_such_name.number }
   var is_error = code != Code.no_error.number and not given.is_no_such_name
   for index in 0..record_count {
-    ResourceRecord { owner, contents } = read_record(message, edit input)
+    ResourceRecord { owner, ttl, contents } = read_record(message, edit input)
     is_answer = index < answer_count
     match contents {
-      :alias(target) if is_answer => _ = given.aliases.get_or_insert(owner, target)
+      :alias(target) if is_answer and not given.aliases.has(owner) => {
+        given.aliases[owner] = target
+        given.alias_ttls[owner] = ttl
+      }
       :record(record) if is_answer and reply.is_asked(record, question.type_number) => {
         given.records.get_or_insert(owner, []).push(record)
+        given.record_ttls[owner] = min(ttl, given.record_ttls.get(owner) else ttl)
       }
       :extended_code(high_bits) if high_bits != 0 => is_error = true
       else => {}
@@ -98,7 +110,7 @@ fn read_reply(id: u16, question: Question, message: [u8]) -> Outcome {
   if is_error { :failed } else { :answered(given) }
 }
 
-data ResourceRecord { owner: Name, contents: Contents }
+data ResourceRecord { owner: Name, ttl: Duration, contents: Contents }
 
 type Contents = alias(Name) | record(Record) | extended_code(u8) | other_class
 
@@ -106,12 +118,12 @@ fn read_record(message: [u8], edit input: Cursor) -> ResourceRecord {
   owner = read_name(message, edit input)
   type_number = input.be16()
   class = input.be16()
-  ttl = input.bytes(4)
+  ttl = input.be32()
   size = Int(input.be16())
   end = input.position() + size
   contents: Contents = if type_number == Type.opt.number or class != internet_class {
     _ = input.bytes(size)
-    if type_number == Type.opt.number { :extended_code(ttl[0]) } else { :other_class }
+    if type_number == Type.opt.number { :extended_code(u8(ttl >> 24)) } else { :other_class }
   } else if type_number == Type.cname.number {
     :alias(read_name(message, edit input))
   } else {
@@ -119,7 +131,7 @@ fn read_record(message: [u8], edit input: Cursor) -> ResourceRecord {
   }
 
   if input.position() != end { fail Malformed {} }
-  ResourceRecord { owner, contents }
+  ResourceRecord { owner, ttl: Duration.from_seconds(ttl), contents }
 }
 
 // A record's data that has names, and this many bytes before and after them.

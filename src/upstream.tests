@@ -19,6 +19,11 @@ fn entry_in(message: [u8], type_number: u16 = a) -> Entry {
   given.entry_for(named("www.client.com"))
 }
 
+fn ttl_in(message: [u8]) -> Duration? {
+  :answered(given) = outcome_of(message) else panic("that wasn't an answer")
+  given.ttl_for(named("www.client.com"))
+}
+
 fn one_address() -> List<u8> { answering(a, [record(www, a, [0, 0, 0, 1])]) }
 
 fn with_byte(take message: List<u8>, at: Int, byte: u8) -> List<u8> {
@@ -50,6 +55,20 @@ test "an alias outranks its name's other records, and NXDOMAIN" {
   message = answering(a, [record(www, a, [0, 0, 0, 1]), record(www, cname, mail)])
   expect entry_in(with_byte(message, 3, each(0, 3))) == :alias(named("mail.client.com"))
   expect entry_in(with_byte(one_address(), 3, 3)) == :hidden
+}
+
+test "a name's TTL is the smallest among the records that it gets" {
+  (first, second) = each((u32(7), u32(9)), (9, 7), (7, 0xFFFF_FFFF))
+  taken = [record(www, a, "addr", first), record(www, a, "more", second)]
+  dropped = [record(mail, a, "addr", 1), record(www, txt, [1, 'x'], 1)]
+  expect ttl_in(answering(a, dropped[..] + taken, [record(www, a, "addr", 1)])) == 7s
+}
+
+test "an alias has its own TTL, and NXDOMAIN or an empty answer has none" {
+  answers = [record(www, a, "addr", 1), record(www, cname, mail, 8), record(www, cname, www, 2)]
+  expect ttl_in(with_byte(answering(a, answers), 3, each(0, 3))) == 8s
+  expect ttl_in(with_byte(one_address(), 3, 3)) is none
+  expect ttl_in(answering(a, [], [record(www, a, "addr")])) is none
 }
 
 test "names inside NS, PTR, MX and SRV records are written out" {
