@@ -176,19 +176,28 @@ pub fn View.first_awaited(self, question: Question) -> Name? {
 pub fn View.fetch(self, question: Question, ask: fn(Question) -> Reply?) -> Fetched {
   var fetched = Fetched()
   while View { ..self, upstream: fetched }.first_awaited(question) is some(awaited) {
-    given = ask(Question { ..question, name: awaited }) else break
-
-    // The rest of the reply is dropped once its aliases lead to a name that isn't left to upstream.
-    var current = awaited
-    while View { ..self, upstream: fetched }.awaits(current) {
-      entry = given.entry_for(current)
-      fetched[current] = entry
-      :alias(target) = entry else break
-      current = target
-    }
+    next = Question { ..question, name: awaited }
+    given = ask(next) else break
+    taken = View { ..self, upstream: fetched }.taken_from(given, next)
+    for name, entry in take taken { fetched[name] = entry }
   }
 
   fetched
+}
+
+// What an answer takes from upstream's reply to a question. The rest of the reply is dropped once
+// its aliases lead to a name that isn't left to upstream.
+pub fn View.taken_from(self, given: Reply, question: Question) -> Fetched {
+  var taken = Fetched(), current = question.name
+  while @awaits(current) and not taken.has(current) {
+    entry = given.entry_for(current)
+    taken[current] = entry
+    :alias(target) = entry else break
+    if stops_at_alias(question.type_number) { break }
+    current = target
+  }
+
+  taken
 }
 
 fn stops_at_alias(type_number: u16) -> Bool {
