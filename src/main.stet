@@ -13,6 +13,7 @@ import tasks
 import server/saved_state
 import ./directory { Directory }
 import ./load { load, watched_files }
+import ./memory { Memory, Remembered }
 import ./registry { database }
 import ./reply { max_datagram_size }
 import ./resolver { Reading }
@@ -132,6 +133,7 @@ fn reload_on_changes(folders: Folders) {
 
 fn serve(address: net.Address, upstream: settings.Peer?, folders: Folders) {
   with Live = Loaded { directory: load(folders.config) },
+      Remembered = Memory.new(),
       Waiting = WaitingRoom.new(),
       Reading = Semaphore.new(1) {
     log_mistakes()

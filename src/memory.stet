@@ -10,6 +10,8 @@ const max_age = 30s
 const max_replies = 10_000
 const max_bytes = 8 << 20
 
+pub shared port Remembered = Memory { recall, remember }
+
 // One of upstream's replies, and when it came.
 pub data Heard { reply: Reply, at: MonotonicTime }
 

@@ -5,9 +5,10 @@ import semaphore { Semaphore }
 import settings
 import tasks
 import ./directory { Directory }
+import ./memory { Heard, Remembered }
 import ./reply { max_datagram_size }
 import ./respond { question_in }
-import ./upstream { Outcome, Question, Reply }
+import ./upstream { Outcome, Question }
 import ./view { Fetched }
 import ./waiting { Waiting }
 
@@ -34,12 +35,17 @@ pub fn fetch(
   :served(view) = directory.standing_of(caller, nothing) else return Fetched()
   question = question_in(datagram) else return Fetched()
   if view.first_awaited(question) is none { return Fetched() }
+  if Remembered.recall(view, question, Clock.monotonic()) is some(recalled) { return recalled }
   _place = Waiting.enter(caller) else return Fetched()
-  tasks.limit_waits(time_for_answer, () => view.fetch(question, next => ask(resolver, next)))
+  tasks.limit_waits(time_for_answer, () => view.fetch(question, next => {
+    heard = try ask(resolver, next)
+    Remembered.remember(question.name, next, heard)
+    heard.reply
+  }))
 }
 
 // Returns none if upstream fails, or once the task's time is over.
-fn ask(resolver: settings.Peer, question: Question) -> Reply? {
+fn ask(resolver: settings.Peer, question: Question) -> Heard? {
   claim before Udp.write(_, sent) {
     any upstream.encode(_, asked) returned written { asked == question and written == sent }
   }
@@ -61,10 +67,13 @@ fn ask(resolver: settings.Peer, question: Question) -> Reply? {
       send_at - now,
       () => Udp.receive(socket, edit message, max_datagram_size),
     ) {
-      :ok(_, _) => match read_in_turn(id, question, message) {
-        :answered(given) => return given
-        :failed => return none
-        :ignored => {}
+      :ok(_, _) => {
+        at = Clock.monotonic()  // A reply ages while it waits for its turn to be read.
+        match read_in_turn(id, question, message) {
+          :answered(given) => return Heard { reply: given, at }
+          :failed => return none
+          :ignored => {}
+        }
       }
       // A report that upstream's port is closed can be forged, and upstream may be restarting.
       :refused | :timed_out => {}

@@ -71,6 +71,7 @@ test "upstream is asked with EDNS and a new id, and its answer is passed on" {
       expect query[2..] == with_edns(query_for("img.client.com", a), 4096)[2..]
       reply_from_upstream(resolve(known, query))
       expect summary(heard("client")) == "NOERROR, IMG.client.com A 192.0.2.2"
+      wait(30s)  // The answer is forgotten.
     }
 
     expect ids.size > 2
@@ -200,5 +201,92 @@ test "of 150 queries at once, 100 wait, and no answer that's in a layer does" {
       expect waits[150] == ("NOERROR, www.client.com A 10.0.0.1", 2)
       expect waits[151].0.ends_with("upstream gave no usable answer") and waits[151].1 == 2
     }
+  })
+}
+
+// Upstream has to be asked, and replies from these records.
+fn forwarded(name: Str, records: Str) -> Text {
+  begin(name)
+  reply_from_upstream(resolve(records, heard("upstream")))
+  summary(heard("client"))
+}
+
+// The reply has to come at once, without upstream being asked.
+fn recalled(name: Str) -> Text {
+  udp_connect_to("client", 8090)
+  reply = write_bytes("client", query_for(name, a), 10ms).bytes()
+  expect heard("upstream", 10ms).is_empty()
+  summary(reply)
+}
+
+const moved = "img.client.com A 192.0.2.8"
+
+test "an answer is remembered for 30 seconds from when upstream gave it" {
+  with_server(() => {
+    begin("img.client.com")
+    query = heard("upstream")
+    wait(900ms)
+    reply_from_upstream(resolve(known, query))
+    expect summary(heard("client")) == image
+    for _ in 0..2 {
+      wait(14900ms)
+      expect recalled("img.client.com") == image
+    }
+
+    wait(200ms)
+    expect forwarded("img.client.com", moved) == "NOERROR, {moved}"
+    expect recalled("img.client.com") == "NOERROR, {moved}"
+  })
+}
+
+test "silence or a truncated reply isn't remembered, and brings back no old answer" {
+  with_server(() => {
+    expect forwarded("img.client.com", "img.client.com A 192.0.2.2 ttl=1") == image
+    wait(1s)
+    begin("img.client.com")
+    query = heard("upstream")
+    if each(true, false) {
+      reply_from_upstream(with_byte(resolve(known, query), 2, 0x83))
+    }
+
+    expect summary(heard("client", 4s)) == "SERVFAIL"
+    while not heard("upstream").is_empty() {}
+    expect forwarded("img.client.com", moved) == "NOERROR, {moved}"
+  })
+}
+
+test "no remembered alias grows old while the rest of its answer is fetched" {
+  with_server(() => {
+    records = "back.client.com CNAME stage.acme.test ttl=2\nsite.host.example A 192.0.2.4 ttl=1"
+    begin("back.client.com")
+    second = write_bytes("upstream", resolve(records, heard("upstream")), 200ms).bytes()
+    reply_from_upstream(resolve(records, second))
+    expect summary(heard("client")).ends_with("site.host.example A 192.0.2.4")
+    wait(1500ms)
+    expect forwarded("back.client.com", "") == "NXDOMAIN"
+  })
+}
+
+test "a reload applies to remembered replies, and forgets none" {
+  with_server(() => {
+    wait(5s)
+    expect forwarded("m.client.com", "{known}\nwww.client.com A 192.0.2.1").ends_with("A 10.0.0.1")
+    reload_config([("config/shared.txt", "\n")])
+    wait(1500ms)
+    expect recalled("m.client.com").ends_with("www.client.com A 192.0.2.1")
+  })
+}
+
+test "queries that wait together each get a reply, and the latest is remembered" {
+  with_server(() => {
+    udp_connect_to("other", 8090)
+    _ = write_bytes("other", query_for("img.client.com", a), 0s)
+    first = heard("upstream")
+    wait(500ms)
+    expect forwarded("img.client.com", known) == image
+    expect heard("upstream", 1s) == first
+    reply_from_upstream(resolve(moved, first))
+    expect summary(heard("other")) == "NOERROR, {moved}"
+    expect recalled("img.client.com") == "NOERROR, {moved}"
   })
 }

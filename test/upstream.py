@@ -103,8 +103,10 @@ def check_bad_replies():
     with serving() as upstream:
         upstream.replies = lambda *question: [upstream.resolve(*question)] * (len(upstream.asked) - 1)
         assert ask(BOB, IMG) == ["NOERROR", REAL_IMG] and upstream.asked == [IMG, IMG]
+    with serving() as upstream:
         upstream.replies = after_junk
         assert ask(BOB, IMG) == ["NOERROR", REAL_IMG]
+    with serving() as upstream:
         for flags in [0x8185, 0x8380]:
             upstream.replies = lambda *question: [upstream.resolve(*question, flags)]
             assert ask(BOB, IMG) == ["SERVFAIL"]
