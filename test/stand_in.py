@@ -29,13 +29,13 @@ def put_name(message, name, places):
     message += struct.pack(">H", 0xC000 + places[name]) if name else b"\0"
 
 
-def message_of(id, flags, name, kind, answers=(), others=()):
+def message_of(id, flags, name, kind, answers=(), others=(), ttls={}):
     message, places = bytearray(struct.pack(">6H", id, flags, 1, len(answers), 0, len(others))), {}
     put_name(message, name, places)
     message += struct.pack(">HH", TYPES[kind], 1)
     for owner, kind, *values in (line.split() for line in [*answers, *others]):
         put_name(message, owner, places)
-        message += struct.pack(">HHIH", TYPES[kind], 1, 300, 0)
+        message += struct.pack(">HHIH", TYPES[kind], 1, ttls.get(owner, 300), 0)
         start = len(message)
         if kind in FAMILIES:
             message += socket.inet_pton(FAMILIES[kind], values[0])
@@ -49,8 +49,8 @@ def message_of(id, flags, name, kind, answers=(), others=()):
 class Upstream:
     """`replies` gives the datagrams to send for a query. Names under slow get none."""
 
-    def __init__(self, known):
-        self.known, self.asked = known, []
+    def __init__(self, known, ttls={}):
+        self.known, self.ttls, self.asked = known, ttls, []
         self.replies = lambda id, name, kind: [self.resolve(id, name, kind)]
         self.socket = socket.socket(socket.AF_INET, socket.SOCK_DGRAM)
         self.socket.bind(("127.0.0.1", 0))
@@ -74,15 +74,16 @@ class Upstream:
         while aliases := self.lines(f"{last} CNAME "):
             answers, last = answers + aliases, aliases[0].split()[2]
         answers += [*self.lines(f"{last} {kind} "), *extra]
-        return message_of(id, flags | (0 if self.lines(f"{last} ") else 3), name, kind, answers, extra)
+        code = 0 if self.lines(f"{last} ") else 3
+        return message_of(id, flags | code, name, kind, answers, extra, self.ttls)
 
 
 Reply = namedtuple("Reply", "lines flags size seconds")
 
 
-def send(source, name, kind="A", edns=False):
+def send(source, name, kind="A", edns=False, id=7):
     """Sends a query, and returns a function that waits for its reply."""
-    query = message_of(7, 0x100, name, kind)
+    query = message_of(id, 0x100, name, kind)
     if edns:
         query = query[:11] + b"\1" + query[12:] + struct.pack(">BHHIH", 0, 41, 4096, 0, 0)
     client = socket.socket(socket.AF_INET, socket.SOCK_DGRAM)
@@ -93,7 +94,10 @@ def send(source, name, kind="A", edns=False):
 
     def receive():
         with client:
-            return read_reply(client.recv(65535), edns, time.monotonic() - began)
+            reply = client.recv(65535)
+        end = len(query) - 11 * edns
+        assert reply[:2] == query[:2] and reply[12:end] == query[12:end]
+        return read_reply(reply, edns, time.monotonic() - began)
 
     return receive
 
