@@ -25,9 +25,16 @@ pub type Memory { replies: Lru<Key, Heard> }
 pub fn Memory.new() -> Memory { Memory { replies: Lru.new(max_replies, max_bytes) } }
 
 // Upstream was sent `forwarded`, to answer a caller's question about `asked`.
-pub fn Memory.remember(edit self, asked: Name, forwarded: Question, take heard: Heard) {
+pub fn Memory.remember(
+  edit self,
+  asked: Name,
+  forwarded: Question,
+  take heard: Heard,
+  must_shrink: Bool = false,
+) {
   key = Key { asked, forwarded }
   weight = weight_of(key, heard) else return
+  if must_shrink { @replies.shrink_before_put(weight) }
   _ = @replies.put(key, heard, weight)
 }
 

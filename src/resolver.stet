@@ -4,6 +4,7 @@ import net
 import semaphore { Semaphore }
 import settings
 import tasks
+import server/config { has_memory_for_growth }
 import ./directory { Directory }
 import ./memory { Heard, Remembered }
 import ./reply { max_datagram_size }
@@ -14,6 +15,9 @@ import ./waiting { Waiting }
 
 const time_for_answer = 3s
 const resend_interval = 1s
+
+// A reply can take a megabyte once its names are spelled out, and a query makes copies of it.
+const room_for_replies = 6 << 20
 
 // It has one permit, for reading one of upstream's datagrams.
 pub shared port Reading = Semaphore
@@ -39,7 +43,10 @@ pub fn fetch(
   _place = Waiting.enter(caller) else return Fetched()
   tasks.limit_waits(time_for_answer, () => view.fetch(question, next => {
     heard = try ask(resolver, next)
-    Remembered.remember(question.name, next, heard)
+
+    // Near the process's memory limit, the runtime would drop queries that add to what's kept.
+    must_shrink = not has_memory_for_growth(room_for_replies)
+    Remembered.remember(question.name, next, heard, must_shrink)
     heard.reply
   }))
 }

@@ -1,6 +1,6 @@
 #!/usr/bin/env python3
 """Checks what the built server remembers of a stand-in upstream, on real sockets."""
-import shutil, time
+import os, shutil, time
 from contextlib import contextmanager
 from pathlib import Path
 from harness import running, write
@@ -97,7 +97,7 @@ def check_explanation_and_restart():
         assert ask(IMG) == ["NOERROR", MOVED_IMG]
 
 
-def check_many_names():
+def check_many_names(**variables):
     """The first name is forgotten, after many small replies or a few that grow when they're read."""
     host = ".".join(["*" * 62] * 3)
     shapes = {
@@ -106,7 +106,7 @@ def check_many_names():
     }
     upstream = Upstream([])
     upstream.replies = lambda id, name, kind: [message_of(id, 0x8180, name, kind, shapes[name[-5:]](name))]
-    with running(options=upstream.option):
+    with running(options=upstream.option, env={**os.environ, **variables}):
         for shape, count in [("small", 12_000), ("large", 100)]:
             names = [f"n{n}.{shape}" for n in range(count)]
             upstream.asked.clear()
@@ -125,3 +125,4 @@ check_silent_upstream()
 check_size_limits()
 check_explanation_and_restart()
 check_many_names()
+check_many_names(STET_MEMORY="20M")
