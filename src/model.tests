@@ -1,10 +1,11 @@
 // Compares the whole path, from the files' text to a reply's bytes, with a plain model of the
 // layers.
-import ./client { a, query_for, records_of, summary, txt, with_edns }
+import ./client { a, any_type, query_for, records_of, summary, txt, with_edns }
 import ./config
 import ./directory { Directory }
+import ./memory { Memory }
 import ./respond { respond }
-import ./stand_in { Exchange, exchange }
+import ./stand_in { Exchange, exchange, exchange_at }
 
 // With so few of each, generated lines often override each other.
 type Site = red | green | blue
@@ -217,6 +218,42 @@ test "Ann's lines change nothing that anyone else asks upstream or gets from it"
   for caller in 1..layers_by_caller.size {
     for (name, type_number) in [("red.z", a), ("green.z", txt), ("_why.red.z", txt)] {
       expect with_ann.ask(caller, name, type_number) == without_ann.ask(caller, name, type_number)
+    }
+  }
+}
+
+type Caller = Int where 0 <= it < 4
+type Asking = address | all_types | why
+
+// The layers are edited, some time passes, and then someone asks.
+data Step { mine: List<Line>, wait_tenths: u8, caller: Caller, site: Site, asking: Asking }
+
+test "while upstream doesn't change, remembering changes no reply, whoever asked or edited" (
+  steps: List<Step>,
+  theirs: List<(Site, Value)>,
+) {
+  var memory = Memory.new(), time = 0s
+  for step in steps.first_items(20) {
+    world = World.of(step.mine, theirs)
+    (name, type_number) = match step.asking {
+      :address => ("{step.site.name}.z", a)
+      :all_types => ("{step.site.name}.z", any_type)
+      :why => ("_why.{step.site.name}.z", txt)
+    }
+
+    fresh = world.ask(step.caller, name, type_number)
+    time += 100ms * step.wait_tenths
+    for is_repeat in [false, true] {
+      sent = exchange_at(
+        time,
+        edit memory,
+        directory_of(world.mine, "blue.z"),
+        :v4(u32(step.caller)),
+        with_edns(query_for(name, type_number), 4096),
+        section(world.upstream, :everyone),
+      )
+      expect sent.reply == fresh.reply
+      expect sent.asked_upstream.is_empty() or (sent == fresh and not is_repeat)
     }
   }
 }
