@@ -55,6 +55,7 @@ claim never uses Udp.reply except [handle_datagram]
 claim never uses Udp.send
 claim never uses Udp.write except [resolver.ask]
 claim never uses resolver.ask except [resolver.fetch]
+claim never uses Remembered except [resolver.fetch]
 
 fn handle_datagram(socket: net.Socket, upstream: settings.Peer?, datagram: Datagram) {
   // A reply goes only to its datagram's sender, and is the one for that sender's address.

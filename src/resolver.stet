@@ -35,6 +35,26 @@ pub fn fetch(
       and seen.is_left_to_upstream(asked.name)
   }
 
+  // What's remembered is upstream's reply as it came, under the question that it was sent.
+  claim before Remembered.remember(_, forwarded, kept, _) {
+    last ask(_, sent) returned some(heard) and sent == forwarded and identical(heard, kept)
+  }
+
+  // Memory is read through the caller's own view, and with the time as it is then.
+  claim before Remembered.recall(given, asked, now) {
+    directory.standing_of(caller, Fetched()) is :served(seen)
+      and identical(given, seen)
+      and question_in(datagram) == asked
+      and last Clock.monotonic returned now
+  }
+
+  // A remembered answer is used as it is, and waits for nothing.
+  claim every Remembered.recall returned recalled {
+    if recalled is some(whole) {
+      identical(result, whole) and ask never called and Waiting.enter never called
+    }
+  }
+
   nothing = Fetched()
   :served(view) = directory.standing_of(caller, nothing) else return Fetched()
   question = question_in(datagram) else return Fetched()
@@ -55,6 +75,13 @@ pub fn fetch(
 fn ask(resolver: settings.Peer, question: Question) -> Heard? {
   claim before Udp.write(_, sent) {
     any upstream.encode(_, asked) returned written { asked == question and written == sent }
+  }
+
+  // Only a datagram that was read as an answer is returned.
+  claim if result is some(heard) {
+    last upstream.parse(_, asked, _) returned :answered(given)
+      and asked == question
+      and identical(given, heard.reply)
   }
 
   // A socket of its own hears from nobody else, and has a port that a forger has to guess too.

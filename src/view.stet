@@ -188,6 +188,10 @@ pub fn View.fetch(self, question: Question, ask: fn(Question) -> Reply?) -> Fetc
 // What an answer takes from upstream's reply to a question. The rest of the reply is dropped once
 // its aliases lead to a name that isn't left to upstream.
 pub fn View.taken_from(self, given: Reply, question: Question) -> Fetched {
+  claim every name, entry in result {
+    @is_left_to_upstream(name) and entry == given.entry_for(name)
+  }
+
   var taken = Fetched(), current = question.name
   while @awaits(current) and not taken.has(current) {
     entry = given.entry_for(current)
