@@ -70,9 +70,16 @@ Ann wants www.client.com to reach her laptop, and the rest of client.com to work
 
 **Anyone who can reach the server can use its upstream,** whether or not their address is listed. So never expose it to the internet, where it would be an open resolver.
 
-Upstream is asked for each name outside the zones that none of the caller's other layers mentions, including one that an alias leads to. It isn't told who asked, and nothing is cached. An unanswered query is sent again each second. The caller gets SERVFAIL if upstream gives an error or a truncated reply, or if the answer isn't complete after 3 seconds, and an explanation then says `upstream gave no usable answer`.
+Upstream is asked for each name outside the zones that none of the caller's other layers mentions, including one that an alias leads to. It isn't told who asked. An unanswered query is sent again each second. The caller gets SERVFAIL if upstream gives an error or a truncated reply, or if the answer isn't complete after 3 seconds, and an explanation then says `upstream gave no usable answer`.
 
 At most 100 queries from one address wait on upstream together, and **at most 900 in all**. Further ones that need it get SERVFAIL at once, so nine busy addresses can keep upstream from everyone else. Each waiting query has a socket, so allow the server at least 1,024 open files.
+
+### Remembered answers
+An answer that needed upstream is remembered for 30 seconds after upstream gave it, or for the smallest TTL that it took from upstream, if that's less. That includes NXDOMAIN and empty answers, but never a failure. Until then, a query for the same name and type is answered at once, even if upstream is silent or too many queries are waiting. `_why.NAME` shares the memory of a query for A. A restart forgets everything.
+
+What's kept is upstream's own reply, and each caller's layers are applied to it anew. So overrides stay private, and edits take effect whatever is remembered.
+
+The server remembers **at most 10,000 replies, and at most 8 MiB of them**, for all callers together, and forgets the oldest first. With the allocator's overhead, a full memory has added up to 17 MB to the process. It keeps less when the process nears its memory limit.
 
 ## The configuration folder
 
@@ -122,9 +129,9 @@ The numbers are those of the rules in [NOTES.md](NOTES.md). `stet prove --list-c
 **Overrides are private (1, 12).**
 - If an accepted edit of people.txt and teams.txt leaves alone the lines under a developer's heading and under their team's, no byte of any reply to that developer changes, whichever sections have mistakes. Nor does it for an address that's listed neither before nor after. With an upstream, their view stays the same, and so does each reply that's made from the same fetched records.
 - Each record in a section without a mistake is in that owner's layer, which has no other name. A caller's view has the layers of the developer whose `$address` line lists them and of that developer's `$team`, and any other caller's has no overrides.
-- A reply is sent only to the address that it was worked out for. It's made from one version of the files, and from what was fetched for that very datagram and address.
+- A reply is sent only to the address that it was worked out for. It's made from one version of the files, and from what was fetched or recalled for that very datagram and address.
 
-An edit that's refused isn't private: it holds back everyone's edits, and keeps the server from starting. Reading one line's words, name, address or record is only tested, and so is getting the files from the disk into the running server. So are that other people's lines don't change what's fetched, that valid lines aren't taken for mistakes, and that a name has no records beyond those of its lines.
+An edit that's refused isn't private: it holds back everyone's edits, and keeps the server from starting. Reading one line's words, name, address or record is only tested, and so is getting the files from the disk into the running server. So are that other people's lines don't change what's fetched (though they can decide whether it's [remembered or new](NOTES.md#open-questions)), that valid lines aren't taken for mistakes, and that a name has no records beyond those of its lines.
 
 **A developer's mistake is theirs alone (8, 9).**
 - If shared.txt and teams.txt are accepted, people.txt is refused exactly when it has a bad or repeated heading, a line before the first, a section whose `$address` lines are apart, or an address in two sections.
@@ -149,6 +156,14 @@ That the zones and the previews' records are those of the `$zone` and `$preview`
 - There are at most 100 places to wait for each address and 900 in all, and a place is only refused at one of those limits.
 
 That good replies are accepted, that their records and compressed names are read correctly, and that the rest of one is dropped where its aliases leave upstream, are only tested. So are ignoring the wrong source or question, the id's choice, the resending, the 3 seconds, that each waiting query holds a place and gives it back, that an explanation that used upstream isn't authoritative, and that other answers don't wait. A test fills every place on real sockets, and floods each with junk.
+
+**What's remembered is upstream's own, recent and limited (12 to 14).**
+- Only a reply that was read as an answer is remembered, unchanged and under the question that upstream was sent. Remembering one alters no other reply or its time, and never panics.
+- Each alias, set of records or denial that's recalled is for a name that the caller's view leaves to upstream. It comes from a reply that was kept for the same name and type of query, and whose age is under 30 seconds and under the TTL that was read for it.
+- A recalled answer is complete. It doesn't ask upstream, or need a place to wait.
+- There are never more than 10,000 replies, and the sizes that they're counted at add up to at most 8 MiB.
+
+That an answer is remembered at all, and for the whole of its time, is only tested. So are reading the TTLs, noting when a reply came and which name the caller asked about, estimating its size, forgetting the oldest first, and keeping less when memory is short.
 
 **Preview names are distinct, stable and legal (3 to 5).**
 - Naming a list of branches gives each a label. No change to the store alters or frees a label, or gives two branches the same one. The store also checks that before it saves a change.
