@@ -1,7 +1,7 @@
 // Remembers upstream's replies for a short time. They're kept as upstream gave them, and each
 // caller's view is applied anew, so no override is ever remembered.
 import bytes
-import lru { Lru, is_among, is_well_formed, is_within_limits, value_of }
+import lru { Lru, is_among, is_well_formed, is_within_limits }
 import ./layer { Entry }
 import ./name { Name }
 import ./upstream { Question, Reply }
