@@ -79,7 +79,7 @@ An answer that needed upstream is remembered for 30 seconds after upstream gave 
 
 What's kept is upstream's own reply, and each caller's layers are applied to it anew. So overrides stay private, and edits take effect whatever is remembered.
 
-The server remembers **at most 10,000 replies, and at most 8 MiB of them**, for all callers together, and forgets the oldest first. With the allocator's overhead, a full memory has added up to 17 MB to the process. It keeps less when the process nears its memory limit.
+The server remembers **at most 10,000 replies, and at most 8 MiB of them**, for all callers together, and forgets the oldest first. With the allocator's overhead, a full memory has added up to 24 MB to the process. It keeps less when the process nears its memory limit.
 
 ## The configuration folder
 
@@ -124,21 +124,23 @@ That can't notice a lost heading:
 So begin each section with its `$team` or a record, and put its addresses after that.
 
 ## What's proved, and where each proof stops
-The numbers are those of the rules in [NOTES.md](NOTES.md). `stet prove --list-claims` prints the claims.
+The numbers are those of the rules in [NOTES.md](NOTES.md). `stet prove --list-claims` prints the claims. A caller's *view* is the layers that apply to them. The proofs start from the files' contents: getting those from the disk into the running server is only tested.
 
 **Overrides are private (1, 12).**
-- If an accepted edit of people.txt and teams.txt leaves alone the lines under a developer's heading and under their team's, no byte of any reply to that developer changes, whichever sections have mistakes. Nor does it for an address that's listed neither before nor after. With an upstream, their view stays the same, and so does each reply that's made from the same fetched records.
+- If an accepted edit of people.txt and teams.txt leaves alone the lines under a developer's heading and under their team's, no byte of any reply to that developer changes, whichever sections have mistakes. Nor does it for an address that's listed neither before nor after. With an upstream, their view stays the same, and so does each reply, as long as upstream's part of it is the same.
 - Each record in a section without a mistake is in that owner's layer, which has no other name. A caller's view has the layers of the developer whose `$address` line lists them and of that developer's `$team`, and any other caller's has no overrides.
-- A reply is sent only to the address that it was worked out for. It's made from one version of the files, and from what was fetched or recalled for that very datagram and address.
+- A reply is sent only to the address that it was worked out for. It's made from one version of the files, and from what was taken from upstream or from memory for that very query and address.
 
-An edit that's refused isn't private: it holds back everyone's edits, and keeps the server from starting. Reading one line's words, name, address or record is only tested, and so is getting the files from the disk into the running server. So are that other people's lines don't change what's fetched (though they can decide whether it's [remembered or new](NOTES.md#open-questions)), that valid lines aren't taken for mistakes, and that a name has no records beyond those of its lines.
+An edit that's refused isn't private: it holds back everyone's edits, and keeps the server from starting. Other people's overrides can also decide whether my answer from upstream is [remembered or new](NOTES.md#open-questions).
+
+Only tested: that they change nothing else of what I get from upstream (12); reading one line's words, name, address or record; that valid lines aren't taken for mistakes; and that a name has no records beyond those of its lines.
 
 **A developer's mistake is theirs alone (8, 9).**
-- If shared.txt and teams.txt are accepted, people.txt is refused exactly when it has a bad or repeated heading, a line before the first, a section whose `$address` lines are apart, or an address in two sections.
+- If shared.txt and teams.txt are accepted, and memory doesn't run out, people.txt is refused exactly when it has a bad or repeated heading, a line before the first, a section whose `$address` lines are apart, or an address in two sections.
 - A section has a mistake if a line isn't UTF-8, a record can't be read, or teams.txt lacks its team. No reply to any of its readable addresses then depends on any layer.
 - Those addresses get SERVFAIL and no records for every supported query, except one for the text of `_why.NAME`. That's never truncated, and has the developer's name and the reason, which may both be cut. A reason of up to 128 bytes is always whole.
 
-Telling whether one line is a good heading, a comment or an `$address` line is only tested. So are that the other kinds of mistake are noticed, that the reason is the first mistake's, its wording, the log and its line numbers, and that the server goes on to start or reload.
+Only tested: telling whether one line is a good heading, a comment or an `$address` line; noticing the other kinds of mistake; that the reason is the first mistake's, and its wording; the log and its line numbers; and that the server goes on to start or reload.
 
 **An override hides the lower layers (2).** This is about callers whose section has no mistake.
 - Every alias and record in an answer comes from the highest layer of the caller's view that mentions its name.
@@ -146,24 +148,29 @@ Telling whether one line is a good heading, a comment or an `$address` line is o
 - If the last name has records, the answer has all those of the type that was asked for, and if it's hidden, it doesn't exist. A name in a zone that no layer has doesn't exist either, unless it's a zone's top or has a zone or a name with records under it. Outside the zones it's refused, unless it's left to upstream or an alias led to it.
 - The reply is that answer, with the query's id and question. Its answer section has exactly the bytes that RFC 1035 gives those records, or else they don't fit and it's marked as truncated. It's never larger than 512 bytes, or the EDNS size that was read from its query.
 
-That the zones and the previews' records are those of the `$zone` and `$preview` lines is only tested. That a well-formed query is accepted, and the reading of its name and its EDNS record, are only tested. So are the records in a truncated reply, the OPT record, the flags that aren't named here, and the codes for malformed or unsupported queries.
+Only tested: that the zones and the previews' records are those of the `$zone` and `$preview` lines; accepting a well-formed query, and reading its name and its EDNS record; the records in a truncated reply; the OPT record and the flags that aren't named here; and the codes for malformed or unsupported queries.
 
 **Upstream is the lowest layer (10, 11).**
 - Upstream is never asked for a name that the caller's other layers mention, that's in a zone or whose first label is `_why`, or for a developer with a mistake. Whatever it has said, such a name's records and aliases never come from it.
 - A query to it has only an id, the question, the request for recursion and EDNS for 4,096 bytes.
 - Reading one of its datagrams always ends and never panics. One is ignored unless it's a response with the query's id, and isn't an answer if it's marked as truncated, or its header's code isn't NOERROR or NXDOMAIN.
 - A reply to a well-formed query offers recursion exactly when there's an upstream. An answer that used upstream isn't authoritative.
-- There are at most 100 places to wait for each address and 900 in all, and a place is only refused at one of those limits.
+- The count of queries that wait on upstream never passes 100 for an address or 900 in all, and it only turns a query away at one of those limits.
 
-That good replies are accepted, that their records and compressed names are read correctly, and that the rest of one is dropped where its aliases leave upstream, are only tested. So are ignoring the wrong source or question, the id's choice, the resending, the 3 seconds, that each waiting query holds a place and gives it back, that an explanation that used upstream isn't authoritative, and that other answers don't wait. A test fills every place on real sockets, and floods each with junk.
+That I get upstream's real answer, new or remembered, is only tested. That covers asking it the right name and type, accepting a good reply, reading its records, and passing on the right ones.
 
-**What's remembered is upstream's own, recent and limited (12 to 14).**
-- Only a reply that was read as an answer is remembered, unchanged and under the question that upstream was sent. Remembering one alters no other reply or its time, and never panics.
-- Each alias, set of records or denial that's recalled is for a name that the caller's view leaves to upstream. It comes from a reply that was kept for the same name and type of query, and whose age is under 30 seconds and under the TTL that was read for it.
-- A recalled answer is complete. It doesn't ask upstream, or need a place to wait.
-- There are never more than 10,000 replies, and the sizes that they're counted at add up to at most 8 MiB.
+Also only tested: ignoring a reply with the wrong source or question; the id's choice, the resending and the 3 seconds; that a query is counted just while it waits; that an explanation that used upstream isn't authoritative; and that other answers don't wait. A test has 900 queries wait on real sockets, and floods each with junk.
 
-That an answer is remembered at all, and for the whole of its time, is only tested. So are reading the TTLs, noting when a reply came and which name the caller asked about, estimating its size, forgetting the oldest first, and keeping less when memory is short.
+**What's remembered is upstream's own, recent and limited (13, 14).**
+- Only a reply that was read as an answer is remembered, unchanged and under the question that upstream was sent. Remembering one may push others out, but never alters them or their time, and never panics.
+- Memory is only used for names that the caller's view leaves to upstream.
+- Whatever is taken from memory was kept for a query of the same name and type. It's less than 30 seconds old, and younger than the TTL that was read for it.
+- An answer from memory is complete. It doesn't ask upstream, or count as a waiting query.
+- There are never more than 10,000 replies, and their estimated sizes add up to at most 8 MiB. The memory that they really take can be about three times that.
+
+Rule 13 is proved only of answers from memory. A query that needs several of upstream's replies uses each whatever its TTL, so the first can be up to 3 seconds old.
+
+Only tested: that an answer is remembered at all, and for the whole of its time; reading the TTLs; noting when a reply came and which name the caller asked about; estimating its size; forgetting the oldest first; and keeping less when memory is short. Nothing proves that what's remembered leaves room for a reload, and under a tight memory limit [it may not](REVIEWS.md).
 
 **Preview names are distinct, stable and legal (3 to 5).**
 - Naming a list of branches gives each a label. No change to the store alters or frees a label, or gives two branches the same one. The store also checks that before it saves a change.
@@ -171,7 +178,9 @@ That an answer is remembered at all, and for the whole of its time, is only test
 - While the saved labels and the zone are kept, no change to the list renames a branch or gives its name to another.
 - A reload writes previews.txt only from the names that are being served.
 
-That saved labels survive crashes, power cuts and a full disk is only tested, and the proofs take the store's word that rows read back unchanged. Each load checks, as it runs, that no listed branch's label is missing or shared with another listed one. Reading branches.txt, refusing it if there's no `$preview` line, the text of previews.txt and that it gets written are only tested.
+The proofs take the store's word that rows read back unchanged. Each load checks, as it runs, that no listed branch's label is missing or shared with another listed one.
+
+Only tested: that saved labels survive crashes, power cuts and a full disk; reading branches.txt, and refusing it if there's no `$preview` line; and the text of previews.txt, and that it gets written.
 
 **An explanation tells the truth (6).** This too is about callers whose section has no mistake.
 - It's made from a list that has every layer of the caller's view that mentions the name, once each, from the highest down, under its right owner or branch. If there's an upstream, it's last in the list for the names outside the zones, except those whose first label is `_why`, and has no records there if it's hidden. The first is the one that answers come from.
@@ -179,10 +188,12 @@ That saved labels survive crashes, power cuts and a full disk is only tested, an
 - It says so if upstream hasn't answered for a name that a query for A would need, however small the reply.
 - It's never truncated, and it counts any lines that it leaves out. Every client gets a summary of the name that it asked about, in full or in brief. One that can receive 2,048 bytes gets it in full, if that's a legal name.
 
-Putting a layer, a record or a summary into words is only tested, including which layer the summary calls the source. So is telling `_why.NAME` from other names.
+Only tested: putting a layer, a record or a summary into words, including which layer the summary calls the source; and telling `_why.NAME` from other names.
 
 **Bad input doesn't stop the server (7).**
-- Working out the reply to a datagram always ends and never panics, whatever is loaded or has been fetched. There is a reply unless the datagram is shorter than a header, or is itself a response.
+- Once any records from upstream are at hand, working out the reply to a datagram always ends and never panics, whatever is in the layers. There is a reply unless the datagram is shorter than a header, or is itself a response.
 - Parsing the four files always ends and never panics, whatever is in them.
 
-The socket's loop, which drops a datagram of over 4,096 bytes, is only tested. So is the rest of a reload: that choosing and saving labels doesn't panic, that callers are answered while the files are parsed, that parsing keeps to the memory limit, and that the last good files stay in use. No proof limits time or memory, but a test runs the server on real sockets with 200 developers, 100,000 records and 100,000 branches.
+Only tested: the socket's loop, which drops a datagram of over 4,096 bytes; that getting records from upstream or from memory ends and doesn't panic; that choosing and saving labels doesn't panic; that callers are answered while the files are parsed; that parsing keeps to the memory limit; and that the last good files stay in use.
+
+No proof limits time or memory, but a test runs the server on real sockets with 200 developers, 100,000 records and 100,000 branches.
