@@ -36,3 +36,62 @@ README.md or NOTES.md names each of these gaps. Each was seen, and could hurt a 
 8. **A client without EDNS can't get a large answer.** A text of 600 bytes came back truncated with no records, and there's no TCP to fall back on.
 
 Also, a full memory added up to 24 MB to the process when the replies' sizes varied, where README.md said 17. It then stopped growing.
+
+## 2027-01-08, a second review, at 7c4a56d
+
+### What was tried
+The first review was mostly about answers and what's remembered, so this one is mostly about loading, saving and restarting. All of it ran against the built server, on real sockets. No caller got another's records, and no branch was renamed or shared a name.
+
+- Files that are rewritten every 0.5 to 5 seconds, empty at the start, or mended after 70 seconds of failed reloads. Mistakes in 2,000 sections at once.
+- 40 kills and stops just after new branches were added, with 97,500 colliding branches in all. Branches of 8,000 control bytes, and 139,000 that each have a different Unicode character.
+- Up to 600,000 branches under memory limits of 32M to 128M. With no limit set, 90 SIGHUPs with 100,000 records and 100,000 branches kept no caller waiting for more than 0.14 seconds.
+- The data folder inside the configuration folder, around it, the same as it, replaced or removed while in use, and given to a second server. Limits on a file's size and on open files.
+- IPv6 and IPv4-mapped callers, an IPv6 upstream, callers that leave before their reply, SIGTERM while 900 queries wait, and a pause of 40 seconds while a reply is on its way.
+- DNAME and HTTPS records, aliases out of order, and a chain from upstream through a preview to an override.
+
+In bugs 1 and 3, "N long branches" are the lines `feature/PROJ-0-make-the-checkout-page-remember-the-basket` and so on, numbered from 0 to N - 1. Each bug starts from the example folder and a new data folder, with no upstream.
+
+### Bug 1: a server that's running can't be restarted on the same files
+**Input.**
+1. Add 100,000 long branches to branches.txt.
+2. Start the server with `STET_MEMORY=64M`. It starts, lists all 100,004 preview names, and answers queries.
+3. Stop it with SIGTERM, which gives code 0. Start it again with the same files, data and limit.
+
+**The right answer.** It starts, since it has just accepted these files under this limit. Or else they don't fit, and README.md says that they're refused, which should have happened at step 2.
+
+**What it did.** Every later start exited with code 2 and `--config: the work ran out of memory`, so nobody got any answer. The first run had peaked at 84 MB, well over its limit. It's the same if the branches are added to a running server: the reload is accepted, and the next start fails. With 96M, both starts work.
+
+### Bug 2: a file that's refreshed every second holds back everyone's edits
+**Input.**
+1. Start the server. Once a second, rename a fresh copy of branches.txt over it, with the same contents, as a loop around README.md's `git for-each-ref` would.
+2. Ann changes her www.acme.test from 127.0.0.1 to 127.0.0.9, also by a rename.
+
+**The right answer.** She gets 127.0.0.9. README.md says that "edits take effect within a few seconds". Every file is whole and valid at every moment, and is replaced as README.md advises. None of its refusals applies.
+
+**What it did.** Three minutes later, she still got 127.0.0.1. Callers weren't told, and the log had one line about it: `reload: failed, so the last good value is kept: a file keeps changing, so it won't be read until it stays the same between two checks, or a SIGHUP arrives`. The edit loaded on SIGHUP, or once the loop stopped.
+
+It's the same if a script changes one TXT record under `[bob]` each second, though rule 8 says that nothing under his heading holds back her edits. With a refresh every 1.5 to 5 seconds, an edit took at most 6.
+
+### Bug 3: a long list of branches that was accepted can't be taken back
+**Input.**
+1. Add 60,000 lines to shared.txt, from `h0.acme.test A 10.0.0.1` to `h59999.acme.test A 10.0.0.1`. Start the server with `STET_MEMORY=64M`. Edits load as they should.
+2. Add 50,000 long branches, and wait until previews.txt has them.
+3. Put the example's four branches back as the whole list, and add `www.acme.test A 127.0.0.9` under `[bob]`.
+
+**The right answer.** Bob gets 127.0.0.9, and the removed branches stop resolving, as NOTES.md says. These files fit in the limit, as step 1 shows.
+
+**What it did.** Three minutes and three SIGHUPs later, Bob still got 10.0.0.1, and a removed branch still resolved. The log said `--config: the work ran out of memory`. After a restart with the same files and limit, he got 127.0.0.9. This looks like the first review's bug, but here nothing is remembered from upstream.
+
+### Bug 4, a small one: a layer can have the name `_why`
+**Input.** Add `_why A 1.2.3.4` to shared.txt, start the server, and ask for the A record of `_why`.
+
+**The right answer.** The line is a mistake. NOTES.md says that no layer may have a name whose first label is `_why`.
+
+**What it did.** It loaded the line, and answered 1.2.3.4.
+
+### For the owner to decide
+README.md or NOTES.md names each of these gaps, and the first review doesn't list them.
+
+1. **A new branch that can't be saved holds back everyone's edits.** After the data folder was replaced by an exact copy while the server ran, one new branch kept Bob's override from loading until a restart a minute later. The reload's log line pointed at the wrong folder: `config: no such file or folder`.
+2. **Saved names only grow.** With 32M and just 1,000 branches listed at a time, a reload failed with `memory is full` once about 191,000 had come and gone. Even a list that's refused can add to them: with 64M, 150,000 long branches were never served, but grew the data folder from 1 MB to 23.
+3. **With fewer than 1,024 open files, slow queries can hold back edits.** With a limit of 256, three addresses that kept asking for names on which upstream was silent made reloads fail with `too many files are open`. Bob's edit loaded once they stopped.
