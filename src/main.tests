@@ -1,4 +1,5 @@
 // These tests run the real main on a simulated network and clock.
+import io
 import server/scenarios {
   checkpoint, power_loss, read_file, reload_config, set_disk_fault, wait, run_command, send_sigterm,
   start, write_file, udp_connect_to, write_bytes,
@@ -192,6 +193,28 @@ test "an edit to any of the files takes effect within a few seconds" {
     write_file("config/{file}.txt", text)
     wait(3s)
     expect ask(name) == "NOERROR, {name} A 10.0.0.9"
+  })
+}
+
+fn rename_into_place(file: Str, contents: Str) {
+  scenarios.main_host().run_function(() => {
+    io.save("config/{file}.txt", contents, durable: false) catch e { panic("{e}") }
+  })
+}
+
+fn ann_with(address: Str) -> Text { "[ann]\n$address 127.0.0.1\nwww.acme.test A {address}" }
+
+fn gets_www(address: Str) -> Bool { ask("www.acme.test") == "NOERROR, www.acme.test A {address}" }
+
+test "my edit takes effect while the list of branches is refreshed every second" {
+  with_server(ann_with("127.0.0.1"), () => {
+    for second in 0..13 {
+      rename_into_place("branches", "fix/login")
+      if second == 3 { rename_into_place("people", ann_with("127.0.0.9")) }
+      wait(1s)
+    }
+
+    expect gets_www("127.0.0.9")
   })
 }
 

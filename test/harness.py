@@ -1,10 +1,12 @@
 """What the scripts here use to start the built server and to query it."""
-import os, socket, struct, subprocess
+import os, shutil, socket, struct, subprocess, time
 from contextlib import contextmanager
+from pathlib import Path
 
 PORT = int(os.environ["PORT"])
 COMMAND = [os.environ["PROGRAM"], *f"--listen 127.0.0.1:{PORT} --config config --data data".split()]
 A, TXT = 1, 16
+EXAMPLE = Path(__file__).resolve().parent.parent / "example"
 
 
 def ask(source, name, kind=A):
@@ -32,6 +34,26 @@ def write(file, lines):
     with open("config/new", "w", encoding="utf-8", errors="surrogateescape") as out:
         out.writelines(line + "\n" for line in lines)
     os.rename("config/new", f"config/{file}.txt")
+
+
+def example(file):
+    return (EXAMPLE / f"{file}.txt").read_text(encoding="utf-8").splitlines()
+
+
+def reset_to_example():
+    shutil.rmtree("data", ignore_errors=True)
+    shutil.copytree(EXAMPLE, "config", dirs_exist_ok=True)
+
+
+def gets(caller, name, address):
+    return ask(caller, name) == (0, [address])
+
+
+def wait_until(is_done, seconds=60):
+    deadline = time.monotonic() + seconds
+    while not is_done():
+        assert time.monotonic() < deadline, Path("log").read_text()
+        time.sleep(0.02)
 
 
 def start(while_starting=lambda server: None, options=(), **settings):

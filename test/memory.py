@@ -3,10 +3,9 @@
 import os, shutil, time
 from contextlib import contextmanager
 from pathlib import Path
-from harness import running, write
+from harness import EXAMPLE, running, write
 from stand_in import Upstream, message_of, send
 
-EXAMPLE = Path(__file__).resolve().parent.parent / "example"
 BOB = "127.0.0.3"
 IMG, CDN, NOW, BIG = (f"{label}.client.com" for label in ["img", "cdn", "now", "big"])
 REAL_IMG, MOVED_IMG = f"{IMG} A 192.0.2.2", f"{IMG} A 192.0.2.8"

@@ -1,11 +1,9 @@
 #!/usr/bin/env python3
 """Edits the example's files under the built server, and checks whom each mistake reaches."""
-import os, shutil, signal, subprocess, time
+import shutil, signal, subprocess
 from contextlib import contextmanager
-from pathlib import Path
-from harness import COMMAND, TXT, ask, running, was_logged, write
+from harness import COMMAND, EXAMPLE, TXT, ask, gets, running, wait_until, was_logged, write
 
-EXAMPLE = Path(__file__).resolve().parent.parent / "example"
 ANN, BOB, STRANGER = "127.0.0.2", "127.0.0.3", "127.0.0.9"
 WWW, API, NAV = "www.acme.test", "api.acme.test", "fix-nav.preview.acme.test"
 SERVFAIL = (2, [])
@@ -20,13 +18,6 @@ def reload(server, people):
     server.send_signal(signal.SIGHUP)
 
 
-def wait_until(is_done):
-    deadline = time.monotonic() + 60
-    while not is_done():
-        assert time.monotonic() < deadline, Path("log").read_text()
-        time.sleep(0.02)
-
-
 @contextmanager
 def edited_example(people, logged, branches=None):
     """Starts from the example, and returns once the edit has put `logged` in the log."""
@@ -37,10 +28,6 @@ def edited_example(people, logged, branches=None):
         reload(server, people)
         wait_until(lambda: was_logged(logged))
         yield server
-
-
-def gets(caller, name, address):
-    return ask(caller, name) == (0, [address])
 
 
 def why(caller, name=WWW):
