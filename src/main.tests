@@ -218,6 +218,68 @@ test "my edit takes effect while the list of branches is refreshed every second"
   })
 }
 
+type File = shared | teams | people | branches
+type Gap = Int where 2 <= it <= 25  // in tenths of a second
+
+// Each version differs from the last, and a new branch has to be saved before it's served.
+fn File.version(self, number: Int, anns_address: Str) -> Text {
+  match self {
+    :shared => "{shared}\nnote.acme.test TXT {number}"
+    :teams => "[web]\nnote.acme.test TXT {number}"
+    :people => "{ann_with(anns_address)}\n[bob]\nnote.acme.test TXT {number}"
+    :branches => "fix/{number}"
+  }
+}
+
+// Goes round and round the steps for exactly that long, and calls `after_step` after each.
+fn keep_renaming(steps: [(File, Gap)], time: Duration, anns_address: Str, after_step: fn()) {
+  var left = time, number = 0
+  while left > 0s {
+    (file, gap) = steps[number % steps.size]
+    rename_into_place(file.name, file.version(number, anns_address))
+    pause = min(100ms * gap, left)
+    wait(pause)
+    after_step()
+    left -= pause
+    number += 1
+  }
+}
+
+test "however files are renamed into place, my edit takes effect in 10 seconds, and stays" (
+  steps: [(File, Gap); 3],
+  edit_at: Gap,
+  is_disk_slow: Bool,
+) {
+  with_server(ann_with("127.0.0.1"), () => {
+    if is_disk_slow { set_disk_fault(:slow(300ms), optional: true) }
+    keep_renaming(steps, 200ms * edit_at, "127.0.0.1", () => {})
+    rename_into_place("people", ann_with("127.0.0.9"))
+    keep_renaming(steps, 10s, "127.0.0.9", () => {})
+    expect gets_www("127.0.0.9")
+    keep_renaming(steps, 3s, "127.0.0.9", () => { expect gets_www("127.0.0.9") })
+  })
+}
+
+test "a file that's being written in place or is empty isn't loaded, whatever else is renamed" {
+  with_server(ann_with("127.0.0.1"), () => {
+    (is_new_file, piece) = (each(false, true), each("# more to come\n", ""))
+    gap: Gap = each(2, 9)
+    keep_renaming([(:branches, gap)], each(0s, 2500ms), "", () => {})
+    if is_new_file { scenarios.remove_file("config/people.txt") }
+    var written: Text = piece
+    write_file("config/people.txt", written)
+    keep_renaming([(:teams, gap)], 12s, "", () => {
+      expect gets_www("127.0.0.1")
+      written.add(piece)
+      write_file("config/people.txt", written)
+    })
+
+    write_file("config/people.txt", written + ann_with("127.0.0.9"))
+    keep_renaming([(:teams, gap)], 10s, "", () => {})
+    expect gets_www("127.0.0.9")
+  })
+}
+
 test "a team's mistake is logged, and the answers stay as they were until it's mended" {
   with_server(() => {
     since = checkpoint()
