@@ -18,6 +18,7 @@
 12. My overrides never change what another developer gets from upstream.
 13. I never get something that upstream said once its time is over.
 14. However many names are asked for, what's remembered stays within its limit.
+15. However often files are renamed into place, my edit takes effect, short of the refusals that README.md lists.
 
 ## Other rules that a user would notice
 - All developers share one people.txt. An `$address` line that can't be read still has to stand with its section's others.
@@ -40,7 +41,8 @@
 - A section's first mistake is the one on its earliest line, and it's logged again at each load. A comment that isn't UTF-8 is a mistake too.
 - A query for all types of `_why.NAME` is answered like one for TXT, even if my section has a mistake. Any other type then gets SERVFAIL.
 - If a mistake's explanation doesn't fit, the middle of the reason becomes `...`. The smallest replies show only 30 bytes of the developer's name.
-- A file that's newly empty is taken to be half written, and holds back every edit. So a script that lists no branches has to write a blank line.
+- The files are checked each second, and loaded once they've all stayed the same for a check. While they keep being replaced, every third check loads those that the one before it found, so an edit takes about 4 seconds, and one that spans two files may be loaded in two steps.
+- A load that fails is tried again after 2, 4, 8 seconds and so on, up to a minute, or sooner if a file changes.
 - If previews.txt can't be written, that's logged, and it stays out of date until the next load.
 - With `--upstream`, every reply says that recursion is available, even a refusal or one to a developer with a mistake. A reply that needed upstream isn't authoritative, even if it's an explanation or upstream failed.
 - Upstream is asked in lower case, in the Internet class and for recursion, whatever the query's flags. Zone transfers still aren't implemented, and aren't passed on.

@@ -94,7 +94,7 @@ A record is `NAME TYPE VALUE`, where TYPE is A, AAAA, CNAME or TXT, or else `NAM
 
 The layers are personal, team, shared and preview, and then upstream, if there is one, for names outside the zones. The first that mentions a name supplies all of its records, so overriding just the A record also hides staging's AAAA.
 
-Edits take effect within a few seconds, or on SIGHUP. Replace a file by renaming a new one over it, and to empty one, leave a blank line in it. A symbolic link that leads out of the folder is refused.
+Edits take effect within a few seconds, or on SIGHUP. Replace a file by renaming a new one over it, which a script may do as often as it likes. To empty one, leave a blank line in it. A symbolic link that leads out of the folder is refused.
 
 ### Mistakes
 A mistake under a developer's heading is theirs alone. That covers a line that can't be read or isn't UTF-8, records that conflict or pass a limit, a second `$team`, and a team that teams.txt doesn't have. Everything else loads, and the section's first mistake is logged with its file and line. An address that can't be read belongs to nobody. Until the section is mended, its other addresses get SERVFAIL for every name, even upstream's, and can ask why:
@@ -110,8 +110,11 @@ These refuse the whole load:
 - a section whose `$address` lines are apart (see below)
 - files that don't fit in the memory limit, which is `STET_MEMORY` (such as `2G`), or else the container's or the machine's
 - any mistake in the other three files
+- a file that's missing or can't be read, or a new branch that can't be saved
+- a file that's still being written in place, until it has been left alone for a second or there's a SIGHUP
+- a file that's newly empty, which is taken to be half written
 
-A refusal is logged, and the last good configuration stays in use. At startup, the server exits with code 2.
+A refusal is logged, and the last good configuration stays in use. At startup, the server exits with code 2, or 1 if it's a branch that can't be saved. The last two don't apply then, since a start takes the files as they are.
 
 ### Lost headings
 If a heading is deleted or commented out, its lines join the section above. To notice that, a section's `$address` lines have to stand together, with only blank lines and comments between them. Otherwise the whole load is refused, and the log gives the later line.

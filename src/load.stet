@@ -1,20 +1,16 @@
 // Loads the configuration folder, and names the branches that it lists.
 import cores
 import error
-import io
 import settings
 import system
 import tasks
 import ./config
 import ./directory { Directory }
 import ./registry
-
-pub fn watched_files(folder: Path) -> List<Path> {
-  ["{folder}/shared.txt", "{folder}/teams.txt", "{folder}/people.txt", "{folder}/branches.txt"]
-}
+import ./snapshot { Snapshot }
 
 // No preview name is returned before it's saved, so a crash can't change one.
-pub fn load(folder: Path) -> Frozen<Directory> {
+pub fn load(files: Snapshot) -> Frozen<Directory> {
   claim if succeeds and result.common.previews is some(served) {
     any config.parse_branches(_, _) returned listed {
       any registry.save_labels(_) returned labels { served.serves(listed, labels) }
@@ -22,7 +18,7 @@ pub fn load(folder: Path) -> Frozen<Directory> {
   }
 
   // Only isolated work is stopped at the process's memory limit.
-  Parsed { directory, branches } = tasks.isolated(() => read_config(folder)) catch e {
+  Parsed { directory, branches } = tasks.isolated(() => read_config(files)) catch e {
     fail settings.invalid("--config", "{system.unquoted_line("{e}")}")
   }
 
@@ -41,11 +37,11 @@ pub fn load(folder: Path) -> Frozen<Directory> {
 // The directory is frozen so that the core that answers queries never has to copy it.
 data Parsed { directory: Frozen<Directory>, branches: List<Text> }
 
-fn read_config(folder: Path) -> Parsed {
-  shared = io.read("{folder}/shared.txt")
-  teams = io.read("{folder}/teams.txt")
-  people = io.read("{folder}/people.txt")
-  listed = io.read("{folder}/branches.txt")
+fn read_config(files: Snapshot) -> Parsed {
+  shared = files.read(:shared)
+  teams = files.read(:teams)
+  people = files.read(:people)
+  listed = files.read(:branches)
 
   // This runs on another thread, so that one developer's many records don't keep everyone waiting.
   cores.compute(() => parse(config.Files { shared, teams, people }, listed))

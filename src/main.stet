@@ -12,13 +12,13 @@ import settings
 import tasks
 import server/saved_state
 import ./directory { Directory }
-import ./load { load, watched_files }
 import ./memory { Memory, Remembered }
 import ./registry { database }
 import ./reply { max_datagram_size }
 import ./resolver { Reading }
 import ./respond { respond }
 import ./waiting { Waiting, WaitingRoom, max_waiting }
+import ./watch
 
 data Options is cli.Cli {
   listen: net.Address,       // where queries arrive
@@ -28,8 +28,6 @@ data Options is cli.Cli {
 }
 
 data Folders { config: Path, data: Path }
-
-const file_check_interval = 1s
 
 // A reload replaces the whole directory, so each reply comes from one version of the files.
 shared port Live = Loaded { current, replace }
@@ -114,26 +112,22 @@ fn log_mistakes() {
 }
 
 // If a load fails, that's logged and tried again, and the last good directory stays in use.
-fn reload_on_changes(folders: Folders) {
+fn reload_on_changes(folders: Folders, at_start: [io.Stat]) {
   // Even a load that succeeds may be thrown away, so only the names in use are ever listed.
   claim before io.save(_, listing, _) {
     last Live.current returned live and listing == live.preview_listing().bytes
   }
 
-  settings.on_reload(
-    watched_files(folders.config),
-    file_check_interval,
-    _ => load(folders.config),
-    directory => {
-      Live.replace(directory)
-      log_mistakes()
-      publish_listing(folders.data)
-    },
-  )
+  watch.reload_on_changes(folders.config, at_start, directory => {
+    Live.replace(directory)
+    log_mistakes()
+    publish_listing(folders.data)
+  })
 }
 
 fn serve(address: net.Address, upstream: settings.Peer?, folders: Folders) {
-  with Live = Loaded { directory: load(folders.config) },
+  (directory, at_start) = watch.load_at_start(folders.config)
+  with Live = Loaded { directory },
       Remembered = Memory.new(),
       Waiting = WaitingRoom.new(),
       Reading = Semaphore.new(1) {
@@ -146,7 +140,7 @@ fn serve(address: net.Address, upstream: settings.Peer?, folders: Folders) {
       () => answer_queries(socket, upstream),
       () => tasks.cancel_when(
         () => { _ = Signal.wait_for_term() },
-        () => reload_on_changes(folders),
+        () => reload_on_changes(folders, at_start),
       ),
     )
     if not was_told_to_stop { fail error.other("the socket failed") }

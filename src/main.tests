@@ -280,6 +280,36 @@ test "a file that's being written in place or is empty isn't loaded, whatever el
   })
 }
 
+test "two files that are renamed into place in quick succession are loaded together" {
+  with_server(ann_with("127.0.0.1"), () => {
+    wait(each(200ms, 700ms))
+    since = checkpoint()
+    rename_into_place("people", "{ann_with("127.0.0.9")}\n$team ops")
+    wait(800ms)
+    rename_into_place("teams", "[ops]")
+    wait(3s)
+    expect gets_www("127.0.0.9") and not since.was_logged("teams.txt has no [ops]")
+  })
+}
+
+test "the log tells of a file that keeps being written, is newly empty or has shrunk" {
+  with_server(() => {
+    since = checkpoint()
+    for count in 1..=14 {
+      write_file("config/teams.txt", "#".repeat(count))
+      wait(500ms)
+    }
+
+    expect since.was_logged("a file keeps changing in place")
+    write_file("config/branches.txt", "")
+    wait(3s)
+    expect since.was_logged("is empty (if that's intended, put a blank line in it)")
+    write_file("config/branches.txt", "\n")
+    wait(3s)
+    expect since.was_logged("had 9 bytes and now has 1")
+  })
+}
+
 test "a team's mistake is logged, and the answers stay as they were until it's mended" {
   with_server(() => {
     since = checkpoint()
