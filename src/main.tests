@@ -364,6 +364,12 @@ test "a developer whose team is removed gets SERVFAIL and is told why, until it'
   })
 }
 
+test "a comment after my address gets me SERVFAIL, and not a stranger's answers" {
+  with_server("[ann]\n$address 127.0.0.1 # laptop\nwww.acme.test A 127.0.0.1", () => {
+    expect ask("www.acme.test") == "SERVFAIL"
+  })
+}
+
 test "a lost heading is refused, so Bob doesn't get Ann's overrides" {
   people = """
     [ann]

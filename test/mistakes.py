@@ -86,6 +86,31 @@ def check_unreadable_address():
         assert gets(BOB, API, "10.0.0.2") and gets(ANN, API, "10.1.0.2")
 
 
+def with_anns_address(written):
+    return [ANNS[0], f"$address {written}", *ANNS[2:], *BOBS]
+
+
+def check_comment_after_address(comment):
+    def check_answers():
+        assert ask(ANN, WWW) == SERVFAIL and gets(BOB, WWW, "10.0.0.1")
+        assert why(ANN)[0] == "you are ann, and your section has a mistake"
+
+    with edited_example(with_anns_address(ANN + comment), "people.txt:2: "):
+        check_answers()
+    with running():
+        check_answers()
+
+
+def check_more_after_address():
+    with edited_example(with_anns_address(f"{ANN} {BOB}"), "people.txt:2: ") as server:
+        assert ask(ANN, API) == SERVFAIL and gets(BOB, API, "10.1.0.2")
+        reload(server, with_anns_address(f"{BOB} # desk"))
+        wait_until(lambda: was_logged(f"{BOB} already belongs to ann"))
+        assert ask(ANN, API) == SERVFAIL and gets(BOB, API, "10.1.0.2")
+        reload(server, with_anns_address(f"{ANN}x # laptop"))
+        wait_until(lambda: gets(ANN, API, "10.0.0.2"))
+
+
 def check_two_addresses():
     anns = ["[ann]", "$team web", f"$address {ANN}", "# her phone", "$address 127.0.0.4", ANNS[3]]
     with edited_example(anns + BOBS, "reload: done"):
@@ -104,6 +129,9 @@ check_two_mistakes()
 check_conflict()
 check_long_mistake()
 check_unreadable_address()
+for comment in [" # laptop", "#laptop", " # caf\udce9"]:
+    check_comment_after_address(comment)
+check_more_after_address()
 check_two_addresses()
 for heading in ["#[bob]", "bob]"]:
     check_refused([*ANNS, heading, f"$address {BOB}"], "people.txt:7: this $address is apart")
