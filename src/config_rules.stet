@@ -143,7 +143,14 @@ spec fn has_addresses_of(addresses: Map<Addr, Setting>, lines: [[u8]]) -> Bool {
   every address: Addr { addresses.has(address) == gives(lines, address) }
 }
 
-fn address_on(line: [u8]) -> Addr? { addr.parse(try value_of(line, "$address"))?.unmapped() }
+// The address ends at the first space, tab or #, and it doesn't matter what bytes follow.
+spec fn address_on(line: [u8]) -> Addr? {
+  (first, rest) = line.trim().cut_in(blanks)
+  if first != "$address".bytes { return none }
+  value = (try rest).trim()
+  end = value.find_where(byte => byte is ' ' | '\t' | '#') else value.size
+  addr.parse(value[..end])?.unmapped()
+}
 
 fn value_of(line: [u8], keyword: Str) -> Str? {
   from line

@@ -97,3 +97,27 @@ test "with a mistake I get no records, and am told my first one" (sections: [Sec
     }
   }
 }
+
+const written_addresses: List<Text> = ["0.0.0.1", "::ffff:0.0.0.1"]
+const separators: List<Text> = [" ", "\t", "#", " # ", " 0.0.0.2", "\t0.0.0.3 "]
+
+test "whatever follows my address, I'm no stranger, and it lists nobody else" (drawn: List<u8>) {
+  rest = drawn.filter(byte => byte != '\n')
+  for address in written_addresses {
+    for separator in separators {
+      after = concat([separator, rest])
+      directory = config.parse(config.Files {
+        shared: "www.z A 10.0.0.1",
+        people: concat([
+          "[ann]\n$address {address}",
+          after,
+          "\nwww.z A 127.0.0.1\n[bob]\n$address 0.0.0.2\nwww.z A 127.0.0.2",
+        ]),
+      })
+
+      anns = if after.trim().is_empty() { "NOERROR, www.z A 127.0.0.1" } else { "SERVFAIL" }
+      expect [1, 2, 3].map(caller => summary(reply_to(directory, caller, "www.z", a)))
+        == [anns, "NOERROR, www.z A 127.0.0.2", "NOERROR, www.z A 10.0.0.1"]
+    }
+  }
+}
