@@ -97,7 +97,7 @@ The layers are personal, team, shared and preview, and then upstream, if there i
 Edits take effect within a few seconds, or on SIGHUP. Replace a file by renaming a new one over it, which a script may do as often as it likes. To empty one, leave a blank line in it. A symbolic link that leads out of the folder is refused.
 
 ### Mistakes
-A mistake under a developer's heading is theirs alone. That covers a line that can't be read or isn't UTF-8, records that conflict or pass a limit, a second `$team`, and a team that teams.txt doesn't have. Everything else loads, and the section's first mistake is logged with its file and line. An address that can't be read belongs to nobody. Until the section is mended, its other addresses get SERVFAIL for every name, even upstream's, and can ask why:
+A mistake under a developer's heading is theirs alone. That covers a line that can't be read or isn't UTF-8, anything after an address (even a comment), records that conflict or pass a limit, a second `$team`, and a team that teams.txt doesn't have. Everything else loads, and the section's first mistake is logged with its file and line. An address ends at the first space, tab or `#`, and belongs to nobody if that much can't be read. Until the section is mended, its addresses get SERVFAIL for every name, even upstream's, and can ask why:
 
     $ dig +short -p 5300 @127.0.0.1 -b 127.0.0.2 TXT _why.www.acme.test
     "you are ann, and your section has a mistake"
@@ -140,7 +140,8 @@ Only tested: that they change nothing else of what I get from upstream (12); rea
 
 **A developer's mistake is theirs alone (8, 9).**
 - If shared.txt and teams.txt are accepted, and memory doesn't run out, people.txt is refused exactly when it has a bad or repeated heading, a line before the first, a section whose `$address` lines are apart, or an address in two sections.
-- A section has a mistake if a line isn't UTF-8, a record can't be read, or teams.txt lacks its team. No reply to any of its readable addresses then depends on any layer.
+- An address that can be read is its section's, whatever follows it after a space, tab or `#`.
+- A section has a mistake if a line isn't UTF-8, a record can't be read, the rest of an `$address` line isn't just an address, or teams.txt lacks its team. No reply to any of its readable addresses then depends on any layer.
 - Those addresses get SERVFAIL and no records for every supported query, except one for the text of `_why.NAME`. That's never truncated, and has the developer's name and the reason, which may both be cut. A reason of up to 128 bytes is always whole.
 
 Only tested: telling whether one line is a good heading, a comment or an `$address` line; noticing the other kinds of mistake; that the reason is the first mistake's, and its wording; the log and its line numbers; and that the server goes on to start or reload.

@@ -358,12 +358,34 @@ fn addresses_in(lines: [[u8]]) -> Map<Addr, Setting> {
   for index, line in lines {
     invariant has_addresses_of(addresses, lines[..index])
 
-    if after_keyword(line, "$address") is some(word) and addr.parse(word) is some(address) {
-      _ = addresses.get_or_insert(address.unmapped(), Setting { index, word })
+    if address_word(line) is some(word) and addr.parse(word) is some(address) {
+      _ = addresses.get_or_insert(address.unmapped(), Setting { index, word: word.utf8_lossy() })
     }
   }
 
   addresses
+}
+
+const address_ends = ascii_set(" \t#")
+
+// This works on bytes, since what follows the address may not be UTF-8.
+fn address_word(line: [u8]) -> [u8]? {
+  claim address_on(line) == if result is some(word) { addr.parse(word)?.unmapped() } else { none }
+
+  (first, rest) = line.trim().cut_in(blanks)
+  if first == "$address".bytes { (try rest).trim().cut_in(address_ends).0 } else { none }
+}
+
+// `value` is the rest of an `$address` line.
+fn check_address(value: Str) fails Problem {
+  claim succeeds == (addr.parse(value) is not none)
+
+  if addr.parse(value) is not none { return }
+  if addr.parse(value.cut_in(address_ends).0) is some(address) {
+    fail Problem { reason: "nothing may follow {address} on its line, not even a comment" }
+  }
+
+  fail Problem { reason: "`{value}` isn't an IP address" }
 }
 
 fn team_in(lines: [[u8]]) -> Str? {
@@ -387,6 +409,7 @@ fn after_keyword(line: [u8], keyword: Str) -> Str? {
 fn parse_person(lines: [[u8]], is_team_known: Bool) -> Layer fails BadLine {
   claim if succeeds { has_records_of(result, lines, ["$address", "$team"]) }
   claim if succeeds { is_team_known or team_in(lines) is none }
+  claim if succeeds { has_only_bare_addresses(lines) }
   claim if succeeds {
     every team: Text {
       (team_in(lines) == team) == any line in lines { value_of(line, "$team") == team }
@@ -396,15 +419,14 @@ fn parse_person(lines: [[u8]], is_team_known: Bool) -> Layer fails BadLine {
   var layer = Layer.new(), has_seen_team = false
   for_each_line(lines, (index, line) => {
     invariant has_records_of(layer, lines[..index], ["$address", "$team"])
+    invariant has_only_bare_addresses(lines[..index])
     invariant is_team_known or not has_seen_team  // So an unknown team can't get past the loop.
     invariant every earlier in lines[..index] {
       if value_of(earlier, "$team") is some(team) { has_seen_team and team_in(lines) == team }
     }
 
     match first_word(line) {
-      ("$address", word) => {
-        if addr.parse(word) is none { fail Problem { reason: "`{word}` isn't an IP address" } }
-      }
+      ("$address", value) => check_address(value)
       ("$team", word) => {
         if has_seen_team { fail Problem { reason: "a developer has only one team" } }
         if not is_team_known { fail Problem { reason: "teams.txt has no [{word}]" } }

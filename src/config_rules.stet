@@ -152,6 +152,13 @@ spec fn address_on(line: [u8]) -> Addr? {
   addr.parse(value[..end])?.unmapped()
 }
 
+// Each `$address` line has an address, and nothing after it.
+spec fn has_only_bare_addresses(lines: [[u8]]) -> Bool {
+  every line in lines {
+    if value_of(line, "$address") is some(value) { addr.parse(value) is not none }
+  }
+}
+
 fn value_of(line: [u8], keyword: Str) -> Str? {
   from line
 
