@@ -72,6 +72,23 @@ def running(**settings):
             server.kill()
 
 
+@contextmanager
+def limited(memory, options=()):
+    """Yields the server, or none if it refuses its files. Its log goes to the file `log`."""
+    env = {**os.environ, "STET_MEMORY": memory}
+    with open("log", "w") as log:
+        server = subprocess.Popen([*COMMAND, *options], stdout=subprocess.PIPE, stderr=log, env=env)
+    with server:
+        try:
+            if server.stdout.readline():
+                yield server
+            else:
+                assert server.wait() == 2 and was_logged("memory"), Path("log").read_text()
+                yield None
+        finally:
+            server.kill()
+
+
 def was_logged(text):
     with open("log", encoding="utf-8") as log:
         return text in log.read()
