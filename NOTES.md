@@ -19,6 +19,7 @@
 13. I never get something that upstream said once its time is over.
 14. However many names are asked for, what's remembered stays within its limit.
 15. However often files are renamed into place, my edit takes effect, short of the refusals that README.md lists.
+16. Once the server has accepted a set of files, it can restart on them under the same memory limit, and can load an edit that makes them no larger. Their size is README.md's count, which includes every name that has been saved, since rule 4 doesn't let any be freed.
 
 ## Other rules that a user would notice
 - All developers share one people.txt. An `$address` line that can't be read still has to stand with its section's others.

@@ -108,7 +108,7 @@ These refuse the whole load:
 - a line before the first heading, unless it's blank or a comment in UTF-8
 - an address in two sections, even if one has a mistake
 - a section whose `$address` lines are apart (see below)
-- files that don't fit in the memory limit, which is `STET_MEMORY` (such as `2G`), or else the container's or the machine's
+- files that don't fit in [the memory limit](#the-memory-limit)
 - any mistake in the other three files
 - a file that's missing or can't be read, or a new branch that can't be saved
 - a file that's still being written in place, until it has been left alone for a second or there's a SIGHUP
@@ -125,6 +125,21 @@ That can't notice a lost heading:
 - in teams.txt
 
 So begin each section with its `$team` or a record, and put its addresses after that.
+
+### The memory limit
+The limit is `STET_MEMORY` (such as `2G`), or else the container's or the machine's. At a start and at a reload alike, the files are accepted if these add up to no more than the limit:
+
+| Each | Counts, in bytes |
+|-|-|
+| server | 8M |
+| line of shared.txt, teams.txt or people.txt | 25 for each of its bytes, and at least 700. A heading or a TXT record counts 400 more. |
+| domain above a name, such as acme.test and test above www.acme.test | as a line, once in shared.txt and once in each section that has it |
+| line of branches.txt | 13 for each of its bytes (52 if it isn't UTF-8), and at least 800. A branch counts 4 more for each byte of the preview zone. |
+| branch that's listed now, or ever was | 8 for each byte of its name, and at least 500. Together they count at least a 24th of the three rows above. |
+
+So 64M holds about 80,000 short records, or 40,000 branches. A refusal logs that the memory limit is the reason, usually with the least that it would have to be.
+
+The count leaves room for a reload, so the server can restart on files that it has accepted, and load any edit that doesn't raise their count. **Saved names only grow,** so a branch that was never listed before can raise it even if it replaces another. Even the largest files leave room for some, so with 64M that can't refuse an edit until about 4,600 names have been saved. After such a refusal, raise the limit, or put the earlier list back.
 
 ## What's proved, and where each proof stops
 The numbers are those of the rules in [NOTES.md](NOTES.md). `stet prove --list-claims` prints the claims. A caller's *view* is the layers that apply to them. The proofs start from the files' contents: getting those from the disk into the running server is only tested.
@@ -180,6 +195,7 @@ Only tested: that an answer is remembered at all, and for the whole of its time;
 - Naming a list of branches gives each a label. No change to the store alters or frees a label, or gives two branches the same one. The store also checks that before it saves a change.
 - After a load that succeeds, each branch that was read has a whole preview name to itself, made of its saved label and the preview zone. It's a legal host name, and there are no other preview names.
 - While the saved labels and the zone are kept, no change to the list renames a branch or gives its name to another.
+- No name is saved for a list until it has passed the check against the memory limit.
 - A reload writes previews.txt only from the names that are being served.
 
 The proofs take the store's word that rows read back unchanged. Each load checks, as it runs, that no listed branch's label is missing or shared with another listed one.
@@ -199,5 +215,7 @@ Only tested: putting a layer, a record or a summary into words, including which 
 - Parsing the four files always ends and never panics, whatever is in them.
 
 Only tested: the socket's loop, which drops a datagram of over 4,096 bytes; that getting records from upstream or from memory ends and doesn't panic; that choosing and saving labels doesn't panic; that callers are answered while the files are parsed; that parsing keeps to the memory limit; and that the last good files stay in use.
+
+**That edits take effect, and that accepted files go on fitting (15, 16), is only tested.** One test draws schedules of renames. Another finds the largest files that the server accepts, for each of 18 kinds of line, and then edits them and restarts. The rates in the table above were measured, so a load that reaches the memory limit in spite of them is refused too, and tried again.
 
 No proof limits time or memory, but a test runs the server on real sockets with 200 developers, 100,000 records and 100,000 branches.

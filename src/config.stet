@@ -195,7 +195,7 @@ fn parse_team(lines: [[u8]]) -> Layer fails BadLine {
 data People {
   personal: Map<Text, Overrides>,
   mistakes: Map<Text, Mistake>,
-  developers: Map<Addr, Developer>,
+  developers: Map<Addr, Frozen<Developer>>,
 }
 
 // This only fails if it's unclear whose a line or an address is.
@@ -238,7 +238,7 @@ fn parse_people(contents: [u8], teams: Map<Text, Overrides>) -> People fails Mis
   People { personal, mistakes, developers }
 }
 
-fn list_developers(sections: Map<Text, Section>) -> Map<Addr, Developer> fails Mistake {
+fn list_developers(sections: Map<Text, Section>) -> Map<Addr, Frozen<Developer>> fails Mistake {
   claim if succeeds {
     every owner, section in sections { is_assigned(result, owner, section.lines) }
   }
@@ -257,7 +257,7 @@ fn list_developers(sections: Map<Text, Section>) -> Map<Addr, Developer> fails M
     }
   }
 
-  var developers = Map<Addr, Developer>()
+  var developers = Map<Addr, Frozen<Developer>>()
   for owner, section in sections {
     invariant every other, done in sections {
       _rest.has(other) or is_assigned(developers, other, done.lines)
@@ -267,7 +267,7 @@ fn list_developers(sections: Map<Text, Section>) -> Map<Addr, Developer> fails M
       is_from(sections, address, listed) and not _rest.has(listed.name)
     }
 
-    developer = Developer { name: owner, team: team_in(section.lines) }
+    developer = Frozen.of(Developer { name: owner, team: team_in(section.lines) })
     {
       check_addresses_are_together(section.lines)
       assign_addresses(edit developers, addresses_in(section.lines), developer)
@@ -317,9 +317,9 @@ fn is_address_line(line: [u8]) -> Bool { line.trim().cut_in(blanks).0 == "$addre
 
 // Fails if one of them is already another developer's.
 fn assign_addresses(
-  edit developers: Map<Addr, Developer>,
+  edit developers: Map<Addr, Frozen<Developer>>,
   addresses: Map<Addr, Setting>,
-  developer: Developer,
+  developer: Frozen<Developer>,
 ) fails BadLine {
   claim if fails {
     any address, _ in addresses { (old developers).has(address) }

@@ -76,7 +76,11 @@ spec fn is_person_read(
   }
 }
 
-spec fn has_own_addresses(developers: Map<Addr, Developer>, lines: [[u8]], owner: Text) -> Bool {
+spec fn has_own_addresses(
+  developers: Map<Addr, Frozen<Developer>>,
+  lines: [[u8]],
+  owner: Text,
+) -> Bool {
   every address: Addr {
     if lists(lines, owner, address) { developers.get(address)?.name == owner }
   }
@@ -97,7 +101,7 @@ spec fn gives(lines: [[u8]], address: Addr) -> Bool {
   any line in lines { address_on(line) == address }
 }
 
-spec fn is_assigned(developers: Map<Addr, Developer>, owner: Text, own: [[u8]]) -> Bool {
+spec fn is_assigned(developers: Map<Addr, Frozen<Developer>>, owner: Text, own: [[u8]]) -> Bool {
   are_addresses_together(own) and every address: Addr {
     if gives(own, address) { developers.get(address)?.name == owner }
   }

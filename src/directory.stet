@@ -8,9 +8,11 @@ pub data Developer { name: Text, team: Text? }
 pub data Directory {
   common: Common,
   teams: Map<Text, Overrides>,
-  personal: Map<Text, Overrides>,    // by the developer's name
-  mistakes: Map<Text, Mistake>,      // the first of each developer who has one in place of a layer
-  developers: Map<Addr, Developer>,  // by each of their addresses, with IPv4 in its plain form
+  personal: Map<Text, Overrides>,  // by the developer's name
+  mistakes: Map<Text, Mistake>,    // the first of each developer who has one in place of a layer
+  // By each of their addresses, with IPv4 in its plain form. A developer's addresses share one
+  // copy, since a name can be long.
+  developers: Map<Addr, Frozen<Developer>>,
 }
 
 // A developer whose section has a mistake has no view, so no layer's records can reach them. Nor

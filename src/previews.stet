@@ -76,5 +76,7 @@ pub proof fn names_are_kept(
 
 // A line for each branch, with its preview name, a tab and its own name.
 pub fn Previews.listing(self) -> Text {
-  @branches.map((preview, branch) => "{preview}\t{branch}\n").join("")
+  var text = ""
+  for preview, branch in @branches { text.add("{preview}\t{branch}\n") }
+  text
 }

@@ -10,8 +10,8 @@ pub const max_branch_size = 8000
 
 // Each table is the other one, turned around.
 pub type Registry {
-  labels: store.Table<Text, Label> = store.Table(),   // by branch
-  branches: store.Table<Text, Text> = store.Table(),  // by label
+  pub readonly labels: store.Table<Text, Label> = store.Table(),  // by branch
+  branches: store.Table<Text, Text> = store.Table(),              // by label
 }
 
 pub Registry is store.Tables

@@ -1,3 +1,4 @@
+import ./budget
 import ./config
 import ./previews { Previews, Unnamed }
 
@@ -89,4 +90,11 @@ test "the longest label under the longest zone leaves room to ask for its explan
   registry.labels.put("long", "x".repeat(63))
   served.serve(["long"], registry)
   expect served.branches.map((preview, _) => "_why.{preview}".size) == [253]
+}
+
+test "a saved name counts 8 for each byte and at least 500, however often it's listed" {
+  var registry = Registry {}
+  registry.register(["main", "gone"])
+  long = "x".repeat(100)
+  expect budget.cost_of_names(registry, ["main", long, long]) == 2 * 500 + 800
 }

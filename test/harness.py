@@ -83,7 +83,7 @@ def limited(memory, options=()):
             if server.stdout.readline():
                 yield server
             else:
-                assert server.wait() == 2 and was_logged("memory"), Path("log").read_text()
+                assert server.wait() == 2 and was_logged("memory limit"), Path("log").read_text()
                 yield None
         finally:
             server.kill()

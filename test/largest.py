@@ -4,11 +4,11 @@
 It doesn't know the server's rule. Whatever a first start accepts has to be accepted again, at a
 restart, after an edit of the same size, and in place of other files.
 """
-import signal
+import itertools, signal
 from pathlib import Path
 from harness import example, gets, limited, reset_to_example, wait_until, was_logged, write
 
-MEMORY = "32M"
+MEMORY = "24M"
 ANN, WWW = "127.0.0.2", "www.acme.test"
 FILES = ["shared", "teams", "people", "branches"]
 LONG_ZONE = ".".join(["z" * 60] * 3)
@@ -21,6 +21,8 @@ def address(n):
 # Each has its file, and gives the nth of its lines.
 KINDS = {
     "records": ("shared", lambda n: f"h{n}.acme.test A 10.0.0.1"),
+    "longer names": ("shared", lambda n: f"{n:07}.acme.test A 1.1.1.1"),
+    "aliases": ("shared", lambda n: f"{n:07}.acme.test CNAME 1234567.acme.test"),
     "short texts": ("shared", lambda n: f"{n:x} TXT a"),
     "texts": ("teams", lambda n: f"{n:08}.acme.test TXT {'x' * 9}"),
     "long texts": ("people", lambda n: f"h{n} TXT {'x' * 2100}"),
@@ -86,3 +88,35 @@ for kind in KINDS:
         check_loads(server, kind, most[kind], "127.0.0.9")
         if KINDS[kind][0] != "branches":
             check_loads(server, "records", most["records"], "127.0.0.6")
+
+
+def check_branches_come_and_go(size):
+    """Each list is all new, until the saved names leave no room. The last to fit still does."""
+    def list_of(number):
+        return [f"{number}-{n}-".ljust(size, "x") for n in range(60_000 // size)]
+
+    reset_to_example()
+    with limited(MEMORY) as server:
+        for number in itertools.count():
+            write("branches", list_of(number))
+            server.send_signal(signal.SIGHUP)
+            first = f"\t{list_of(number)[0]}\n"
+            wait_until(lambda: first in Path("data/previews.txt").read_text() or was_logged("reload: failed"))
+            if was_logged("reload: failed"):
+                break
+        assert number > 10 and was_logged("memory limit")
+        write("branches", list_of(number - 1))
+        check_edit_loads(server, "127.0.0.8")
+    with limited(MEMORY) as server:
+        assert server, "it can't restart"
+        check_edit_loads(server, "127.0.0.9")
+
+
+def check_edit_loads(server, anns_laptop):
+    write("people", [old.replace("127.0.0.1", anns_laptop) for old in example("people")])
+    server.send_signal(signal.SIGHUP)
+    wait_until(lambda: gets(ANN, WWW, anns_laptop), 20)
+
+
+for size in [60, 1100]:
+    check_branches_come_and_go(size)

@@ -45,7 +45,6 @@ def check_long_list_at_start():
     begin_with(branches=100_000)
     with limited("64M") as server:
         if not server:
-            assert was_logged("memory limit")
             return
     check_restart("64M")
 
@@ -73,8 +72,27 @@ def check_many_records():
     with limited("64M") as server:
         if server:
             check_bobs_edit_loads()
-        else:
-            assert was_logged("memory limit")
+
+
+def check_huge_file(megabytes):
+    begin_with()
+    with limited("64M") as server:
+        write("shared", ["#" * (megabytes << 20)])
+        server.send_signal(signal.SIGHUP)
+        wait_until(lambda: was_logged("memory limit"))
+        assert gets(BOB, WWW, "10.0.0.1")
+        write("shared", example("shared"))
+        check_bobs_edit_loads()
+
+
+def check_every_branch_is_replaced():
+    begin_with(records=100_000, branches=100_000)
+    with limited("256M"):
+        listed = Path("config/branches.txt").read_text()
+        write("branches", listed.replace("PROJ", "TASK").splitlines())
+        wait_until(lambda: gets(BOB, FIRST_LONG.replace("proj", "task"), "10.0.0.9"))
+        check_bobs_edit_loads()
+    check_restart("256M")
 
 
 def check_is_accepted(memory, **sizes):
@@ -90,5 +108,8 @@ check_long_list_while_running()
 check_long_list_is_taken_back(50_000)
 check_long_list_is_taken_back(10_000)
 check_many_records()
+check_huge_file(40)
+check_huge_file(100)
 check_is_accepted("64M", records=80_000)
 check_is_accepted("256M", records=100_000, branches=100_000)
+check_every_branch_is_replaced()

@@ -82,7 +82,7 @@ def check_oversized_reload(file):
     limited = {**os.environ, "STET_MEMORY": "128M"}
     with open("log", "w") as log, running(env=limited, stderr=log):
         write_records(file, (f"{'a.' * 118}t{n} A 1.1.1.1" for n in range(20_000)))
-        longest_wait_until(lambda: was_logged("ran out of memory") or not ann_sees("kept"))
+        longest_wait_until(lambda: was_logged("memory limit") or not ann_sees("kept"))
         assert ann_sees("kept"), "the load ignored the memory limit"
 
         write_records(file, ["mended A 1.1.1.1"])
