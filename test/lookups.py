@@ -1,14 +1,24 @@
 #!/usr/bin/env python3
-"""Edits the built server's files after many lookups, with little memory to spare."""
+"""Edits the built server's files after and during many lookups, with little memory to spare."""
+import itertools, threading
+from concurrent.futures import ThreadPoolExecutor
 from contextlib import contextmanager
-from harness import example, gets, limited, reset_to_example, wait_until, write
-from stand_in import Upstream, message_of
+from harness import example, gets, limited, reset_to_example, wait_until, was_logged, write
+from stand_in import Upstream, message_of, send
 
 ANN, BOB, SITE, REAL = "127.0.0.2", "127.0.0.3", "www.client.com", "192.0.2.1"
+LONG_HOST = ".".join(["x" * 62] * 3)
 
 
 def write_records(count):
     write("shared", [*example("shared"), *(f"h{n}.acme.test A 10.0.0.1" for n in range(count))])
+
+
+def reply_to(id, name, kind, ttl):
+    """A name that begins with `x7-` comes with 7 needless aliases, which grow when they're read."""
+    count = int(name[1 : name.index("-")]) if name.startswith("x") else 0
+    aliases = [f"{n}.{LONG_HOST} CNAME {LONG_HOST}" for n in range(count)]
+    return message_of(id, 0x8180, name, kind, [f"{name} A {REAL}", *aliases], ttls={name: ttl})
 
 
 @contextmanager
@@ -16,11 +26,9 @@ def serving(records, ttl=300):
     reset_to_example()
     write_records(records)
     upstream = Upstream([])
-    upstream.replies = lambda id, name, kind: [
-        message_of(id, 0x8180, name, kind, [f"{name} A {REAL}"], ttls={name: ttl})
-    ]
-    with limited("64M", upstream.option) as server:
-        yield server, upstream
+    upstream.replies = lambda *question: [reply_to(*question, ttl)]
+    with limited("64M", upstream.option):
+        yield upstream
 
 
 def look_up(count):
@@ -35,7 +43,49 @@ def check_edit_loads():
     assert gets(ANN, SITE, REAL)
 
 
+@contextmanager
+def looking_up(sizes):
+    """Fills the server's memory with replies of these sizes, and goes on asking for new names."""
+    is_full, is_over = threading.Event(), threading.Event()
+
+    def keep_asking():
+        for n, size in enumerate(itertools.cycle(sizes)):
+            if is_over.is_set():
+                return
+            send(BOB, f"x{size}-{n}.client.com", edns=True)()
+            if n * (1 + sum(sizes) / len(sizes)) > 20_000:
+                is_full.set()
+
+    with ThreadPoolExecutor(1) as pool:
+        asker = pool.submit(keep_asking)
+        try:
+            wait_until(lambda: is_full.is_set() or asker.done())
+            yield
+        finally:
+            is_over.set()
+        asker.result()
+
+
+def check_lookups_never_fail_a_load(sizes, records_before):
+    with serving(records_before), looking_up(sizes):
+        write_records(80_000)
+        check_edit_loads()
+        assert not was_logged("reload: failed"), sizes
+
+
+def check_nothing_is_forgotten_needlessly():
+    with serving(10_000) as upstream:
+        look_up(5000)
+        check_edit_loads()
+        look_up(5000)
+        assert upstream.asked.count("n0.client.com") == upstream.asked.count("n4999.client.com") == 1
+
+
 for ttl in [300, 0]:
     with serving(80_000, ttl):
         look_up(10_000)
         check_edit_loads()
+for sizes in [[0], [200], [0, 1, 3, 0, 10, 40]]:
+    for records_before in [0, 80_000]:
+        check_lookups_never_fail_a_load(sizes, records_before)
+check_nothing_is_forgotten_needlessly()
