@@ -18,7 +18,7 @@
 12. My overrides never change what another developer gets from upstream.
 13. I never get something that upstream said once its time is over.
 14. However many names are asked for, what's remembered stays within its limit.
-15. However often files are renamed into place, my edit takes effect, short of the refusals that README.md lists.
+15. However often files are renamed into place, and whatever has been looked up, my edit takes effect, short of the refusals that README.md lists.
 16. Once the server has accepted a set of files, it can restart on them under the same memory limit, and can load an edit that makes them no larger. Their size is README.md's count, which includes every name that has been saved, since rule 4 doesn't let any be freed.
 
 ## Other rules that a user would notice
@@ -51,7 +51,7 @@
 - If upstream's aliases end at a name that's left to it, its NXDOMAIN or empty answer stands, even if I have names under that one. An explanation says that the name comes from upstream, and lists no records.
 - Upstream's reply is malformed if any of its sections is cut short, bytes follow them, a name points forward, or an address or one of those six types has the wrong size. A reply that's marked as truncated gives SERVFAIL whatever follows its question.
 - A closed port at upstream counts as no reply, so the query is sent again until its 3 seconds are over.
-- Remembered replies go through my layers as they are now, so an edit or a mistake takes effect as soon as it's loaded. A reload forgets nothing.
+- Remembered replies go through my layers as they are now, so an edit or a mistake takes effect as soon as it's loaded. A reload forgets nothing, unless the memory in use and the files' count in README.md add up to 70% of the memory limit.
 - Only the TTLs of what my own answer takes from upstream count. So those past a name that I override don't, nor those past the first alias in a query for CNAME or for all types, nor a SOA record's beside NXDOMAIN or an empty answer. A TTL of 2^31 or more is a long one (RFC 8767).
 - A reply is remembered for the name that the caller asked about. Asking for an alias doesn't remember an answer for its target.
 - An answer comes wholly from memory, or wholly from upstream. If it needs several of upstream's replies and one's time is over, all are asked for again. The query that fetched a reply uses it whatever its TTL, even if it then waits for another.

@@ -79,7 +79,7 @@ An answer that needed upstream is remembered for 30 seconds after upstream gave 
 
 What's kept is upstream's own reply, and each caller's layers are applied to it anew. So overrides stay private, and edits take effect whatever is remembered.
 
-The server remembers **at most 10,000 replies, and at most 8 MiB of them**, for all callers together, and forgets the oldest first. With the allocator's overhead, a full memory has added up to 24 MB to the process. It keeps less when the process nears its memory limit.
+The server remembers **at most 10,000 replies, and at most 8 MiB of them**, for all callers together, and forgets the oldest first. With the allocator's overhead, a full memory has added up to 24 MB to the process. It keeps less when the process nears its memory limit, and forgets them all if a load needs the room.
 
 ## The configuration folder
 
@@ -181,7 +181,7 @@ That I get upstream's real answer, new or remembered, is only tested. That cover
 Also only tested: ignoring a reply with the wrong source or question; the id's choice, the resending and the 3 seconds; that a query is counted just while it waits; that an explanation that used upstream isn't authoritative; and that other answers don't wait. A test has 900 queries wait on real sockets, and floods each with junk.
 
 **What's remembered is upstream's own, recent and limited (13, 14).**
-- Only a reply that was read as an answer is remembered, unchanged and under the question that upstream was sent. Remembering one may push others out, but never alters them or their time, and never panics.
+- Only a reply that was read as an answer is remembered, unchanged and under the question that upstream was sent. Remembering one may push others out, but never alters them or their time, and never panics. Making room for a load keeps them all as they are, or forgets them all.
 - Memory is only used for names that the caller's view leaves to upstream.
 - Whatever is taken from memory was kept for a query of the same name and type. It's less than 30 seconds old, and younger than the TTL that was read for it.
 - An answer from memory is complete. It doesn't ask upstream, or count as a waiting query.
@@ -189,7 +189,7 @@ Also only tested: ignoring a reply with the wrong source or question; the id's c
 
 Rule 13 is proved only of answers from memory. A query that needs several of upstream's replies uses each whatever its TTL, so the first can be up to 3 seconds old.
 
-Only tested: that an answer is remembered at all, and for the whole of its time; reading the TTLs; noting when a reply came and which name the caller asked about; estimating its size; forgetting the oldest first; and keeping less when memory is short. Nothing proves that what's remembered leaves room for a reload, and under a tight memory limit [it may not](REVIEWS.md).
+Only tested: that an answer is remembered at all, and for the whole of its time; reading the TTLs; noting when a reply came and which name the caller asked about; estimating its size; forgetting the oldest first; keeping less when memory is short; and leaving room for a load, and forgetting nothing if there's enough.
 
 **Preview names are distinct, stable and legal (3 to 5).**
 - Naming a list of branches gives each a label. No change to the store alters or frees a label, or gives two branches the same one. The store also checks that before it saves a change.
@@ -216,6 +216,6 @@ Only tested: putting a layer, a record or a summary into words, including which 
 
 Only tested: the socket's loop, which drops a datagram of over 4,096 bytes; that getting records from upstream or from memory ends and doesn't panic; that choosing and saving labels doesn't panic; that callers are answered while the files are parsed; that parsing keeps to the memory limit; and that the last good files stay in use.
 
-**That edits take effect, and that accepted files go on fitting (15, 16), is only tested.** One test draws schedules of renames. Another finds the largest files that the server accepts, for each of 18 kinds of line, and then edits them and restarts. The rates in the table above were measured, so a load that reaches the memory limit in spite of them is refused too, and tried again.
+**That edits take effect, and that accepted files go on fitting (15, 16), is only tested.** One test draws schedules of renames, and one floods the server with lookups while it loads. Another finds the largest files that the server accepts, for each of 18 kinds of line, and then edits them and restarts. The rates in the table above were measured, so a load that reaches the memory limit in spite of them is refused too, and tried again.
 
 No proof limits time or memory, but a test runs the server on real sockets with 200 developers, 100,000 records and 100,000 branches.

@@ -8,6 +8,7 @@ import tasks
 import ./budget
 import ./config
 import ./directory { Directory }
+import ./memory
 import ./registry { database }
 import ./snapshot { Snapshot }
 
@@ -21,13 +22,13 @@ pub fn load(files: Snapshot) -> Frozen<Directory> {
 
   // A list that doesn't fit adds nothing to the saved names.
   claim before registry.save_labels(listed) {
-    last check_fit(_, checked) returned _ and checked == listed
+    last check_list_fits(_, _, checked) returned _ and checked == listed
   }
 
   contents = in_isolation(() => read_contents(files))
+  _room = memory.make_room(contents.cost)
   Parsed { directory, branches } = in_isolation(() => off_core(() => parse(contents)))
-  cost = contents.cost + budget.cost_of_zone(directory.common.previews, branches.size)
-  check_fit(cost, branches) catch e { fail invalid("{e}") }
+  check_list_fits(contents, directory, branches)
   saved = registry.save_labels(branches)
   var named = directory
   named.edit_value(it => {
@@ -71,6 +72,12 @@ fn read_contents(files: Snapshot) -> Contents {
   cost = off_core(() => budget.cost_of_files(config.Files { shared, teams, people }, listed))
   check_fit(cost, [])  // Files that are too large aren't parsed, or even copied out of here.
   Contents { shared, teams, people, listed, cost }
+}
+
+// The preview zone and the new names aren't known until the files have been parsed.
+fn check_list_fits(contents: Contents, directory: Directory, branches: [Text]) {
+  cost = contents.cost + budget.cost_of_zone(directory.common.previews, branches.size)
+  check_fit(cost, branches) catch e { fail invalid("{e}") }
 }
 
 // Fails unless files of that cost fit beside the saved names, and those that `branches` would add.

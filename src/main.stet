@@ -53,7 +53,8 @@ claim never uses Udp.reply except [handle_datagram]
 claim never uses Udp.send
 claim never uses Udp.write except [resolver.ask]
 claim never uses resolver.ask except [resolver.fetch]
-claim never uses Remembered except [resolver.fetch]
+claim never uses Remembered.recall except [resolver.fetch]
+claim never uses Remembered.remember except [resolver.fetch]
 
 fn handle_datagram(socket: net.Socket, upstream: settings.Peer?, datagram: Datagram) {
   // A reply goes only to its datagram's sender, and is the one for that sender's address.
@@ -127,10 +128,7 @@ fn reload_on_changes(folders: Folders, at_start: [io.Stat]) {
 
 fn serve(address: net.Address, upstream: settings.Peer?, folders: Folders) {
   (directory, at_start) = watch.load_at_start(folders.config)
-  with Live = Loaded { directory },
-      Remembered = Memory.new(),
-      Waiting = WaitingRoom.new(),
-      Reading = Semaphore.new(1) {
+  with Live = Loaded { directory }, Waiting = WaitingRoom.new(), Reading = Semaphore.new(1) {
     log_mistakes()
     publish_listing(folders.data)
     _serving = serving.begin()
@@ -159,7 +157,7 @@ fn main() {
   }
 
   folders = Folders { config: options.config.path(), data: options.data.path() }
-  with saved_state.Store = database.open_in(folders.data) {
+  with saved_state.Store = database.open_in(folders.data), Remembered = Memory.new() {
     database.upkeep().run(() => serve(options.listen, options.upstream, folders))
   }
 }

@@ -65,7 +65,7 @@ pub fn fetch(
     heard = try ask(resolver, next)
 
     // Near the process's memory limit, the runtime would drop queries that add to what's kept.
-    must_shrink = not has_memory_for_growth(room_for_replies)
+    must_shrink = not has_memory_for_growth(room_for_replies + Remembered.room_for_load())
     Remembered.remember(question.name, next, heard, must_shrink)
     heard.reply
   }))
