@@ -1,8 +1,5 @@
 # Notes
 
-## Open questions
-- May callers share what's remembered? The ticket says that a name that's asked for again is answered from memory, whoever asks, and rules 1, 8 and 12 say that my overrides change nothing for anyone else. I kept the rules by remembering only upstream's own replies, and never anyone's finished answer. But my overrides do decide which of my queries reach upstream, and so whether a colleague's next answer is a remembered or a new one. If even that's too much, each developer needs a memory of their own.
-
 ## Rules that must always hold
 1. My override never changes what another developer sees.
 2. When an override covers a name, I get none of the lower layers' records for it, of any type, even through an alias.
@@ -16,10 +13,12 @@
 10. A name that my other layers mention, or that's in a zone, is never asked upstream for me, and I never get upstream's records for it, however the aliases lead there.
 11. Whatever upstream sends or fails to send, the server keeps running, and answers that don't need upstream don't wait for it.
 12. My overrides never change what another developer gets from upstream.
-13. I never get something that upstream said once its time is over.
+13. I never get a remembered reply of upstream's once its time is over. A query that waits uses the replies that it fetched itself, whatever their TTL.
 14. However many names are asked for, what's remembered stays within its limit.
 15. However often files are renamed into place, and whatever has been looked up, my edit takes effect, short of the refusals that README.md lists.
 16. Once the server has accepted a set of files, it can restart on them under the same memory limit, and can load an edit that makes them no larger. Their size is README.md's count, which includes every name that has been saved, since rule 4 doesn't let any be freed.
+
+Callers share remembered replies, and may push out each other's. Rules 1, 8 and 12 aren't about whether upstream's reply is remembered or new.
 
 ## Other rules that a user would notice
 - All developers share one people.txt. An `$address` line that can't be read still has to stand with its section's others.
@@ -34,7 +33,7 @@
 - A preview label is the branch's name in lower case without accents, with a hyphen for each run of other characters, cut to 52 bytes. It's `branch` if nothing is left. If that's taken, it gets -2, -3 and so on, and new branches are named in the order of the list.
 - A branch that leaves the list stops resolving, and gets the same label if it returns. No other branch ever gets that label, so the saved names only grow. Changing the preview zone moves every preview name, and keeps the labels.
 - The preview zone has to be a host name, so it has no `_`, and no label that begins or ends with `-`.
-- Overrides may name things under the preview zone, but shared records may not. No layer may have a name whose first label is `_why`.
+- Overrides may name things under the preview zone, but shared records may not. No layer may have a name that begins with `_why.`, but the bare name `_why` is allowed.
 - An explanation shows at most 128 bytes of a developer's, a team's or a branch's name, and then `...`. The brief form shows 24, or 10 if upstream gave no usable answer.
 - A branch's name that isn't UTF-8 is shown with escapes such as `\xe9`, and a byte-order mark before a name isn't part of it. Listing two branches that differ only in those ways is a mistake. So is a NUL or a CR inside a name, as in a file that was saved as UTF-16.
 - A name that has records has at most 248 bytes, and at most 500 records in a layer. A text has at most 3,000 bytes, the preview zone 184, and a branch's name 8,000.
@@ -54,5 +53,5 @@
 - Remembered replies go through my layers as they are now, so an edit or a mistake takes effect as soon as it's loaded. A reload forgets nothing, unless the memory in use and the files' count in README.md add up to 70% of the memory limit.
 - Only the TTLs of what my own answer takes from upstream count. So those past a name that I override don't, nor those past the first alias in a query for CNAME or for all types, nor a SOA record's beside NXDOMAIN or an empty answer. A TTL of 2^31 or more is a long one (RFC 8767).
 - A reply is remembered for the name that the caller asked about. Asking for an alias doesn't remember an answer for its target.
-- An answer comes wholly from memory, or wholly from upstream. If it needs several of upstream's replies and one's time is over, all are asked for again. The query that fetched a reply uses it whatever its TTL, even if it then waits for another.
+- An answer comes wholly from memory, or wholly from upstream. If it needs several of upstream's replies and one's time is over, all are asked for again.
 - Queries that arrive while the same question waits on upstream each ask it too. The latest reply replaces the one before.

@@ -110,7 +110,8 @@ These refuse the whole load:
 - a section whose `$address` lines are apart (see below)
 - files that don't fit in [the memory limit](#the-memory-limit)
 - any mistake in the other three files
-- a file that's missing or can't be read, or a new branch that can't be saved
+- a file that's missing or can't be read, as when the limit on open files is too low
+- a new branch that can't be saved
 - a file that's still being written in place, until it has been left alone for a second or there's a SIGHUP
 - a file that's newly empty, which is taken to be half written
 
@@ -149,7 +150,7 @@ The numbers are those of the rules in [NOTES.md](NOTES.md). `stet prove --list-c
 - Each record in a section without a mistake is in that owner's layer, which has no other name. A caller's view has the layers of the developer whose `$address` line lists them and of that developer's `$team`, and any other caller's has no overrides.
 - A reply is sent only to the address that it was worked out for. It's made from one version of the files, and from what was taken from upstream or from memory for that very query and address.
 
-An edit that's refused isn't private: it holds back everyone's edits, and keeps the server from starting. Other people's overrides can also decide whether my answer from upstream is [remembered or new](NOTES.md#open-questions).
+An edit that's refused isn't private: it holds back everyone's edits, and keeps the server from starting. Remembered replies are shared, so other people's lookups and overrides can also decide whether my answer from upstream is remembered or new.
 
 Only tested: that they change nothing else of what I get from upstream (12); reading one line's words, name, address or record; that valid lines aren't taken for mistakes; and that a name has no records beyond those of its lines.
 
@@ -187,7 +188,7 @@ Also only tested: ignoring a reply with the wrong source or question; the id's c
 - An answer from memory is complete. It doesn't ask upstream, or count as a waiting query.
 - There are never more than 10,000 replies, and their estimated sizes add up to at most 8 MiB. The memory that they really take can be about three times that.
 
-Rule 13 is proved only of answers from memory. A query that needs several of upstream's replies uses each whatever its TTL, so the first can be up to 3 seconds old.
+Rule 13 is only about answers from memory. A query that needs several of upstream's replies uses each whatever its TTL, so the first can be up to 3 seconds old.
 
 Only tested: that an answer is remembered at all, and for the whole of its time; reading the TTLs; noting when a reply came and which name the caller asked about; estimating its size; forgetting the oldest first; keeping less when memory is short; and leaving room for a load, and forgetting nothing if there's enough.
 

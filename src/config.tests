@@ -152,6 +152,7 @@ test "an alias is its name's only record in a layer" {
 test "a name can't take an explanation's place, or be too long to have one" {
   expect shared_mistake("_WHY.www TXT hello")
     == "shared.txt:1: names that begin with _why are kept for explanations"
+  expect shared_mistake("_why A 1.2.3.4") == "no mistake"
   expect shared_mistake("{List.filled(5, "x".repeat(49)).join(".")} A 10.0.0.1")
     == "shared.txt:1: a name has at most 248 bytes"
 }
