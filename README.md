@@ -155,7 +155,7 @@ An edit that's refused isn't private: it holds back everyone's edits, and keeps 
 Only tested: that they change nothing else of what I get from upstream (12); reading one line's words, name, address or record; that valid lines aren't taken for mistakes; and that a name has no records beyond those of its lines.
 
 **A developer's mistake is theirs alone (8, 9).**
-- If shared.txt and teams.txt are accepted, and memory doesn't run out, people.txt is refused exactly when it has a bad or repeated heading, a line before the first, a section whose `$address` lines are apart, or an address in two sections.
+- If shared.txt and teams.txt are accepted, and the files fit in the memory limit, people.txt is refused exactly when it has a bad or repeated heading, a line before the first, a section whose `$address` lines are apart, or an address in two sections.
 - An address that can be read is its section's, whatever follows it after a space, tab or `#`.
 - A section has a mistake if a line isn't UTF-8, a record can't be read, the rest of an `$address` line isn't just an address, or teams.txt lacks its team. No reply to any of its readable addresses then depends on any layer.
 - Those addresses get SERVFAIL and no records for every supported query, except one for the text of `_why.NAME`. That's never truncated, and has the developer's name and the reason, which may both be cut. A reason of up to 128 bytes is always whole.
@@ -196,7 +196,7 @@ Only tested: that an answer is remembered at all, and for the whole of its time;
 - Naming a list of branches gives each a label. No change to the store alters or frees a label, or gives two branches the same one. The store also checks that before it saves a change.
 - After a load that succeeds, each branch that was read has a whole preview name to itself, made of its saved label and the preview zone. It's a legal host name, and there are no other preview names.
 - While the saved labels and the zone are kept, no change to the list renames a branch or gives its name to another.
-- No name is saved for a list until it has passed the check against the memory limit.
+- No name is saved for a list until it has passed the check against the memory limit. The check's count is only tested.
 - A reload writes previews.txt only from the names that are being served.
 
 The proofs take the store's word that rows read back unchanged. Each load checks, as it runs, that no listed branch's label is missing or shared with another listed one.
