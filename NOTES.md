@@ -16,7 +16,7 @@
 13. I never get a remembered reply of upstream's once its time is over. A query that waits uses the replies that it fetched itself, whatever their TTL.
 14. However many names are asked for, what's remembered stays within its limit.
 15. However often files are renamed into place, and whatever has been looked up, my edit takes effect, short of the refusals that README.md lists.
-16. Once the server has accepted a set of files, it can restart on them under the same memory limit, and can load an edit that makes them no larger. Their size is README.md's count, which includes every name that has been saved, since rule 4 doesn't let any be freed.
+16. Once the server has accepted a set of files, it can restart on them under the same memory limit, and can load an edit that makes them no larger. Their size is README.md's count, which includes every name that has been saved, since none is ever freed.
 
 Callers share remembered replies, and may push out each other's. Rules 1, 8 and 12 aren't about whether upstream's reply is remembered or new.
 
