@@ -72,7 +72,7 @@ Ann wants www.client.com to reach her laptop, and the rest of client.com to work
 
 Upstream is asked for each name outside the zones that none of the caller's other layers mentions, including one that an alias leads to. It isn't told who asked. An unanswered query is sent again each second. The caller gets SERVFAIL if upstream gives an error or a truncated reply, or if the answer isn't complete after 3 seconds, and an explanation then says `upstream gave no usable answer`.
 
-At most 100 queries from one address wait on upstream together, and **at most 900 in all**. Further ones that need it get SERVFAIL at once, so nine busy addresses can keep upstream from everyone else. Each waiting query has a socket, so allow the server at least 1,024 open files.
+At most 100 queries from one address wait on upstream together, and **at most 900 in all**. Further ones that need it get SERVFAIL at once, so nine busy addresses can keep upstream from everyone else. Each waiting query has a socket, so allow the server at least 1,024 open files. With fewer, slow queries can use them all up, and then no edit loads until they stop.
 
 ### Remembered answers
 An answer that needed upstream is remembered for 30 seconds after upstream gave it, or for the smallest TTL that it took from upstream, if that's less. That includes NXDOMAIN and empty answers, but never a failure. Until then, a query for the same name and type is answered at once, even if upstream is silent or too many queries are waiting. `_why.NAME` shares the memory of a query for A. A restart forgets everything.
@@ -145,16 +145,16 @@ The count leaves room for a reload, so the server can restart on files that it h
 ## What's proved, and where each proof stops
 The numbers are those of the rules in [NOTES.md](NOTES.md). `stet prove --list-claims` prints the claims. A caller's *view* is the layers that apply to them. The proofs start from the files' contents: getting those from the disk into the running server is only tested.
 
-**Overrides are private (1, 12).**
+**Overrides are private (1).**
 - If an accepted edit of people.txt and teams.txt leaves alone the lines under a developer's heading and under their team's, no byte of any reply to that developer changes, whichever sections have mistakes. Nor does it for an address that's listed neither before nor after. With an upstream, their view stays the same, and so does each reply, as long as upstream's part of it is the same.
 - Each record in a section without a mistake is in that owner's layer, which has no other name. A caller's view has the layers of the developer whose `$address` line lists them and of that developer's `$team`, and any other caller's has no overrides.
 - A reply is sent only to the address that it was worked out for. It's made from one version of the files, and from what was taken from upstream or from memory for that very query and address.
 
 An edit that's refused isn't private: it holds back everyone's edits, and keeps the server from starting. Remembered replies are shared, so other people's lookups and overrides can also decide whether my answer from upstream is remembered or new.
 
-Only tested: that they change nothing else of what I get from upstream (12); reading one line's words, name, address or record; that valid lines aren't taken for mistakes; and that a name has no records beyond those of its lines.
+Only tested: that they change nothing else of what I get from upstream; reading one line's words, name, address or record; that valid lines aren't taken for mistakes; and that a name has no records beyond those of its lines.
 
-**A developer's mistake is theirs alone (8, 9).**
+**A developer's mistake is theirs alone (1, 8).**
 - If shared.txt and teams.txt are accepted, and the files fit in the memory limit, people.txt is refused exactly when it has a bad or repeated heading, a line before the first, a section whose `$address` lines are apart, or an address in two sections.
 - An address that can be read is its section's, whatever follows it after a space, tab or `#`.
 - A section has a mistake if a line isn't UTF-8, a record can't be read, the rest of an `$address` line isn't just an address, or teams.txt lacks its team. No reply to any of its readable addresses then depends on any layer.
@@ -170,7 +170,7 @@ Only tested: telling whether one line is a good heading, a comment or an `$addre
 
 Only tested: that the zones and the previews' records are those of the `$zone` and `$preview` lines; accepting a well-formed query, and reading its name and its EDNS record; the records in a truncated reply; the OPT record and the flags that aren't named here; and the codes for malformed or unsupported queries.
 
-**Upstream is the lowest layer (10, 11).**
+**Upstream is the lowest layer (2, 7).**
 - Upstream is never asked for a name that the caller's other layers mention, that's in a zone or whose first label is `_why`, or for a developer with a mistake. Whatever it has said, such a name's records and aliases never come from it.
 - A query to it has only an id, the question, the request for recursion and EDNS for 4,096 bytes.
 - Reading one of its datagrams always ends and never panics. One is ignored unless it's a response with the query's id, and isn't an answer if it's marked as truncated, or its header's code isn't NOERROR or NXDOMAIN.
@@ -181,14 +181,14 @@ That I get upstream's real answer, new or remembered, is only tested. That cover
 
 Also only tested: ignoring a reply with the wrong source or question; the id's choice, the resending and the 3 seconds; that a query is counted just while it waits; that an explanation that used upstream isn't authoritative; and that other answers don't wait. A test has 900 queries wait on real sockets, and floods each with junk.
 
-**What's remembered is upstream's own, recent and limited (13, 14).**
+**What's remembered is upstream's own, recent and limited (9, 10).**
 - Only a reply that was read as an answer is remembered, unchanged and under the question that upstream was sent. Remembering one may push others out, but never alters them or their time, and never panics. Making room for a load keeps them all as they are, or forgets them all.
 - Memory is only used for names that the caller's view leaves to upstream.
 - Whatever is taken from memory was kept for a query of the same name and type. It's less than 30 seconds old, and younger than the TTL that was read for it.
 - An answer from memory is complete. It doesn't ask upstream, or count as a waiting query.
 - There are never more than 10,000 replies, and their estimated sizes add up to at most 8 MiB. The memory that they really take can be about three times that.
 
-Rule 13 is only about answers from memory. A query that needs several of upstream's replies uses each whatever its TTL, so the first can be up to 3 seconds old.
+Rule 9 is only about answers from memory. A query that needs several of upstream's replies uses each whatever its TTL, so the first can be up to 3 seconds old.
 
 Only tested: that an answer is remembered at all, and for the whole of its time; reading the TTLs; noting when a reply came and which name the caller asked about; estimating its size; forgetting the oldest first; keeping less when memory is short; and leaving room for a load, and forgetting nothing if there's enough.
 
@@ -217,6 +217,6 @@ Only tested: putting a layer, a record or a summary into words, including which 
 
 Only tested: the socket's loop, which drops a datagram of over 4,096 bytes; that getting records from upstream or from memory ends and doesn't panic; that choosing and saving labels doesn't panic; that callers are answered while the files are parsed; that parsing keeps to the memory limit; and that the last good files stay in use.
 
-**That edits take effect, and that accepted files go on fitting (15, 16), is only tested.** One test draws schedules of renames, and one floods the server with lookups while it loads. Another finds the largest files that the server accepts, for each of 18 kinds of line, and then edits them and restarts. The rates in the table above were measured, so a load that reaches the memory limit in spite of them is refused too, and tried again.
+**That edits take effect, and that accepted files go on fitting (11, 12), is only tested.** One test draws schedules of renames, and one floods the server with lookups while it loads. Another finds the largest files that the server accepts, for each of 18 kinds of line, and then edits them and restarts. The rates in the table above were measured, so a load that reaches the memory limit in spite of them is refused too, and tried again.
 
 No proof limits time or memory, but a test runs the server on real sockets with 200 developers, 100,000 records and 100,000 branches.
