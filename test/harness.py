@@ -41,8 +41,9 @@ def example(file):
 
 
 def reset_to_example():
-    shutil.rmtree("data", ignore_errors=True)
-    shutil.copytree(EXAMPLE, "config", dirs_exist_ok=True)
+    for folder in ["config", "data"]:
+        shutil.rmtree(folder, ignore_errors=True)
+    shutil.copytree(EXAMPLE, "config")
 
 
 def gets(caller, name, address):

@@ -95,6 +95,28 @@ def check_every_branch_is_replaced():
     check_restart("256M")
 
 
+def check_one_line_too_many():
+    begin_with(records=80_495)
+    with limited("64M") as server:
+        assert server
+        write("people", [*example("people"), f"{WWW} A 127.0.0.9"])
+        wait_until(lambda: was_logged("memory limit"), 10)
+        assert gets(BOB, WWW, "10.0.0.1")
+    begin_with(records=80_496)
+    with limited("64M") as server:
+        assert not server and was_logged("at least 65M")
+
+
+def check_logged_limit_is_the_count_so_far():
+    """The zone and the new names are only counted once the files alone fit."""
+    begin_with(branches=100_000)
+    for memory, logged in [("64M", "88M"), ("96M", "139M"), ("138M", "139M")]:
+        with limited(memory) as server:
+            assert not server and was_logged(f"at least {logged}")
+    with limited("139M") as server:
+        assert server
+
+
 def check_is_accepted(memory, **sizes):
     begin_with(**sizes)
     with limited(memory) as server:
@@ -108,6 +130,8 @@ check_long_list_while_running()
 check_long_list_is_taken_back(50_000)
 check_long_list_is_taken_back(10_000)
 check_many_records()
+check_one_line_too_many()
+check_logged_limit_is_the_count_so_far()
 check_huge_file(40)
 check_huge_file(100)
 check_is_accepted("64M", records=80_000)

@@ -111,6 +111,11 @@ def check_more_after_address():
         wait_until(lambda: gets(ANN, API, "10.0.0.2"))
 
 
+def check_where_an_address_ends(line, anns_answer, logged):
+    with edited_example([ANNS[0], line, *ANNS[2:], *BOBS], logged):
+        assert ask(ANN, WWW) == anns_answer and gets(BOB, API, "10.1.0.2")
+
+
 def check_two_addresses():
     anns = ["[ann]", "$team web", f"$address {ANN}", "# her phone", "$address 127.0.0.4", ANNS[3]]
     with edited_example(anns + BOBS, "reload: done"):
@@ -132,6 +137,10 @@ check_unreadable_address()
 for comment in [" # laptop", "#laptop", " # caf\udce9"]:
     check_comment_after_address(comment)
 check_more_after_address()
+check_where_an_address_ends(f"$address\t::ffff:{ANN}\t", (0, ["127.0.0.1"]), "reload: done")
+check_where_an_address_ends(f"$address ::ffff:{ANN}#x", SERVFAIL, "people.txt:2: ")
+for line in [f"$address # {ANN}", f"$address#{ANN}"]:
+    check_where_an_address_ends(line, (0, ["10.0.0.1"]), "people.txt:2: ")
 check_two_addresses()
 for heading in ["#[bob]", "bob]"]:
     check_refused([*ANNS, heading, f"$address {BOB}"], "people.txt:7: this $address is apart")

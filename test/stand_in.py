@@ -3,7 +3,7 @@ import socket, struct, threading, time
 from collections import namedtuple
 from harness import PORT
 
-TYPES = {"A": 1, "CNAME": 5, "MX": 15, "TXT": 16, "AAAA": 28}
+TYPES = {"A": 1, "CNAME": 5, "MX": 15, "TXT": 16, "AAAA": 28, "ANY": 255}
 TYPE_NAMES = {number: name for name, number in TYPES.items()}
 FAMILIES = {"A": socket.AF_INET, "AAAA": socket.AF_INET6}
 CODES = ["NOERROR", "FORMERR", "SERVFAIL", "NXDOMAIN", "NOTIMP", "REFUSED"]

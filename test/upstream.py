@@ -4,7 +4,7 @@ import resource, shutil, socket, struct, time
 from concurrent.futures import ThreadPoolExecutor
 from contextlib import contextmanager
 from pathlib import Path
-from harness import PORT, running, write
+from harness import PORT, example, reset_to_example, running, write
 from stand_in import Upstream, message_of, send
 
 EXAMPLE = Path(__file__).resolve().parent.parent / "example"
@@ -88,6 +88,22 @@ def check_explanations():
             f"{WWW} comes from upstream, and hides nothing",
             f"used upstream: {REAL_WWW}",
         ]
+
+
+def check_other_types_of_explanation():
+    reset_to_example()
+    write("people", [*example("people"), "bad.acme.test A x"])
+    upstream, why = Upstream([f"{IMG} A 192.0.2.1"]), f"_why.{IMG}"
+    with running(options=upstream.option):
+        assert ask(ANN, why, "AAAA") == ["NOERROR"] and ask(BOB, why, "AAAA") == ["SERVFAIL"]
+        assert upstream.asked == []
+        assert all(ask(caller, why, "ANY") == ask(caller, why, "TXT") for caller in [ANN, BOB])
+        assert ask(ANN, why, "ANY")[1:] == [
+            "you are ann, in team web",
+            f"{IMG} comes from upstream, and hides nothing",
+            f"used upstream: {IMG} A 192.0.2.1",
+        ]
+        assert ask(BOB, why, "ANY")[1] == "you are bob, and your section has a mistake"
 
 
 def check_bad_replies():
@@ -200,6 +216,7 @@ check_own_names()
 check_aliases()
 check_extra_records()
 check_explanations()
+check_other_types_of_explanation()
 check_bad_replies()
 check_slow_upstream()
 check_mistake()
