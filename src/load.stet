@@ -8,7 +8,7 @@ import tasks
 import ./budget
 import ./config
 import ./directory { Directory }
-import ./memory
+import ./reply_cache
 import ./registry { database }
 import ./snapshot { Snapshot }
 
@@ -26,7 +26,7 @@ pub fn load(files: Snapshot) -> Frozen<Directory> {
   }
 
   contents = in_isolation(() => read_contents(files))
-  _room = memory.make_room(contents.cost)
+  _room = reply_cache.make_room(contents.cost)
   Parsed { directory, branches } = in_isolation(() => off_core(() => parse(contents)))
   check_list_fits(contents, directory, branches)
   saved = registry.save_labels(branches)

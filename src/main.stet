@@ -12,7 +12,7 @@ import settings
 import tasks
 import server/saved_state
 import ./directory { Directory }
-import ./memory { Memory, Remembered }
+import ./reply_cache { ReplyCache, Remembered }
 import ./registry { database }
 import ./reply { max_datagram_size }
 import ./resolver { Reading }
@@ -157,7 +157,7 @@ fn main() {
   }
 
   folders = Folders { config: options.config.path(), data: options.data.path() }
-  with saved_state.Store = database.open_in(folders.data), Remembered = Memory.new() {
+  with saved_state.Store = database.open_in(folders.data), Remembered = ReplyCache.new() {
     database.upkeep().run(() => serve(options.listen, options.upstream, folders))
   }
 }

@@ -3,7 +3,7 @@
 import ./client { a, any_type, query_for, records_of, summary, txt, with_edns }
 import ./config
 import ./directory { Directory }
-import ./memory { Memory }
+import ./reply_cache { ReplyCache }
 import ./respond { respond }
 import ./stand_in { Exchange, exchange, exchange_at }
 
@@ -232,7 +232,7 @@ test "while upstream doesn't change, remembering changes no reply, whoever asked
   steps: List<Step>,
   theirs: List<(Site, Value)>,
 ) {
-  var memory = Memory.new(), time = 0s
+  var cache = ReplyCache.new(), time = 0s
   for step in steps.first_items(20) {
     world = World.of(step.mine, theirs)
     (name, type_number) = match step.asking {
@@ -246,7 +246,7 @@ test "while upstream doesn't change, remembering changes no reply, whoever asked
     for is_repeat in [false, true] {
       sent = exchange_at(
         time,
-        edit memory,
+        edit cache,
         directory_of(world.mine, "blue.z"),
         :v4(u32(step.caller)),
         with_edns(query_for(name, type_number), 4096),

@@ -6,7 +6,7 @@ import settings
 import tasks
 import server/config { has_memory_for_growth }
 import ./directory { Directory }
-import ./memory { Heard, Remembered }
+import ./reply_cache { Heard, Remembered }
 import ./reply { max_datagram_size }
 import ./respond { question_in }
 import ./upstream { Outcome, Question }
@@ -40,7 +40,7 @@ pub fn fetch(
     last ask(_, sent) returned some(heard) and sent == forwarded and identical(heard, kept)
   }
 
-  // Memory is read through the caller's own view, and with the time as it is then.
+  // The cache is read through the caller's own view, and with the time as it is then.
   claim before Remembered.recall(given, asked, now) {
     directory.standing_of(caller, Fetched()) is :served(seen)
       and identical(given, seen)

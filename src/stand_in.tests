@@ -2,7 +2,7 @@
 import addr { Addr }
 import ./client { a, aaaa, cname, mx, question_of, record, reply_with, spelled, txt }
 import ./directory { Directory }
-import ./memory { Heard, Memory }
+import ./reply_cache { Heard, ReplyCache }
 import ./respond { question_in, respond }
 import ./upstream
 import ./view
@@ -42,14 +42,14 @@ pub data Exchange { reply: List<u8>, asked_upstream: List<Text> }
 
 // Answers a datagram as a server that has just started does.
 pub fn exchange(directory: Directory, caller: Addr, datagram: [u8], known: Str) -> Exchange {
-  var memory = Memory.new()
-  exchange_at(0s, edit memory, directory, caller, datagram, known)
+  var cache = ReplyCache.new()
+  exchange_at(0s, edit cache, directory, caller, datagram, known)
 }
 
 // Answers a datagram as the server does, with an upstream that never answers for names under slow.
 pub fn exchange_at(
   time: Duration,
-  edit memory: Memory,
+  edit cache: ReplyCache,
   directory: Directory,
   caller: Addr,
   datagram: [u8],
@@ -59,13 +59,13 @@ pub fn exchange_at(
   var asked_upstream = List<Text>(), fetched = view.Fetched()
   if directory.standing_of(caller, view.Fetched()) is :served(seen)
       and question_in(datagram) is some(first) {
-    fetched = memory.recall(seen, first, now) else seen.fetch(first, question => {
+    fetched = cache.recall(seen, first, now) else seen.fetch(first, question => {
       query = upstream.encode(7, question)
       name = question_of(query).0
       asked_upstream.push(name)
       if name.contains(".slow.") { return none }
       :answered(given) = upstream.parse(7, question, resolve(known, query)) else return none
-      memory.remember(first.name, question, Heard { reply: given, at: now })
+      cache.remember(first.name, question, Heard { reply: given, at: now })
       given
     })
   }

@@ -29,12 +29,12 @@ const known = """
 const ann: u32 = 2
 const bob: u32 = 3
 
-data Server { memory: Memory = Memory.new(), time: Duration = 0s, anns: Text = "" }
+data Server { cache: ReplyCache = ReplyCache.new(), time: Duration = 0s, anns: Text = "" }
 
 fn Server.ask(edit self, caller: u32, name: Str, type_number: u16 = a) -> Exchange {
   directory = config.parse(config.Files { shared, teams: "", people: "{people}\n{@anns}" })
   datagram = with_edns(query_for(name, type_number), 4096)
-  exchange_at(@time, edit @memory, directory, :v4(caller), datagram, known)
+  exchange_at(@time, edit @cache, directory, :v4(caller), datagram, known)
 }
 
 test "an answer is remembered for 30 seconds or its smallest TTL, however often it's used" {
@@ -128,16 +128,16 @@ fn question_for(number: Int) -> Question {
 
 test "once there are too many replies or too many bytes, the oldest are forgotten" {
   (count, record_size, least, most) = each((10_500, 1, 10_000, 10_000), (200, 100_000, 80, 83))
-  var memory = Memory.new()
+  var cache = ReplyCache.new()
   for number in 0..count {
     asked = question_for(number)
     var reply = Reply {}
     reply.records[asked.name] = [:other(65, List.filled(record_size, u8(0)))]
-    memory.remember(asked.name, asked, Heard { reply, at: MonotonicTime.distant_past() })
+    cache.remember(asked.name, asked, Heard { reply, at: MonotonicTime.distant_past() })
   }
 
-  kept = memory.replies.size()
+  kept = cache.replies.size()
   expect least <= kept <= most
-  expect Set.of(memory.replies.entries.map(entry => entry.key.forwarded))
+  expect Set.of(cache.replies.entries.map(entry => entry.key.forwarded))
     == Set.of(List.filled_by(kept, age => question_for(count - 1 - age)))
 }

@@ -12,7 +12,7 @@ const max_age = 30s
 const max_replies = 10_000
 const max_bytes = 8 << 20
 
-pub shared port Remembered = Memory { recall, remember, set_aside, give_back, room_for_load }
+pub shared port Remembered = ReplyCache { recall, remember, set_aside, give_back, room_for_load }
 
 // One of upstream's replies, and when it came.
 pub data Heard { reply: Reply, at: MonotonicTime }
@@ -28,15 +28,15 @@ spec fn Heard.still_says(self, name: Name, entry: Entry, now: MonotonicTime) -> 
 data Key { asked: Name, forwarded: Question }
 
 // Reading a reply doesn't count as using it, so the oldest is forgotten first.
-pub type Memory { replies: Lru<Key, Heard>, bytes_set_aside: Int = 0 }
+pub type ReplyCache { replies: Lru<Key, Heard>, bytes_set_aside: Int = 0 }
   claim is_well_formed(@replies) and is_within_limits(@replies)
   claim @replies.entries.size <= 10_000
   claim @replies.max_entries == 10_000 and @replies.max_weight == 8 * 1024 * 1024
 
-pub fn Memory.new() -> Memory { Memory { replies: Lru.new(max_replies, max_bytes) } }
+pub fn ReplyCache.new() -> ReplyCache { ReplyCache { replies: Lru.new(max_replies, max_bytes) } }
 
 // Upstream was sent `forwarded`, to answer a caller's question about `asked`.
-pub fn Memory.remember(
+pub fn ReplyCache.remember(
   edit self,
   asked: Name,
   forwarded: Question,
@@ -67,22 +67,22 @@ pub fn make_room(bytes_needed: Int) -> Room {
   Remembered.set_aside(bytes_needed, must_forget)
 }
 
-fn Memory.set_aside(edit self, bytes_needed: Int, must_forget: Bool) -> Room {
+fn ReplyCache.set_aside(edit self, bytes_needed: Int, must_forget: Bool) -> Room {
   claim never panics
   claim if must_forget { @replies.entries.is_empty() } else { identical(@replies, old @replies) }
 
-  if must_forget { self = Memory.new() }
+  if must_forget { self = ReplyCache.new() }
   @bytes_set_aside = bytes_needed
   Room {}
 }
 
-fn Memory.give_back(edit self) {
+fn ReplyCache.give_back(edit self) {
   claim identical(@replies, old @replies)
 
   @bytes_set_aside = 0
 }
 
-fn Memory.room_for_load(self) -> Int { @bytes_set_aside }
+fn ReplyCache.room_for_load(self) -> Int { @bytes_set_aside }
 
 // The cache holds each key twice.
 fn weight_of(key: Key, heard: Heard) -> Int? {
@@ -93,7 +93,7 @@ fn weight_of(key: Key, heard: Heard) -> Int? {
 
 // All that an answer needs from upstream, or none if any of that is unknown or too old. Part of an
 // answer is no use, since its time could end while the rest is fetched.
-pub fn Memory.recall(self, view: View, question: Question, now: MonotonicTime) -> Fetched? {
+pub fn ReplyCache.recall(self, view: View, question: Question, now: MonotonicTime) -> Fetched? {
   // It's the whole answer, so it never stands for a failure.
   claim if result is some(recalled) {
     not View { ..view, upstream: recalled }.is_unanswered(question.name, question.type_number)
