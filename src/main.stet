@@ -12,9 +12,10 @@ import settings
 import tasks
 import server/saved_state
 import ./directory { Directory }
-import ./reply_cache { ReplyCache, Remembered }
+import ./memory_limit { Reservation, Reserved }
 import ./registry { database }
 import ./reply { max_datagram_size }
+import ./reply_cache { ReplyCache, Remembered }
 import ./resolver { Reading }
 import ./respond { respond }
 import ./waiting { Waiting, WaitingRoom, max_waiting }
@@ -55,6 +56,7 @@ claim never uses Udp.write except [resolver.ask]
 claim never uses resolver.ask except [resolver.fetch]
 claim never uses Remembered.recall except [resolver.fetch]
 claim never uses Remembered.remember except [resolver.fetch]
+claim never uses Remembered.forget_all except [memory_limit.make_room]
 
 fn handle_datagram(socket: net.Socket, upstream: settings.Peer?, datagram: Datagram) {
   // A reply goes only to its datagram's sender, and is the one for that sender's address.
@@ -157,7 +159,9 @@ fn main() {
   }
 
   folders = Folders { config: options.config.path(), data: options.data.path() }
-  with saved_state.Store = database.open_in(folders.data), Remembered = ReplyCache.new() {
+  with saved_state.Store = database.open_in(folders.data),
+      Remembered = ReplyCache.new(),
+      Reserved = Reservation {} {
     database.upkeep().run(() => serve(options.listen, options.upstream, folders))
   }
 }

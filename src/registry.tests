@@ -1,10 +1,14 @@
-import ./budget
 import ./config
 import ./previews { Previews, Unnamed }
 
-fn labels_after(lists: [List<Text>], branches: [Text]) -> List<Text> {
+pub fn registry_after(lists: [List<Text>]) -> Registry {
   var registry = Registry {}
   for list in lists { registry.register(list) }
+  registry
+}
+
+fn labels_after(lists: [List<Text>], branches: [Text]) -> List<Text> {
+  registry = registry_after(lists)
   branches.map(branch => registry.label_of(branch) else "none")
 }
 
@@ -90,11 +94,4 @@ test "the longest label under the longest zone leaves room to ask for its explan
   registry.labels.put("long", "x".repeat(63))
   served.serve(["long"], registry)
   expect served.branches.map((preview, _) => "_why.{preview}".size) == [253]
-}
-
-test "a saved name counts 8 for each byte and at least 500, however often it's listed" {
-  var registry = Registry {}
-  registry.register(["main", "gone"])
-  long = "x".repeat(100)
-  expect budget.cost_of_names(registry, ["main", long, long]) == 2 * 500 + 800
 }

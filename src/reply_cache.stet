@@ -2,7 +2,6 @@
 // caller's view is applied anew, so no override is ever remembered.
 import bytes
 import lru { Lru, is_among, is_well_formed, is_within_limits }
-import server/config as server_config
 import ./layer { Entry }
 import ./name { Name }
 import ./upstream { Question, Reply }
@@ -12,7 +11,7 @@ const max_age = 30s
 const max_replies = 10_000
 const max_bytes = 8 << 20
 
-pub shared port Remembered = ReplyCache { recall, remember, set_aside, give_back, room_for_load }
+pub shared port Remembered = ReplyCache { recall, remember, forget_all }
 
 // One of upstream's replies, and when it came.
 pub data Heard { reply: Reply, at: MonotonicTime }
@@ -28,7 +27,7 @@ spec fn Heard.still_says(self, name: Name, entry: Entry, now: MonotonicTime) -> 
 data Key { asked: Name, forwarded: Question }
 
 // Reading a reply doesn't count as using it, so the oldest is forgotten first.
-pub type ReplyCache { replies: Lru<Key, Heard>, bytes_set_aside: Int = 0 }
+pub type ReplyCache { replies: Lru<Key, Heard> }
   claim is_well_formed(@replies) and is_within_limits(@replies)
   claim @replies.entries.size <= 10_000
   claim @replies.max_entries == 10_000 and @replies.max_weight == 8 * 1024 * 1024
@@ -57,32 +56,12 @@ pub fn ReplyCache.remember(
   _ = @replies.put(key, heard, weight)
 }
 
-// A load holds this while it runs. There's only one load at a time.
-pub unique type Room {} cleanup Remembered.give_back()
-
-// Keeps replies out of the memory that a load needs. If they're in its way, all are forgotten,
-// since a page is only freed once nothing on it is in use.
-pub fn make_room(bytes_needed: Int) -> Room {
-  must_forget = not server_config.has_memory_for_growth(bytes_needed)
-  Remembered.set_aside(bytes_needed, must_forget)
-}
-
-fn ReplyCache.set_aside(edit self, bytes_needed: Int, must_forget: Bool) -> Room {
+fn ReplyCache.forget_all(edit self) {
   claim never panics
-  claim if must_forget { @replies.entries.is_empty() } else { identical(@replies, old @replies) }
+  claim @replies.entries.is_empty()
 
-  if must_forget { self = ReplyCache.new() }
-  @bytes_set_aside = bytes_needed
-  Room {}
+  self = ReplyCache.new()
 }
-
-fn ReplyCache.give_back(edit self) {
-  claim identical(@replies, old @replies)
-
-  @bytes_set_aside = 0
-}
-
-fn ReplyCache.room_for_load(self) -> Int { @bytes_set_aside }
 
 // The cache holds each key twice.
 fn weight_of(key: Key, heard: Heard) -> Int? {

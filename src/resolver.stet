@@ -4,10 +4,10 @@ import net
 import semaphore { Semaphore }
 import settings
 import tasks
-import server/config { has_memory_for_growth }
 import ./directory { Directory }
-import ./reply_cache { Heard, Remembered }
+import ./memory_limit
 import ./reply { max_datagram_size }
+import ./reply_cache { Heard, Remembered }
 import ./respond { question_in }
 import ./upstream { Outcome, Question }
 import ./view { Fetched }
@@ -15,9 +15,6 @@ import ./waiting { Waiting }
 
 const time_for_answer = 3s
 const resend_interval = 1s
-
-// A reply can take a megabyte once its names are spelled out, and a query makes copies of it.
-const room_for_replies = 6 << 20
 
 // It has one permit, for reading one of upstream's datagrams.
 pub shared port Reading = Semaphore
@@ -63,10 +60,7 @@ pub fn fetch(
   _place = Waiting.enter(caller) else return Fetched()
   tasks.limit_waits(time_for_answer, () => view.fetch(question, next => {
     heard = try ask(resolver, next)
-
-    // Near the process's memory limit, the runtime would drop queries that add to what's kept.
-    must_shrink = not has_memory_for_growth(room_for_replies + Remembered.room_for_load())
-    Remembered.remember(question.name, next, heard, must_shrink)
+    Remembered.remember(question.name, next, heard, memory_limit.must_cache_shrink())
     heard.reply
   }))
 }

@@ -1,5 +1,6 @@
 // The numbers here are README.md's.
 import ./config
+import ./registry { registry_after }
 
 test "a line counts 25 for each byte and at least 700, and a heading or a text 400 more" {
   expect cost_of_records("www A 10.0.0.1\n\n# note\n") == 3 * 700
@@ -20,9 +21,16 @@ test "a listed branch counts 13 for each byte and at least 800, and more for its
   expect cost_of_zone(directory.common.previews, 10) == 10 * 4 * 6
 }
 
+test "a saved name counts 8 for each byte and at least 500, however often it's listed" {
+  saved = registry_after([["main", "gone"]])
+  long = "x".repeat(100)
+  expect cost_of_saved_names(saved) == 2 * 500
+  expect cost_of_new_names(saved, ["main", long, long]) == 800
+}
+
 test "the server counts 8 MiB, and the names at least a 24th of the files" {
-  expect limit_needed(2400, each(0, 100)) == (8 << 20) + 2500
-  expect limit_needed(2400, 101) == (8 << 20) + 2501
+  expect Count { files: 2400, names: each(0, 100) }.limit_needed() == (8 << 20) + 2500
+  expect Count { files: 2400, names: 101 }.limit_needed() == (8 << 20) + 2501
 }
 
 const lines: List<Text> = [
