@@ -18,6 +18,7 @@ import ./reply { max_datagram_size }
 import ./reply_cache { ReplyCache, Remembered }
 import ./resolver { Reading }
 import ./respond { respond }
+import ./snapshot { Stats }
 import ./waiting { Waiting, WaitingRoom, max_waiting }
 import ./watch
 
@@ -115,7 +116,7 @@ fn log_mistakes() {
 }
 
 // If a load fails, that's logged and tried again, and the last good directory stays in use.
-fn reload_on_changes(folders: Folders, at_start: [io.Stat]) {
+fn reload_on_changes(folders: Folders, at_start: Stats) {
   // Even a load that succeeds may be thrown away, so only the names in use are ever listed.
   claim before io.save(_, listing, _) {
     last Live.current returned live and listing == live.preview_listing().bytes

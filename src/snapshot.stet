@@ -2,30 +2,27 @@
 // read after another has been renamed over it, and only a write in place changes it.
 import io
 import settings
+import ./files { File, PerFile, per_file }
 
-pub table File | file_name: Str {
-  shared       | "shared.txt"
-  teams        | "teams.txt"
-  people       | "people.txt"
-  branches     | "branches.txt"
-}
+pub type Stats = PerFile<io.Stat>
 
-// Both lists are in the order of `File.all`.
-pub type Snapshot { handles: List<io.File>, pub readonly stats: List<io.Stat> }
+pub type Snapshot { handles: PerFile<io.File>, pub readonly stats: Stats }
 
 pub fn Snapshot.open(folder: Path) -> Snapshot fails settings.Invalid {
   {
-    handles = File.all.map(file => io.open("{folder}/{file.file_name}"))
-    stats = handles.map(handle => handle.stat())
+    handles = per_file(file => io.open("{folder}/{file.file_name}"))
+    stats = stats_of(handles)
     Snapshot { handles, stats }
   } catch e {
     fail settings.invalid("--config", "{e}")
   }
 }
 
-pub fn Snapshot.read(self, file: File) -> List<u8> { @handles[Int(file)].read_all() }
+pub fn Snapshot.read(self, file: File) -> List<u8> { @handles.get(file).read_all() }
 
 // Whether it's known that none of its files has been written since it was opened.
 pub fn Snapshot.is_intact(self) -> Bool {
-  (@handles.map(handle => handle.stat()) == @stats) catch _ { false }
+  (stats_of(@handles) == @stats) catch _ { false }
 }
+
+fn stats_of(handles: PerFile<io.File>) -> Stats { per_file(file => handles.get(file).stat()) }

@@ -2,12 +2,12 @@
 // all the files to be left alone, and one that's replaced every second never is.
 import backoff
 import error
-import io
 import settings
 import tasks
 import ./directory { Directory }
+import ./files { File }
 import ./load { load }
-import ./snapshot { File, Snapshot }
+import ./snapshot { Snapshot, Stats }
 
 const check_interval = 1s
 const first_retry_delay = 2s
@@ -26,21 +26,21 @@ fn check(folder: Path) -> Found {
   :opened(Snapshot.open(folder) catch e { return :failed(e) })
 }
 
-fn Found.stats(self) -> List<io.Stat>? {
+fn Found.stats(self) -> Stats? {
   if self is :opened(files) { files.stats } else { none }
 }
 
 fn Found.is_intact(self) -> Bool { self is :opened(files) and files.is_intact() }
 
 // Also returns the stats of the files that the directory came from.
-pub fn load_at_start(folder: Path) -> (Frozen<Directory>, List<io.Stat>) {
+pub fn load_at_start(folder: Path) -> (Frozen<Directory>, Stats) {
   files = Snapshot.open(folder)
   (load(files), files.stats)
 }
 
 // Passes each new directory to `put`, until it's canceled. Without a SIGHUP, a file is only read
 // once nobody has written to it between two checks.
-pub fn reload_on_changes(folder: Path, at_start: [io.Stat], put: fn(take Frozen<Directory>)) {
+pub fn reload_on_changes(folder: Path, at_start: Stats, put: fn(take Frozen<Directory>)) {
   var in_use = copy at_start, earlier = check(folder)
   var due_at: MonotonicTime? = if earlier.stats() == in_use { none } else { Clock.monotonic() }
   var hangups = 0, changes = 0, failures = 0
@@ -80,7 +80,7 @@ pub fn reload_on_changes(folder: Path, at_start: [io.Stat], put: fn(take Frozen<
 }
 
 // Returns false if the directory in use was kept.
-fn reload(found: Found, edit in_use: List<io.Stat>, put: fn(take Frozen<Directory>)) -> Bool {
+fn reload(found: Found, edit in_use: Stats, put: fn(take Frozen<Directory>)) -> Bool {
   {
     files = match found {
       :opened(files) => files
@@ -99,9 +99,9 @@ fn reload(found: Found, edit in_use: List<io.Stat>, put: fn(take Frozen<Director
   true
 }
 
-fn load_if_whole(files: Snapshot, in_use: [io.Stat]) -> Frozen<Directory> {
-  for index, file in File.all {
-    if files.stats[index].size == 0 and in_use[index].size > 0 {
+fn load_if_whole(files: Snapshot, in_use: Stats) -> Frozen<Directory> {
+  for file in File.all {
+    if files.stats.get(file).size == 0 and in_use.get(file).size > 0 {
       fail error.other("{file.file_name} is empty (if that's intended, put a blank line in it)")
     }
   }
@@ -114,9 +114,9 @@ fn load_if_whole(files: Snapshot, in_use: [io.Stat]) -> Frozen<Directory> {
   directory
 }
 
-fn warn_of_shrinking(before: [io.Stat], after: [io.Stat]) {
-  for index, file in File.all {
-    (had, has) = (before[index].size, after[index].size)
+fn warn_of_shrinking(before: Stats, after: Stats) {
+  for file in File.all {
+    (had, has) = (before.get(file).size, after.get(file).size)
     if has < had / 2 {
       Log.line("reload: WARNING: {file.file_name} had {had} bytes and now has {has}")
     }
