@@ -116,7 +116,7 @@ fn log_mistakes() {
 }
 
 // If a load fails, that's logged and tried again, and the last good directory stays in use.
-fn reload_on_changes(folders: Folders, at_start: Stats) {
+fn keep_live_up_to_date(folders: Folders, at_start: Stats) {
   // Even a load that succeeds may be thrown away, so only the names in use are ever listed.
   claim before io.save(_, listing, _) {
     last Live.current returned live and listing == live.preview_listing().bytes
@@ -141,7 +141,7 @@ fn serve(address: net.Address, upstream: settings.Peer?, folders: Folders) {
       () => answer_queries(socket, upstream),
       () => tasks.cancel_when(
         () => { _ = Signal.wait_for_term() },
-        () => reload_on_changes(folders, at_start),
+        () => keep_live_up_to_date(folders, at_start),
       ),
     )
     if not was_told_to_stop { fail error.other("the socket failed") }

@@ -1,28 +1,21 @@
-// Decides when the configuration is loaded again. `settings.on_reload` won't do, since it waits for
-// all the files to be left alone, and one that's replaced every second never is.
-import backoff
+// Checks the configuration folder each second, and loads it when the schedule says to.
+// `settings.on_reload` won't do, since it waits for all the files to be left alone, and one that's
+// replaced every second never is.
 import error
 import settings
 import tasks
 import ./directory { Directory }
 import ./files { File }
 import ./load { load }
+import ./schedule { Check, Schedule }
 import ./snapshot { Snapshot, Stats }
 
 const check_interval = 1s
-const first_retry_delay = 2s
-const max_retry_delay = 1m
-
-// Until this many checks in a row have found a change, the rest of an edit may still be coming.
-const patience = 3
-
-// After this many, the log says why nothing has been loaded.
-const changes_before_warning = 5
 
 // What one check found.
 type Found = opened(Snapshot) | failed(settings.Invalid)
 
-fn check(folder: Path) -> Found {
+fn look_in(folder: Path) -> Found {
   :opened(Snapshot.open(folder) catch e { return :failed(e) })
 }
 
@@ -38,45 +31,39 @@ pub fn load_at_start(folder: Path) -> (Frozen<Directory>, Stats) {
   (load(files), files.stats)
 }
 
-// Passes each new directory to `put`, until it's canceled. Without a SIGHUP, a file is only read
-// once nobody has written to it between two checks.
+// Passes each new directory to `put`, until it's canceled.
 pub fn reload_on_changes(folder: Path, at_start: Stats, put: fn(take Frozen<Directory>)) {
-  var in_use = copy at_start, earlier = check(folder)
-  var due_at: MonotonicTime? = if earlier.stats() == in_use { none } else { Clock.monotonic() }
-  var hangups = 0, changes = 0, failures = 0
+  var in_use = copy at_start, earlier = look_in(folder), sighups = 0
+  var schedule = Schedule.new(if earlier.stats() == in_use { none } else { Clock.monotonic() })
   loop {
-    signal = tasks.limit_waits(check_interval, () => Reload.wait(hangups))
+    got_sighup = wait_for_check(edit sighups)
     if tasks.is_canceled() { return }
-    if signal is :again(total) { hangups = total }
 
-    latest = check(folder)
-    if latest.stats() == earlier.stats() {
-      changes = 0
-    } else {
-      changes += 1
-      failures = 0
-      due_at = Clock.monotonic()
-    }
-
-    is_due = due_at is some(time) and time <= Clock.monotonic()
-    if signal is :again(_) or (changes == 0 and is_due) {
-      if reload(latest, edit in_use, put) {
-        due_at = none
-      } else {
-        failures += 1
-        delay = backoff.delay_after(failures, first_retry_delay, max_retry_delay)
-        due_at = Clock.monotonic() + delay
+    latest = look_in(folder)
+    has_changed = latest.stats() != earlier.stats()
+    check = Check { at: Clock.monotonic(), has_changed, got_sighup }
+    match schedule.next_step(check, () => earlier.is_intact()) {
+      :wait => {}
+      :load_latest => {
+        has_succeeded = reload(latest, edit in_use, put)
+        schedule.record_load_of_latest(has_succeeded, Clock.monotonic())
       }
-    } else if changes >= patience and earlier.is_intact() {
-      // Files keep being replaced, so load the last check's. The latest ones stay due.
-      _ = reload(earlier, edit in_use, put)
-      changes = 0
-    } else if changes == changes_before_warning {
-      log_failure("a file keeps changing in place, so it won't be read until that stops")
+      // If this fails, there's no backing off, since the next load will be of other files.
+      :load_earlier => _ = reload(earlier, edit in_use, put)
+      :warn_of_writing => {
+        log_failure("a file keeps changing in place, so it won't be read until that stops")
+      }
     }
 
     earlier = latest
   }
+}
+
+// Returns true if a SIGHUP cut the wait short. `sighups` counts those that have been seen.
+fn wait_for_check(edit sighups: Int) -> Bool {
+  :again(total) = tasks.limit_waits(check_interval, () => Reload.wait(sighups)) else return false
+  sighups = total
+  true
 }
 
 // Returns false if the directory in use was kept.
