@@ -9,6 +9,7 @@ import ./config_file {
 }
 import ./directory { Developer, Directory }
 import ./explain
+import ./files { Contents, File }
 import ./layer { Conflict, Entry, Layer, max_records }
 import ./name { Name, max_label_size, max_name_size }
 import ./previews { Previews }
@@ -24,10 +25,8 @@ const max_owner_size = max_name_size - explain.label.size - 1
 
 const max_preview_zone_size = max_owner_size - max_label_size - 1
 
-pub data Files { shared: [u8], teams: [u8] = "", people: [u8] = "" }
-
 // The result has no preview names yet.
-pub fn parse(files: Files) -> Directory fails Mistake {
+pub fn parse(files: Contents) -> Directory fails Mistake {
   claim never panics
   claim terminates
   claim if succeeds {
@@ -42,7 +41,7 @@ pub fn parse(files: Files) -> Directory fails Mistake {
       and parse_teams(files.teams) succeeds
       and has_clear_owners(lines_of(files.people)))
 
-  common = parse_shared(files.shared) catch bad { fail bad.in_file("shared.txt") }
+  common = parse_shared(files.shared) catch bad { fail bad.in_file(:shared) }
   teams = parse_teams(files.teams)
   People { personal, mistakes, developers } = parse_people(files.people, teams)
   Directory { common, teams, personal, mistakes, developers }
@@ -125,7 +124,7 @@ pub fn parse_branches(contents: [u8], common: Common) -> List<Text> fails Mistak
     branch = parse_branch(line) catch problem { fail branch_mistake(index, problem.reason) }
     if branch.is_empty() { continue }
     if common.previews is none {
-      fail branch_mistake(index, "shared.txt has no $preview line")
+      fail branch_mistake(index, "{File.shared.file_name} has no $preview line")
     }
 
     // Otherwise two branches would share a preview name.
@@ -158,7 +157,7 @@ fn parse_branch(line: [u8]) -> Text fails Problem {
 }
 
 fn branch_mistake(index: Int, reason: Str) -> Mistake {
-  Mistake { file: "branches.txt", line_number: index + 1, reason }
+  Mistake { file: :branches, line_number: index + 1, reason }
 }
 
 fn parse_teams(contents: [u8]) -> Map<Text, Overrides> fails Mistake {
@@ -168,11 +167,11 @@ fn parse_teams(contents: [u8]) -> Map<Text, Overrides> fails Mistake {
 
   lines = lines_of(contents)
   var teams = Map<Text, Overrides>()
-  sections = split_sections(lines) catch bad { fail bad.in_file("teams.txt") }
+  sections = split_sections(lines) catch bad { fail bad.in_file(:teams) }
   for owner, section in sections {
     invariant every team: Text { _rest.has(team) or is_team_read(teams, lines, team) }
 
-    layer = parse_team(section.lines) catch bad { fail bad.in_file("teams.txt", section.start) }
+    layer = parse_team(section.lines) catch bad { fail bad.in_file(:teams, section.start) }
     teams[owner] = Overrides { owner, layer }
   }
 
@@ -204,7 +203,7 @@ fn parse_people(contents: [u8], teams: Map<Text, Overrides>) -> People fails Mis
   claim if succeeds { are_people_read(result, teams, lines_of(contents)) }
 
   spec lines = lines_of(contents)
-  sections = split_sections(lines_of(contents)) catch bad { fail bad.in_file("people.txt") }
+  sections = split_sections(lines_of(contents)) catch bad { fail bad.in_file(:people) }
   prove every owner: Text {
     every address: Addr {
       lists(lines, owner, address)
@@ -228,7 +227,7 @@ fn parse_people(contents: [u8], teams: Map<Text, Overrides>) -> People fails Mis
     }
 
     layer = parse_person(section.lines, has_team(teams, team_in(section.lines))) catch bad {
-      mistakes[owner] = bad.in_file("people.txt", section.start)
+      mistakes[owner] = bad.in_file(:people, section.start)
       continue
     }
 
@@ -272,7 +271,7 @@ fn list_developers(sections: Map<Text, Section>) -> Map<Addr, Frozen<Developer>>
       check_addresses_are_together(section.lines)
       assign_addresses(edit developers, addresses_in(section.lines), developer)
     } catch bad {
-      fail bad.in_file("people.txt", section.start)
+      fail bad.in_file(:people, section.start)
     }
   }
 
@@ -429,7 +428,10 @@ fn parse_person(lines: [[u8]], is_team_known: Bool) -> Layer fails BadLine {
       ("$address", value) => check_address(value)
       ("$team", word) => {
         if has_seen_team { fail Problem { reason: "a developer has only one team" } }
-        if not is_team_known { fail Problem { reason: "teams.txt has no [{word}]" } }
+        if not is_team_known {
+          fail Problem { reason: "{File.teams.file_name} has no [{word}]" }
+        }
+
         has_seen_team = true
       }
       else => add_record(edit layer, line)

@@ -1,14 +1,16 @@
+import ./fixture { contents_of }
+
 // A mistake that doesn't refuse the whole load comes after its developer's name.
-fn mistake_in(files: Files) -> Text {
+fn mistake_in(files: Contents) -> Text {
   directory = parse(files) catch mistake { return "{mistake}" }
   if directory.mistakes.is_empty() { return "no mistake" }
   directory.mistakes.map((developer, mistake) => "only {developer}: {mistake}").join("\n")
 }
 
-fn shared_mistake(shared: Str) -> Text { mistake_in(Files { shared }) }
+fn shared_mistake(shared: Str) -> Text { mistake_in(contents_of(shared)) }
 
 fn people_mistake(people: Str) -> Text {
-  mistake_in(Files { shared: "", teams: "[web]\n[ops]", people })
+  mistake_in(contents_of("", teams: "[web]\n[ops]", people: people))
 }
 
 test "a mistake in a record is reported with its file and line" {
@@ -35,7 +37,7 @@ test "tabs, CR LF, a byte-order mark and lower-case types are accepted" {
 test "a heading, a record or a comment that isn't UTF-8 is a mistake" {
   (before, after) = each(("[caf", "]"), ("www TXT caf", ""), ("# caf", ""))
   teams = concat(["[web]\n", before, [0xE9], after])
-  expect mistake_in(Files { shared: "", teams }) == "teams.txt:2: this line isn't UTF-8"
+  expect mistake_in(contents_of("", teams)) == "teams.txt:2: this line isn't UTF-8"
 }
 
 test "two developers can't have the same address, however it's written" {
@@ -59,7 +61,7 @@ test "a line that isn't UTF-8 is still a heading, a comment or an address" {
     ("[ann]\n$address ::1\nwww HIDE\n$address ~", "people.txt:4: this $address is apart"),
   )
   people = text.bytes.replace("~", [0xE9])
-  expect mistake_in(Files { shared: "", people }).starts_with(expected)
+  expect mistake_in(contents_of("", people: people)).starts_with(expected)
 }
 
 test "a line can't end up in the wrong developer's section" {
@@ -133,13 +135,12 @@ test "a mistake under a later heading has its line in the whole file" {
   expect people_mistake(first + each("www A", "$team qa")).starts_with("only bob: people.txt:9: ")
   expect people_mistake(first + each("$address 10.0.0.1", "[ann]", "["))
     .starts_with("people.txt:9: ")
-  expect mistake_in(Files { shared: "", teams: "\n[web]\n[ops]\n\nwww A" })
-    .starts_with("teams.txt:5: ")
+  expect mistake_in(contents_of("", teams: "\n[web]\n[ops]\n\nwww A")).starts_with("teams.txt:5: ")
 }
 
 test "one layer can't both hide a name and give it records" {
   teams = each("[web]\nwww HIDE\nwww A 10.0.0.1", "[web]\nwww A 10.0.0.1\nwww HIDE")
-  expect mistake_in(Files { shared: "", teams }).starts_with("teams.txt:3: `www` can't have ")
+  expect mistake_in(contents_of("", teams)).starts_with("teams.txt:3: `www` can't have ")
   expect people_mistake("[ann]\nwww HIDE A").starts_with("only ann: people.txt:2: expected A, ")
 }
 
@@ -269,10 +270,10 @@ const fragments: List<Text> = [
 test "any text is either accepted or reported as a mistake" (choices: List<u8>, other: Text) {
   text = choices.map(choice => fragments[choice % fragments.size]).join("") + other
   for files in [
-    Files { shared: text },
-    Files { shared: "$preview {text}" },
-    Files { shared: "", teams: "[web]\n{text}" },
-    Files { shared: "", teams: "[web]", people: "[ann]\n{text}" },
+    contents_of(text),
+    contents_of("$preview {text}"),
+    contents_of("", teams: "[web]\n{text}"),
+    contents_of("", teams: "[web]", people: "[ann]\n{text}"),
   ] {
     message = mistake_in(files)
     expect message == "no mistake" or message.contains(".txt:")

@@ -1,14 +1,15 @@
 // The lines and headings that the configuration files are made of.
+import ./files { File }
 
 pub const byte_order_mark = "\u{FEFF}"
 
 // What's wrong with a line.
 pub data Problem { reason: Text }
 
-pub data Mistake { file: Text, line_number: Int, reason: Text }
+pub data Mistake { file: File, line_number: Int, reason: Text }
 
 pub Mistake is Shown {
-  fn text(self) -> Text { "{@file}:{@line_number}: {@reason}" }
+  fn text(self) -> Text { "{@file.file_name}:{@line_number}: {@reason}" }
 }
 
 // A line stays as bytes until it's read, so that one that isn't UTF-8 spoils no other. A tool may
@@ -23,7 +24,7 @@ const not_utf8 = "this line isn't UTF-8"
 pub data BadLine { index: Size, reason: Text }
 
 // `start` is how many of the file's lines come before those that were being read.
-pub fn BadLine.in_file(self, file: Str, start: Size = 0) -> Mistake {
+pub fn BadLine.in_file(self, file: File, start: Size = 0) -> Mistake {
   Mistake { file, line_number: start + @index + 1, reason: @reason }
 }
 

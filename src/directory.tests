@@ -1,5 +1,5 @@
 import ./client { a, aaaa, any_type, cname, query_for, summary, txt }
-import ./config
+import ./fixture { parse_files }
 import ./respond { respond }
 
 const shared = """
@@ -51,7 +51,7 @@ const cy = "192.168.0.3"
 const stranger = "192.168.0.99"
 
 fn ask(name: Str, type_number: u16 = a, by: Str = stranger) -> Text {
-  directory = config.parse(config.Files { shared, teams, people })
+  directory = parse_files(shared, teams, people)
   caller = addr.parse(by) else panic("that isn't an address")
   summary(respond(directory, caller, query_for(name, type_number)) else panic("there was no reply"))
 }

@@ -1,5 +1,5 @@
 import ./client { a, is_truncated, query_for, records_of, summary, txt, with_edns }
-import ./config
+import ./fixture { parse_files }
 import ./respond { respond }
 
 const shared = """
@@ -26,7 +26,7 @@ const bob: u32 = 2
 const stranger: u32 = 3
 
 fn reply_to(caller: u32, datagram: [u8], more_shared: Str = "") -> List<u8> {
-  directory = config.parse(config.Files { shared: "{shared}\n{more_shared}", teams, people })
+  directory = parse_files("{shared}\n{more_shared}", teams, people)
   respond(directory, :v4(caller), datagram) else panic("there was no reply")
 }
 
@@ -92,9 +92,8 @@ test "a long explanation names the layers, and counts the lines that it leaves o
 }
 
 test "an explanation is never truncated, whatever room the client has" {
-  directory = config.parse(config.Files {
-    shared: List.filled_by(30, n => "www.acme TXT {"x".repeat(n)}").join("\n"),
-  })
+  directory =
+    parse_files(shared: List.filled_by(30, n => "www.acme TXT {"x".repeat(n)}").join("\n"))
 
   for size in 512..700 {
     sent = respond(directory, :v4(1), with_edns(query_for("_why.www.acme", txt), u16(size))) else []
@@ -113,11 +112,11 @@ test "the longest name that can have records can be explained" {
 
 test "long headings don't crowd out the line that names the layers" {
   long = "x{"é".repeat(3000)}"
-  directory = config.parse(config.Files {
+  directory = parse_files(
     shared,
     teams: "[{long}]\nwww.acme HIDE",
     people: "[{long}]\n$address 0.0.0.1\n$team {long}\nwww.acme HIDE",
-  })
+  )
 
   sent = respond(directory, :v4(1), with_edns(query_for("_why.www.acme", txt), 1232))
   cut = "x{"é".repeat(63)}..."
@@ -141,11 +140,11 @@ test "whatever the sizes of the names and the reply, every layer is named" (
 ) {
   (developer, team) = ("d".repeat(owner_size), "t".repeat(owner_size))
   name = "{"x.".repeat(label_count % 123)}acme"  // This has up to 248 bytes.
-  directory = config.parse(config.Files {
+  directory = parse_files(
     shared: "{name} A 10.0.0.1",
     teams: "[{team}]\n{name} HIDE",
     people: "[{developer}]\n$address 0.0.0.1\n$team {team}\n{name} HIDE",
-  })
+  )
 
   asked = query_for("_why.{name}", txt)
   datagram = if payload_size is some(size) { with_edns(asked, size % 1500) } else { asked }
@@ -162,7 +161,7 @@ test "a mistake's explanation fits any reply, and keeps both ends of a long reas
   developer = each("ann", "x{"é".repeat(3000)}"[..])
   value = each("x", "é").repeat(5000)
   people_text = "[{developer}]\n$address 0.0.0.1\nwww A {value}"
-  directory = config.parse(config.Files { shared, people: people_text })
+  directory = parse_files(shared, people: people_text)
   for label_count in 0..=122 {  // The last gives the longest question.
     asked = query_for("_why.{"x.".repeat(label_count)}acme", txt)
     for datagram in [asked, with_edns(asked, 512), with_edns(asked, 4096)] {

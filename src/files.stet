@@ -10,6 +10,8 @@ pub table File | file_name: Str {
 // One value for each of them, such as its contents or its stat.
 pub data PerFile<T> { shared: T, teams: T, people: T, branches: T }
 
+pub type Contents = PerFile<List<u8>>
+
 pub fn per_file<T, E>(make: fn(File) -> T fails E) -> PerFile<T> fails E {
   PerFile {
     shared: make(:shared),

@@ -5,6 +5,7 @@ import system
 import tasks
 import ./config
 import ./directory { Directory }
+import ./files { Contents }
 import ./memory_limit { Count }
 import ./off_core
 import ./registry
@@ -23,10 +24,10 @@ pub fn load(files: Snapshot) -> Frozen<Directory> {
     last memory_limit.check_branches(_, _, checked) returned _ and checked == listed
   }
 
-  contents = in_isolation(() => read_contents(files))
-  _room = memory_limit.make_room(contents.count)
+  (contents, count) = in_isolation(() => read_if_they_fit(files))
+  _room = memory_limit.make_room(count)
   Parsed { directory, branches } = in_isolation(() => off_core.run(() => parse(contents)))
-  memory_limit.check_branches(contents.count, directory.common.previews, branches) catch e {
+  memory_limit.check_branches(count, directory.common.previews, branches) catch e {
     fail invalid("{e}")
   }
 
@@ -58,31 +59,18 @@ fn invalid(reason: Str) -> settings.Invalid {
   settings.invalid("--config", system.unquoted_line(reason))
 }
 
-data Contents {
-  shared: List<u8>,
-  teams: List<u8>,
-  people: List<u8>,
-  listed: List<u8>,
-  count: Count,
-}
-
-fn read_contents(files: Snapshot) -> Contents {
-  shared = files.read(:shared)
-  teams = files.read(:teams)
-  people = files.read(:people)
-  listed = files.read(:branches)
-
-  // Files that are too large aren't parsed, or even copied out of here.
-  count = memory_limit.check_files(config.Files { shared, teams, people }, listed)
-  Contents { shared, teams, people, listed, count }
+// Files that are too large aren't parsed, or even copied out of here.
+fn read_if_they_fit(files: Snapshot) -> (Contents, Count) {
+  contents = files.read()
+  count = memory_limit.check_files(contents)
+  (contents, count)
 }
 
 // The directory is frozen so that the core that answers queries never has to copy it.
 data Parsed { directory: Frozen<Directory>, branches: List<Text> }
 
 fn parse(contents: Contents) -> Parsed {
-  Contents { shared, teams, people, listed, .. } = contents
-  directory = config.parse(config.Files { shared, teams, people })
-  branches = config.parse_branches(listed, directory.common)
+  directory = config.parse(contents)
+  branches = config.parse_branches(contents.branches, directory.common)
   Parsed { directory: Frozen.of(directory), branches }
 }

@@ -7,7 +7,7 @@
 import error
 import runtime
 import server/config as server_config
-import ./config { Files }
+import ./files { Contents }
 import ./off_core
 import ./previews { Previews }
 import ./registry { Registry, database }
@@ -17,10 +17,10 @@ import ./reply_cache { Remembered }
 pub data Count { files: Int, names: Int }
 
 // Fails unless the files fit beside the names that are already saved.
-pub fn check_files(files: Files, listed: [u8]) -> Count {
+pub fn check_files(files: Contents) -> Count {
   saved = database.state()
   count = off_core.run(() => {
-    Count { files: cost_of_files(files, listed), names: cost_of_saved_names(saved) }
+    Count { files: cost_of_files(files), names: cost_of_saved_names(saved) }
   })
 
   count.check()
@@ -109,9 +109,10 @@ fn cost_of_zone(previews: read Previews?, branch_count: Size) -> Int {
   if previews is some(served) { 4 * served.zone.size() * branch_count } else { 0 }
 }
 
-fn cost_of_files(files: Files, listed: [u8]) -> Int {
-  var cost = [files.shared, files.teams, files.people].sum(contents => cost_of_records(contents))
-  for line in without_last_newline(listed).split('\n') { cost += cost_of_listed(line) }
+fn cost_of_files(files: Contents) -> Int {
+  var cost =
+    cost_of_records(files.shared) + cost_of_records(files.teams) + cost_of_records(files.people)
+  for line in without_last_newline(files.branches).split('\n') { cost += cost_of_listed(line) }
   cost
 }
 

@@ -1,5 +1,5 @@
 // The numbers here are README.md's.
-import ./config
+import ./fixture { parse_files }
 import ./registry { registry_after }
 
 test "a line counts 25 for each byte and at least 700, and a heading or a text 400 more" {
@@ -17,7 +17,7 @@ test "a domain counts as a line, once in each section" {
 test "a listed branch counts 13 for each byte and at least 800, and more for its zone" {
   expect cost_of_listed("main") == 800 and cost_of_listed("é".repeat(50)) == 1300
   expect cost_of_listed(List.filled(100, u8(0xE9))) == 4 * 1300
-  directory = config.parse(Files { shared: "$preview p.test A 10.0.0.9" })
+  directory = parse_files("$preview p.test A 10.0.0.9")
   expect cost_of_zone(directory.common.previews, 10) == 10 * 4 * 6
 }
 

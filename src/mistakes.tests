@@ -1,7 +1,7 @@
 // Draws the lines of developers' sections, right and wrong, and checks whom their mistakes reach.
 import ./client { a, aaaa, any_type, query_for, records_of, summary, txt }
-import ./config
 import ./directory { Directory }
+import ./fixture { parse_files }
 import ./respond { respond }
 
 // `reason` is what's wrong with the line wherever it stands. ~ stands for a byte that isn't UTF-8.
@@ -49,11 +49,11 @@ fn directory_of(sections: [Section]) -> Directory {
     people.add("[dev{n}]\n{text_of(section.before)}$address 0.0.0.{n}\n{text_of(section.after)}")
   }
 
-  config.parse(config.Files {
+  parse_files(
     shared: "$zone z\nwww.z A 10.0.0.1\napi.z A 10.0.0.2",
     teams: "[web]\napi.z A 10.1.0.2",
     people: people.bytes.replace("~", [0xE9]),
-  })
+  )
 }
 
 fn reply_to(directory: Directory, caller: Int, name: Str, type_number: u16) -> List<u8> {
@@ -106,14 +106,11 @@ test "whatever follows my address, I'm no stranger, and it lists nobody else" (d
   for address in written_addresses {
     for separator in separators {
       after = concat([separator, rest])
-      directory = config.parse(config.Files {
-        shared: "www.z A 10.0.0.1",
-        people: concat([
-          "[ann]\n$address {address}",
-          after,
-          "\nwww.z A 127.0.0.1\n[bob]\n$address 0.0.0.2\nwww.z A 127.0.0.2",
-        ]),
-      })
+      directory = parse_files(shared: "www.z A 10.0.0.1", people: concat([
+        "[ann]\n$address {address}",
+        after,
+        "\nwww.z A 127.0.0.1\n[bob]\n$address 0.0.0.2\nwww.z A 127.0.0.2",
+      ]))
 
       anns = if after.trim().is_empty() { "NOERROR, www.z A 127.0.0.1" } else { "SERVFAIL" }
       expect [1, 2, 3].map(caller => summary(reply_to(directory, caller, "www.z", a)))

@@ -1,8 +1,8 @@
 // Compares the whole path, from the files' text to a reply's bytes, with a plain model of the
 // layers.
 import ./client { a, any_type, query_for, records_of, summary, txt, with_edns }
-import ./config
 import ./directory { Directory }
+import ./fixture { parse_files }
 import ./reply_cache { ReplyCache }
 import ./respond { respond }
 import ./stand_in { Exchange, exchange, exchange_at }
@@ -46,7 +46,7 @@ fn consistent(lines: [Line]) -> List<Line> {
 }
 
 fn directory_of(lines: [Line], zone: Str = "z") -> Directory {
-  config.parse(config.Files {
+  parse_files(
     shared: "$zone {zone}\n{section(lines, :everyone)}",
     teams: "[web]\n{section(lines, :web)}\n[ops]\n{section(lines, :ops)}",
     people: """
@@ -54,7 +54,7 @@ fn directory_of(lines: [Line], zone: Str = "z") -> Directory {
       [bob]\n{section(lines, :bob)}\n$team web\n$address 0.0.0.1
       [cy]\n$address 0.0.0.2\n{section(lines, :cy)}
       """,
-  })
+  )
 }
 
 fn section(lines: [Line], owner: Owner) -> Text {

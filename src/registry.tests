@@ -1,4 +1,4 @@
-import ./config
+import ./fixture { parse_files }
 import ./previews { Previews, Unnamed }
 
 pub fn registry_after(lists: [List<Text>]) -> Registry {
@@ -73,7 +73,7 @@ test "the store refuses a change that renames a branch, or shares or frees a lab
 }
 
 fn previews_under(zone: Str) -> Previews {
-  directory = config.parse(config.Files { shared: "$preview {zone} A 10.0.0.9" })
+  directory = parse_files("$preview {zone} A 10.0.0.9")
   directory.common.previews else panic("there's a preview zone")
 }
 

@@ -1,5 +1,5 @@
 import ./client { a, aaaa, any_type, cname, query_for, summary, txt, with_edns }
-import ./config
+import ./fixture { parse_files }
 import ./stand_in { Exchange, exchange_at }
 
 const shared = """
@@ -32,7 +32,7 @@ const bob: u32 = 3
 data Server { cache: ReplyCache = ReplyCache.new(), time: Duration = 0s, anns: Text = "" }
 
 fn Server.ask(edit self, caller: u32, name: Str, type_number: u16 = a) -> Exchange {
-  directory = config.parse(config.Files { shared, teams: "", people: "{people}\n{@anns}" })
+  directory = parse_files(shared, teams: "", people: "{people}\n{@anns}")
   datagram = with_edns(query_for(name, type_number), 4096)
   exchange_at(@time, edit @cache, directory, :v4(caller), datagram, known)
 }

@@ -1,9 +1,10 @@
 // Turns a datagram into its reply, without using the network.
 import addr { Addr }
-import ./config { Files }
+import ./config
 import ./config_file { lines_of, lines_under }
 import ./directory { Directory, Standing }
 import ./explain
+import ./files { Contents }
 import ./query { Query, Type, any_class, internet_class }
 import ./reply { Answer, Code }
 import ./upstream { Question }
@@ -98,8 +99,8 @@ pub proof fn team_overrides_are_private(
 // team's, that developer gets the very same bytes, whatever mistakes their section or any other
 // has. `common` stands for any shared records and previews.
 pub proof fn edits_are_private(
-  before: Files,
-  after: Files,
+  before: Contents,
+  after: Contents,
   common: Common,
   caller: Addr,
   datagram: [u8],
@@ -148,7 +149,7 @@ pub proof fn strangers_see_no_edits(
 // Nothing in any layer reaches an address that's listed in a section with a mistake: its replies
 // would be the same if the layers were those of any other directory.
 pub proof fn mistakes_withhold_every_layer(
-  files: Files,
+  files: Contents,
   developer: Text,
   other: Directory,
   caller: Addr,

@@ -1,8 +1,8 @@
 import ./client { a, code_of, is_truncated, query_for, records_of, txt, with_edns }
-import ./config
+import ./fixture { parse_files }
 
 fn respond_with(shared: Str, datagram: [u8]) -> List<u8>? {
-  respond(config.parse(config.Files { shared }), :v4(1), datagram)
+  respond(parse_files(shared), :v4(1), datagram)
 }
 
 const one_site = "www.acme.test A 10.0.0.1"
@@ -84,8 +84,7 @@ test "only the Internet class is served" {
 }
 
 test "a mistake in my section changes no reply to a malformed or unsupported query" {
-  directory =
-    config.parse(config.Files { shared: one_site, people: "[ann]\n$address 0.0.0.1\nwww" })
+  directory = parse_files(one_site, people: "[ann]\n$address 0.0.0.1\nwww")
   name = each("www.acme.test", "_why.www.acme.test")
   asked = query_for(name, txt)
   for datagram in [
@@ -107,7 +106,7 @@ test "a label that holds a dot isn't two labels" {
 
 test "only a name's own bytes, in either case, reach its records" {
   for written in "amz09-_".bytes {
-    directory = config.parse(config.Files { shared: "x{Char(written)}y.test A 10.0.0.1" })
+    directory = parse_files("x{Char(written)}y.test A 10.0.0.1")
     for number in 0..256 {
       byte = u8(number)
       sent = respond(directory, :v4(1), with_byte(query_for("xxy.test", a), 14, byte))
@@ -119,7 +118,7 @@ test "only a name's own bytes, in either case, reach its records" {
 
 test "a client subnet doesn't choose another developer's view" {
   people = "[ann]\n$address 192.168.0.1\nwww.acme.test A 127.0.0.1"
-  directory = config.parse(config.Files { shared: one_site, people })
+  directory = parse_files(one_site, people: people)
   asked = with_edns(query_for("www.acme.test", a), 1232)
   subnet: List<u8> = [0, 8, 0, 8, 0, 1, 32, 0, 192, 168, 0, 1]
   sent = respond(directory, :v4(1), with_byte(asked, asked.size - 1, 12) + subnet)

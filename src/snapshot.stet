@@ -2,7 +2,7 @@
 // read after another has been renamed over it, and only a write in place changes it.
 import io
 import settings
-import ./files { File, PerFile, per_file }
+import ./files { Contents, PerFile, per_file }
 
 pub type Stats = PerFile<io.Stat>
 
@@ -18,7 +18,7 @@ pub fn Snapshot.open(folder: Path) -> Snapshot fails settings.Invalid {
   }
 }
 
-pub fn Snapshot.read(self, file: File) -> List<u8> { @handles.get(file).read_all() }
+pub fn Snapshot.read(self) -> Contents { per_file(file => @handles.get(file).read_all()) }
 
 // Whether it's known that none of its files has been written since it was opened.
 pub fn Snapshot.is_intact(self) -> Bool {

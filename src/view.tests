@@ -3,7 +3,7 @@ import ./client {
   a, aaaa, any_type, cname, is_authoritative, is_truncated, mx, offers_recursion, query_for,
   records_of, summary, txt, with_edns,
 }
-import ./config
+import ./fixture { parse_files }
 import ./stand_in { Exchange, exchange }
 
 const shared = """
@@ -42,7 +42,7 @@ const bob: u32 = 3
 const stranger: u32 = 9
 
 fn send(caller: u32, datagram: [u8], more_anns: Str = "", more_known: Str = "") -> Exchange {
-  directory = config.parse(config.Files { shared, teams: "[web]", people: "{people}\n{more_anns}" })
+  directory = parse_files(shared, teams: "[web]", people: "{people}\n{more_anns}")
   exchange(directory, :v4(caller), datagram, "{known}\n{more_known}")
 }
 
@@ -235,11 +235,11 @@ test "the smallest reply names every layer, and upstream's failure" {
   for label_count in 0..=122 {  // The last gives the longest question.
     name = "{"x.".repeat(label_count)}test"
     line = "{name} CNAME a.slow.client.com"
-    directory = config.parse(config.Files {
+    directory = parse_files(
       shared: line,
       teams: "[{owner}]\n{line}",
       people: "[{owner}]\n$address 0.0.0.2\n$team {owner}\n{line}",
-    })
+    )
 
     sent = exchange(directory, :v4(ann), with_edns(query_for("_why.{name}", txt), 512), known).reply
     lines = records_of(sent).map(record => record.trim_prefix("_why.{name} TXT "))
