@@ -296,7 +296,7 @@ fn check_addresses_are_together(lines: [[u8]]) fails BadLine {
         and any first in 0..other { is_address_line(lines[first]) }
     }
 
-    if is_address_line(line) {
+    if kind_of(line) is :address(_) {
       if has_ended {
         fail BadLine {
           index,
@@ -311,13 +311,10 @@ fn check_addresses_are_together(lines: [[u8]]) fails BadLine {
   }
 }
 
-// This is so even if the rest of the line can't be read.
-fn is_address_line(line: [u8]) -> Bool { line.trim().cut_in(blanks).0 == "$address".bytes }
-
 // Fails if one of them is already another developer's.
 fn assign_addresses(
   edit developers: Map<Addr, Frozen<Developer>>,
-  addresses: Map<Addr, Setting>,
+  addresses: Map<Addr, AddressListing>,
   developer: Frozen<Developer>,
 ) fails BadLine {
   claim if fails {
@@ -334,11 +331,11 @@ fn assign_addresses(
     }
   }
 
-  for address, setting in addresses {
+  for address, listing in addresses {
     if developers.get(address) is some(other) {
       fail BadLine {
-        index: setting.index,
-        reason: "{setting.word} already belongs to {other.name}",
+        index: listing.index,
+        reason: "{listing.word} already belongs to {other.name}",
       }
     }
 
@@ -346,61 +343,75 @@ fn assign_addresses(
   }
 }
 
-// An `$address` line, which has still to be checked against the other sections.
-data Setting { index: Size, word: Text }
+// Where and how a section lists an address, for the mistake if another section has it too.
+data AddressListing { index: Size, word: Text }
 
 // Each address that can be read, whatever mistakes are around it.
-fn addresses_in(lines: [[u8]]) -> Map<Addr, Setting> {
+fn addresses_in(lines: [[u8]]) -> Map<Addr, AddressListing> {
   claim has_addresses_of(result, lines)
 
-  var addresses = Map<Addr, Setting>()
+  var addresses = Map<Addr, AddressListing>()
   for index, line in lines {
     invariant has_addresses_of(addresses, lines[..index])
 
-    if address_word(line) is some(word) and addr.parse(word) is some(address) {
-      _ = addresses.get_or_insert(address.unmapped(), Setting { index, word: word.utf8_lossy() })
+    if kind_of(line) is :address(given) and given.address() is some(address) {
+      listing = AddressListing { index, word: given.word.utf8_lossy() }
+      _ = addresses.get_or_insert(address.unmapped(), listing)
     }
   }
 
   addresses
 }
 
+// What a line under a developer's heading is.
+type LineKind = address(AddressLine) | team(name: Str) | other
+
+// `value` is all that follows `$address`, and `word` is the part that's meant as the address.
+data AddressLine { value: [u8], word: [u8] }
+
+fn AddressLine.address(self) -> Addr? { addr.parse(@word) }
+
 const address_ends = ascii_set(" \t#")
 
-// This works on bytes, since what follows the address may not be UTF-8.
-fn address_word(line: [u8]) -> [u8]? {
-  claim address_on(line) == if result is some(word) { addr.parse(word)?.unmapped() } else { none }
+// This works on bytes, since an address is its section's even if what follows it isn't UTF-8.
+fn kind_of(line: [u8]) -> LineKind {
+  claim (result is :address(_)) == is_address_line(line)
+  claim address_on(line)
+    == if result is :address(given) { given.address()?.unmapped() } else { none }
+  claim value_of(line, "$team") == if result is :team(team) { team } else { none }
+  claim if value_of(line, "$address") is some(value) {
+    result is :address(given) and given.value == value.bytes
+  }
 
-  (first, rest) = line.trim().cut_in(blanks)
-  if first == "$address".bytes { (try rest).trim().cut_in(address_ends).0 } else { none }
+  trimmed = line.trim()
+  if not trimmed.starts_with("$") { return :other }  // This is nearly every line.
+  (keyword, rest) = trimmed.cut_in(blanks)
+  if keyword == "$address".bytes {
+    value = (rest else "").trim()
+    return :address(AddressLine { value, word: value.cut_in(address_ends).0 })
+  }
+
+  if line.utf8() is some(text) and first_word(text.trim()) is ("$team", team) { return :team(team) }
+  :other
 }
 
-// `value` is the rest of an `$address` line.
-fn check_address(value: Str) fails Problem {
-  claim succeeds == (addr.parse(value) is not none)
+// Fails unless the line has an address, and nothing after it.
+fn AddressLine.check(self) fails Problem {
+  claim succeeds == (addr.parse(@value) is not none)
 
-  if addr.parse(value) is not none { return }
-  if addr.parse(value.cut_in(address_ends).0) is some(address) {
+  if addr.parse(@value) is not none { return }
+  if @address() is some(address) {
     fail Problem { reason: "nothing may follow {address} on its line, not even a comment" }
   }
 
-  fail Problem { reason: "`{value}` isn't an IP address" }
+  fail Problem { reason: "`{@value.utf8_lossy()}` isn't an IP address" }
 }
 
 fn team_in(lines: [[u8]]) -> Str? {
   claim result is none or any line in lines { value_of(line, "$team") == result }
 
-  after_keyword(try lines.first_where(line => after_keyword(line, "$team") is not none), "$team")
-}
-
-// Returns none unless the line is UTF-8, and has this as its first word.
-fn after_keyword(line: [u8], keyword: Str) -> Str? {
-  from line
-  claim result == value_of(line, keyword)
-
-  if not line.trim().starts_with(keyword) { return none }  // Most lines needn't be decoded.
-  (first, rest) = first_word(try line.utf8()?.trim())
-  if first == keyword { rest } else { none }
+  :team(team) = kind_of(try lines.first_where(line => kind_of(line) is :team(_))) else return none
+  team
 }
 
 // This is given nothing but one developer's lines and whether their team exists, so nobody else's
@@ -424,17 +435,17 @@ fn parse_person(lines: [[u8]], is_team_known: Bool) -> Layer fails BadLine {
       if value_of(earlier, "$team") is some(team) { has_seen_team and team_in(lines) == team }
     }
 
-    match first_word(line) {
-      ("$address", value) => check_address(value)
-      ("$team", word) => {
+    match kind_of(lines[index]) {
+      :address(given) => given.check()
+      :team(team) => {
         if has_seen_team { fail Problem { reason: "a developer has only one team" } }
         if not is_team_known {
-          fail Problem { reason: "{File.teams.file_name} has no [{word}]" }
+          fail Problem { reason: "{File.teams.file_name} has no [{team}]" }
         }
 
         has_seen_team = true
       }
-      else => add_record(edit layer, line)
+      :other => add_record(edit layer, line)
     }
   })
 

@@ -143,9 +143,12 @@ fn record_on(line: Str) -> (Name, Entry)? {
   (parse_owner(owner), parse_entry(rest)) catch _ { return none }
 }
 
-spec fn has_addresses_of(addresses: Map<Addr, Setting>, lines: [[u8]]) -> Bool {
+spec fn has_addresses_of(addresses: Map<Addr, AddressListing>, lines: [[u8]]) -> Bool {
   every address: Addr { addresses.has(address) == gives(lines, address) }
 }
+
+// This is so even if the rest of the line can't be read.
+spec fn is_address_line(line: [u8]) -> Bool { line.trim().cut_in(blanks).0 == "$address".bytes }
 
 // The address ends at the first space, tab or #, and it doesn't matter what bytes follow.
 spec fn address_on(line: [u8]) -> Addr? {
