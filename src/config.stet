@@ -2,28 +2,16 @@
 part config_rules
 
 import addr { Addr }
-import codec
-import ./config_file {
-  BadLine, Mistake, Problem, Section, byte_order_mark, for_each_line, has_good_headings,
-  is_blank_or_comment, lines_of, lines_under, split_sections, without_mark,
+import ./config/lines {
+  BadLine, Mistake, Problem, Section, for_each_line, has_good_headings, is_blank_or_comment,
+  lines_of, lines_under, split_sections,
 }
+import ./config/records { add_record, blanks, first_word, has_records_of }
+import ./config/shared_file { parse_shared }
 import ./directory { Developer, Directory }
-import ./explain
 import ./files { Contents, File }
-import ./layer { Conflict, Entry, Layer, max_records }
-import ./name { Name, max_label_size, max_name_size }
-import ./previews { Previews }
-import ./registry { max_branch_size }
-import ./view { Common, Overrides }
-import ./zones { Zones }
-
-// A text of this size fits in the largest reply, whatever its name.
-const max_text_size = 3000
-
-// This leaves room to ask for the name's explanation.
-const max_owner_size = max_name_size - explain.label.size - 1
-
-const max_preview_zone_size = max_owner_size - max_label_size - 1
+import ./layer { Layer }
+import ./view { Overrides }
 
 // The result has no preview names yet.
 pub fn parse(files: Contents) -> Directory fails Mistake {
@@ -45,119 +33,6 @@ pub fn parse(files: Contents) -> Directory fails Mistake {
   teams = parse_teams(files.teams)
   People { personal, mistakes, developers } = parse_people(files.people, teams)
   Directory { common, teams, personal, mistakes, developers }
-}
-
-fn parse_shared(contents: [u8]) -> Common fails BadLine {
-  claim if succeeds {
-    has_records_of(result.shared, lines_of(contents), ["$zone", "$preview"])
-  }
-
-  previews = parse_previews(contents)
-  var zones = Zones.new(), shared = Layer.new()
-  if previews?.zone is some(zone) { zones.add(zone) }
-  lines = lines_of(contents)
-  for_each_line(lines, (index, line) => {
-    invariant has_records_of(shared, lines[..index], ["$zone", "$preview"])
-
-    match first_word(line) {
-      ("$zone", top) => zones.add(parse_name(top))
-      ("$preview", _) => {}
-      (owner, _) => {
-        // Such a record would hide some branch's preview from everyone.
-        if previews?.zone is some(zone) and parse_name(owner).ancestors().has(zone) {
-          fail Problem { reason: "the names under {zone} are kept for previews" }
-        }
-
-        add_record(edit shared, line)
-      }
-    }
-  })
-
-  Common { zones, shared, previews }
-}
-
-// Reads just the lines of shared.txt such as "$preview preview.acme.test A 10.0.0.9".
-fn parse_previews(contents: [u8]) -> Previews? fails BadLine {
-  var found: Previews? = none
-  for_each_line(lines_of(contents), (_, line) => {
-    ("$preview", rest) = first_word(line) else return
-    (word, record) = first_word(rest)
-    zone = parse_name(word)
-    if zone.size() > max_preview_zone_size {
-      fail Problem { reason: "a preview zone has at most {max_preview_zone_size} bytes" }
-    }
-
-    if not zone.is_host_name() {
-      fail Problem { reason: "`{word}` isn't a host name, so no preview name would be" }
-    }
-
-    entry = parse_entry(record)
-    if entry is :hidden {
-      fail Problem { reason: "previews need a record, and not HIDE" }
-    }
-
-    edit previews = found else {
-      found = Previews(zone, entry)
-      return
-    }
-
-    if zone != previews.zone {
-      fail Problem { reason: "the preview zone is already {previews.zone}" }
-    }
-
-    previews.entry.merge(entry) catch conflict { fail problem_with(word, conflict) }
-  })
-
-  found
-}
-
-// Each line is a branch. There are no comments, since a branch's name may begin with #.
-pub fn parse_branches(contents: [u8], common: Common) -> List<Text> fails Mistake {
-  claim never panics
-  claim terminates
-
-  var branches = List<Text>(), first_indexes = Map<Text, Size>()
-  lines = without_mark(contents).split('\n').list()
-  for index, line in lines {
-    invariant every _, earlier in first_indexes { earlier < index }
-
-    branch = parse_branch(line) catch problem { fail branch_mistake(index, problem.reason) }
-    if branch.is_empty() { continue }
-    if common.previews is none {
-      fail branch_mistake(index, "{File.shared.file_name} has no $preview line")
-    }
-
-    // Otherwise two branches would share a preview name.
-    first = first_indexes.get_or_insert(branch, index)
-    if lines[first].trim() != line.trim() {
-      fail branch_mistake(index, "this branch can't be told apart from that on line {first + 1}")
-    }
-
-    branches.push(branch)
-  }
-
-  branches
-}
-
-// The result is empty for a blank line. A name that isn't UTF-8 is escaped with backslashes.
-fn parse_branch(line: [u8]) -> Text fails Problem {
-  // The file's mark moves down if a line is put before it, which mustn't rename that branch.
-  var written = line.trim()
-  while written.strip_prefix(byte_order_mark) is some(rest) { written = rest.trim() }
-  if written.has(0) or written.has('\r') {
-    fail Problem { reason: "this has a NUL or a CR in it, so save the file as UTF-8 with LF" }
-  }
-
-  branch: Text = written.utf8() else codec.escape_bytes(written)
-  if branch.size > max_branch_size {
-    fail Problem { reason: "a branch's name has at most {max_branch_size} bytes" }
-  }
-
-  branch
-}
-
-fn branch_mistake(index: Int, reason: Str) -> Mistake {
-  Mistake { file: :branches, line_number: index + 1, reason }
 }
 
 fn parse_teams(contents: [u8]) -> Map<Text, Overrides> fails Mistake {
@@ -450,74 +325,4 @@ fn parse_person(lines: [[u8]], is_team_known: Bool) -> Layer fails BadLine {
   })
 
   layer
-}
-
-const blanks = ascii_set(" \t")
-
-// Returns the first word of a trimmed line, and the rest.
-fn first_word(line: Str) -> (Str, Str) {
-  end = line.find_in(blanks) else line.size
-  (line[..end], line[end..].trim())
-}
-
-fn parse_name(word: Str) -> Name fails Problem {
-  name.parse(word) else fail Problem { reason: "`{word}` isn't a domain name" }
-}
-
-// Reads a name that's to have records.
-fn parse_owner(word: Str) -> Name fails Problem {
-  owner = parse_name(word)
-  if owner.size() > max_owner_size {
-    fail Problem { reason: "a name has at most {max_owner_size} bytes" }
-  }
-
-  if owner.without_first_label(explain.label) is not none {
-    fail Problem { reason: "names that begin with {explain.label} are kept for explanations" }
-  }
-
-  owner
-}
-
-fn add_record(edit into: Layer, line: Str) fails Problem {
-  claim if succeeds {
-    record_on(line) is some(record) and into.has_added(old into, record.0, record.1)
-  }
-
-  (owner, rest) = first_word(line)
-  into.add(parse_owner(owner), parse_entry(rest)) catch Conflict(conflict) {
-    fail problem_with(owner, conflict)
-  }
-}
-
-fn problem_with(owner: Str, conflict: Conflict) -> Problem {
-  reason = match conflict {
-    :must_be_alone => "`{owner}` can't have CNAME or HIDE beside another record"
-    :too_many_records => "`{owner}` can't have more than {max_records} records"
-  }
-
-  Problem { reason }
-}
-
-// Reads what follows the name on a line, such as "A 10.0.0.1".
-fn parse_entry(text: Str) -> Entry fails Problem {
-  (kind, value) = first_word(text)
-  match (kind.upper_ascii()[..], addr.parse(value)) {
-    ("A", some(:v4(bits))) => :records([:address(:v4(bits))])
-    ("A", _) => fail Problem { reason: "`{value}` isn't an IPv4 address" }
-    ("AAAA", some(:v6(high, low))) => :records([:address(:v6(high, low))])
-    ("AAAA", _) => fail Problem { reason: "`{value}` isn't an IPv6 address" }
-    ("TXT", _) => :records([:text(parse_text(value))])
-    ("CNAME", _) => :alias(parse_name(value))
-    ("HIDE", _) if value.is_empty() => :hidden
-    else => fail Problem { reason: "expected A, AAAA, TXT, CNAME or a bare HIDE after the name" }
-  }
-}
-
-fn parse_text(value: Str) -> Text fails Problem {
-  unquoted = value.strip_prefix(`"`)?.strip_suffix(`"`) else value
-  if unquoted.size > max_text_size {
-    fail Problem { reason: "a text has at most {max_text_size} bytes" }
-  }
-
-  unquoted
 }

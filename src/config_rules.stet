@@ -113,36 +113,6 @@ spec fn is_from(sections: Map<Text, Section>, address: Addr, developer: Develope
     and developer.team == team_in(section.lines)
 }
 
-// The layer has each record that these lines give, and no other name. A line that starts with one
-// of the keywords isn't a record.
-spec fn has_records_of(layer: Layer, lines: [[u8]], keywords: [Str]) -> Bool {
-  (every line in lines {
-    line.utf8() is some(text)
-      and if is_record(text, keywords) {
-        record_on(text.trim()) is some((owner, entry)) and layer.says(owner, entry)
-      }
-  })
-    and every owner: Name {
-      if layer.entries.has(owner) {
-        any line in lines {
-          line.utf8() is some(text)
-            and is_record(text, keywords)
-            and record_on(text.trim())?.0 == owner
-        }
-      }
-    }
-}
-
-spec fn is_record(line: Str, keywords: [Str]) -> Bool {
-  trimmed = line.trim()
-  not (trimmed.is_empty() or trimmed.starts_with("#") or keywords.has(first_word(trimmed).0))
-}
-
-fn record_on(line: Str) -> (Name, Entry)? {
-  (owner, rest) = first_word(line)
-  (parse_owner(owner), parse_entry(rest)) catch _ { return none }
-}
-
 spec fn has_addresses_of(addresses: Map<Addr, AddressListing>, lines: [[u8]]) -> Bool {
   every address: Addr { addresses.has(address) == gives(lines, address) }
 }

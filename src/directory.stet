@@ -1,6 +1,6 @@
 // Everything that was loaded, and the choice of a view for each caller.
 import addr { Addr }
-import ./config_file { Mistake }
+import ./config/lines { Mistake }
 import ./view { Common, Fetched, Overrides, View }
 
 pub data Developer { name: Text, team: Text? }

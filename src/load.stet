@@ -4,6 +4,7 @@ import settings
 import system
 import tasks
 import ./config
+import ./config/branches_file { parse_branches }
 import ./directory { Directory }
 import ./files { Contents }
 import ./memory_limit { Count }
@@ -14,7 +15,7 @@ import ./snapshot { Snapshot }
 // No preview name is returned before it's saved, so a crash can't change one.
 pub fn load(files: Snapshot) -> Frozen<Directory> {
   claim if succeeds and result.common.previews is some(served) {
-    any config.parse_branches(_, _) returned listed {
+    any parse_branches(_, _) returned listed {
       any registry.save_labels(_) returned labels { served.serves(listed, labels) }
     }
   }
@@ -71,6 +72,6 @@ data Parsed { directory: Frozen<Directory>, branches: List<Text> }
 
 fn parse(contents: Contents) -> Parsed {
   directory = config.parse(contents)
-  branches = config.parse_branches(contents.branches, directory.common)
+  branches = parse_branches(contents.branches, directory.common)
   Parsed { directory: Frozen.of(directory), branches }
 }

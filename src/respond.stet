@@ -1,7 +1,7 @@
 // Turns a datagram into its reply, without using the network.
 import addr { Addr }
 import ./config
-import ./config_file { lines_of, lines_under }
+import ./config/lines { lines_of, lines_under }
 import ./directory { Directory, Standing }
 import ./explain
 import ./files { Contents }

@@ -1,5 +1,5 @@
 // The lines and headings that the configuration files are made of.
-import ./files { File }
+import ../files { File }
 
 pub const byte_order_mark = "\u{FEFF}"
 
