@@ -6,11 +6,11 @@ import ./config/lines {
   BadLine, Mistake, Problem, Section, for_each_line, has_good_headings, is_blank_or_comment,
   lines_of, lines_under, split_sections,
 }
-import ./config/records { add_record, blanks, first_word, has_records_of }
+import ./config/person { address_on, is_address_line, kind_of, parse_person, team_in }
 import ./config/shared_file { parse_shared }
+import ./config/teams_file { has_layer, is_team_read, parse_teams }
 import ./directory { Developer, Directory }
 import ./files { Contents, File }
-import ./layer { Layer }
 import ./view { Overrides }
 
 // The result has no preview names yet.
@@ -33,37 +33,6 @@ pub fn parse(files: Contents) -> Directory fails Mistake {
   teams = parse_teams(files.teams)
   People { personal, mistakes, developers } = parse_people(files.people, teams)
   Directory { common, teams, personal, mistakes, developers }
-}
-
-fn parse_teams(contents: [u8]) -> Map<Text, Overrides> fails Mistake {
-  claim if succeeds {
-    every team: Text { is_team_read(result, lines_of(contents), team) }
-  }
-
-  lines = lines_of(contents)
-  var teams = Map<Text, Overrides>()
-  sections = split_sections(lines) catch bad { fail bad.in_file(:teams) }
-  for owner, section in sections {
-    invariant every team: Text { _rest.has(team) or is_team_read(teams, lines, team) }
-
-    layer = parse_team(section.lines) catch bad { fail bad.in_file(:teams, section.start) }
-    teams[owner] = Overrides { owner, layer }
-  }
-
-  teams
-}
-
-fn parse_team(lines: [[u8]]) -> Layer fails BadLine {
-  claim if succeeds { has_records_of(result, lines, []) }
-
-  var layer = Layer.new()
-  for_each_line(lines, (index, line) => {
-    invariant has_records_of(layer, lines[..index], [])
-
-    add_record(edit layer, line)
-  })
-
-  layer
 }
 
 data People {
@@ -236,93 +205,4 @@ fn addresses_in(lines: [[u8]]) -> Map<Addr, AddressListing> {
   }
 
   addresses
-}
-
-// What a line under a developer's heading is.
-type LineKind = address(AddressLine) | team(name: Str) | other
-
-// `value` is all that follows `$address`, and `word` is the part that's meant as the address.
-data AddressLine { value: [u8], word: [u8] }
-
-fn AddressLine.address(self) -> Addr? { addr.parse(@word) }
-
-const address_ends = ascii_set(" \t#")
-
-// This works on bytes, since an address is its section's even if what follows it isn't UTF-8.
-fn kind_of(line: [u8]) -> LineKind {
-  claim (result is :address(_)) == is_address_line(line)
-  claim address_on(line)
-    == if result is :address(given) { given.address()?.unmapped() } else { none }
-  claim value_of(line, "$team") == if result is :team(team) { team } else { none }
-  claim if value_of(line, "$address") is some(value) {
-    result is :address(given) and given.value == value.bytes
-  }
-
-  trimmed = line.trim()
-  if not trimmed.starts_with("$") { return :other }  // This is nearly every line.
-  (keyword, rest) = trimmed.cut_in(blanks)
-  if keyword == "$address".bytes {
-    value = (rest else "").trim()
-    return :address(AddressLine { value, word: value.cut_in(address_ends).0 })
-  }
-
-  if line.utf8() is some(text) and first_word(text.trim()) is ("$team", team) { return :team(team) }
-  :other
-}
-
-// Fails unless the line has an address, and nothing after it.
-fn AddressLine.check(self) fails Problem {
-  claim succeeds == (addr.parse(@value) is not none)
-
-  if addr.parse(@value) is not none { return }
-  if @address() is some(address) {
-    fail Problem { reason: "nothing may follow {address} on its line, not even a comment" }
-  }
-
-  fail Problem { reason: "`{@value.utf8_lossy()}` isn't an IP address" }
-}
-
-fn team_in(lines: [[u8]]) -> Str? {
-  claim result is none or any line in lines { value_of(line, "$team") == result }
-
-  :team(team) = kind_of(try lines.first_where(line => kind_of(line) is :team(_))) else return none
-  team
-}
-
-// This is given nothing but one developer's lines and whether their team exists, so nobody else's
-// lines can change its layer or its first mistake.
-fn parse_person(lines: [[u8]], is_team_known: Bool) -> Layer fails BadLine {
-  claim if succeeds { has_records_of(result, lines, ["$address", "$team"]) }
-  claim if succeeds { is_team_known or team_in(lines) is none }
-  claim if succeeds { has_only_bare_addresses(lines) }
-  claim if succeeds {
-    every team: Text {
-      (team_in(lines) == team) == any line in lines { value_of(line, "$team") == team }
-    }
-  }
-
-  var layer = Layer.new(), has_seen_team = false
-  for_each_line(lines, (index, line) => {
-    invariant has_records_of(layer, lines[..index], ["$address", "$team"])
-    invariant has_only_bare_addresses(lines[..index])
-    invariant is_team_known or not has_seen_team  // So an unknown team can't get past the loop.
-    invariant every earlier in lines[..index] {
-      if value_of(earlier, "$team") is some(team) { has_seen_team and team_in(lines) == team }
-    }
-
-    match kind_of(lines[index]) {
-      :address(given) => given.check()
-      :team(team) => {
-        if has_seen_team { fail Problem { reason: "a developer has only one team" } }
-        if not is_team_known {
-          fail Problem { reason: "{File.teams.file_name} has no [{team}]" }
-        }
-
-        has_seen_team = true
-      }
-      :other => add_record(edit layer, line)
-    }
-  })
-
-  layer
 }

@@ -33,16 +33,6 @@ spec fn are_addresses_together(lines: [[u8]]) -> Bool {
   }
 }
 
-// The team has the layer that its own lines give.
-spec fn is_team_read(teams: Map<Text, Overrides>, lines: [[u8]], team: Text) -> Bool {
-  own = lines_under(lines, team) else return not teams.has(team)
-  parse_team(own) returns layer and has_layer(teams, team, layer)
-}
-
-spec fn has_layer(by_owner: Map<Text, Overrides>, owner: Text, layer: Layer) -> Bool {
-  by_owner.get(owner) is some(found) and found.owner == owner and identical(found.layer, layer)
-}
-
 // Each developer has the layer or the mistake, the team and the addresses that their own lines
 // give.
 spec fn are_people_read(people: People, teams: Map<Text, Overrides>, lines: [[u8]]) -> Bool {
@@ -115,32 +105,6 @@ spec fn is_from(sections: Map<Text, Section>, address: Addr, developer: Develope
 
 spec fn has_addresses_of(addresses: Map<Addr, AddressListing>, lines: [[u8]]) -> Bool {
   every address: Addr { addresses.has(address) == gives(lines, address) }
-}
-
-// This is so even if the rest of the line can't be read.
-spec fn is_address_line(line: [u8]) -> Bool { line.trim().cut_in(blanks).0 == "$address".bytes }
-
-// The address ends at the first space, tab or #, and it doesn't matter what bytes follow.
-spec fn address_on(line: [u8]) -> Addr? {
-  (first, rest) = line.trim().cut_in(blanks)
-  if first != "$address".bytes { return none }
-  value = (try rest).trim()
-  end = value.find_where(byte => byte is ' ' | '\t' | '#') else value.size
-  addr.parse(value[..end])?.unmapped()
-}
-
-// Each `$address` line has an address, and nothing after it.
-spec fn has_only_bare_addresses(lines: [[u8]]) -> Bool {
-  every line in lines {
-    if value_of(line, "$address") is some(value) { addr.parse(value) is not none }
-  }
-}
-
-fn value_of(line: [u8], keyword: Str) -> Str? {
-  from line
-
-  (first, rest) = first_word(try line.utf8()?.trim())
-  if first == keyword { rest } else { none }
 }
 
 pub proof fn same_lines_give_same_person(
