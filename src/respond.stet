@@ -2,6 +2,7 @@
 import addr { Addr }
 import ./config
 import ./config/lines { lines_of, lines_under }
+import ./config/people_file { lists }
 import ./directory { Directory, Standing }
 import ./explain
 import ./files { Contents }
@@ -157,7 +158,7 @@ pub proof fn mistakes_withhold_every_layer(
   upstream: read Fetched?,
 ) {
   require config.parse(files) succeeds and config.parse(files).mistakes.has(developer)
-  require config.lists(lines_of(files.people), developer, caller.unmapped())
+  require lists(lines_of(files.people), developer, caller.unmapped())
 
   spec loaded = config.parse(files)
   spec swapped = Directory { ..other, mistakes: loaded.mistakes, developers: loaded.developers }
