@@ -7,6 +7,7 @@ import ./config/shared_file { parse_shared }
 import ./config/teams_file { is_team_read, parse_teams }
 import ./directory { Developer, Directory }
 import ./files { Contents }
+import ./view { Common }
 
 // The result has no preview names yet, since branches.txt is read separately.
 pub fn parse(files: Contents) -> Directory fails Mistake {
@@ -82,4 +83,12 @@ pub proof fn same_lines_give_same_team(
   require lines_under(lines_of(before), team) == lines_under(lines_of(after), team)
 
   claim identical(now.teams.get(team), was.teams.get(team))
+}
+
+// What was read of teams.txt and people.txt holds beside any shared records and previews.
+pub proof fn overrides_ignore_common(files: Contents, common: Common) {
+  require parse(files) succeeds
+
+  spec swapped = Directory { ..parse(files), common }
+  claim has_overrides_of(swapped, lines_of(files.teams), lines_of(files.people))
 }

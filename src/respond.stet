@@ -117,6 +117,8 @@ pub proof fn edits_are_private(
   claim sees_the_same(now, was, caller, upstream)
   claim respond(now, caller, datagram, upstream) == respond(was, caller, datagram, upstream)
 
+  config.overrides_ignore_common(before, common)
+  config.overrides_ignore_common(after, common)
   if was.developers.get(caller.unmapped()) is some(listed) {
     config.same_lines_give_same_person(
       was,

@@ -106,7 +106,8 @@ spec fn is_record(line: Str, keywords: [Str]) -> Bool {
   not (trimmed.is_empty() or trimmed.starts_with("#") or keywords.has(first_word(trimmed).0))
 }
 
-fn record_on(line: Str) -> (Name, Entry)? {
+// Only claims use this.
+pub fn record_on(line: Str) -> (Name, Entry)? {
   (owner, rest) = first_word(line)
   (parse_owner(owner), parse_entry(rest)) catch _ { return none }
 }

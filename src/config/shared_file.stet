@@ -7,6 +7,7 @@ import ../zones { Zones }
 import ./lines { BadLine, Problem, for_each_line, lines_of }
 import ./records {
   add_record, first_word, has_records_of, max_owner_size, parse_entry, parse_name, problem_with,
+  record_on,
 }
 
 const max_preview_zone_size = max_owner_size - max_label_size - 1
@@ -23,21 +24,34 @@ pub fn parse_shared(contents: [u8]) -> Common fails BadLine {
   for_each_line(lines, (index, line) => {
     invariant has_records_of(shared, lines[..index], ["$zone", "$preview"])
 
-    match first_word(line) {
-      ("$zone", top) => zones.add(parse_name(top))
-      ("$preview", _) => {}
-      (owner, _) => {
-        // Such a record would hide some branch's preview from everyone.
-        if previews?.zone is some(zone) and parse_name(owner).ancestors().has(zone) {
-          fail Problem { reason: "the names under {zone} are kept for previews" }
-        }
-
-        add_record(edit shared, line)
-      }
-    }
+    read_line(line, previews, edit zones, edit shared)
   })
 
   Common { zones, shared, previews }
+}
+
+fn read_line(line: Str, previews: read Previews?, edit zones: Zones, edit shared: Layer)
+    fails Problem {
+  claim if succeeds {
+    if first_word(line).0 is "$zone" | "$preview" {
+      identical(shared, old shared)
+    } else {
+      record_on(line) is some(record) and shared.has_added(old shared, record.0, record.1)
+    }
+  }
+
+  match first_word(line) {
+    ("$zone", top) => zones.add(parse_name(top))
+    ("$preview", _) => {}
+    (owner, _) => {
+      // Such a record would hide some branch's preview from everyone.
+      if previews?.zone is some(zone) and parse_name(owner).ancestors().has(zone) {
+        fail Problem { reason: "the names under {zone} are kept for previews" }
+      }
+
+      add_record(edit shared, line)
+    }
+  }
 }
 
 // Reads just the lines of shared.txt such as "$preview preview.acme.test A 10.0.0.9".
