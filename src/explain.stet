@@ -7,8 +7,6 @@ import ./upstream { Question }
 import ./view { Finding, Source, View, chain_stays_ended, max_aliases }
 import ./wire
 
-pub const label = "_why"
-
 // With this, the line that names a preview's branch usually fits in a reply without EDNS.
 const max_shown_size = 128
 

@@ -9,7 +9,7 @@ pub type Record = address(Addr) | text(Text) | other(type_number: u16, contents:
 pub type Entry = records(List<Record>) | alias(Name) | hidden
 
 // This is more than any reply can carry. With no limit, one developer's records could make every
-// reload take seconds, during which nobody is answered.
+// reload take seconds, and so delay everyone's edits.
 pub const max_records = 500
 
 // Why a line can't be added to what its layer already says about the name.

@@ -4,6 +4,9 @@ import ./label { Label }
 pub const max_label_size = 63
 pub const max_name_size = 253
 
+// A query for a name with this label first asks for an explanation of the rest.
+pub const why_label = "_why"
+
 const escape_size = 4
 
 // A name in its one spelling: lower case, with dots between its labels and none at the end. The

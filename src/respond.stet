@@ -6,6 +6,7 @@ import ./config/people_file { lists }
 import ./directory { Directory, Standing }
 import ./explain
 import ./files { Contents }
+import ./name { Name, why_label }
 import ./query { Query, Type, any_class, internet_class }
 import ./reply { Answer, Code }
 import ./upstream { Question }
@@ -49,10 +50,11 @@ pub fn respond(
 // The question whose chain of aliases the reply to a datagram follows, if it follows any.
 pub fn question_in(datagram: [u8]) -> Question? {
   :query(asked) = query.parse(datagram) else return none
-  if refusal(asked) is not none { return none }
-  subject = asked.name.without_first_label(explain.label)
-    else return Question { name: asked.name, type_number: asked.type_number }
-  if wants_text(asked) { explain.question_about(subject) } else { none }
+  match request_in(asked) {
+    :ordinary => Question { name: asked.name, type_number: asked.type_number }
+    :explanation(subject) => explain.question_about(subject)
+    :refused(_) | :explanation_without_text => none
+  }
 }
 
 // Whatever one developer does to their overrides, every other caller gets the very same bytes in
@@ -237,14 +239,15 @@ fn answer_from_view(view: View, asked: Query) -> Answer {
     result.records.get(1) == :text(explain.summarize(subject, view.findings(subject)))
   }
 
-  if refusal(asked) is some(code) { return Answer { code } }
-  subject = asked.name.without_first_label(explain.label)
-    else return view.answer(asked.name, asked.type_number)
-  if not wants_text(asked) { return Answer { code: :no_error } }
-  Answer {
-    code: :no_error,
-    records: explain.records(view, subject, reply.room_for_records(asked)),
-    used_upstream: view.answer(subject, Type.a.number).used_upstream,
+  match request_in(asked) {
+    :refused(code) => Answer { code }
+    :ordinary => view.answer(asked.name, asked.type_number)
+    :explanation_without_text => Answer { code: :no_error }
+    :explanation(subject) => Answer {
+      code: :no_error,
+      records: explain.records(view, subject, reply.room_for_records(asked)),
+      used_upstream: view.answer(subject, Type.a.number).used_upstream,
+    }
   }
 }
 
@@ -265,17 +268,28 @@ fn answer_with_mistake(developer: Str, reason: Str, asked: Query) -> Answer {
   // It's never truncated.
   claim wire.answer_section(12 + asked.question.size, result).size <= reply.room_for_records(asked)
 
-  if refusal(asked) is some(code) { return Answer { code } }
-  if asked.name.without_first_label(explain.label) is none or not wants_text(asked) {
-    return Answer { code: :server_failure }
+  match request_in(asked) {
+    :refused(code) => Answer { code }
+    :ordinary | :explanation_without_text => Answer { code: :server_failure }
+    :explanation(_) => Answer {
+      code: :no_error,
+      records: explain.mistake_records(developer, reason, reply.room_for_records(asked)),
+    }
   }
-
-  records = explain.mistake_records(developer, reason, reply.room_for_records(asked))
-  Answer { code: :no_error, records }
 }
 
-fn wants_text(asked: Query) -> Bool {
-  asked.type_number == Type.txt.number or asked.type_number == Type.all_types.number
+// What a query asks for, whoever sent it.
+type Request =
+  | refused(Code)
+  | ordinary
+  | explanation(subject: Name)
+  | explanation_without_text  // It's for `_why.NAME`, but of a type that leaves out TXT.
+
+fn request_in(asked: Query) -> Request {
+  if refusal(asked) is some(code) { return :refused(code) }
+  subject = asked.name.without_first_label(why_label) else return :ordinary
+  wants_text = asked.type_number == Type.txt.number or asked.type_number == Type.all_types.number
+  if wants_text { :explanation(subject) } else { :explanation_without_text }
 }
 
 // Why a query isn't served, whatever its name.

@@ -1,7 +1,6 @@
 // What one caller sees, and the answers that follow from it.
-import ./explain
 import ./layer { Entry, Layer, has_records_under }
-import ./name { Name }
+import ./name { Name, why_label }
 import ./previews { Previews }
 import ./query { Type }
 import ./reply { Answer, is_asked, record_type }
@@ -129,7 +128,7 @@ pub fn View.findings(self, name: Name) -> List<Finding> {
 }
 
 fn View.may_forward(self, name: Name) -> Bool {
-  name.first_label() != explain.label and not @common.zones.covers(name)
+  name.first_label() != why_label and not @common.zones.covers(name)
 }
 
 // Whether the name is left to upstream, which hasn't answered for it.

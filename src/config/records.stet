@@ -1,15 +1,14 @@
 // Reads a line such as "www.acme.test A 10.0.0.1", which any file but branches.txt may have.
 import addr
-import ../explain
 import ../layer { Conflict, Entry, Layer, max_records }
-import ../name { Name, max_name_size }
+import ../name { Name, max_name_size, why_label }
 import ./lines { Problem }
 
 // A text of this size fits in the largest reply, whatever its name.
 const max_text_size = 3000
 
 // This leaves room to ask for the name's explanation.
-pub const max_owner_size = max_name_size - explain.label.size - 1
+pub const max_owner_size = max_name_size - why_label.size - 1
 
 pub const blanks = ascii_set(" \t")
 
@@ -30,8 +29,8 @@ fn parse_owner(word: Str) -> Name fails Problem {
     fail Problem { reason: "a name has at most {max_owner_size} bytes" }
   }
 
-  if owner.without_first_label(explain.label) is not none {
-    fail Problem { reason: "names that begin with {explain.label} are kept for explanations" }
+  if owner.without_first_label(why_label) is not none {
+    fail Problem { reason: "names that begin with {why_label} are kept for explanations" }
   }
 
   owner
