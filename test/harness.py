@@ -1,33 +1,11 @@
-"""What the scripts here use to start the built server and to query it."""
-import os, shutil, socket, struct, subprocess, time
+"""What the scripts here use to start the built server and to edit its files."""
+import os, shutil, subprocess, time
 from contextlib import contextmanager
 from pathlib import Path
+from client import PORT
 
-PORT = int(os.environ["PORT"])
 COMMAND = [os.environ["PROGRAM"], *f"--listen 127.0.0.1:{PORT} --config config --data data".split()]
-A, TXT = 1, 16
 EXAMPLE = Path(__file__).resolve().parent.parent / "example"
-
-
-def ask(source, name, kind=A):
-    """Returns the reply's code and the data of its records."""
-    question = b"".join(bytes([len(label)]) + label.encode() for label in name.split("."))
-    query = struct.pack(">6H", 7, 0x100, 1, 0, 0, 0) + question + struct.pack(">BHH", 0, kind, 1)
-    with socket.socket(socket.AF_INET, socket.SOCK_DGRAM) as client:
-        client.bind((source, 0))
-        client.settimeout(60)
-        client.sendto(query, ("127.0.0.1", PORT))
-        reply = client.recv(65535)
-
-    records, at = [], len(query)
-    for _ in range(struct.unpack_from(">H", reply, 6)[0]):
-        (size,) = struct.unpack_from(">H", reply, at + 10)
-        data = reply[at + 12 : at + 12 + size]
-        records.append(socket.inet_ntoa(data) if kind == A else data[1:].decode())
-        at += 12 + size
-    assert at == len(reply) <= 512
-    assert not (name.startswith("_why.") and reply[2] & 2), "an explanation was truncated"
-    return reply[3] & 15, records
 
 
 def write(file, lines):
@@ -44,10 +22,6 @@ def reset_to_example():
     for folder in ["config", "data"]:
         shutil.rmtree(folder, ignore_errors=True)
     shutil.copytree(EXAMPLE, "config")
-
-
-def gets(caller, name, address):
-    return ask(caller, name) == (0, [address])
 
 
 def wait_until(is_done, seconds=60):

@@ -6,7 +6,8 @@ restart, after an edit of the same size, and in place of other files.
 """
 import itertools, signal
 from pathlib import Path
-from harness import example, gets, limited, reset_to_example, wait_until, was_logged, write
+from client import gets
+from harness import example, limited, reset_to_example, wait_until, was_logged, write
 
 MEMORY = "24M"
 ANN, WWW = "127.0.0.2", "www.acme.test"

@@ -3,8 +3,9 @@
 import itertools, threading
 from concurrent.futures import ThreadPoolExecutor
 from contextlib import contextmanager
-from harness import example, gets, limited, reset_to_example, wait_until, was_logged, write
-from stand_in import Upstream, message_of, send
+from client import gets, message_of, send
+from harness import example, limited, reset_to_example, wait_until, was_logged, write
+from stand_in import Upstream
 
 ANN, BOB, SITE, REAL = "127.0.0.2", "127.0.0.3", "www.client.com", "192.0.2.1"
 LONG_HOST = ".".join(["x" * 62] * 3)

@@ -3,8 +3,9 @@
 import os, shutil, time
 from contextlib import contextmanager
 from pathlib import Path
+from client import AUTHORITATIVE, TRUNCATED, ask, message_of, send
 from harness import EXAMPLE, running, write
-from stand_in import Upstream, message_of, send
+from stand_in import Upstream
 
 BOB = "127.0.0.3"
 IMG, CDN, NOW, BIG = (f"{label}.client.com" for label in ["img", "cdn", "now", "big"])
@@ -13,7 +14,6 @@ STAGE, SITE = "stage.acme.test CNAME site.host.example", "site.host.example A 19
 TO_EDGE, EDGE = f"{CDN} CNAME edge.host.example", "edge.host.example A 192.0.2.6"
 HUNDRED = [f"{BIG} A 10.0.0.{n}" for n in range(1, 101)]
 KNOWN = [REAL_IMG, SITE, TO_EDGE, EDGE, f"{NOW} A 192.0.2.7", *HUNDRED]
-AUTHORITATIVE, TRUNCATED = 0x400, 0x200
 
 
 @contextmanager
@@ -23,35 +23,31 @@ def serving():
         yield upstream
 
 
-def ask(name, kind="A"):
-    return send(BOB, name, kind, edns=True)().lines
-
-
 def check_case_and_type():
     with serving() as upstream:
         for id, name in enumerate([IMG, "IMG.Client.com"]):
             reply = send(BOB, name, edns=True, id=id)()
             assert reply.lines == ["NOERROR", f"{name} A 192.0.2.2"] and not reply.flags & AUTHORITATIVE
         assert upstream.asked == [IMG]
-        assert ask(IMG, "AAAA") == ask(IMG, "AAAA") == ["NOERROR"] and upstream.asked == [IMG, IMG]
+        assert ask(BOB, IMG, "AAAA", edns=True) == ask(BOB, IMG, "AAAA", edns=True) == ["NOERROR"] and upstream.asked == [IMG, IMG]
 
 
 def check_alias_and_nxdomain():
     with serving() as upstream:
-        assert ask("stage.acme.test") == ask("stage.acme.test") == ["NOERROR", STAGE, SITE]
-        assert ask("nope.client.com") == ask("nope.client.com") == ["NXDOMAIN"]
+        assert ask(BOB, "stage.acme.test", edns=True) == ask(BOB, "stage.acme.test", edns=True) == ["NOERROR", STAGE, SITE]
+        assert ask(BOB, "nope.client.com", edns=True) == ask(BOB, "nope.client.com", edns=True) == ["NXDOMAIN"]
         assert upstream.asked == ["site.host.example", "nope.client.com"]
 
 
 def check_short_ttls():
     with serving() as upstream:
-        assert ask(CDN) == ["NOERROR", TO_EDGE, EDGE]
+        assert ask(BOB, CDN, edns=True) == ["NOERROR", TO_EDGE, EDGE]
         upstream.known[KNOWN.index(TO_EDGE)] = f"{CDN} CNAME {IMG}"
         time.sleep(1)
-        assert ask(CDN) == ["NOERROR", TO_EDGE, EDGE] and upstream.asked == [CDN]
+        assert ask(BOB, CDN, edns=True) == ["NOERROR", TO_EDGE, EDGE] and upstream.asked == [CDN]
         time.sleep(1.5)
-        assert ask(CDN) == ["NOERROR", f"{CDN} CNAME {IMG}", REAL_IMG]
-        assert ask(NOW) == ask(NOW) == ["NOERROR", f"{NOW} A 192.0.2.7"]
+        assert ask(BOB, CDN, edns=True) == ["NOERROR", f"{CDN} CNAME {IMG}", REAL_IMG]
+        assert ask(BOB, NOW, edns=True) == ask(BOB, NOW, edns=True) == ["NOERROR", f"{NOW} A 192.0.2.7"]
         assert upstream.asked == [CDN, CDN, NOW, NOW]
 
 
@@ -60,12 +56,12 @@ def check_failure():
         upstream.replies = lambda *question: [
             upstream.resolve(*question, 0x8185 if len(upstream.asked) == 1 else 0x8180)
         ]
-        assert ask(IMG) == ["SERVFAIL"] and ask(IMG) == ["NOERROR", REAL_IMG]
+        assert ask(BOB, IMG, edns=True) == ["SERVFAIL"] and ask(BOB, IMG, edns=True) == ["NOERROR", REAL_IMG]
 
 
 def check_silent_upstream():
     with serving() as upstream:
-        assert ask(IMG) == ["NOERROR", REAL_IMG]
+        assert ask(BOB, IMG, edns=True) == ["NOERROR", REAL_IMG]
         upstream.replies = lambda *question: []
         waits = [send(BOB, f"n{n}.slow.client.com", edns=True) for n in range(100)]
         for name, lines in [(IMG, ["NOERROR", REAL_IMG]), (CDN, ["SERVFAIL"])]:
@@ -84,16 +80,16 @@ def check_size_limits():
 
 def check_explanation_and_restart():
     with serving() as upstream:
-        assert ask(IMG) == ["NOERROR", REAL_IMG]
+        assert ask(BOB, IMG, edns=True) == ["NOERROR", REAL_IMG]
         upstream.known[KNOWN.index(REAL_IMG)] = MOVED_IMG
-        assert ask(f"_why.{IMG}", "TXT")[1:] == [
+        assert ask(BOB, f"_why.{IMG}", "TXT", edns=True)[1:] == [
             "you are bob, in team web",
             f"{IMG} comes from upstream, and hides nothing",
             f"used upstream: {REAL_IMG}",
         ]
         assert upstream.asked == [IMG]
     with running(options=upstream.option):
-        assert ask(IMG) == ["NOERROR", MOVED_IMG]
+        assert ask(BOB, IMG, edns=True) == ["NOERROR", MOVED_IMG]
 
 
 def check_many_names(**variables):
@@ -110,7 +106,7 @@ def check_many_names(**variables):
             names = [f"n{n}.{shape}" for n in range(count)]
             upstream.asked.clear()
             for name in [*names, names[-1], names[0]]:
-                assert ask(name) == ["NOERROR", f"{name} A 192.0.2.1"]
+                assert ask(BOB, name, edns=True) == ["NOERROR", f"{name} A 192.0.2.1"]
             assert upstream.asked == [*names, names[0]]
 
 

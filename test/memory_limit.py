@@ -2,11 +2,11 @@
 """Restarts and edits the built server, with files that are large for its memory limit."""
 import signal
 from pathlib import Path
-from harness import ask, example, gets, limited, reset_to_example, wait_until, was_logged, write
+from client import ask, gets
+from harness import example, limited, reset_to_example, wait_until, was_logged, write
 
 BOB, WWW = "127.0.0.3", "www.acme.test"
 FIRST_LONG = "feature-proj-0-make-the-checkout-page-remember-the-b.preview.acme.test"
-NXDOMAIN = (3, [])
 
 
 def begin_with(records=0, branches=0):
@@ -64,7 +64,7 @@ def check_long_list_is_taken_back(count):
         is_long_list_served(server, count)
         list_long_branches(0)
         check_bobs_edit_loads()
-        assert ask(BOB, FIRST_LONG) == NXDOMAIN
+        assert ask(BOB, FIRST_LONG) == ["NXDOMAIN"]
 
 
 def check_many_records():

@@ -2,11 +2,12 @@
 """Edits the example's files under the built server, and checks whom each mistake reaches."""
 import shutil, signal, subprocess
 from contextlib import contextmanager
-from harness import COMMAND, EXAMPLE, TXT, ask, gets, running, wait_until, was_logged, write
+from client import ask, gets
+from harness import COMMAND, EXAMPLE, running, wait_until, was_logged, write
 
 ANN, BOB, STRANGER = "127.0.0.2", "127.0.0.3", "127.0.0.9"
 WWW, API, NAV = "www.acme.test", "api.acme.test", "fix-nav.preview.acme.test"
-SERVFAIL = (2, [])
+SERVFAIL = ["SERVFAIL"]
 
 ANNS = ["[ann]", f"$address {ANN}", "$team web", f"{WWW} A 127.0.0.1", ""]
 BOBS = ["[bob]", f"$address {BOB}", "$team web"]
@@ -31,7 +32,7 @@ def edited_example(people, logged, branches=None):
 
 
 def why(caller, name=WWW):
-    return ask(caller, f"_why.{name}", TXT)[1]
+    return ask(caller, f"_why.{name}", "TXT")[1:]
 
 
 def told(developer, reason):
@@ -137,10 +138,10 @@ check_unreadable_address()
 for comment in [" # laptop", "#laptop", " # caf\udce9"]:
     check_comment_after_address(comment)
 check_more_after_address()
-check_where_an_address_ends(f"$address\t::ffff:{ANN}\t", (0, ["127.0.0.1"]), "reload: done")
+check_where_an_address_ends(f"$address\t::ffff:{ANN}\t", ["NOERROR", f"{WWW} A 127.0.0.1"], "reload: done")
 check_where_an_address_ends(f"$address ::ffff:{ANN}#x", SERVFAIL, "people.txt:2: ")
 for line in [f"$address # {ANN}", f"$address#{ANN}"]:
-    check_where_an_address_ends(line, (0, ["10.0.0.1"]), "people.txt:2: ")
+    check_where_an_address_ends(line, ["NOERROR", f"{WWW} A 10.0.0.1"], "people.txt:2: ")
 check_two_addresses()
 for heading in ["#[bob]", "bob]"]:
     check_refused([*ANNS, heading, f"$address {BOB}"], "people.txt:7: this $address is apart")

@@ -2,7 +2,8 @@
 """Runs the built server on real sockets, where each developer can have an address of their own."""
 import os, re, shutil, signal, time
 from concurrent.futures import ThreadPoolExecutor
-from harness import TXT, ask, running, start, was_logged, write
+from client import ask, gets
+from harness import running, start, was_logged, write
 
 DEVELOPERS, SITES, BRANCHES = 200, 100_000, 100_000
 
@@ -27,9 +28,10 @@ def check_developer(n):
     """Developer n overrides site n. The even ones are in a team that hides site 1000."""
     for site in range(n % 10, DEVELOPERS, 10):
         expected = laptop(n) if site == n else "10.0.0.1"
-        assert ask(laptop(n), f"site{site}.acme.test") == (0, [expected])
-    assert ask(laptop(n), "site1000.acme.test") == ((0, ["10.0.0.1"]) if n % 2 else (3, []))
-    summary = ask(laptop(n), f"_why.site{n}.acme.test", TXT)[1][1]
+        assert gets(laptop(n), f"site{site}.acme.test", expected)
+    hidden = "site1000.acme.test"
+    assert gets(laptop(n), hidden, "10.0.0.1") if n % 2 else ask(laptop(n), hidden) == ["NXDOMAIN"]
+    summary = ask(laptop(n), f"_why.site{n}.acme.test", "TXT")[2]
     assert summary == f"site{n}.acme.test comes from personal dev{n}, and hides shared"
 
 
@@ -40,7 +42,7 @@ def longest_wait_until(is_done):
         began = time.monotonic()
         assert began < deadline, "the reload never ended"
         was_done = is_done()
-        assert ask("127.0.0.1", "site0.acme.test") == (0, ["10.0.0.1"])
+        assert gets("127.0.0.1", "site0.acme.test", "10.0.0.1")
         longest = max(longest, time.monotonic() - began)
         if was_done:
             return longest
@@ -60,7 +62,7 @@ def write_records(file, lines):
 
 
 def ann_sees(name):
-    return ask(laptop(0), name)[0] == 0
+    return ask(laptop(0), name)[0] == "NOERROR"
 
 
 def check_slow_reload(file):
@@ -116,7 +118,7 @@ try:
     # The new branch comes first, and would like a name that's taken.
     write("branches", ["fix-ete-0", *reversed(branches)])
     deadline = time.monotonic() + 60
-    while ask("127.0.0.1", "fix-ete-0-2.preview.test") != (0, ["10.0.0.9"]):
+    while not gets("127.0.0.1", "fix-ete-0-2.preview.test", "10.0.0.9"):
         assert time.monotonic() < deadline, "the new branch never got a name"
         time.sleep(0.1)
 
@@ -124,7 +126,7 @@ try:
     server.wait()
     server = start()
     assert listing() == {**before, "fix-ete-0": "fix-ete-0-2.preview.test"}
-    assert ask("127.0.0.1", before[branches[-1]]) == (0, ["10.0.0.9"])
+    assert gets("127.0.0.1", before[branches[-1]], "10.0.0.9")
 
     server.terminate()
     assert server.wait(60) == 0

@@ -2,7 +2,8 @@
 """Edits the example's files under the built server, while a loop keeps replacing one of them."""
 import itertools, time
 from contextlib import contextmanager
-from harness import example, gets, reset_to_example, running, wait_until, write
+from client import gets
+from harness import example, reset_to_example, running, wait_until, write
 
 ANN, BOB, WWW = "127.0.0.2", "127.0.0.3", "www.acme.test"
 EDITED = [line.replace("127.0.0.1", "127.0.0.9") for line in example("people")]

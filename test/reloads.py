@@ -3,7 +3,8 @@
 import os, shutil, signal, subprocess, time
 from contextlib import contextmanager
 from pathlib import Path
-from harness import COMMAND, ask, example, gets, reset_to_example, running, wait_until, was_logged, write
+from client import ask, gets
+from harness import COMMAND, example, reset_to_example, running, wait_until, was_logged, write
 
 ANN, WWW = "127.0.0.2", "www.acme.test"
 FILES = ["shared.txt", "teams.txt", "people.txt", "branches.txt"]
@@ -81,19 +82,19 @@ def check_link_out_of_the_folder():
 
 
 def check_mistake_during_refreshes():
-    def refresh_and_ask():
+    def refresh_and_get(address):
         write("branches", example("branches"))
         time.sleep(0.5)
-        return ask(ANN, WWW)
+        return gets(ANN, WWW, address)
 
     reset_to_example()
     with serving():
         write("teams", ["[web"])
         write("people", people_with("127.0.0.9"))
-        assert all(refresh_and_ask() == (0, ["127.0.0.1"]) for _ in range(18))
+        assert all(refresh_and_get("127.0.0.1") for _ in range(18))
         assert was_logged("teams.txt:1")
         write("teams", example("teams"))
-        wait_until(lambda: refresh_and_ask() == (0, ["127.0.0.9"]), SOON)
+        wait_until(lambda: refresh_and_get("127.0.0.9"), SOON)
 
 
 def check_empty_list():
@@ -105,7 +106,7 @@ def check_empty_list():
         wait_until(lambda: was_logged("is empty"), SOON)
         assert gets(ANN, WWW, "127.0.0.1")
     with serving():
-        assert gets(ANN, WWW, "127.0.0.9") and ask(ANN, "main.preview.acme.test") == (3, [])
+        assert gets(ANN, WWW, "127.0.0.9") and ask(ANN, "main.preview.acme.test") == ["NXDOMAIN"]
         write("people", people_with("127.0.0.8"))
         wait_until(lambda: gets(ANN, WWW, "127.0.0.8"), SOON)
 

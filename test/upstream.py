@@ -4,8 +4,9 @@ import resource, shutil, socket, struct, time
 from concurrent.futures import ThreadPoolExecutor
 from contextlib import contextmanager
 from pathlib import Path
-from harness import PORT, example, reset_to_example, running, write
-from stand_in import Upstream, message_of, send
+from client import AUTHORITATIVE, PORT, RECURSION, TRUNCATED, ask, message_of, send
+from harness import example, reset_to_example, running, write
+from stand_in import Upstream
 
 EXAMPLE = Path(__file__).resolve().parent.parent / "example"
 ANN, BOB, STRANGER = "127.0.0.2", "127.0.0.3", "127.0.0.9"
@@ -17,7 +18,6 @@ M, T = f"m.client.com CNAME {WWW}", "t.client.com CNAME ads.client.com"
 BACK, MAIL = "back.client.com CNAME stage.acme.test", f"client.com MX 10 {WWW}"
 REAL_WWW6, ADS = f"{WWW} AAAA 2001:db8::1", "ads.client.com A 192.0.2.3"
 KNOWN = [REAL_WWW, REAL_WWW6, REAL_IMG, ADS, SITE, Y, X, M, T, BACK, MAIL]
-AUTHORITATIVE, TRUNCATED, RECURSION = 0x400, 0x200, 0x80
 
 
 def write_config(more_anns=()):
@@ -33,10 +33,6 @@ def serving(more_anns=(), more_known=(), **settings):
     upstream = Upstream([*KNOWN, *more_known])
     with running(options=upstream.option, **settings):
         yield upstream
-
-
-def ask(caller, name, kind="A"):
-    return send(caller, name, kind)().lines
 
 
 def check_own_names():
