@@ -4,14 +4,15 @@
 It doesn't know the server's rule. Whatever a first start accepts has to be accepted again, at a
 restart, after an edit of the same size, and in place of other files.
 """
-import itertools, signal
+import itertools
 from pathlib import Path
 from client import gets
-from harness import example, limited, reset_to_example, wait_until, was_logged, write
+from harness import (
+    ANN, FILES, WWW, check_edit_loads, example, log, people_with, record, reset_to_example, running,
+    sighup, starts, wait_until, was_logged, write,
+)
 
 MEMORY = "24M"
-ANN, WWW = "127.0.0.2", "www.acme.test"
-FILES = ["shared", "teams", "people", "branches"]
 LONG_ZONE = ".".join(["z" * 60] * 3)
 
 
@@ -21,7 +22,7 @@ def address(n):
 
 # Each has its file, and gives the nth of its lines.
 KINDS = {
-    "records": ("shared", lambda n: f"h{n}.acme.test A 10.0.0.1"),
+    "records": ("shared", record),
     "longer names": ("shared", lambda n: f"{n:07}.acme.test A 1.1.1.1"),
     "aliases": ("shared", lambda n: f"{n:07}.acme.test CNAME 1234567.acme.test"),
     "short texts": ("shared", lambda n: f"{n:x} TXT a"),
@@ -45,7 +46,7 @@ KINDS = {
 def write_files(kind, count, anns_laptop="127.0.0.1"):
     its_file, line = KINDS[kind]
     for file in FILES:
-        lines = [old.replace("127.0.0.1", anns_laptop) for old in example(file)]
+        lines = people_with(ANN, anns_laptop) if file == "people" else example(file)
         lines = [old.replace("preview.acme.test", LONG_ZONE) for old in lines]
         write(file, lines + ([line(n) for n in range(count)] if file == its_file else []))
 
@@ -53,8 +54,7 @@ def write_files(kind, count, anns_laptop="127.0.0.1"):
 def is_accepted(kind, count):
     reset_to_example()
     write_files(kind, count)
-    with limited(MEMORY) as server:
-        return server is not None
+    return starts(MEMORY)
 
 
 def most_accepted(kind):
@@ -71,21 +71,21 @@ def most_accepted(kind):
 
 def check_loads(server, kind, count, anns_laptop):
     write_files(kind, count, anns_laptop)
-    server.send_signal(signal.SIGHUP)
+    sighup(server)
     wait_until(lambda: gets(ANN, WWW, anns_laptop) or was_logged("reload: failed"))
-    assert gets(ANN, WWW, anns_laptop), f"{count} {kind}: {Path('log').read_text()[-300:]}"
+    assert gets(ANN, WWW, anns_laptop), f"{count} {kind}: {log()[-300:]}"
 
 
 most = {}
 for kind in KINDS:
     most[kind] = most_accepted(kind)
+    print(most[kind], kind, flush=True)  # If what follows fails, this says for which.
     reset_to_example()
     write_files("records", most["records"])
-    with limited(MEMORY) as server:
+    with running(memory=MEMORY) as server:
         check_loads(server, kind, most[kind], "127.0.0.7")
         check_loads(server, kind, most[kind], "127.0.0.8")
-    with limited(MEMORY) as server:
-        assert server, f"it can't restart on {most[kind]} {kind}"
+    with running(memory=MEMORY) as server:
         check_loads(server, kind, most[kind], "127.0.0.9")
         if KINDS[kind][0] != "branches":
             check_loads(server, "records", most["records"], "127.0.0.6")
@@ -97,26 +97,19 @@ def check_branches_come_and_go(size):
         return [f"{number}-{n}-".ljust(size, "x") for n in range(60_000 // size)]
 
     reset_to_example()
-    with limited(MEMORY) as server:
+    with running(memory=MEMORY) as server:
         for number in itertools.count():
             write("branches", list_of(number))
-            server.send_signal(signal.SIGHUP)
+            sighup(server)
             first = f"\t{list_of(number)[0]}\n"
             wait_until(lambda: first in Path("data/previews.txt").read_text() or was_logged("reload: failed"))
             if was_logged("reload: failed"):
                 break
         assert number > 10 and was_logged("memory limit")
         write("branches", list_of(number - 1))
-        check_edit_loads(server, "127.0.0.8")
-    with limited(MEMORY) as server:
-        assert server, "it can't restart"
-        check_edit_loads(server, "127.0.0.9")
-
-
-def check_edit_loads(server, anns_laptop):
-    write("people", [old.replace("127.0.0.1", anns_laptop) for old in example("people")])
-    server.send_signal(signal.SIGHUP)
-    wait_until(lambda: gets(ANN, WWW, anns_laptop), 20)
+        check_edit_loads(ANN, "127.0.0.8", server=server)
+    with running(memory=MEMORY) as server:
+        check_edit_loads(ANN, "127.0.0.9", server=server)
 
 
 for size in [60, 1100]:

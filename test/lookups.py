@@ -4,15 +4,14 @@ import itertools, threading
 from concurrent.futures import ThreadPoolExecutor
 from contextlib import contextmanager
 from client import gets, message_of, send
-from harness import example, limited, reset_to_example, wait_until, was_logged, write
+from harness import (
+    ANN, BOB, check_edit_loads, records, reset_to_example, running, wait_until, was_logged,
+    write_example,
+)
 from stand_in import Upstream
 
-ANN, BOB, SITE, REAL = "127.0.0.2", "127.0.0.3", "www.client.com", "192.0.2.1"
+SITE, REAL = "www.client.com", "192.0.2.1"
 LONG_HOST = ".".join(["x" * 62] * 3)
-
-
-def write_records(count):
-    write("shared", [*example("shared"), *(f"h{n}.acme.test A 10.0.0.1" for n in range(count))])
 
 
 def reply_to(id, name, kind, ttl):
@@ -22,14 +21,10 @@ def reply_to(id, name, kind, ttl):
     return message_of(id, 0x8180, name, kind, [f"{name} A {REAL}", *aliases], ttls={name: ttl})
 
 
-@contextmanager
-def serving(records, ttl=300):
-    reset_to_example()
-    write_records(records)
+def upstream_for_any_name(ttl=300):
     upstream = Upstream([])
     upstream.replies = lambda *question: [reply_to(*question, ttl)]
-    with limited("64M", upstream.option):
-        yield upstream
+    return upstream
 
 
 def look_up(count):
@@ -37,11 +32,10 @@ def look_up(count):
         assert gets(BOB, f"n{n}.client.com", REAL)
 
 
-def check_edit_loads():
-    write("people", [*example("people"), f"{SITE} A 127.0.0.1"])
-    write("branches", [*example("branches"), "new"])
-    wait_until(lambda: gets(BOB, SITE, "127.0.0.1") and gets(BOB, "new.preview.acme.test", "10.0.0.9"), 20)
-    assert gets(ANN, SITE, REAL)
+def check_site_and_branch_load():
+    write_example("branches", ["new"])
+    check_edit_loads(BOB, "127.0.0.1", SITE)
+    assert gets(BOB, "new.preview.acme.test", "10.0.0.9") and gets(ANN, SITE, REAL)
 
 
 @contextmanager
@@ -68,24 +62,28 @@ def looking_up(sizes):
 
 
 def check_lookups_never_fail_a_load(sizes, records_before):
-    with serving(records_before), looking_up(sizes):
-        write_records(80_000)
-        check_edit_loads()
+    reset_to_example(shared=records(records_before))
+    with running(upstream_for_any_name(), "64M"), looking_up(sizes):
+        write_example("shared", records(80_000))
+        check_site_and_branch_load()
         assert not was_logged("reload: failed"), sizes
 
 
 def check_nothing_is_forgotten_needlessly():
-    with serving(10_000) as upstream:
+    reset_to_example(shared=records(10_000))
+    upstream = upstream_for_any_name()
+    with running(upstream, "64M"):
         look_up(5000)
-        check_edit_loads()
+        check_site_and_branch_load()
         look_up(5000)
         assert upstream.asked.count("n0.client.com") == upstream.asked.count("n4999.client.com") == 1
 
 
 for ttl in [300, 0]:
-    with serving(80_000, ttl):
+    reset_to_example(shared=records(80_000))
+    with running(upstream_for_any_name(ttl), "64M"):
         look_up(10_000)
-        check_edit_loads()
+        check_site_and_branch_load()
 for sizes in [[0], [200], [0, 1, 3, 0, 10, 40]]:
     for records_before in [0, 80_000]:
         check_lookups_never_fail_a_load(sizes, records_before)

@@ -1,12 +1,12 @@
 #!/usr/bin/env python3
 """Edits the example's files under the built server, and checks whom each mistake reaches."""
-import shutil, signal, subprocess
 from contextlib import contextmanager
 from client import ask, gets
-from harness import COMMAND, EXAMPLE, running, wait_until, was_logged, write
+from harness import (
+    ANN, BOB, STRANGER, WWW, reset_to_example, running, sighup, starts, wait_until, was_logged, write,
+)
 
-ANN, BOB, STRANGER = "127.0.0.2", "127.0.0.3", "127.0.0.9"
-WWW, API, NAV = "www.acme.test", "api.acme.test", "fix-nav.preview.acme.test"
+API, NAV = "api.acme.test", "fix-nav.preview.acme.test"
 SERVFAIL = ["SERVFAIL"]
 
 ANNS = ["[ann]", f"$address {ANN}", "$team web", f"{WWW} A 127.0.0.1", ""]
@@ -16,14 +16,14 @@ TYPO = f"{WWW} A 127.0.0.l"
 
 def reload(server, people):
     write("people", people)
-    server.send_signal(signal.SIGHUP)
+    sighup(server)
 
 
 @contextmanager
 def edited_example(people, logged, branches=None):
     """Starts from the example, and returns once the edit has put `logged` in the log."""
-    shutil.copytree(EXAMPLE, "config", dirs_exist_ok=True)
-    with open("log", "w") as log, running(stderr=log) as server:
+    reset_to_example()
+    with running() as server:
         if branches:
             write("branches", branches)
         reload(server, people)
@@ -127,7 +127,7 @@ def check_two_addresses():
 def check_refused(people, logged):
     with edited_example(people, logged):
         assert gets(ANN, WWW, "127.0.0.1") and gets(BOB, WWW, "10.0.0.1")
-    assert subprocess.run(COMMAND, timeout=60).returncode == 2
+    assert not starts()
 
 
 check_typo()

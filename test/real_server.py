@@ -1,9 +1,9 @@
 #!/usr/bin/env python3
 """Runs the built server on real sockets, where each developer can have an address of their own."""
-import os, re, shutil, signal, time
+import os, re, shutil, time
 from concurrent.futures import ThreadPoolExecutor
 from client import ask, gets
-from harness import running, start, was_logged, write
+from harness import running, sighup, wait_until, was_logged, write
 
 DEVELOPERS, SITES, BRANCHES = 200, 100_000, 100_000
 
@@ -12,7 +12,7 @@ def send_early_sighup(server):
     """The data folder is made just before the first load."""
     while not os.path.exists("data") and server.poll() is None:
         time.sleep(0.001)
-    server.send_signal(signal.SIGHUP)
+    sighup(server)
 
 
 def listing():
@@ -81,8 +81,7 @@ def check_slow_reload(file):
 def check_oversized_reload(file):
     """Each of these names has over a hundred others above it, so 5 MB of them need about 400."""
     write_records(file, ["kept A 1.1.1.1"])
-    limited = {**os.environ, "STET_MEMORY": "128M"}
-    with open("log", "w") as log, running(env=limited, stderr=log):
+    with running(memory="128M"):
         write_records(file, (f"{'a.' * 118}t{n} A 1.1.1.1" for n in range(20_000)))
         longest_wait_until(lambda: was_logged("memory limit") or not ann_sees("kept"))
         assert ann_sees("kept"), "the load ignored the memory limit"
@@ -105,8 +104,7 @@ branches = [f"{'x' * 60}/{n}" if n % 2 else f"Fix/ÉTÉ_{n}" for n in range(BRAN
 branches.append("y" * 8000)
 write("branches", branches)
 
-server = start(send_early_sighup)
-try:
+with running(while_starting=send_early_sighup):
     with ThreadPoolExecutor(16) as pool:
         list(pool.map(check_developer, range(DEVELOPERS)))
 
@@ -117,21 +115,14 @@ try:
 
     # The new branch comes first, and would like a name that's taken.
     write("branches", ["fix-ete-0", *reversed(branches)])
-    deadline = time.monotonic() + 60
-    while not gets("127.0.0.1", "fix-ete-0-2.preview.test", "10.0.0.9"):
-        assert time.monotonic() < deadline, "the new branch never got a name"
-        time.sleep(0.1)
+    wait_until(lambda: gets("127.0.0.1", "fix-ete-0-2.preview.test", "10.0.0.9"))
 
-    server.kill()
-    server.wait()
-    server = start()
+with running() as server:
     assert listing() == {**before, "fix-ete-0": "fix-ete-0-2.preview.test"}
     assert gets("127.0.0.1", before[branches[-1]], "10.0.0.9")
 
     server.terminate()
     assert server.wait(60) == 0
-finally:
-    server.kill()
 
 shutil.rmtree("data")
 write("shared", sites[:1])

@@ -1,19 +1,10 @@
 #!/usr/bin/env python3
 """Edits the example's files under the built server, while a loop keeps replacing one of them."""
 import itertools, time
-from contextlib import contextmanager
 from client import gets
-from harness import example, reset_to_example, running, wait_until, write
+from harness import ANN, BOB, WWW, example, people_with, reset_to_example, running, wait_until, write
 
-ANN, BOB, WWW = "127.0.0.2", "127.0.0.3", "www.acme.test"
-EDITED = [line.replace("127.0.0.1", "127.0.0.9") for line in example("people")]
-
-
-@contextmanager
-def serving():
-    reset_to_example()
-    with open("log", "w") as log, running(stderr=log):
-        yield
+EDITED = people_with(ANN, "127.0.0.9")
 
 
 def refresh_until_ann_has_her_edit(interval, refresh):
@@ -33,7 +24,8 @@ def check_refreshed_branches(interval):
         if number == 3:
             write("people", EDITED)
 
-    with serving():
+    reset_to_example()
+    with running():
         refresh_until_ann_has_her_edit(interval, refresh)
 
 
@@ -41,7 +33,8 @@ def check_refreshed_section_and_then_slow_writer():
     def refresh(number):
         write("people", [*(example("people") if number < 3 else EDITED), f"note.acme.test TXT {number}"])
 
-    with serving():
+    reset_to_example()
+    with running():
         refresh_until_ann_has_her_edit(1, refresh)
         with open("config/people.txt", "w") as people:
             for _ in range(40):

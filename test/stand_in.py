@@ -11,7 +11,7 @@ class Upstream:
         self.replies = lambda id, name, kind: [self.resolve(id, name, kind)]
         self.socket = socket.socket(socket.AF_INET, socket.SOCK_DGRAM)
         self.socket.bind(("127.0.0.1", 0))
-        self.option = ["--upstream", f"127.0.0.1:{self.socket.getsockname()[1]}"]
+        self.address = f"127.0.0.1:{self.socket.getsockname()[1]}"
         threading.Thread(target=self.serve, daemon=True).start()
 
     def serve(self):

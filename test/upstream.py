@@ -1,15 +1,11 @@
 #!/usr/bin/env python3
 """Runs the built server with a stand-in upstream, on real sockets."""
-import resource, shutil, socket, struct, time
+import socket, struct, time
 from concurrent.futures import ThreadPoolExecutor
-from contextlib import contextmanager
-from pathlib import Path
 from client import AUTHORITATIVE, PORT, RECURSION, TRUNCATED, ask, message_of, send
-from harness import example, reset_to_example, running, write
+from harness import ANN, BOB, STRANGER, example, reset_to_example, running, write
 from stand_in import Upstream
 
-EXAMPLE = Path(__file__).resolve().parent.parent / "example"
-ANN, BOB, STRANGER = "127.0.0.2", "127.0.0.3", "127.0.0.9"
 WWW, IMG = "www.client.com", "img.client.com"
 ANNS_WWW, REAL_WWW, REAL_IMG = f"{WWW} A 127.0.0.1", f"{WWW} A 192.0.2.1", f"{IMG} A 192.0.2.2"
 STAGE, SITE = "stage.acme.test CNAME site.host.example", "site.host.example A 192.0.2.4"
@@ -20,23 +16,15 @@ REAL_WWW6, ADS = f"{WWW} AAAA 2001:db8::1", "ads.client.com A 192.0.2.3"
 KNOWN = [REAL_WWW, REAL_WWW6, REAL_IMG, ADS, SITE, Y, X, M, T, BACK, MAIL]
 
 
-def write_config(more_anns=()):
-    shutil.copytree(EXAMPLE, "config", dirs_exist_ok=True)
-    write("shared", [*Path("config/shared.txt").read_text().splitlines(), STAGE])
-    anns = [ANNS_WWW, "ads.client.com HIDE", "y.client.com CNAME x.client.com", *more_anns]
-    write("people", [Path("config/people.txt").read_text().replace("[bob]", "\n".join([*anns, "[bob]"]))])
+def write_anns(*more_lines):
+    anns = [ANNS_WWW, "ads.client.com HIDE", "y.client.com CNAME x.client.com", *more_lines]
+    people = example("people")
+    bobs_start = people.index("[bob]")
+    write("people", [*people[:bobs_start], *anns, *people[bobs_start:]])
 
 
-@contextmanager
-def serving(more_anns=(), more_known=(), **settings):
-    write_config(more_anns)
-    upstream = Upstream([*KNOWN, *more_known])
-    with running(options=upstream.option, **settings):
-        yield upstream
-
-
-def check_own_names():
-    with serving() as upstream:
+def check_own_names(upstream):
+    with running(upstream):
         assert ask(ANN, WWW) == ["NOERROR", ANNS_WWW] and ask(ANN, WWW, "AAAA") == ["NOERROR"]
         assert ask(ANN, "ads.client.com") == ask(ANN, "nope.acme.test") == ["NXDOMAIN"]
         assert upstream.asked == []
@@ -50,8 +38,8 @@ def check_own_names():
         assert ask(ANN, IMG) == ["REFUSED"]
 
 
-def check_aliases():
-    with serving() as upstream:
+def check_aliases(upstream):
+    with running(upstream):
         assert ask(BOB, "back.client.com") == ["NOERROR", BACK, STAGE, SITE]
         assert upstream.asked == ["back.client.com", "site.host.example"]
         assert ask(ANN, "x.client.com") == ["SERVFAIL"] and ask(BOB, "x.client.com") == ["NOERROR", X, Y]
@@ -65,14 +53,14 @@ def check_aliases():
             assert receive().lines == ["NOERROR", M, record]
 
 
-def check_extra_records():
-    with serving() as upstream:
+def check_extra_records(upstream):
+    with running(upstream):
         upstream.replies = lambda *question: [upstream.resolve(*question, extra=[REAL_WWW])]
         assert ask(ANN, "client.com", "MX") == ["NOERROR", MAIL]
 
 
-def check_explanations():
-    with serving():
+def check_explanations(upstream):
+    with running(upstream):
         assert ask(ANN, "_why.m.client.com", "TXT")[1:] == [
             "you are ann, in team web",
             "m.client.com comes from upstream, and hides nothing",
@@ -86,11 +74,10 @@ def check_explanations():
         ]
 
 
-def check_other_types_of_explanation():
-    reset_to_example()
-    write("people", [*example("people"), "bad.acme.test A x"])
-    upstream, why = Upstream([f"{IMG} A 192.0.2.1"]), f"_why.{IMG}"
-    with running(options=upstream.option):
+def check_other_types_of_explanation(upstream):
+    reset_to_example(people=["bad.acme.test A x"])
+    upstream.known, why = [f"{IMG} A 192.0.2.1"], f"_why.{IMG}"
+    with running(upstream):
         assert ask(ANN, why, "AAAA") == ["NOERROR"] and ask(BOB, why, "AAAA") == ["SERVFAIL"]
         assert upstream.asked == []
         assert all(ask(caller, why, "ANY") == ask(caller, why, "TXT") for caller in [ANN, BOB])
@@ -102,7 +89,7 @@ def check_other_types_of_explanation():
         assert ask(BOB, why, "ANY")[1] == "you are bob, and your section has a mistake"
 
 
-def check_bad_replies():
+def check_junk_replies(upstream):
     def after_junk(id, name, kind):
         forged = message_of(id, 0x8180, name, kind, [f"{name} A 6.6.6.6"])
         with socket.socket(socket.AF_INET, socket.SOCK_DGRAM) as elsewhere:
@@ -112,13 +99,19 @@ def check_bad_replies():
         yield forged[:32] + b"\xc0\x20" + forged[34:]
         yield upstream.resolve(id, name, kind)
 
-    with serving() as upstream:
-        upstream.replies = lambda *question: [upstream.resolve(*question)] * (len(upstream.asked) - 1)
-        assert ask(BOB, IMG) == ["NOERROR", REAL_IMG] and upstream.asked == [IMG, IMG]
-    with serving() as upstream:
-        upstream.replies = after_junk
+    upstream.replies = after_junk
+    with running(upstream):
         assert ask(BOB, IMG) == ["NOERROR", REAL_IMG]
-    with serving() as upstream:
+
+
+def check_lost_and_repeated_reply(upstream):
+    upstream.replies = lambda *question: [upstream.resolve(*question)] * (len(upstream.asked) - 1)
+    with running(upstream):
+        assert ask(BOB, IMG) == ["NOERROR", REAL_IMG] and upstream.asked == [IMG, IMG]
+
+
+def check_failed_replies(upstream):
+    with running(upstream):
         for flags in [0x8185, 0x8380]:
             upstream.replies = lambda *question: [upstream.resolve(*question, flags)]
             assert ask(BOB, IMG) == ["SERVFAIL"]
@@ -130,8 +123,8 @@ def check_nobody_waits():
         assert reply.lines == ["NOERROR", record] and reply.seconds < 1, reply
 
 
-def check_slow_upstream():
-    with serving(), ThreadPoolExecutor(150) as pool:
+def check_slow_upstream(upstream):
+    with running(upstream), ThreadPoolExecutor(150) as pool:
         waits = [pool.submit(send(ANN, f"n{n}.slow.client.com")) for n in range(150)]
         check_nobody_waits()
         explained = send(BOB, "_why.a.slow.client.com", "TXT")()
@@ -144,23 +137,25 @@ def check_slow_upstream():
         assert sum(2.9 < reply.seconds < 5 for reply in replies) == 100
 
 
-def check_mistake():
-    with serving(["bad.acme.test A 127.0.0.l"]) as upstream:
+def check_mistake(upstream):
+    write_anns("bad.acme.test A 127.0.0.l")
+    with running(upstream):
         assert ask(ANN, IMG) == ["SERVFAIL"]
         assert ask(ANN, f"_why.{IMG}", "TXT")[2] == "`127.0.0.l` isn't an IPv4 address"
         assert upstream.asked == [] and ask(BOB, IMG) == ["NOERROR", REAL_IMG]
 
 
-def check_largest_reply():
+def check_largest_reply(upstream):
     """Upstream's reply nearly fills 4,096 bytes, and is 14 times that once its names are written out."""
     host = ".".join(["h" * 60] * 4)
     mail = [f"big MX {n} {host}" for n in range(238)]
-    with serving(more_known=mail):
+    upstream.known += mail
+    with running(upstream):
         reply = send(BOB, "big", "MX", edns=True)()
         assert reply.lines == ["NOERROR", *mail[:15]] and reply.flags & TRUNCATED
 
 
-def check_junk_flood():
+def check_junk_flood(upstream):
     """Every waiting query gets datagrams that are slow to read, and malformed only at their end."""
     odd = ".".join(["*" * 62] * 4)
     junk = message_of(0, 0x8180, "flood", "A", [f"{odd} CNAME {odd}"] * 270)[2:] + b"!"
@@ -175,7 +170,7 @@ def check_junk_flood():
             for sender, datagram in list(targets.items()):
                 upstream.socket.sendto(datagram, sender)
 
-    with serving() as upstream, ThreadPoolExecutor(1) as pool:
+    with running(upstream), ThreadPoolExecutor(1) as pool:
         upstream.replies, waits = remember, []
         for n in range(900):
             waits.append(send(f"127.0.1.{n // 100 + 1}", "flood"))
@@ -189,10 +184,10 @@ def check_junk_flood():
         assert all(receive().lines == ["SERVFAIL"] for receive in waits)
 
 
-def check_full_server():
+def check_full_server(upstream):
     """With every place taken and only 1,024 descriptors, the layers still answer and reload."""
-    with serving(preexec_fn=lambda: resource.setrlimit(resource.RLIMIT_NOFILE, (1024, 1024))):
-        write_config(["new.client.com A 127.0.0.1"])
+    with running(upstream, open_files=1024):
+        write_anns("new.client.com A 127.0.0.1")
         deadline = time.monotonic() + 60
         while True:
             for n in range(12):
@@ -208,14 +203,21 @@ def check_full_server():
             time.sleep(0.1)
 
 
-check_own_names()
-check_aliases()
-check_extra_records()
-check_explanations()
-check_other_types_of_explanation()
-check_bad_replies()
-check_slow_upstream()
-check_mistake()
-check_largest_reply()
-check_junk_flood()
-check_full_server()
+for check in [
+    check_own_names,
+    check_aliases,
+    check_extra_records,
+    check_explanations,
+    check_other_types_of_explanation,
+    check_junk_replies,
+    check_lost_and_repeated_reply,
+    check_failed_replies,
+    check_slow_upstream,
+    check_mistake,
+    check_largest_reply,
+    check_junk_flood,
+    check_full_server,
+]:
+    reset_to_example(shared=[STAGE])
+    write_anns()
+    check(Upstream(list(KNOWN)))
