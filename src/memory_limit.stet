@@ -89,7 +89,7 @@ fn has_room_for(bytes: Int) -> Bool { server_config.has_memory_for_growth(bytes 
 
 // This and the other costs are in bytes of the limit. They allow for the old files being served
 // while the new ones are parsed and copied, and for the runtime stopping a load at three quarters
-// of the limit. The rates were measured, and test/largest.py tries them.
+// of the limit. The rates were measured, and test/memory_limit_line_kinds.py tries them.
 const base_cost = 8 << 20
 
 fn cost_of_line(line: [u8]) -> Int { max(25 * line.size, 700) }

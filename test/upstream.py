@@ -1,5 +1,5 @@
 #!/usr/bin/env python3
-"""Runs the built server with a stand-in upstream, on real sockets."""
+"""Checks what the built server asks of a stand-in upstream, and what it passes on."""
 import socket, struct, time
 from concurrent.futures import ThreadPoolExecutor
 from client import AUTHORITATIVE, PORT, RECURSION, TRUNCATED, ask, message_of, send

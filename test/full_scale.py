@@ -1,5 +1,5 @@
 #!/usr/bin/env python3
-"""Runs the built server on real sockets, where each developer can have an address of their own."""
+"""Runs the built server with many developers, records and branches, and asks it during slow loads."""
 import os, re, shutil, time
 from concurrent.futures import ThreadPoolExecutor
 from client import ask, gets

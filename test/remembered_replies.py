@@ -1,5 +1,5 @@
 #!/usr/bin/env python3
-"""Checks what the built server remembers of a stand-in upstream, on real sockets."""
+"""Checks what the built server remembers of a stand-in upstream."""
 import time
 from client import AUTHORITATIVE, TRUNCATED, ask, message_of, send
 from harness import BOB, reset_to_example, running
