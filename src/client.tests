@@ -44,6 +44,11 @@ pub fn with_edns(take query: List<u8>, payload_size: u16, version: u8 = 0) -> Li
   query
 }
 
+pub fn with_byte(take message: List<u8>, at: Int, byte: u8) -> List<u8> {
+  message[at] = byte
+  message
+}
+
 pub fn code_of(reply: [u8]) -> Str {
   ["NOERROR", "FORMERR", "SERVFAIL", "NXDOMAIN", "NOTIMP", "REFUSED"][reply[3] & 0xF]
 }

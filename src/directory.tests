@@ -1,6 +1,5 @@
 import ./client { a, aaaa, any_type, cname, query_for, summary, txt }
-import ./fixture { parse_files }
-import ./respond { respond }
+import ./fixture { parse_files, reply_from }
 
 const shared = """
   $zone acme.test
@@ -53,7 +52,7 @@ const stranger = "192.168.0.99"
 fn ask(name: Str, type_number: u16 = a, by: Str = stranger) -> Text {
   directory = parse_files(shared, teams, people)
   caller = addr.parse(by) else panic("that isn't an address")
-  summary(respond(directory, caller, query_for(name, type_number)) else panic("there was no reply"))
+  summary(reply_from(directory, caller, query_for(name, type_number)))
 }
 
 test "a name gives its records of the type that was asked for, each once" {

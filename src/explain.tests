@@ -1,6 +1,5 @@
 import ./client { a, is_truncated, query_for, records_of, summary, txt, with_edns }
-import ./fixture { parse_files }
-import ./respond { respond }
+import ./fixture { parse_files, reply_from }
 
 const shared = """
   www.acme   A      10.0.0.1
@@ -27,7 +26,7 @@ const stranger: u32 = 3
 
 fn reply_to(caller: u32, datagram: [u8], more_shared: Str = "") -> List<u8> {
   directory = parse_files("{shared}\n{more_shared}", teams, people)
-  respond(directory, :v4(caller), datagram) else panic("there was no reply")
+  reply_from(directory, :v4(caller), datagram)
 }
 
 fn texts_of(sent: [u8]) -> List<Text> {
@@ -96,7 +95,7 @@ test "an explanation is never truncated, whatever room the client has" {
     parse_files(shared: List.filled_by(30, n => "www.acme TXT {"x".repeat(n)}").join("\n"))
 
   for size in 512..700 {
-    sent = respond(directory, :v4(1), with_edns(query_for("_why.www.acme", txt), u16(size))) else []
+    sent = reply_from(directory, :v4(1), with_edns(query_for("_why.www.acme", txt), u16(size)))
     lines = texts_of(sent)
     expect not is_truncated(sent)
     expect lines.last() == "{32 - (lines.size - 1)} lines didn't fit in this reply"
@@ -118,10 +117,9 @@ test "long headings don't crowd out the line that names the layers" {
     people: "[{long}]\n$address 0.0.0.1\n$team {long}\nwww.acme HIDE",
   )
 
-  sent = respond(directory, :v4(1), with_edns(query_for("_why.www.acme", txt), 1232))
+  sent = reply_from(directory, :v4(1), with_edns(query_for("_why.www.acme", txt), 1232))
   cut = "x{"é".repeat(63)}..."
-  expect texts_of(sent else [])[1]
-    == "www.acme comes from personal {cut}, and hides team {cut} and shared"
+  expect texts_of(sent)[1] == "www.acme comes from personal {cut}, and hides team {cut} and shared"
 }
 
 test "a client without EDNS is told the layers of a long name" {
@@ -148,7 +146,7 @@ test "whatever the sizes of the names and the reply, every layer is named" (
 
   asked = query_for("_why.{name}", txt)
   datagram = if payload_size is some(size) { with_edns(asked, size % 1500) } else { asked }
-  sent = respond(directory, :v4(1), datagram) else panic("there was no reply")
+  sent = reply_from(directory, :v4(1), datagram)
   expect not is_truncated(sent)
   expect texts_of(sent).any(line => {
     line.contains(" comes from personal {developer.first_bytes(20)}")
@@ -165,7 +163,7 @@ test "a mistake's explanation fits any reply, and keeps both ends of a long reas
   for label_count in 0..=122 {  // The last gives the longest question.
     asked = query_for("_why.{"x.".repeat(label_count)}acme", txt)
     for datagram in [asked, with_edns(asked, 512), with_edns(asked, 4096)] {
-      sent = respond(directory, :v4(1), datagram) else panic("there was no reply")
+      sent = reply_from(directory, :v4(1), datagram)
       [greeting, reason] = texts_of(sent) else panic("there weren't two lines")
       expect not is_truncated(sent)
       expect greeting.starts_with("you are {developer.first_bytes(30)}")

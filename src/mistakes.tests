@@ -1,8 +1,7 @@
 // Draws the lines of developers' sections, right and wrong, and checks whom their mistakes reach.
 import ./client { a, aaaa, any_type, query_for, records_of, summary, txt }
 import ./directory { Directory }
-import ./fixture { parse_files }
-import ./respond { respond }
+import ./fixture { parse_files, reply_from }
 
 // `reason` is what's wrong with the line wherever it stands. ~ stands for a byte that isn't UTF-8.
 table Line      | text: Str           | reason: Str {
@@ -57,8 +56,7 @@ fn directory_of(sections: [Section]) -> Directory {
 }
 
 fn reply_to(directory: Directory, caller: Int, name: Str, type_number: u16) -> List<u8> {
-  respond(directory, :v4(u32(caller)), query_for(name, type_number))
-    else panic("there was no reply")
+  reply_from(directory, :v4(u32(caller)), query_for(name, type_number))
 }
 
 const names: List<Text> = ["www.z", "api.z", "note.z", "z", "y"]

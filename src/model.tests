@@ -2,9 +2,8 @@
 // layers.
 import ./client { a, any_type, query_for, records_of, summary, txt, with_edns }
 import ./directory { Directory }
-import ./fixture { parse_files }
+import ./fixture { parse_files, reply_from }
 import ./reply_cache { ReplyCache }
-import ./respond { respond }
 import ./stand_in { Exchange, exchange, exchange_at }
 
 // With so few of each, generated lines often override each other.
@@ -96,9 +95,8 @@ fn expected_summary(lines: [Line], caller: Int, start: Site) -> Text {
   "SERVFAIL"
 }
 
-fn reply_from(directory: Directory, caller: Int, name: Str, type_number: u16) -> List<u8> {
-  respond(directory, :v4(u32(caller)), with_edns(query_for(name, type_number), 4096))
-    else panic("there was no reply")
+fn reply_to(directory: Directory, caller: Int, name: Str, type_number: u16) -> List<u8> {
+  reply_from(directory, :v4(u32(caller)), with_edns(query_for(name, type_number), 4096))
 }
 
 test "every caller's answers are the model's" (generated: List<Line>) {
@@ -106,7 +104,7 @@ test "every caller's answers are the model's" (generated: List<Line>) {
   directory = directory_of(lines)
   for caller in 0..layers_by_caller.size {
     for site in Site.all {
-      expect summary(reply_from(directory, caller, "{site.name}.z", a))
+      expect summary(reply_to(directory, caller, "{site.name}.z", a))
         == expected_summary(lines, caller, site)
     }
   }
@@ -130,7 +128,7 @@ test "an explanation lists exactly the records that were used and hidden" (gener
       "_why.red.z TXT {verb} {layer_name(line.owner)}: {line.text()}"
     })
 
-    explained = records_of(reply_from(directory, caller, "_why.red.z", txt))
+    explained = records_of(reply_to(directory, caller, "_why.red.z", txt))
     expect explained.filter(record => record.contains(": red.z ")) == expected
   }
 }
@@ -147,7 +145,7 @@ test "an explanation's summary names the model's layers, in order" (generated: L
       [top, second, third, ..] => "comes from {top}, and hides {second} and {third}"
     }
 
-    expect records_of(reply_from(directory, caller, "_why.red.z", txt))[1]
+    expect records_of(reply_to(directory, caller, "_why.red.z", txt))[1]
       == "_why.red.z TXT red.z {expected}"
   }
 }
@@ -158,7 +156,7 @@ test "removing Ann's lines changes no byte of anyone else's replies" (generated:
   without_ann = directory_of(lines.filter(line => line.owner != :ann))
   for caller in 1..layers_by_caller.size {
     for name in ["red.z", "green.z", "z", "_why.red.z"] {
-      expect reply_from(with_ann, caller, name, txt) == reply_from(without_ann, caller, name, txt)
+      expect reply_to(with_ann, caller, name, txt) == reply_to(without_ann, caller, name, txt)
     }
   }
 }

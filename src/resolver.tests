@@ -3,7 +3,7 @@ import server/scenarios {
   checkpoint, reload_config, run_command, send_sigterm, udp_connect_to, udp_listen_at, wait,
   write_bytes,
 }
-import ./client { a, query_for, question_of, summary, txt, with_edns }
+import ./client { a, query_for, question_of, summary, txt, with_byte, with_edns }
 import ./main
 import ./stand_in { resolve }
 
@@ -55,11 +55,6 @@ fn heard(connection: Str, time: Duration = 200ms) -> List<u8> {
 }
 
 fn reply_from_upstream(message: [u8]) { _ = write_bytes("upstream", message, 0s) }
-
-fn with_byte(take message: List<u8>, at: Int, byte: u8) -> List<u8> {
-  message[at] = byte
-  message
-}
 
 test "upstream is asked with EDNS and a new id, and its answer is passed on" {
   with_server(() => {

@@ -1,19 +1,12 @@
-import ./client { a, code_of, is_truncated, query_for, records_of, txt, with_edns }
-import ./fixture { parse_files }
-
-fn respond_with(shared: Str, datagram: [u8]) -> List<u8>? {
-  respond(parse_files(shared), :v4(1), datagram)
-}
+import ./client { a, code_of, is_truncated, query_for, records_of, txt, with_byte, with_edns }
+import ./fixture { parse_files, reply_from }
 
 const one_site = "www.acme.test A 10.0.0.1"
 
-fn reply_to(datagram: [u8], shared: Str = one_site) -> List<u8> {
-  respond_with(shared, datagram) else panic("there was no reply")
-}
+fn reply_or_none(datagram: [u8]) -> List<u8>? { respond(parse_files(one_site), :v4(1), datagram) }
 
-fn with_byte(take datagram: List<u8>, at: Int, byte: u8) -> List<u8> {
-  datagram[at] = byte
-  datagram
+fn reply_to(datagram: [u8], shared: Str = one_site) -> List<u8> {
+  reply_from(parse_files(shared), :v4(1), datagram)
 }
 
 test "a reply repeats the id and the question, with its letter case" {
@@ -23,8 +16,8 @@ test "a reply repeats the id and the question, with its letter case" {
 
 test "a response, or less than a header, gets no reply" {
   asked = query_for("www.other", a)
-  expect respond_with(one_site, with_byte(asked, 2, 0x81)) is none
-  expect respond_with(one_site, asked[..each(0..12)]) is none
+  expect reply_or_none(with_byte(asked, 2, 0x81)) is none
+  expect reply_or_none(asked[..each(0..12)]) is none
 }
 
 test "a query that is cut short is a format error" {
@@ -64,7 +57,7 @@ test "EDNS is answered in kind, and a later version gets BADVERS" {
 test "a damaged query gets a reply with its id, or none" (damage: List<(u8, u8)>, tail: List<u8>) {
   var datagram = with_edns(query_for("www.acme.test", a), 1232) + tail
   for (at, byte) in damage { datagram[at % datagram.size] = byte }
-  match respond_with(one_site, datagram) {
+  match reply_or_none(datagram) {
     some(sent) => expect datagram[2] < 0x80 and sent[..2] == datagram[..2] and sent[2] >= 0x80
     none => expect datagram[2] >= 0x80
   }
@@ -95,7 +88,7 @@ test "a mistake in my section changes no reply to a malformed or unsupported que
     with_edns(asked, 1232, version: 1),
     query_for(name, 252),
   ] {
-    expect respond(directory, :v4(1), datagram) == respond_with(one_site, datagram)
+    expect respond(directory, :v4(1), datagram) == reply_or_none(datagram)
   }
 }
 
@@ -109,9 +102,9 @@ test "only a name's own bytes, in either case, reach its records" {
     directory = parse_files("x{Char(written)}y.test A 10.0.0.1")
     for number in 0..256 {
       byte = u8(number)
-      sent = respond(directory, :v4(1), with_byte(query_for("xxy.test", a), 14, byte))
+      sent = reply_from(directory, :v4(1), with_byte(query_for("xxy.test", a), 14, byte))
       is_same = byte == written or ('A' <= byte <= 'Z' and byte + 32 == written)
-      expect code_of(sent else []) == if is_same { "NOERROR" } else { "REFUSED" }
+      expect code_of(sent) == if is_same { "NOERROR" } else { "REFUSED" }
     }
   }
 }
@@ -121,8 +114,8 @@ test "a client subnet doesn't choose another developer's view" {
   directory = parse_files(one_site, people: people)
   asked = with_edns(query_for("www.acme.test", a), 1232)
   subnet: List<u8> = [0, 8, 0, 8, 0, 1, 32, 0, 192, 168, 0, 1]
-  sent = respond(directory, :v4(1), with_byte(asked, asked.size - 1, 12) + subnet)
-  expect records_of(sent else []) == [one_site]
+  sent = reply_from(directory, :v4(1), with_byte(asked, asked.size - 1, 12) + subnet)
+  expect records_of(sent) == [one_site]
 }
 
 test "other records in a query are skipped, however their names are written" {

@@ -2,8 +2,9 @@
 import addr { Addr }
 import ./client { a, aaaa, cname, mx, question_of, record, reply_with, spelled, txt }
 import ./directory { Directory }
+import ./fixture { reply_from }
 import ./reply_cache { Heard, ReplyCache }
-import ./respond { question_in, respond }
+import ./respond { question_in }
 import ./upstream
 import ./view
 
@@ -70,6 +71,6 @@ pub fn exchange_at(
     })
   }
 
-  reply = respond(directory, caller, datagram, fetched) else panic("there was no reply")
+  reply = reply_from(directory, caller, datagram, fetched)
   Exchange { reply, asked_upstream }
 }

@@ -1,4 +1,6 @@
-import ./client { a, aaaa, any_type, cname, query_for, record, reply_with, spelled, txt, with_edns }
+import ./client {
+  a, aaaa, any_type, cname, query_for, record, reply_with, spelled, txt, with_byte, with_edns,
+}
 
 fn named(text: Str) -> Name { name.parse(text) else panic("that isn't a name") }
 
@@ -25,11 +27,6 @@ fn ttl_in(message: [u8]) -> Duration? {
 }
 
 fn one_address() -> List<u8> { answering(a, [record(www, a, [0, 0, 0, 1])]) }
-
-fn with_byte(take message: List<u8>, at: Int, byte: u8) -> List<u8> {
-  message[at] = byte
-  message
-}
 
 test "a query asks for recursion and for 4,096 bytes, and says nothing else" {
   expect encode(0x1234, Question { name: named("WWW.client.com"), type_number: 65 })
