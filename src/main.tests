@@ -2,41 +2,12 @@
 import io
 import server/scenarios {
   checkpoint, power_loss, read_file, reload_config, set_disk_fault, wait, run_command, send_sigterm,
-  start, write_file, udp_connect_to, write_bytes,
+  write_file,
 }
 import ./client { a, query_for, records_of, summary, txt }
+import ./scene { Setup, arguments, ask, branch_at, restart_with, send, shared, with_server }
 
 with scenarios
-
-const arguments = "--listen 127.0.0.1:8090 --config config --data data"
-
-const shared = """
-  $zone acme.test
-  $preview preview.test A 10.0.0.9
-  www.acme.test A 10.0.0.1
-  """
-
-fn with_server(people: Str = "[ann]", scenario: fn()) {
-  scenarios.run(
-    main,
-    settings: arguments.words().list(),
-    files: [
-      ("config/shared.txt", shared),
-      ("config/teams.txt", "[web]"),
-      ("config/people.txt", people),
-      ("config/branches.txt", "fix/login"),
-    ],
-    scenario,
-  )
-}
-
-// Returns the reply, which is empty if none came.
-fn send(datagram: [u8], client: Str = "client") -> List<u8> {
-  udp_connect_to(client, 8090)
-  write_bytes(client, datagram, 1s).bytes()
-}
-
-fn ask(name: Str) -> Text { summary(send(query_for(name, a))) }
 
 test "the server goes on answering after junk" {
   with_server(() => {
@@ -83,21 +54,9 @@ test "the view is chosen by the address that the query came from" {
     $address 127.0.0.1
     www.acme.test A 192.168.0.1
     """
-  with_server(people, () => {
+  with_server(Setup { people }, () => {
     expect ask("www.acme.test") == "NOERROR, www.acme.test A 192.168.0.1"
   })
-}
-
-// The branch that a preview label stands for, according to its explanation.
-fn branch_at(label: Str) -> Text? {
-  lines = records_of(send(query_for("_why.{label}.preview.test", txt)))
-  from_branch = try lines[1].cut_text(" comes from branch ").1
-  from_branch.trim_suffix(", and hides nothing")
-}
-
-fn restart_with(branches: Str) {
-  write_file("config/branches.txt", branches)
-  start([])
 }
 
 test "a listed branch has a preview name, and no other name in that zone exists" {
@@ -122,11 +81,14 @@ test "a preview name has the record of each $preview line, which may be an alias
 }
 
 test "a developer can override a preview name" {
-  with_server("[ann]\n$address 127.0.0.1\nfix-login.preview.test AAAA ::1", () => {
-    expect ask("fix-login.preview.test") == "NOERROR"
-    expect summary(send(query_for("_why.fix-login.preview.test", txt)))
-      .contains("comes from personal ann, and hides branch fix/login")
-  })
+  with_server(
+    Setup { people: "[ann]\n$address 127.0.0.1\nfix-login.preview.test AAAA ::1" },
+    () => {
+      expect ask("fix-login.preview.test") == "NOERROR"
+      expect summary(send(query_for("_why.fix-login.preview.test", txt)))
+        .contains("comes from personal ann, and hides branch fix/login")
+    },
+  )
 }
 
 test "the explanation names a preview's layer, however long its branch's name is" {
@@ -181,7 +143,7 @@ test "two branches that would be saved as one are a mistake" {
 }
 
 test "an edit to any of the files takes effect within a few seconds" {
-  with_server("[ann]\n$address 127.0.0.1\n$team web", () => {
+  with_server(Setup { people: "[ann]\n$address 127.0.0.1\n$team web" }, () => {
     wait(5s)
     (file, text, name) = each(
       ("shared", "{shared}\nnew.acme.test A 10.0.0.9", "new.acme.test"),
@@ -207,7 +169,7 @@ fn ann_with(address: Str) -> Text { "[ann]\n$address 127.0.0.1\nwww.acme.test A 
 fn gets_www(address: Str) -> Bool { ask("www.acme.test") == "NOERROR, www.acme.test A {address}" }
 
 test "my edit takes effect while the list of branches is refreshed every second" {
-  with_server(ann_with("127.0.0.1"), () => {
+  with_server(Setup { people: ann_with("127.0.0.1") }, () => {
     for second in 0..13 {
       rename_into_place("branches", "fix/login")
       if second == 3 { rename_into_place("people", ann_with("127.0.0.9")) }
@@ -250,7 +212,7 @@ test "however files are renamed into place, my edit takes effect in 10 seconds, 
   edit_at: Gap,
   is_disk_slow: Bool,
 ) {
-  with_server(ann_with("127.0.0.1"), () => {
+  with_server(Setup { people: ann_with("127.0.0.1") }, () => {
     if is_disk_slow { set_disk_fault(:slow(300ms), optional: true) }
     keep_renaming(steps, 200ms * edit_at, "127.0.0.1", () => {})
     rename_into_place("people", ann_with("127.0.0.9"))
@@ -261,7 +223,7 @@ test "however files are renamed into place, my edit takes effect in 10 seconds, 
 }
 
 test "a file that's being written in place or is empty isn't loaded, whatever else is renamed" {
-  with_server(ann_with("127.0.0.1"), () => {
+  with_server(Setup { people: ann_with("127.0.0.1") }, () => {
     (is_new_file, piece) = (each(false, true), each("# more to come\n", ""))
     gap: Gap = each(2, 9)
     keep_renaming([(:branches, gap)], each(0s, 2500ms), "", () => {})
@@ -281,7 +243,7 @@ test "a file that's being written in place or is empty isn't loaded, whatever el
 }
 
 test "two files that are renamed into place in quick succession are loaded together" {
-  with_server(ann_with("127.0.0.1"), () => {
+  with_server(Setup { people: ann_with("127.0.0.1") }, () => {
     wait(each(200ms, 700ms))
     since = checkpoint()
     rename_into_place("people", "{ann_with("127.0.0.9")}\n$team ops")
@@ -350,7 +312,7 @@ test "Ann's typo neither holds back Bob's edit nor keeps the server from startin
 }
 
 test "a developer whose team is removed gets SERVFAIL and is told why, until it's back" {
-  with_server("[ann]\n$team web\n$address 127.0.0.1", () => {
+  with_server(Setup { people: "[ann]\n$team web\n$address 127.0.0.1" }, () => {
     since = checkpoint()
     reload_config([("config/teams.txt", "[ops]")])
     wait(3s)
@@ -365,9 +327,10 @@ test "a developer whose team is removed gets SERVFAIL and is told why, until it'
 }
 
 test "a comment after my address gets me SERVFAIL, and not a stranger's answers" {
-  with_server("[ann]\n$address 127.0.0.1 # laptop\nwww.acme.test A 127.0.0.1", () => {
-    expect ask("www.acme.test") == "SERVFAIL"
-  })
+  with_server(
+    Setup { people: "[ann]\n$address 127.0.0.1 # laptop\nwww.acme.test A 127.0.0.1" },
+    () => { expect ask("www.acme.test") == "SERVFAIL" },
+  )
 }
 
 test "a lost heading is refused, so Bob doesn't get Ann's overrides" {
@@ -378,7 +341,7 @@ test "a lost heading is refused, so Bob doesn't get Ann's overrides" {
     [bob]
     $address 127.0.0.1
     """
-  with_server(people, () => {
+  with_server(Setup { people }, () => {
     since = checkpoint()
     reload_config([("config/people.txt", people.replace("[bob]", each("#[bob]", "bob]", "")))])
     wait(3s)
@@ -402,7 +365,7 @@ test "a byte that isn't UTF-8 is logged with its line, like any other mistake" {
 
 test "a file that's removed or emptied leaves the answers as they were, until it's back" {
   people = "[ann]\n$address 127.0.0.1\n$team web\nmine.acme.test CNAME www.acme.test"
-  with_server(people, () => {
+  with_server(Setup { people }, () => {
     wait(5s)
     (file, text) =
       each(("shared", shared), ("teams", "[web]"), ("people", people), ("branches", "new"))

@@ -4,12 +4,10 @@ import server/scenarios {
   write_bytes,
 }
 import ./client { a, query_for, question_of, summary, txt, with_byte, with_edns }
-import ./main
+import ./scene { Setup, arguments, with_server }
 import ./stand_in { resolve }
 
 with scenarios
-
-const arguments = "--listen 127.0.0.1:8090 --config config --data data --upstream 127.0.0.1:5353"
 
 const shared = """
   $zone acme.test
@@ -24,24 +22,9 @@ const known = """
   back.client.com    CNAME  stage.acme.test
   """
 
-const image = "NOERROR, img.client.com A 192.0.2.2"
+const setup = Setup { shared, branches: "\n", has_upstream: true }
 
-fn with_server(scenario: fn()) {
-  scenarios.run(
-    main.main,
-    settings: arguments.words().list(),
-    files: [
-      ("config/shared.txt", shared),
-      ("config/teams.txt", "[web]"),
-      ("config/people.txt", "[ann]"),
-      ("config/branches.txt", "\n"),
-    ],
-    () => {
-      udp_listen_at("upstream", 5353)
-      scenario()
-    },
-  )
-}
+const image = "NOERROR, img.client.com A 192.0.2.2"
 
 // Sends a query, and doesn't wait for its reply.
 fn begin(name: Str, type_number: u16 = a) {
@@ -57,7 +40,7 @@ fn heard(connection: Str, time: Duration = 200ms) -> List<u8> {
 fn reply_from_upstream(message: [u8]) { _ = write_bytes("upstream", message, 0s) }
 
 test "upstream is asked with EDNS and a new id, and its answer is passed on" {
-  with_server(() => {
+  with_server(setup, () => {
     var ids = Set<List<u8>>()
     for _ in 0..4 {
       begin("IMG.client.com")
@@ -74,7 +57,7 @@ test "upstream is asked with EDNS and a new id, and its answer is passed on" {
 }
 
 test "replies that are malformed or aren't to this query are ignored" {
-  with_server(() => {
+  with_server(setup, () => {
     begin("img.client.com")
     query = heard("upstream")
     forged = resolve("img.client.com A 6.6.6.6", query)
@@ -88,7 +71,7 @@ test "replies that are malformed or aren't to this query are ignored" {
 }
 
 test "a query is sent again each second, whatever junk comes, and fails after three" {
-  with_server(() => {
+  with_server(setup, () => {
     since = checkpoint()
     begin("img.client.com")
     query = heard("upstream")
@@ -104,7 +87,7 @@ test "a query is sent again each second, whatever junk comes, and fails after th
 }
 
 test "upstream may drop the first query, or be down when it comes" {
-  with_server(() => {
+  with_server(setup, () => {
     is_down = each(true, false)
     if is_down { scenarios.close("upstream") }
     begin("img.client.com")
@@ -116,7 +99,7 @@ test "upstream may drop the first query, or be down when it comes" {
 }
 
 test "an error or a truncated reply gives SERVFAIL at once" {
-  with_server(() => {
+  with_server(setup, () => {
     begin("img.client.com")
     (at, byte) = each((3, u8(0x85)), (2, 0x83))
     reply_from_upstream(with_byte(resolve(known, heard("upstream")), at, byte))
@@ -125,7 +108,7 @@ test "an error or a truncated reply gives SERVFAIL at once" {
 }
 
 test "the three seconds are for the whole answer, however often upstream is asked" {
-  with_server(() => {
+  with_server(setup, () => {
     since = checkpoint()
     begin("_why.back.client.com", txt)
     query = heard("upstream")
@@ -139,7 +122,7 @@ test "the three seconds are for the whole answer, however often upstream is aske
 }
 
 test "an answer that waits keeps its version of the files, and holds up nobody" {
-  with_server(() => {
+  with_server(setup, () => {
     wait(5s)
     begin("m.client.com")
     query = heard("upstream")
@@ -156,7 +139,7 @@ test "an answer that waits keeps its version of the files, and holds up nobody" 
 }
 
 test "SIGTERM doesn't wait for upstream" {
-  with_server(() => {
+  with_server(setup, () => {
     begin("img.client.com")
     expect question_of(heard("upstream")) == ("img.client.com", a)
     since = checkpoint()
@@ -166,16 +149,16 @@ test "SIGTERM doesn't wait for upstream" {
 }
 
 test "upstream has to be an IP address and a port" {
-  with_server(() => {
+  with_server(setup, () => {
     send_sigterm()
     written = each("localhost:53", "127.0.0.1", "127.0.0.1:0", ":53")
-    refused = run_command(arguments.replace("127.0.0.1:5353", written))
+    refused = run_command("{arguments} --upstream {written}")
     expect refused.exit_code == 2 and refused.stderr.contains("--upstream")
   })
 }
 
 test "of 150 queries at once, 100 wait, and no answer that's in a layer does" {
-  with_server(() => {
+  with_server(setup, () => {
     for _ in 0..2 {  // The first round's places are given back.
       since = checkpoint()
       waits = tasks.map_index(152, n => {
@@ -217,7 +200,7 @@ fn recalled(name: Str) -> Text {
 const moved = "img.client.com A 192.0.2.8"
 
 test "an answer is remembered for 30 seconds from when upstream gave it" {
-  with_server(() => {
+  with_server(setup, () => {
     begin("img.client.com")
     query = heard("upstream")
     wait(900ms)
@@ -235,7 +218,7 @@ test "an answer is remembered for 30 seconds from when upstream gave it" {
 }
 
 test "silence or a truncated reply isn't remembered, and brings back no old answer" {
-  with_server(() => {
+  with_server(setup, () => {
     expect forwarded("img.client.com", "img.client.com A 192.0.2.2 ttl=1") == image
     wait(1s)
     begin("img.client.com")
@@ -251,7 +234,7 @@ test "silence or a truncated reply isn't remembered, and brings back no old answ
 }
 
 test "no remembered alias grows old while the rest of its answer is fetched" {
-  with_server(() => {
+  with_server(setup, () => {
     records = "back.client.com CNAME stage.acme.test ttl=2\nsite.host.example A 192.0.2.4 ttl=1"
     begin("back.client.com")
     second = write_bytes("upstream", resolve(records, heard("upstream")), 200ms).bytes()
@@ -263,7 +246,7 @@ test "no remembered alias grows old while the rest of its answer is fetched" {
 }
 
 test "a reload applies to remembered replies, and forgets none" {
-  with_server(() => {
+  with_server(setup, () => {
     wait(5s)
     expect forwarded("m.client.com", "{known}\nwww.client.com A 192.0.2.1").ends_with("A 10.0.0.1")
     reload_config([("config/shared.txt", "\n")])
@@ -273,7 +256,7 @@ test "a reload applies to remembered replies, and forgets none" {
 }
 
 test "queries that wait together each get a reply, and the latest is remembered" {
-  with_server(() => {
+  with_server(setup, () => {
     udp_connect_to("other", 8090)
     _ = write_bytes("other", query_for("img.client.com", a), 0s)
     first = heard("upstream")
