@@ -1,4 +1,5 @@
 // Draws the lines of developers' sections, right and wrong, and checks whom their mistakes reach.
+// load.tests makes mistakes under a running server.
 import ./client { a, aaaa, any_type, query_for, records_of, summary, txt }
 import ./directory { Directory }
 import ./fixture { parse_files, reply_from }
