@@ -2,7 +2,7 @@
 import addr { Addr }
 import ../directory { Developer }
 import ./lines { BadLine, Mistake, Section, is_blank_or_comment }
-import ./person { address_on, is_address_line, kind_of, team_in }
+import ./person { AddressLine, address_line, address_on, is_address_line, team_in }
 
 pub fn list_developers(sections: Map<Text, Section>) -> Map<Addr, Frozen<Developer>> fails Mistake {
   claim if succeeds {
@@ -59,7 +59,7 @@ fn check_addresses_are_together(lines: [[u8]]) fails BadLine {
         and any first in 0..other { is_address_line(lines[first]) }
     }
 
-    if kind_of(line) is :address(_) {
+    if address_line(line) is not none {
       if has_ended {
         fail BadLine {
           index,
@@ -75,7 +75,7 @@ fn check_addresses_are_together(lines: [[u8]]) fails BadLine {
 }
 
 // Where and how a section lists an address, for the mistake if another section has it too.
-data AddressListing { index: Size, word: Text }
+data AddressListing { index: Size, line: AddressLine }
 
 // Each address that can be read, whatever mistakes are around it.
 fn addresses_in(lines: [[u8]]) -> Map<Addr, AddressListing> {
@@ -85,9 +85,8 @@ fn addresses_in(lines: [[u8]]) -> Map<Addr, AddressListing> {
   for index, line in lines {
     invariant has_addresses_of(addresses, lines[..index])
 
-    if kind_of(line) is :address(given) and given.address() is some(address) {
-      listing = AddressListing { index, word: given.word.utf8_lossy() }
-      _ = addresses.get_or_insert(address.unmapped(), listing)
+    if address_line(line) is some(given) and given.address() is some(address) {
+      _ = addresses.get_or_insert(address.unmapped(), AddressListing { index, line: given })
     }
   }
 
@@ -118,7 +117,7 @@ fn assign_addresses(
     if developers.get(address) is some(other) {
       fail BadLine {
         index: listing.index,
-        reason: "{listing.word} already belongs to {other.name}",
+        reason: "{listing.line.word().utf8_lossy()} already belongs to {other.name}",
       }
     }
 

@@ -26,17 +26,17 @@ pub fn parse_person(lines: [[u8]], is_team_known: Bool) -> Layer fails BadLine {
       if value_of(earlier, "$team") is some(team) { has_seen_team and team_in(lines) == team }
     }
 
-    match kind_of(lines[index]) {
-      :address(given) => given.check()
-      :team(team) => {
-        if has_seen_team { fail Problem { reason: "a developer has only one team" } }
-        if not is_team_known {
-          fail Problem { reason: "{File.teams.file_name} has no [{team}]" }
-        }
-
-        has_seen_team = true
+    if address_line(lines[index]) is some(given) {
+      given.check()
+    } else if team_on(lines[index]) is some(team) {
+      if has_seen_team { fail Problem { reason: "a developer has only one team" } }
+      if not is_team_known {
+        fail Problem { reason: "{File.teams.file_name} has no [{team}]" }
       }
-      :other => add_record(edit layer, line)
+
+      has_seen_team = true
+    } else {
+      add_record(edit layer, line)
     }
   })
 
@@ -46,17 +46,24 @@ pub fn parse_person(lines: [[u8]], is_team_known: Bool) -> Layer fails BadLine {
 pub fn team_in(lines: [[u8]]) -> Str? {
   claim result is none or any line in lines { value_of(line, "$team") == result }
 
-  :team(team) = kind_of(try lines.first_where(line => kind_of(line) is :team(_))) else return none
-  team
+  team_on(try lines.first_where(line => team_on(line) is not none))
 }
 
-// What a line under a developer's heading is.
-pub type LineKind = address(AddressLine) | team(name: Str) | other
+// Returns none unless it's a `$team` line in UTF-8.
+fn team_on(line: [u8]) -> Str? {
+  claim result == value_of(line, "$team")
 
-// `value` is all that follows `$address`, and `word` is the part that's meant as the address.
-pub data AddressLine { value: [u8], word: [u8] }
+  if after_keyword(line, "$team") is none { return none }  // Most lines needn't be decoded.
+  line.utf8()?.trim().strip_prefix("$team")?.trim()
+}
 
-pub fn AddressLine.address(self) -> Addr? { addr.parse(@word) }
+// `value` is all that follows `$address`.
+pub data AddressLine { value: [u8] }
+
+// The part that's meant as the address.
+pub fn AddressLine.word(self) -> [u8] { @value.cut_in(address_ends).0 }
+
+pub fn AddressLine.address(self) -> Addr? { addr.parse(@word()) }
 
 // Fails unless the line has an address, and nothing after it.
 fn AddressLine.check(self) fails Problem {
@@ -70,28 +77,23 @@ fn AddressLine.check(self) fails Problem {
   fail Problem { reason: "`{@value.utf8_lossy()}` isn't an IP address" }
 }
 
+// This works on bytes, since an address is its section's even if what follows it isn't UTF-8.
+pub fn address_line(line: [u8]) -> AddressLine? {
+  claim (result is not none) == is_address_line(line)
+  claim result?.address()?.unmapped() == address_on(line)
+  claim if value_of(line, "$address") is some(value) { result?.value == value.bytes }
+
+  AddressLine { value: try after_keyword(line, "$address") }
+}
+
 const address_ends = ascii_set(" \t#")
 
-// This works on bytes, since an address is its section's even if what follows it isn't UTF-8.
-pub fn kind_of(line: [u8]) -> LineKind {
-  claim (result is :address(_)) == is_address_line(line)
-  claim address_on(line)
-    == if result is :address(given) { given.address()?.unmapped() } else { none }
-  claim value_of(line, "$team") == if result is :team(team) { team } else { none }
-  claim if value_of(line, "$address") is some(value) {
-    result is :address(given) and given.value == value.bytes
-  }
+// The rest of a line, or none unless this is its first word.
+inline fn after_keyword(line: [u8], keyword: Str) -> [u8]? {
+  from line
 
-  trimmed = line.trim()
-  if not trimmed.starts_with("$") { return :other }  // This is nearly every line.
-  (keyword, rest) = trimmed.cut_in(blanks)
-  if keyword == "$address".bytes {
-    value = (rest else "").trim()
-    return :address(AddressLine { value, word: value.cut_in(address_ends).0 })
-  }
-
-  if line.utf8() is some(text) and first_word(text.trim()) is ("$team", team) { return :team(team) }
-  :other
+  rest = try line.trim().strip_prefix(keyword)
+  if rest.is_empty() or blanks.has(rest[0]) { rest.trim() } else { none }
 }
 
 // This is so even if the rest of the line can't be read.
@@ -113,7 +115,7 @@ spec fn has_only_bare_addresses(lines: [[u8]]) -> Bool {
   }
 }
 
-// Only claims use this, to check `kind_of`.
+// Only claims use this, to check `address_line` and `team_on`.
 fn value_of(line: [u8], keyword: Str) -> Str? {
   from line
 
