@@ -1,85 +1,128 @@
 # A View for Each Developer
 
-A DNS server over UDP. It layers personal and team overrides on shared records, chooses a view from each caller's address, and invents a preview name for every working branch.
+This is a DNS server for a team of frontend developers. It lets you point a site's name at your own laptop, while your colleagues still get the staging copy. It also gives every working branch a preview name.
 
-## Running it
+The server tells developers apart by the address that each query comes from. It looks for a name in your own records, then in your team's, and then in the shared ones. These are your *layers*, and together they make your *view*. A record in your own or your team's layer is an *override*.
+
+## Everyday use
+To follow along, you need `stet` and `dig`. Build the server, and start it on a copy of [example/](example):
 
     stet build
-    tmp/main --listen 127.0.0.1:5300 --config example --data data
+    cp -r example tmp/config
+    tmp/main --listen 127.0.0.1:5300 --config tmp/config --data tmp/data
 
-In [example/](example), Ann is at 127.0.0.2 and has pointed the site at her laptop. Bob still gets staging:
+Leave it running, and use a second terminal for the rest. In the example, Ann is at 127.0.0.2 and Bob is at 127.0.0.3, and `dig -b` lets you ask as either of them. On macOS, first add each address with a command such as `sudo ifconfig lo0 alias 127.0.0.2`.
 
-    $ dig +short -p 5300 @127.0.0.1 -b 127.0.0.2 www.acme.test
+### Point a name at your laptop
+Bob wants to work on api.acme.test. For now, he gets his team's copy:
+
+    $ dig +short -p 5300 @127.0.0.1 -b 127.0.0.3 api.acme.test
+    10.1.0.2
+
+He adds a line under `[bob]` in people.txt, where his section is the last. The server notices within a few seconds:
+
+    $ echo 'api.acme.test A 127.0.0.1' >> tmp/config/people.txt
+    $ sleep 4
+    $ dig +short -p 5300 @127.0.0.1 -b 127.0.0.3 api.acme.test
     127.0.0.1
-    $ dig +short -p 5300 @127.0.0.1 -b 127.0.0.3 www.acme.test
-    10.0.0.1
 
-A TXT query for `_why.NAME` explains the caller's own answer:
+Nothing changes for Ann:
 
-    $ dig +short -p 5300 @127.0.0.1 -b 127.0.0.2 TXT _why.www.acme.test
-    "you are ann, in team web"
-    "www.acme.test comes from personal ann, and hides shared"
-    "used personal ann: www.acme.test A 127.0.0.1"
-    "hid shared: www.acme.test A 10.0.0.1"
-    "hid shared: www.acme.test AAAA fd00::1"
+    $ dig +short -p 5300 @127.0.0.1 -b 127.0.0.2 api.acme.test
+    10.1.0.2
 
-The server lists the preview names in the data folder:
+When Bob is done, he deletes the line. To override a name for a whole team, put the same kind of line under the team's heading in teams.txt.
 
-    $ cat data/previews.txt
+### Ask why you got an answer
+Put `_why.` before a name, and ask for its text. The reply says which layer supplied your answer, and what that hid:
+
+    $ dig +short -p 5300 @127.0.0.1 -b 127.0.0.3 TXT _why.api.acme.test
+    "you are bob, in team web"
+    "api.acme.test comes from personal bob, and hides team web and shared"
+    "used personal bob: api.acme.test A 127.0.0.1"
+    "hid team web: api.acme.test A 10.1.0.2"
+    "hid shared: api.acme.test A 10.0.0.2"
+
+If every name gives you SERVFAIL, your section has [a mistake](#mistakes), and the same query tells you what it is.
+
+### Find a branch's preview name
+Add the branch to branches.txt, and look it up in the data folder's previews.txt:
+
+    $ echo 'fix/Nav_Bar' >> tmp/config/branches.txt
+    $ sleep 4
+    $ cat tmp/data/previews.txt
     main.preview.acme.test	main
     feature-login.preview.acme.test	feature/login
     feature-login-2.preview.acme.test	Feature_Login
     fix-cafe-12.preview.acme.test	fix/Café-#12
+    fix-nav-bar.preview.acme.test	fix/Nav_Bar
+    $ dig +short -p 5300 @127.0.0.1 fix-nav-bar.preview.acme.test
+    10.0.0.9
+
+## What you can rely on
+The compiler *proves* some things for every possible input. The rest is *only tested*, on chosen and generated examples.
+
+These are proved:
+- Once an edit to another developer's lines has loaded, you get the same replies as before, even if those lines have a mistake.
+- An override hides all of the lower layers' records for its name.
+- Two branches never share a preview name, and adding a branch never renames another.
+- An explanation is made from the layers that your answer really came from.
+- No datagram can crash the code that works out a reply, and no file can crash the code that parses it.
+
+These are only tested:
+- The server notices edits and loads them, and goes on answering meanwhile.
+- A single line of a file, or a name in a query, is read correctly.
+- An explanation's words say what was found.
+- Preview names survive a crash, a power cut or a full disk.
+- Answers from an upstream resolver are passed on correctly.
+- The server keeps to its memory limit, and copes with a large team.
+
+[The last section](#the-proofs-in-detail) says exactly where each proof stops. `stet prove --thorough` checks the proofs, and `stet test --thorough --scripts` runs the tests.
+
+## Running it for a team
+Give `--listen` an address that the laptops can reach, and list each developer's address in [people.txt](#the-configuration-folder).
+
+Have each laptop send its queries for your domains straight to this server, since a resolver in between hides the caller's address. On macOS, that's a file such as /etc/resolver/acme.test with the lines `nameserver 127.0.0.1` and `port 5300`, or wherever the server listens. The server only speaks UDP. Addresses can be forged, so run it on a network that you trust, and keep secrets out of the records.
 
 **Keep the data folder.** It remembers which branch got which name. After the first run, set `DATA_THERE=1`, and the server will refuse to start without it.
 
-Have each laptop send its queries for your domains straight to this server, since a resolver in between hides the caller's address. Addresses can be forged, so run it on a network that you trust, and keep secrets out of the records.
-
 ## Working on a client's site
-Ann wants www.client.com to reach her laptop, and the rest of client.com to work as usual.
+Ann wants www.client.com to reach her laptop, and the rest of client.com to work as usual. For that, the server needs an *upstream*, which is a recursive resolver that it asks about other people's names. The 192.0.2 addresses below are made up, so use your own resolver's.
 
-1. Start the server with a recursive resolver as its upstream:
+1. Start the server with one more option, `--upstream 192.0.2.53:53`.
+2. Have each laptop send its queries for client.com to this server too.
+3. Ann adds `www.client.com A 127.0.0.1` under `[ann]`, like any other override. Don't add `$zone client.com` to shared.txt, which would make the client's other names not exist.
 
-       tmp/main --listen 127.0.0.1:5300 --config example --data data --upstream 192.0.2.53:53
+Ann now gets her own page with the client's real images, and Bob gets the real page:
 
-2. Ann adds this under `[ann]` in people.txt. Don't add `$zone client.com`, which would make the client's other names not exist.
+    $ dig +short -p 5300 @127.0.0.1 -b 127.0.0.2 www.client.com
+    127.0.0.1
+    $ dig +short -p 5300 @127.0.0.1 -b 127.0.0.2 img.client.com
+    192.0.2.2
+    $ dig +short -p 5300 @127.0.0.1 -b 127.0.0.3 www.client.com
+    192.0.2.1
 
-       www.client.com  A  127.0.0.1
+The client's own aliases lead to her override too:
 
-3. Each laptop sends its queries for client.com to this server. On macOS, that's a file /etc/resolver/client.com with the lines `nameserver 127.0.0.1` and `port 5300`, or wherever the server listens.
-
-4. Ann gets her own page with the client's real images, and Bob gets the real page:
-
-       $ dig +short -p 5300 @127.0.0.1 -b 127.0.0.2 www.client.com
-       127.0.0.1
-       $ dig +short -p 5300 @127.0.0.1 -b 127.0.0.2 img.client.com
-       192.0.2.2
-       $ dig +short -p 5300 @127.0.0.1 -b 127.0.0.3 www.client.com
-       192.0.2.1
-
-5. The client's own aliases lead to her override too:
-
-       $ dig +short -p 5300 @127.0.0.1 -b 127.0.0.2 TXT _why.m.client.com
-       "you are ann, in team web"
-       "m.client.com comes from upstream, and hides nothing"
-       "www.client.com comes from personal ann, and hides upstream"
-       "used upstream: m.client.com CNAME www.client.com"
-       "used personal ann: www.client.com A 127.0.0.1"
-
-6. When she's done, she removes the line, and gets the real site again within seconds.
+    $ dig +short -p 5300 @127.0.0.1 -b 127.0.0.2 TXT _why.m.client.com
+    "you are ann, in team web"
+    "m.client.com comes from upstream, and hides nothing"
+    "www.client.com comes from personal ann, and hides upstream"
+    "used upstream: m.client.com CNAME www.client.com"
+    "used personal ann: www.client.com A 127.0.0.1"
 
 **Anyone who can reach the server can use its upstream,** whether or not their address is listed. So never expose it to the internet, where it would be an open resolver.
 
-Upstream is asked for each name outside the zones that none of the caller's other layers mentions, including one that an alias leads to. It isn't told who asked. An unanswered query is sent again each second. The caller gets SERVFAIL if upstream gives an error or a truncated reply, or if the answer isn't complete after 3 seconds, and an explanation then says `upstream gave no usable answer`.
+Upstream is asked for each name outside [the zones](#the-configuration-folder) that none of the caller's other layers mentions, including one that an alias leads to. It isn't told who asked. An unanswered query is sent again each second. The caller gets SERVFAIL if upstream gives an error or a truncated reply, or if the answer isn't complete after 3 seconds, and an explanation then says `upstream gave no usable answer`.
 
 At most 100 queries from one address wait on upstream together, and **at most 900 in all**. Further ones that need it get SERVFAIL at once, so nine busy addresses can keep upstream from everyone else. Each waiting query has a socket, so allow the server at least 1,024 open files. With fewer, slow queries can use them all up, and then no edit loads until they stop.
 
 ### Remembered answers
-An answer that needed upstream is remembered for 30 seconds after upstream gave it, or for the smallest TTL that it took from upstream, if that's less. That includes NXDOMAIN and empty answers, but never a failure. Until then, a query for the same name and type is answered at once, even if upstream is silent or too many queries are waiting. `_why.NAME` shares the memory of a query for A. A restart forgets everything.
+An answer that needed upstream is remembered for 30 seconds after upstream gave it, or for the smallest TTL that it took from upstream, if that's less. That includes NXDOMAIN and empty answers, but never a failure. Until then, a query for the same name and type is answered at once, even if upstream is silent or too many queries are waiting. `_why.NAME` shares what's remembered for a query for A. A restart forgets everything.
 
 What's kept is upstream's own reply, and each caller's layers are applied to it anew. So overrides stay private, and edits take effect whatever is remembered.
 
-The server remembers **at most 10,000 replies, and at most 8 MiB of them**, for all callers together, and forgets the oldest first. With the allocator's overhead, a full memory has added up to 24 MB to the process. It keeps less when the process nears its memory limit, and forgets them all if a load needs the room.
+The server remembers **at most 10,000 replies, and at most 8 MiB of them**, for all callers together, and forgets the oldest first. With the allocator's overhead, a full cache has added up to 24 MB to the process. It keeps less when the process nears its memory limit, and forgets them all if a load needs the room.
 
 ## The configuration folder
 
@@ -92,12 +135,12 @@ The server remembers **at most 10,000 replies, and at most 8 MiB of them**, for 
 
 A record is `NAME TYPE VALUE`, where TYPE is A, AAAA, CNAME or TXT, or else `NAME HIDE`, which removes the name. Except in branches.txt, a line that begins with `#` is a comment.
 
-The layers are personal, team, shared and preview, and then upstream, if there is one, for names outside the zones. The first that mentions a name supplies all of its records, so overriding just the A record also hides staging's AAAA.
+The *zones* are the domains on the `$zone` and `$preview` lines. From the highest down, the layers are personal, team, shared and preview, and then upstream, if there is one, for names outside the zones. The first that mentions a name supplies all of its records, so overriding just the A record also hides staging's AAAA.
 
 Edits take effect within a few seconds, or on SIGHUP. Replace a file by renaming a new one over it, which a script may do as often as it likes. To empty one, leave a blank line in it. A symbolic link that leads out of the folder is refused.
 
 ### Mistakes
-A mistake under a developer's heading is theirs alone. That covers a line that can't be read or isn't UTF-8, anything after an address (even a comment), records that conflict or pass a limit, a second `$team`, and a team that teams.txt doesn't have. Everything else loads, and the section's first mistake is logged with its file and line. An address ends at the first space, tab or `#`, and belongs to nobody if that much can't be read. Until the section is mended, its addresses get SERVFAIL for every name, even upstream's, and can ask why:
+A mistake under a developer's heading is theirs alone. That covers a line that can't be read or isn't UTF-8, anything after an address (even a comment), records that conflict or pass a limit, a second `$team`, and a team that teams.txt doesn't have. Everything else loads, and the section's first mistake is logged with its file and line. An address ends at the first space, tab or `#`, and belongs to nobody if that much can't be read. Until the section is mended, its addresses get SERVFAIL for every name, even upstream's, and can ask why. If Ann mistypes an address, she's told:
 
     $ dig +short -p 5300 @127.0.0.1 -b 127.0.0.2 TXT _why.www.acme.test
     "you are ann, and your section has a mistake"
@@ -138,11 +181,13 @@ The limit is `STET_MEMORY` (such as `2G`), or else the container's or the machin
 | line of branches.txt | 13 for each of its bytes (52 if it isn't UTF-8), and at least 800. A branch counts 4 more for each byte of the preview zone. |
 | branch that's listed now, or ever was | 8 for each byte of its name, and at least 500. Together they count at least a 24th of the three rows above. |
 
-So 64M holds about 80,000 short records, or 40,000 branches. A refusal logs that the memory limit is the reason, usually with the least that it would have to be.
+So 64M holds about 80,000 short records, or 40,000 branches.
+
+A refusal logs that the files need `at least` some limit. **That number is the count so far, and it may not be enough.** The server counts twice, and stops at the first count that's over the limit. Before it parses the files, it counts everything except the preview zone's bytes and the names of branches that haven't been saved yet. It adds those afterwards. So with 100,000 long new branches, a server with 64M logs 88M, and one with 96M logs 139M, which is enough. Files that are too large even to read and count get no number, and the log says that `the load reached the memory limit`.
 
 The count leaves room for a reload, so the server can restart on files that it has accepted, and load any edit that doesn't raise their count. **Saved names only grow,** so a branch that was never listed before can raise it even if it replaces another. Even the largest files leave room for some, so with 64M that can't refuse an edit until about 4,600 names have been saved. After such a refusal, raise the limit, or put the earlier list back.
 
-## What's proved, and where each proof stops
+## The proofs in detail
 The numbers are those of the rules in [NOTES.md](NOTES.md). `stet prove --list-claims` prints the claims. A caller's *view* is the layers that apply to them. The proofs start from the files' contents: getting those from the disk into the running server is only tested.
 
 **Overrides are private (1).**
