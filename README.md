@@ -63,11 +63,11 @@ Add the branch to branches.txt, and look it up in the data folder's previews.txt
 The compiler *proves* some things for every possible input. The rest is *only tested*, on chosen and generated examples.
 
 These are proved:
-- Once an edit to another developer's lines has loaded, you get the same replies as before, even if those lines have a mistake.
+- Once an edit to another developer's lines has loaded, your view is the same as before, even if those lines have a mistake.
 - An override hides all of the lower layers' records for its name.
 - Two branches never share a preview name, and adding a branch never renames another.
 - An explanation is made from the layers that your answer really came from.
-- No datagram can crash the code that works out a reply, and no file can crash the code that parses it.
+- No query can make the code that works out a reply panic or hang, and no file can do that to the code that parses it.
 
 These are only tested:
 - The server notices edits and loads them, and goes on answering meanwhile.
@@ -188,80 +188,133 @@ A refusal logs that the files need `at least` some limit. **That number is the c
 The count leaves room for a reload, so the server can restart on files that it has accepted, and load any edit that doesn't raise their count. **Saved names only grow,** so a branch that was never listed before can raise it even if it replaces another. Even the largest files leave room for some, so with 64M that can't refuse an edit until about 4,600 names have been saved. After such a refusal, raise the limit, or put the earlier list back.
 
 ## The proofs in detail
-The numbers are those of the rules in [NOTES.md](NOTES.md). `stet prove --list-claims` prints the claims. A caller's *view* is the layers that apply to them. The proofs start from the files' contents: getting those from the disk into the running server is only tested.
+Each part below lists what's proved, and then what's only tested. The numbers are those of the rules in [NOTES.md](NOTES.md), and `stet prove --list-claims` prints the claims themselves.
 
-**Overrides are private (1).**
-- If an accepted edit of people.txt and teams.txt leaves alone the lines under a developer's heading and under their team's, no byte of any reply to that developer changes, whichever sections have mistakes. Nor does it for an address that's listed neither before nor after. With an upstream, their view stays the same, and so does each reply, as long as upstream's part of it is the same.
-- Each record in a section without a mistake is in that owner's layer, which has no other name. A caller's view has the layers of the developer whose `$address` line lists them and of that developer's `$team`, and any other caller's has no overrides.
-- A reply is sent only to the address that it was worked out for. It's made from one version of the files, and from what was taken from upstream or from memory for that very query and address.
+The proofs start from the files' contents. Getting those from the disk into the running server is only tested.
 
-An edit that's refused isn't private: it holds back everyone's edits, and keeps the server from starting. Remembered replies are shared, so other people's lookups and overrides can also decide whether my answer from upstream is remembered or new.
+### Overrides are private (rule 1)
+These are proved:
+- Suppose that an accepted edit of people.txt and teams.txt leaves alone your lines and your team's. Then no byte of any reply to you changes, whichever sections have mistakes. The same goes for an address that's listed neither before nor after.
+- With an upstream, your view stays the same after such an edit. So does each reply, as long as upstream's part of it is the same.
+- Each record in a section without a mistake is in its owner's layer, and that layer has no other name.
+- Your view has the layers of the developer whose `$address` line lists you, and of that developer's `$team`. Any other caller's view has no overrides.
+- A reply is sent only to the address that it was worked out for. It's made from one version of the files, and from what was fetched or recalled for that very query and address.
 
-Only tested: that they change nothing else of what I get from upstream; reading one line's words, name, address or record; that valid lines aren't taken for mistakes; and that a name has no records beyond those of its lines.
+Two things aren't private. An edit that's refused holds back everyone's edits, and keeps the server from starting. And remembered replies are shared, so other people's lookups and overrides can decide whether your answer from upstream is remembered or new.
 
-**A developer's mistake is theirs alone (1, 8).**
-- If shared.txt and teams.txt are accepted, and the files fit in the memory limit, people.txt is refused exactly when it has a bad or repeated heading, a line before the first, a section whose `$address` lines are apart, or an address in two sections.
+These are only tested:
+- Other people change nothing else of what you get from upstream.
+- One line's words, name, address or record are read correctly, and a valid line isn't taken for a mistake.
+- A name has no records beyond those of its lines.
+
+### A developer's mistake is theirs alone (rules 1 and 8)
+These are proved:
+- people.txt is refused exactly when it has a bad or repeated heading, a line before the first, a section whose `$address` lines are apart, or an address in two sections. That assumes that shared.txt and teams.txt are accepted, and that the files fit in the memory limit.
 - An address that can be read is its section's, whatever follows it after a space, tab or `#`.
-- A section has a mistake if a line isn't UTF-8, a record can't be read, the rest of an `$address` line isn't just an address, or teams.txt lacks its team. No reply to any of its readable addresses then depends on any layer.
-- Those addresses get SERVFAIL and no records for every supported query, except one for the text of `_why.NAME`. That's never truncated, and has the developer's name and the reason, which may both be cut. A reason of up to 128 bytes is always whole.
+- A section has a mistake if a line isn't UTF-8, a record can't be read, the rest of an `$address` line isn't just an address, or teams.txt lacks its team.
+- No reply to such a section's readable addresses depends on any layer. They get SERVFAIL and no records for every supported query, except one for the text of `_why.NAME`.
+- That text is never truncated. It has the developer's name and the reason, which may both be cut, but a reason of up to 128 bytes is always whole.
 
-Only tested: telling whether one line is a good heading, a comment or an `$address` line; noticing the other kinds of mistake; that the reason is the first mistake's, and its wording; the log and its line numbers; and that the server goes on to start or reload.
+These are only tested:
+- A good heading, a comment and an `$address` line are told from other lines.
+- The other kinds of mistake are noticed.
+- The reason is the first mistake's, and its wording, the log and the line numbers are right.
+- The server goes on to start or reload.
 
-**An override hides the lower layers (2).** This is about callers whose section has no mistake.
-- Every alias and record in an answer comes from the highest layer of the caller's view that mentions its name.
-- Aliases are followed to their end, and SERVFAIL is given exactly when there are more than 16, as in a loop, or they reach a name that's left to upstream and has no answer from it. A query for CNAME or for all types stops at the first.
-- If the last name has records, the answer has all those of the type that was asked for, and if it's hidden, it doesn't exist. A name in a zone that no layer has doesn't exist either, unless it's a zone's top or has a zone or a name with records under it. Outside the zones it's refused, unless it's left to upstream or an alias led to it.
-- The reply is that answer, with the query's id and question. Its answer section has exactly the bytes that RFC 1035 gives those records, or else they don't fit and it's marked as truncated. It's never larger than 512 bytes, or the EDNS size that was read from its query.
+### An override hides the lower layers (rule 2)
+These are proved, for callers whose section has no mistake:
+- Every alias and record in an answer comes from the highest layer of your view that mentions its name.
+- Aliases are followed to their end, except that a query for CNAME or for all types stops at the first.
+- You get SERVFAIL exactly when there are more than 16 aliases, as in a loop, or when the answer needs a name that upstream hasn't answered for.
+- If the last name has records, the answer has all those of the type that you asked for. If it's hidden, it doesn't exist.
+- A name in a zone that no layer has doesn't exist, unless it's a zone's top, or has a zone or a name with records under it. Outside the zones it's refused, unless it's left to upstream or an alias led to it.
+- The reply is that answer, with the query's id and question. Its answer section has exactly the bytes that RFC 1035 gives those records, or else they don't fit and it's marked as truncated.
+- A reply is never larger than 512 bytes, or the EDNS size that was read from its query.
 
-Only tested: that the zones and the previews' records are those of the `$zone` and `$preview` lines; accepting a well-formed query, and reading its name and its EDNS record; the records in a truncated reply; the OPT record and the flags that aren't named here; and the codes for malformed or unsupported queries.
+These are only tested:
+- The zones and the previews' records are those of the `$zone` and `$preview` lines.
+- A well-formed query is accepted, and its name and its EDNS record are read correctly.
+- A truncated reply's records, the OPT record and the flags that aren't named here are right.
+- Malformed and unsupported queries get the right codes.
 
-**Upstream is the lowest layer (2, 7).**
-- Upstream is never asked for a name that the caller's other layers mention, that's in a zone or whose first label is `_why`, or for a developer with a mistake. Whatever it has said, such a name's records and aliases never come from it.
+### Upstream is the lowest layer (rules 2 and 7)
+These are proved:
+- Upstream is never asked for a name that your other layers mention, that's in a zone or whose first label is `_why`. Whatever it has said, such a name's records and aliases never come from it.
+- It's never asked for a developer with a mistake.
 - A query to it has only an id, the question, the request for recursion and EDNS for 4,096 bytes.
-- Reading one of its datagrams always ends and never panics. One is ignored unless it's a response with the query's id, and isn't an answer if it's marked as truncated, or its header's code isn't NOERROR or NXDOMAIN.
+- Reading one of its datagrams always ends and never panics. The datagram is ignored unless it's a response with the query's id. It isn't an answer if it's marked as truncated, or if its header's code isn't NOERROR or NXDOMAIN.
 - A reply to a well-formed query offers recursion exactly when there's an upstream. An answer that used upstream isn't authoritative.
-- The count of queries that wait on upstream never passes 100 for an address or 900 in all, and it only turns a query away at one of those limits.
+- The count of waiting queries never passes 100 for an address or 900 in all, and it only turns a query away at one of those limits.
 
-That I get upstream's real answer, new or remembered, is only tested. That covers asking it the right name and type, accepting a good reply, reading its records, and passing on the right ones.
+These are only tested:
+- You get upstream's real answer, new or remembered. That covers asking for the right name and type, accepting a good reply, reading its records, and passing on the right ones.
+- A reply with the wrong source or question is ignored.
+- Each query gets a new id, is sent again each second, and fails after 3 seconds.
+- A query is counted just while it waits, and other answers don't wait for it. One test has 900 queries wait on real sockets, and floods each with junk.
+- An explanation that used upstream isn't authoritative.
 
-Also only tested: ignoring a reply with the wrong source or question; the id's choice, the resending and the 3 seconds; that a query is counted just while it waits; that an explanation that used upstream isn't authoritative; and that other answers don't wait. A test has 900 queries wait on real sockets, and floods each with junk.
+### What's remembered is upstream's own, recent and limited (rules 9 and 10)
+These are proved:
+- Only a reply that was read as an answer is remembered. It's kept unchanged, under the question that upstream was sent.
+- Remembering a reply may push others out, but it never alters them or their time, and it never panics.
+- Making room for a load keeps all the replies as they are, or forgets them all.
+- Remembered replies are only used for names that your view leaves to upstream.
+- Whatever is recalled was kept for a query of the same name and type. It's less than 30 seconds old, and younger than the TTL that was read for it.
+- A recalled answer is complete. It doesn't ask upstream, or count as a waiting query.
+- There are never more than 10,000 replies, and their estimated sizes add up to at most 8 MiB. They can really take about three times that.
 
-**What's remembered is upstream's own, recent and limited (9, 10).**
-- Only a reply that was read as an answer is remembered, unchanged and under the question that upstream was sent. Remembering one may push others out, but never alters them or their time, and never panics. Making room for a load keeps them all as they are, or forgets them all.
-- Memory is only used for names that the caller's view leaves to upstream.
-- Whatever is taken from memory was kept for a query of the same name and type. It's less than 30 seconds old, and younger than the TTL that was read for it.
-- An answer from memory is complete. It doesn't ask upstream, or count as a waiting query.
-- There are never more than 10,000 replies, and their estimated sizes add up to at most 8 MiB. The memory that they really take can be about three times that.
+Those ages are only for recalled answers. A query that fetches several replies uses each whatever its TTL, so the first can be up to 3 seconds old.
 
-Rule 9 is only about answers from memory. A query that needs several of upstream's replies uses each whatever its TTL, so the first can be up to 3 seconds old.
+These are only tested:
+- An answer is remembered at all, and for the whole of its time.
+- A reply's TTLs, its time of arrival, its size and the name that the caller asked about are noted correctly.
+- The oldest reply is forgotten first, and fewer are kept when memory is short.
+- A load is left enough room, and nothing is forgotten if there already is enough.
 
-Only tested: that an answer is remembered at all, and for the whole of its time; reading the TTLs; noting when a reply came and which name the caller asked about; estimating its size; forgetting the oldest first; keeping less when memory is short; and leaving room for a load, and forgetting nothing if there's enough.
-
-**Preview names are distinct, stable and legal (3 to 5).**
-- Naming a list of branches gives each a label. No change to the store alters or frees a label, or gives two branches the same one. The store also checks that before it saves a change.
+### Preview names are distinct, stable and legal (rules 3 to 5)
+These are proved:
+- Naming a list of branches gives each a label. No change to the saved data alters or frees a label, or gives two branches the same one.
 - After a load that succeeds, each branch that was read has a whole preview name to itself, made of its saved label and the preview zone. It's a legal host name, and there are no other preview names.
 - While the saved labels and the zone are kept, no change to the list renames a branch or gives its name to another.
-- No name is saved for a list until it has passed the check against the memory limit. The check's count is only tested.
+- No name is saved for a list until it has passed the check against the memory limit.
 - A reload writes previews.txt only from the names that are being served.
 
-The proofs take the store's word that rows read back unchanged. Each load checks, as it runs, that no listed branch's label is missing or shared with another listed one.
+These proofs assume that saved labels read back unchanged. As the server runs, it also checks each change before saving it, and each load checks that no listed branch's label is missing or shared with another listed one.
 
-Only tested: that saved labels survive crashes, power cuts and a full disk; reading branches.txt, and refusing it if there's no `$preview` line; and the text of previews.txt, and that it gets written.
+These are only tested:
+- Saved labels survive crashes, power cuts and a full disk.
+- branches.txt is read correctly, and is refused if there's no `$preview` line.
+- The check against the memory limit counts correctly.
+- previews.txt gets written, and has the right text.
 
-**An explanation tells the truth (6).** This too is about callers whose section has no mistake.
-- It's made from a list that has every layer of the caller's view that mentions the name, once each, from the highest down, under its right owner or branch. If there's an upstream, it's last in the list for the names outside the zones, except those whose first label is `_why`, and has no records there if it's hidden. The first is the one that answers come from.
-- It has a summary for the name and for each one that up to 16 aliases lead to, and a line for each of those layers' records, where only the first layer's are marked as used.
-- It says so if upstream hasn't answered for a name that a query for A would need, however small the reply.
-- It's never truncated, and it counts any lines that it leaves out. Every client gets a summary of the name that it asked about, in full or in brief. One that can receive 2,048 bytes gets it in full, if that's a legal name.
+### An explanation tells the truth (rule 6)
+These are proved, for callers whose section has no mistake:
+- An explanation is made from a list of every layer in your view that mentions the name. Each is there once, from the highest down, under its right owner or branch. The first is the one that answers come from.
+- If there's an upstream, it's last in the list for each name outside the zones, unless that name's first label is `_why`. It has no records there if it's hidden.
+- There's a summary for the name, and for each one that up to 16 aliases lead to. There's a line for each of those layers' records, and only the first layer's are marked as used.
+- However small the reply, it says so if upstream hasn't answered for a name that a query for A would need.
+- It's never truncated, and it counts any lines that it leaves out.
+- Every client gets a summary of the name that it asked about, in full or in brief. One that can receive 2,048 bytes gets it in full, if that's a legal name.
 
-Only tested: putting a layer, a record or a summary into words, including which layer the summary calls the source; and telling `_why.NAME` from other names.
+These are only tested:
+- A layer, a record or a summary is put into the right words, including which layer the summary calls the source.
+- `_why.NAME` is told from other names.
 
-**Bad input doesn't stop the server (7).**
-- Once any records from upstream are at hand, working out the reply to a datagram always ends and never panics, whatever is in the layers. There is a reply unless the datagram is shorter than a header, or is itself a response.
+### Bad input doesn't stop the server (rule 7)
+These are proved:
+- Once any records from upstream are at hand, working out the reply to a datagram always ends and never panics, whatever is in the layers.
+- There is a reply unless the datagram is shorter than a header, or is itself a response.
 - Parsing the four files always ends and never panics, whatever is in them.
 
-Only tested: the socket's loop, which drops a datagram of over 4,096 bytes; that getting records from upstream or from memory ends and doesn't panic; that choosing and saving labels doesn't panic; that callers are answered while the files are parsed; that parsing keeps to the memory limit; and that the last good files stay in use.
+These are only tested:
+- The socket's loop keeps going, and drops a datagram of over 4,096 bytes.
+- Fetching or recalling upstream's records ends and doesn't panic. Nor does choosing and saving labels panic.
+- Callers are answered while the files are parsed, and parsing keeps to the memory limit.
+- After a refusal, the last good files stay in use.
 
-**That edits take effect, and that accepted files go on fitting (11, 12), is only tested.** One test draws schedules of renames, and one floods the server with lookups while it loads. Another finds the largest files that the server accepts, for each of 18 kinds of line, and then edits them and restarts. The rates in the table above were measured, so a load that reaches the memory limit in spite of them is refused too, and tried again.
+### Edits take effect, and accepted files go on fitting (rules 11 and 12)
+All of this is only tested. One test draws schedules of renames, and one floods the server with lookups while it loads. Another finds the largest files that the server accepts, for each of 18 kinds of line, and then edits them and restarts.
+
+The rates in the memory limit's table were measured. If a load reaches the limit in spite of them, it's refused too, and tried again.
 
 No proof limits time or memory, but a test runs the server on real sockets with 200 developers, 100,000 records and 100,000 branches.
