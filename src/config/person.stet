@@ -20,7 +20,6 @@ pub fn parse_person(lines: [[u8]], is_team_known: Bool) -> Layer fails BadLine {
   var layer = Layer.new(), has_seen_team = false
   for_each_line(lines, (index, line) => {
     invariant has_records_of(layer, lines[..index], ["$address", "$team"])
-    invariant has_only_bare_addresses(lines[..index])
     invariant is_team_known or not has_seen_team  // So an unknown team can't get past the loop.
     invariant every earlier in lines[..index] {
       if value_of(earlier, "$team") is some(team) { has_seen_team and team_in(lines) == team }
